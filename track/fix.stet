@@ -1,0 +1,31 @@
+// The values that each stage of the work shares.
+
+// A time in milliseconds, within about 8,000 years of any epoch.
+pub type Time = Int where -max_time_ms <= it <= max_time_ms
+pub const max_time_ms = 250_000_000_000_000
+
+// A position in meters, or a velocity in meters per second.
+pub data Vector { east: F64, north: F64 }
+
+pub const zero = Vector { east: 0.0, north: 0.0 }
+
+pub fn Vector.plus(self, other: Vector) -> Vector {
+  Vector { east: @east + other.east, north: @north + other.north }
+}
+
+pub fn Vector.minus(self, other: Vector) -> Vector {
+  Vector { east: @east - other.east, north: @north - other.north }
+}
+
+pub fn Vector.times(self, factor: F64) -> Vector {
+  Vector { east: @east * factor, north: @north * factor }
+}
+
+pub fn Vector.length_squared(self) -> F64 { @east * @east + @north * @north }
+pub fn Vector.length(self) -> F64 { @length_squared().sqrt() }
+pub fn Vector.distance_to(self, other: Vector) -> F64 { other.minus(self).length() }
+
+// One reading from the phone. Its accuracy is a radius in meters.
+pub data Fix { time: Time, position: Vector, accuracy: F64 }
+
+pub fn seconds_between(start: Time, end: Time) -> F64 { F64(end - start) / 1000.0 }
