@@ -29,3 +29,6 @@ pub fn Vector.distance_to(self, other: Vector) -> F64 { other.minus(self).length
 pub data Fix { time: Time, position: Vector, accuracy: F64 }
 
 pub fn seconds_between(start: Time, end: Time) -> F64 { F64(end - start) / 1000.0 }
+
+// A point on the corrected path.
+pub data Waypoint { time: Time, position: Vector, is_stationary: Bool }
