@@ -32,3 +32,19 @@ pub fn seconds_between(start: Time, end: Time) -> F64 { F64(end - start) / 1000.
 
 // A point on the corrected path.
 pub data Waypoint { time: Time, position: Vector, is_stationary: Bool }
+
+// What was made of a reading.
+pub type Label =
+  // It was kept, and the courier was on the move.
+  | moving
+  // It was rejected, since its accuracy is worse than the limit in the options.
+  | vague
+  // It was rejected, since an earlier reading has the same time.
+  | repeated
+  // It was rejected, since its position isn't on Earth or its accuracy isn't a positive number.
+  | invalid
+
+pub table is_kept(label: Label) -> Bool {
+  :moving                         => true
+  :vague or :repeated or :invalid => false
+}

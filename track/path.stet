@@ -1,0 +1,35 @@
+// The corrected path, which is made from the kept readings alone.
+
+import ./fix { Fix, Label, Time, Vector, Waypoint, is_kept }
+import ./kalman
+
+pub fn kept_fixes(fixes: [Fix], labels: [Label]) -> List<Fix> {
+  require labels.size == fixes.size
+
+  var kept = List<Fix>()
+  for i, fix in fixes {
+    if is_kept(labels[i]) { kept.push(fix) }
+  }
+
+  kept
+}
+
+// Returns a waypoint for each fix.
+pub fn path_through(kept: [Fix], max_gap_ms: Int) -> List<Waypoint> {
+  motions = kalman.smooth(kept, max_gap_ms)
+  List.filled_by(kept.size, i => {
+    Waypoint { time: kept[i].time, position: motions[i].position, is_stationary: false }
+  })
+}
+
+// Returns where the path is at some time, or its nearer end if the time is outside it.
+pub fn position_at(path: [Waypoint], time: Time) -> Vector {
+  require not path.is_empty()
+
+  next = path.partition_point(point => point.time <= time)
+  if next == 0 { return path[0].position }
+  from = path[next - 1]
+  to = path.get(next) else return from.position
+  fraction = F64(time - from.time) / F64(to.time - from.time)
+  from.position.plus(to.position.minus(from.position).times(fraction))
+}
