@@ -1,0 +1,101 @@
+// Tests what only a real caller shows: C's own arrays, the result's layout and the largest logs.
+#undef NDEBUG
+#include <assert.h>
+#include <math.h>
+#include <stdio.h>
+#include <stdlib.h>
+
+#include "fairtrack.h"
+
+typedef struct {
+  size_t size;
+  int64_t *times;
+  double *east, *north, *accuracy;
+} Log;
+
+// A reading each second, from a courier who rides due east at 10 m/s.
+static Log steady_ride(size_t seconds) {
+  size_t size = seconds + 1;
+  Log log = {size, calloc(size, sizeof(int64_t)), calloc(size, sizeof(double)),
+             calloc(size, sizeof(double)), calloc(size, sizeof(double))};
+  assert(log.times && log.east && log.north && log.accuracy);
+  for (size_t i = 0; i < size; i++) {
+    log.times[i] = 1000 * (int64_t)i;
+    log.east[i] = 10.0 * (double)i;
+    log.accuracy[i] = 5.0;
+  }
+  return log;
+}
+
+static void free_log(Log log) {
+  free(log.times);
+  free(log.east);
+  free(log.north);
+  free(log.accuracy);
+}
+
+static fairtrack_ReportOrProblem measure(Log log, const int64_t *boundaries, size_t count) {
+  fairtrack_Options options = fairtrack_default_options();
+  return fairtrack_measure(
+      (fairtrack_IntSlice){log.times, log.size}, (fairtrack_MutableF64Slice){log.east, log.size},
+      (fairtrack_MutableF64Slice){log.north, log.size}, (fairtrack_F64Slice){log.accuracy, log.size},
+      (fairtrack_IntSlice){boundaries, count}, &options);
+}
+
+static void corrects_the_callers_arrays(void) {
+  Log log = steady_ride(100);
+  log.north[20] = NAN;
+  for (size_t i = 51; i < 90; i++) log.accuracy[i] = 600.0;
+
+  fairtrack_ReportOrProblem result = measure(log, (int64_t[]){0, 40000, 100000}, 3);
+  assert(result.kind == fairtrack_ReportOrProblem_ok);
+  fairtrack_Report report = result.ok;
+  assert(report.labels.size == 101 && report.legs.size == 2);
+  assert(report.labels.data[19] == fairtrack_Label_moving);
+  assert(report.labels.data[20] == fairtrack_Label_invalid && log.north[20] == 0.0);
+  assert(report.labels.data[51] == fairtrack_Label_vague);
+  assert(report.legs.data[0].measured_m == 400 && report.legs.data[0].unobserved_m == 0);
+  assert(report.legs.data[1].measured_m == 200 && report.legs.data[1].unobserved_m == 400);
+  assert(report.total.measured_m == 600 && report.total.unobserved_ms == 40000);
+  fairtrack_drop_Report(&report);
+  free_log(log);
+}
+
+static void names_the_reading_that_it_refuses(void) {
+  Log log = steady_ride(10);
+  log.north[2] = 3.0;
+  log.times[7] = 0;
+
+  fairtrack_ReportOrProblem result = measure(log, (int64_t[]){0, 10000}, 2);
+  assert(result.kind == fairtrack_ReportOrProblem_failed);
+  assert(result.failed.kind == fairtrack_Problem_time_goes_back);
+  assert(result.failed.time_goes_back == 7 && log.north[2] == 3.0);
+  free_log(log);
+}
+
+static void accepts_null_arrays_for_an_empty_log(void) {
+  fairtrack_ReportOrProblem result = measure((Log){0}, (int64_t[]){0, 5000}, 2);
+  assert(result.kind == fairtrack_ReportOrProblem_ok);
+  assert(result.ok.total.measured_m == 0 && result.ok.total.unobserved_ms == 5000);
+  fairtrack_drop_Report(&result.ok);
+}
+
+static void measures_a_million_legs(void) {
+  Log log = steady_ride(1000000);
+  fairtrack_ReportOrProblem result = measure(log, log.times, log.size);
+  assert(result.kind == fairtrack_ReportOrProblem_ok);
+
+  int64_t sum = 0;
+  for (size_t i = 0; i < result.ok.legs.size; i++) sum += result.ok.legs.data[i].measured_m;
+  assert(sum == 10000000 && result.ok.total.measured_m == sum);
+  fairtrack_drop_Report(&result.ok);
+  free_log(log);
+}
+
+int main(void) {
+  corrects_the_callers_arrays();
+  names_the_reading_that_it_refuses();
+  accepts_null_arrays_for_an_empty_log();
+  measures_a_million_legs();
+  puts("The library's C tests passed.");
+}
