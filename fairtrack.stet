@@ -52,7 +52,7 @@ export fn measure(
   fixes = read_fixes(times_ms, east_m, north_m, accuracy_m)
   boundaries = read_boundaries(boundaries_ms)
 
-  labels = screening.screen(fixes, options.max_accuracy_m)
+  labels = screening.screen(fixes, options.max_accuracy_m, options.max_gap_ms)
   path = path_through(kept_fixes(fixes, labels), options.max_gap_ms)
   correct_positions(path, fixes, edit east_m, edit north_m)
 

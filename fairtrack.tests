@@ -93,3 +93,15 @@ test "bad boundaries and options are refused" {
 
   expect log == steady_ride(5)
 }
+
+test "a jump is labeled wild, is put back on the path, and adds nothing" {
+  var log = steady_ride(60)
+  for i in 30..34 { log.north[i] = 120.0 }
+  report = log.measure([10_000, 50_000])
+  for i, label in report.labels {
+    expect label == if 30 <= i < 34 { :wild } else { :moving }
+  }
+
+  expect log.north.all(north => north == 0.0)
+  expect report.total.measured_m == 400
+}

@@ -37,6 +37,8 @@ pub data Waypoint { time: Time, position: Vector, is_stationary: Bool }
 pub type Label =
   // It was kept, and the courier was on the move.
   | moving
+  // It was rejected as a jump, since it doesn't fit the motion before and after it.
+  | wild
   // It was rejected, since its accuracy is worse than the limit in the options.
   | vague
   // It was rejected, since an earlier reading has the same time.
@@ -45,6 +47,6 @@ pub type Label =
   | invalid
 
 pub table is_kept(label: Label) -> Bool {
-  :moving                         => true
-  :vague or :repeated or :invalid => false
+  :moving                                  => true
+  :wild or :vague or :repeated or :invalid => false
 }

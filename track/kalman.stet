@@ -54,6 +54,11 @@ pub fn Estimate.predict(self, time: Time) -> Estimate {
   }
 }
 
+// Returns the square of how many standard deviations a fix is from the prediction for its time.
+pub fn Estimate.misfit(self, fix: Fix) -> F64 {
+  fix.position.minus(@motion.position).length_squared() / (@position_variance + variance(fix))
+}
+
 // Weighs a fix against the prediction for its time.
 pub fn Estimate.update(self, fix: Fix) -> Estimate {
   surprise = fix.position.minus(@motion.position)

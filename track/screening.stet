@@ -1,6 +1,7 @@
 // Decides which readings to keep.
 
-import ./fix { Fix, Label, Time }
+import ./chain
+import ./fix { Fix, Label }
 
 // This is over twice the way around the Earth, which leaves room for any projection's offsets.
 const max_coordinate_m = 1e8
@@ -13,19 +14,24 @@ fn is_valid(fix: Fix) -> Bool {
 }
 
 // Labels each fix as moving, or else with the reason that it's rejected.
-pub fn screen(fixes: [Fix], max_accuracy_m: F64) -> List<Label> {
-  var labels = List<Label>(), last_time: Time? = none
-  for fix in fixes {
+pub fn screen(fixes: [Fix], max_accuracy_m: F64, max_gap_ms: Int) -> List<Label> {
+  var labels = List<Label>(), candidates = List<Fix>(), places = List<Size>()
+  for i, fix in fixes {
     if not is_valid(fix) {
       labels.push(:invalid)
     } else if fix.accuracy > max_accuracy_m {
       labels.push(:vague)
-    } else if last_time == fix.time {
+    } else if candidates.last()?.time == fix.time {
       labels.push(:repeated)
     } else {
-      labels.push(:moving)
-      last_time = fix.time
+      labels.push(:wild)  // It's wild unless it turns out to be in the chain.
+      candidates.push(fix)
+      places.push(i)
     }
+  }
+
+  for candidate in chain.most_plausible(candidates, max_gap_ms) {
+    labels[places[candidate]] = :moving
   }
 
   labels
