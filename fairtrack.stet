@@ -1,6 +1,6 @@
 // Gives a defensible distance for each of a courier's deliveries, from the phone's position log.
 
-import ./track/fix { Fix, Label, Time, Vector, Waypoint }
+import ./track/fix { Fix, Label, Time, Vector, Waypoint, is_kept }
 import ./track/odometer { Distance }
 import ./track/path { kept_fixes, path_through, position_at }
 import ./track/screening
@@ -52,8 +52,9 @@ export fn measure(
   fixes = read_fixes(times_ms, east_m, north_m, accuracy_m)
   boundaries = read_boundaries(boundaries_ms)
 
-  labels = screening.screen(fixes, options.max_accuracy_m, options.max_gap_ms)
+  var labels = screening.screen(fixes, options.max_accuracy_m, options.max_gap_ms)
   path = path_through(kept_fixes(fixes, labels), options.max_gap_ms)
+  label_stops(path, edit labels)
   correct_positions(path, fixes, edit east_m, edit north_m)
 
   tally = odometer.tally(path, boundaries, options.max_gap_ms)
@@ -92,6 +93,16 @@ fn read_boundaries(boundaries_ms: [Int]) -> List<Time> fails Problem {
   }
 
   boundaries
+}
+
+// The path has a waypoint for each label that's kept.
+fn label_stops(path: [Waypoint], edit labels: [Label]) {
+  var next = 0
+  for edit label in labels {
+    if not is_kept(label) { continue }
+    label = if path[next].is_stationary { :stationary } else { :moving }
+    next += 1
+  }
 }
 
 fn correct_positions(path: [Waypoint], fixes: [Fix], edit east_m: [F64], edit north_m: [F64]) {

@@ -105,3 +105,19 @@ test "a jump is labeled wild, is put back on the path, and adds nothing" {
   expect log.north.all(north => north == 0.0)
   expect report.total.measured_m == 400
 }
+
+test "an hour of drift at a stop adds nothing" {
+  var log = steady_ride(3600)
+  for i in 0..=3600 {
+    (log.east[i], log.north[i]) = (6.0 * (F64(i) / 9.0).sin(), 4.0 * (F64(i) / 23.0).cos())
+  }
+
+  log.east[1000] = 300.0
+  report = log.measure([0, 3_600_000])
+  expect report.total == Distance { measured_m: 0, unobserved_m: 0, unobserved_ms: 0 }
+  for i, label in report.labels {
+    expect label == if i == 1000 { :wild } else { :stationary }
+  }
+
+  expect log.east.all(east => east == log.east[0]) and log.east[0].abs() < 0.1
+}

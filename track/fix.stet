@@ -37,6 +37,8 @@ pub data Waypoint { time: Time, position: Vector, is_stationary: Bool }
 pub type Label =
   // It was kept, and the courier was on the move.
   | moving
+  // It was kept, and is part of a stop. Neighbors that are both stationary have the same position.
+  | stationary
   // It was rejected as a jump, since it doesn't fit the motion before and after it.
   | wild
   // It was rejected, since its accuracy is worse than the limit in the options.
@@ -47,6 +49,6 @@ pub type Label =
   | invalid
 
 pub table is_kept(label: Label) -> Bool {
-  :moving                                  => true
+  :moving or :stationary                   => true
   :wild or :vague or :repeated or :invalid => false
 }

@@ -2,6 +2,7 @@
 
 import ./fix { Fix, Label, Time, Vector, Waypoint, is_kept }
 import ./kalman
+import ./stops
 
 pub fn kept_fixes(fixes: [Fix], labels: [Label]) -> List<Fix> {
   require labels.size == fixes.size
@@ -16,10 +17,7 @@ pub fn kept_fixes(fixes: [Fix], labels: [Label]) -> List<Fix> {
 
 // Returns a waypoint for each fix.
 pub fn path_through(kept: [Fix], max_gap_ms: Int) -> List<Waypoint> {
-  motions = kalman.smooth(kept, max_gap_ms)
-  List.filled_by(kept.size, i => {
-    Waypoint { time: kept[i].time, position: motions[i].position, is_stationary: false }
-  })
+  stops.freeze(kept, kalman.smooth(kept, max_gap_ms))
 }
 
 // Returns where the path is at some time, or its nearer end if the time is outside it.

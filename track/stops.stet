@@ -1,0 +1,63 @@
+// Freezes each stop at one point, since a parked phone's position drifts for as long as it waits.
+
+import ./fix { Fix, Vector, Waypoint }
+import ./kalman { Motion }
+
+// A stop begins and ends below this speed, in meters per second. A walk is about 1.4.
+const still_speed = 1.0
+
+// Drift can look faster than that for a moment, but not as fast as this.
+const max_drift_speed = 3.0
+
+// A stop lasts at least this long, so that slowing for a turn isn't one.
+const min_stop_ms = 4000
+
+// The fixes up to but not including `end`, during which the rider stayed around `center`.
+data Pause { end: Size, center: Vector }
+
+// How far drift can take a position from the center of its stop, in meters. This limit keeps a slow
+// crawl through traffic from vanishing into one stop.
+fn drift_radius(fix: Fix) -> F64 { max(3.0 * fix.accuracy, 10.0) }
+
+// Returns the longest pause that begins at `start`. If the rider is moving, it has just that fix.
+fn pause_from(start: Size, fixes: [Fix], motions: [Motion]) -> Pause {
+  var pause = Pause { end: start + 1, center: motions[start].position }
+  if motions[start].velocity.length() >= still_speed { return pause }
+
+  var center = pause.center
+  for i in start + 1..fixes.size {
+    (offset, speed) = (motions[i].position.minus(center), motions[i].velocity.length())
+    if speed > max_drift_speed or offset.length() > drift_radius(fixes[i]) { break }
+
+    center = center.plus(offset.times(1.0 / F64(i + 1 - start)))
+    if speed < still_speed { pause = Pause { end: i + 1, center } }
+  }
+
+  pause
+}
+
+// Returns a waypoint for each fix, which is at its smoothed position unless it's part of a stop.
+pub fn freeze(fixes: [Fix], motions: [Motion]) -> List<Waypoint> {
+  require motions.size == fixes.size
+
+  var path = List<Waypoint>()
+  while path.size < fixes.size {
+    start = path.size
+
+    // A moving waypoint separates each stop from the next, so that the way between them counts.
+    follows_stop = start > 0 and path[start - 1].is_stationary
+    pause = if follows_stop {
+      Pause { end: start + 1, center: motions[start].position }
+    } else {
+      pause_from(start, fixes, motions)
+    }
+
+    is_stationary = fixes[pause.end - 1].time - fixes[start].time >= min_stop_ms
+    for i in start..pause.end {
+      position = if is_stationary { pause.center } else { motions[i].position }
+      path.push(Waypoint { time: fixes[i].time, position, is_stationary })
+    }
+  }
+
+  path
+}
