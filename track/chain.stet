@@ -8,11 +8,11 @@ import ./fix { Fix, seconds_between }
 import ./kalman { Estimate, first_estimate }
 
 // A chain earns this for each fix, less the fix's misfit, which is at most 2 for an average one.
-const reward = 8.0
+const reward = 6.0
 
 // It pays this for each run of fixes that it skips. With the reward that's lost, a lone fix is
-// skipped if it's more than about 4.5 standard deviations out.
-const skip_penalty = 12.0
+// skipped if it's more than about four standard deviations out.
+const skip_penalty = 10.0
 
 // No courier rides faster than this, in meters per second. It's 144 km/h.
 const top_speed = 40.0

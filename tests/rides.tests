@@ -1,0 +1,116 @@
+// Simulates a courier and a phone, so that a measured distance can be set beside the true one.
+
+import math { pi }
+import random { Rng }
+import /track/fix { Vector, zero }
+
+const ticks_per_second = 10
+const tick = 0.1
+
+// Where the courier really was at each tick, and how far they had ridden by then.
+pub data Ride { positions: List<Vector>, meters: List<F64> }
+
+pub fn Ride.duration_ms(self) -> Int { (@meters.size - 1) * 1000 / ticks_per_second }
+pub fn Ride.meters_by(self, time_ms: Int) -> F64 { @meters[time_ms * ticks_per_second / 1000] }
+
+type Rider { ride: Ride, speed: F64 = 0.0, heading: F64 = 0.0 }
+
+fn Rider.advance(edit self, wanted_speed: F64, turn_per_meter: F64) {
+  @speed += (wanted_speed - @speed).clamp(-3.0 * tick, 2.0 * tick)
+  step = @speed * tick
+  @heading += turn_per_meter * step
+  last = @ride.positions.size - 1
+  direction = Vector { east: @heading.cos(), north: @heading.sin() }
+  @ride.positions.push(@ride.positions[last].plus(direction.times(step)))
+  @ride.meters.push(@ride.meters[last] + step)
+}
+
+fn Rider.go(edit self, meters: F64, speed: F64, turn: F64) {
+  end = @ride.meters[@ride.meters.size - 1] + meters
+  while @ride.meters[@ride.meters.size - 1] < end { @advance(speed, turn / meters) }
+}
+
+fn Rider.wait(edit self, seconds: Int) {
+  for _ in 0..seconds * ticks_per_second { @advance(0.0, 0.0) }
+}
+
+// A ride through city blocks, with bends, corners, red lights and jams.
+pub fn city_ride(edit rng: Rng, blocks: Int) -> Ride {
+  var rider = Rider { ride: Ride { positions: [zero], meters: [0.0] } }
+  rider.wait(30)
+  for _ in 0..blocks {
+    rider.go(80.0 + 400.0 * rng.float(), speed: 5.0 + 10.0 * rng.float(), turn: 0.3 * rng.normal())
+    if rng.chance(0.15) { rider.go(60.0, speed: 0.5 + 2.0 * rng.float(), turn: 0.0) }
+    if rng.chance(0.35) { rider.wait(rng.between(10, 120)) }
+    if rng.chance(0.6) {
+      rider.go(20.0, speed: 4.0, turn: 0.0)
+      rider.go(12.0, speed: 4.0, turn: if rng.chance(0.5) { pi / 2.0 } else { -pi / 2.0 })
+    }
+  }
+
+  rider.wait(30)
+  rider.ride
+}
+
+pub data Phone {
+  interval_ms: Int = 1000,
+  // The radius that holds two errors in three, and the one that the phone reports.
+  true_accuracy: F64 = 6.0,
+  reported_accuracy: F64 = 6.0,
+  // The chance in each second that a jump begins. It's 60 to 400 m, and lasts up to 10 seconds.
+  jump_chance: F64 = 0.0,
+}
+
+pub data Recording {
+  times: List<Int> = [],
+  east: List<F64> = [],
+  north: List<F64> = [],
+  accuracy: List<F64> = [],
+  is_jump: List<Bool> = [],
+}
+
+// Returns the readings whose indexes pass the test.
+pub fn Recording.only(self, passes: fn(Int) -> Bool) -> Recording {
+  indexes = List.filled_by(@times.size, i => i).filter(passes)
+  Recording {
+    times: indexes.map(i => @times[i]),
+    east: indexes.map(i => @east[i]),
+    north: indexes.map(i => @north[i]),
+    accuracy: indexes.map(i => @accuracy[i]),
+    is_jump: indexes.map(i => @is_jump[i]),
+  }
+}
+
+fn noise(edit rng: Rng, deviation: F64) -> Vector {
+  Vector { east: rng.normal(), north: rng.normal() }.times(deviation)
+}
+
+// Three quarters of the error's variance is a drift that fades in 30 seconds, and the rest is new
+// at each reading.
+pub fn Phone.record(self, ride: Ride, edit rng: Rng) -> Recording {
+  seconds = F64(@interval_ms) / 1000.0
+  deviation = @true_accuracy / 1.5
+  memory = (-seconds / 30.0).exp()
+  var log = Recording {}, drift = zero, jump = zero, jump_end = 0
+  for at in 0..ride.positions.size by @interval_ms * ticks_per_second / 1000 {
+    time = at * 1000 / ticks_per_second
+    fresh_drift = noise(edit rng, deviation * (0.75 * (1.0 - memory * memory)).sqrt())
+    drift = drift.times(memory).plus(fresh_drift)
+    if time >= jump_end and rng.chance(@jump_chance * seconds) {
+      direction = noise(edit rng, 1.0)
+      jump = direction.times((60.0 + 340.0 * rng.float()) / direction.length())
+      jump_end = time + rng.between(1, 10_000)
+    }
+
+    error =
+      drift.plus(noise(edit rng, deviation / 2.0)).plus(if time < jump_end { jump } else { zero })
+    position = ride.positions[at].plus(error)
+    log.times.push(time)
+    log.east.push(position.east)
+    log.north.push(position.north)
+    log.accuracy.push(@reported_accuracy)
+    log.is_jump.push(time < jump_end)
+  }
+
+  log
+}
