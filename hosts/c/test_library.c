@@ -92,10 +92,30 @@ static void measures_a_million_legs(void) {
   free_log(log);
 }
 
+// The search for a plausible chain does the most work when few fixes agree with each other.
+static void gets_through_a_million_scattered_fixes(void) {
+  Log log = steady_ride(1000000);
+  for (size_t i = 0; i < log.size; i++) {
+    log.times[i] = 100 * (int64_t)i;
+    log.east[i] = rand() % 1000;
+    log.north[i] = rand() % 1000;
+  }
+
+  fairtrack_ReportOrProblem result = measure(log, (int64_t[]){0, 100000000}, 2);
+  assert(result.kind == fairtrack_ReportOrProblem_ok);
+
+  size_t wild = 0;
+  for (size_t i = 0; i < log.size; i++) wild += result.ok.labels.data[i] == fairtrack_Label_wild;
+  assert(wild > log.size / 10 * 9);
+  fairtrack_drop_Report(&result.ok);
+  free_log(log);
+}
+
 int main(void) {
   corrects_the_callers_arrays();
   names_the_reading_that_it_refuses();
   accepts_null_arrays_for_an_empty_log();
   measures_a_million_legs();
+  gets_through_a_million_scattered_fixes();
   puts("The library's C tests passed.");
 }
