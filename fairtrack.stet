@@ -1,8 +1,8 @@
 // Gives a defensible distance for each of a courier's deliveries, from the phone's position log.
 
-import ./track/fix { Fix, Label, Time, Vector, Waypoint, is_kept }
+import ./track/fix { Fix, Label, Time, Vector, Waypoint, are_in_time_order, max_time_ms }
 import ./track/odometer { Distance }
-import ./track/path { kept_fixes, path_through, position_at }
+import ./track/path { kept_indexes, path_through, position_at }
 import ./track/screening
 
 pub data Options {
@@ -48,17 +48,43 @@ export fn measure(
   boundaries_ms: [Int],
   options: Options = Options {},
 ) -> Report fails Problem {
+  // Only a malformed call is refused, and then the log is left as it was.
+  claim succeeds
+    == (options.is_valid()
+      and east_m.size == times_ms.size
+      and north_m.size == times_ms.size
+      and accuracy_m.size == times_ms.size
+      and is_timeline(times_ms)
+      and is_timeline(boundaries_ms)
+      and boundaries_ms.size >= 2)
+  claim if fails {
+    identical(east_m, old east_m) and identical(north_m, old north_m)
+  }
+
+  // There's a label for each reading and a distance for each leg, and the legs add up.
+  claim if succeeds {
+    result.labels.size == times_ms.size
+      and result.legs.size == boundaries_ms.size - 1
+      and result.legs.sum(leg => leg.measured_m) == result.total.measured_m
+      and result.legs.sum(leg => leg.unobserved_m) == result.total.unobserved_m
+  }
+
   if not options.is_valid() { fail :bad_options }
   fixes = read_fixes(times_ms, east_m, north_m, accuracy_m)
   boundaries = read_boundaries(boundaries_ms)
 
   var labels = screening.screen(fixes, options.max_accuracy_m, options.max_gap_ms)
-  path = path_through(kept_fixes(fixes, labels), options.max_gap_ms)
-  label_stops(path, edit labels)
+  kept = kept_indexes(labels)
+  path = path_through(kept.map(i => fixes[i]), options.max_gap_ms)
+  label_stops(path, kept, edit labels)
   correct_positions(path, fixes, edit east_m, edit north_m)
 
-  tally = odometer.tally(path, boundaries, options.max_gap_ms)
+  tally = odometer.tally(odometer.steps_along(path, options.max_gap_ms), boundaries)
   Report { labels, legs: tally.legs, total: tally.total }
+}
+
+spec fn is_timeline(times_ms: [Int]) -> Bool {
+  times_ms.is_sorted() and every time in times_ms { -max_time_ms <= time <= max_time_ms }
 }
 
 // The upper limits keep the smoother's variances within what a float can resolve.
@@ -68,11 +94,23 @@ fn Options.is_valid(self) -> Bool {
 
 fn read_fixes(times_ms: [Int], east_m: [F64], north_m: [F64], accuracy_m: [F64]) -> List<Fix>
     fails Problem {
+  claim succeeds
+    == (is_timeline(times_ms)
+      and east_m.size == times_ms.size
+      and north_m.size == times_ms.size
+      and accuracy_m.size == times_ms.size)
+  claim if succeeds {
+    result.size == times_ms.size and every i, fix in result { fix.time == times_ms[i] }
+  }
+
   size = times_ms.size
   if east_m.size != size or north_m.size != size or accuracy_m.size != size { fail :sizes_differ }
 
   var fixes = List<Fix>()
   for i, time_ms in times_ms {
+    invariant fixes.size == i and is_timeline(times_ms[..i])
+    invariant every j, fix in fixes { fix.time == times_ms[j] }
+
     time = Time.of(time_ms) else fail :time_out_of_range(i)
     if i > 0 and time < times_ms[i - 1] { fail :time_goes_back(i) }
     position = Vector { east: east_m[i], north: north_m[i] }
@@ -83,10 +121,15 @@ fn read_fixes(times_ms: [Int], east_m: [F64], north_m: [F64], accuracy_m: [F64])
 }
 
 fn read_boundaries(boundaries_ms: [Int]) -> List<Time> fails Problem {
+  claim succeeds == (boundaries_ms.size >= 2 and is_timeline(boundaries_ms))
+  claim if succeeds { result == boundaries_ms }
+
   if boundaries_ms.size < 2 { fail :too_few_boundaries }
 
   var boundaries = List<Time>()
   for i, time_ms in boundaries_ms {
+    invariant boundaries == boundaries_ms[..i] and is_timeline(boundaries_ms[..i])
+
     time = Time.of(time_ms) else fail :boundary_out_of_range(i)
     if i > 0 and time < boundaries_ms[i - 1] { fail :boundary_goes_back(i) }
     boundaries.push(time)
@@ -95,13 +138,10 @@ fn read_boundaries(boundaries_ms: [Int]) -> List<Time> fails Problem {
   boundaries
 }
 
-// The path has a waypoint for each label that's kept.
-fn label_stops(path: [Waypoint], edit labels: [Label]) {
-  var next = 0
-  for edit label in labels {
-    if not is_kept(label) { continue }
-    label = if path[next].is_stationary { :stationary } else { :moving }
-    next += 1
+// The path has a waypoint for each index in `kept`.
+fn label_stops(path: [Waypoint], kept: [Int], edit labels: [Label]) {
+  for i, point in path {
+    labels[kept[i]] = if point.is_stationary { :stationary } else { :moving }
   }
 }
 

@@ -28,6 +28,12 @@ pub fn Vector.distance_to(self, other: Vector) -> F64 { other.minus(self).length
 // One reading from the phone. Its accuracy is a radius in meters.
 pub data Fix { time: Time, position: Vector, accuracy: F64 }
 
+pub spec fn are_in_time_order(fixes: [Fix]) -> Bool {
+  every i in 0..fixes.size {
+    every j in i + 1..fixes.size { fixes[i].time <= fixes[j].time }
+  }
+}
+
 pub fn seconds_between(start: Time, end: Time) -> F64 { F64(end - start) / 1000.0 }
 
 // A point on the corrected path.

@@ -14,7 +14,44 @@ pub data Distance {
 }
 
 // What's added between one waypoint and the next.
-data Step { start: Time, end: Time, measured_mm: Size, unobserved_mm: Size, observed_ms: Size }
+pub data Step { start: Time, end: Time, measured_mm: Size, unobserved_mm: Size, observed_ms: Size }
+  where start < end
+
+// The part of an amount that a step has added by some time, at a steady rate.
+spec fn exact_share(step: Step, amount: Int, time: Int) -> Int {
+  if time >= step.end {
+    amount
+  } else if time <= step.start {
+    0
+  } else {
+    amount * (time - step.start) / (step.end - step.start)
+  }
+}
+
+pub spec fn measured_mm_by(steps: [Step], time: Int) -> Int {
+  steps.sum(step => exact_share(step, step.measured_mm, time))
+}
+
+pub spec fn unobserved_mm_by(steps: [Step], time: Int) -> Int {
+  steps.sum(step => exact_share(step, step.unobserved_mm, time))
+}
+
+pub spec fn are_in_order(steps: [Step]) -> Bool {
+  every i in 0..steps.size {
+    every j in i + 1..steps.size { steps[i].end <= steps[j].start }
+  }
+}
+
+pub spec fn times_rise(path: [Waypoint]) -> Bool {
+  every i in 0..path.size {
+    every j in i + 1..path.size { path[i].time < path[j].time }
+  }
+}
+
+// Says that whole meters are less than a meter from the millimeters that they stand for.
+pub spec fn is_rounding_of(meters: Int, millimeters: Int) -> Bool {
+  (meters * 1000 - millimeters).abs() < 1000
+}
 
 // What all the steps have added by some time.
 data Counts { measured_mm: Int = 0, unobserved_mm: Int = 0, observed_ms: Int = 0 }
@@ -36,8 +73,30 @@ fn step_between(from: Waypoint, to: Waypoint, max_gap_ms: Int) -> Step {
   }
 }
 
+pub fn steps_along(path: [Waypoint], max_gap_ms: Int) -> List<Step> {
+  proved require times_rise(path)
+
+  claim result.size == max(path.size - 1, 0) and are_in_order(result)
+  claim every i, step in result { step.start == path[i].time and step.end == path[i + 1].time }
+
+  // A stop adds nothing, and a gap is never measured.
+  claim every i, step in result {
+    if path[i].is_stationary and path[i + 1].is_stationary {
+      step.measured_mm == 0 and step.unobserved_mm == 0
+    }
+  }
+
+  claim every step in result {
+    if step.end - step.start > max_gap_ms { step.measured_mm == 0 } else { step.unobserved_mm == 0 }
+  }
+
+  List.filled_by(max(path.size - 1, 0), i => step_between(path[i], path[i + 1], max_gap_ms))
+}
+
 // Returns the part of an amount that a step has added by some time, at a steady rate.
 fn Step.share(self, amount: Size, time: Time) -> Int {
+  claim result == exact_share(self, amount, time) and 0 <= result <= amount
+
   if time >= @end { return amount }
   if time <= @start { return 0 }
   amount.mul_div(time - @start, @end - @start, :floor) else never
@@ -53,17 +112,82 @@ fn Counts.after(self, step: Step, time: Time) -> Counts {
 
 // Reads the odometer at each of the times.
 fn counts_at(steps: [Step], times: [Time]) -> List<Counts> {
+  proved require are_in_order(steps) and times.is_sorted()
+
+  claim result.size == times.size
+  claim every i, time in times {
+    result[i].measured_mm == measured_mm_by(steps, time)
+      and result[i].unobserved_mm == unobserved_mm_by(steps, time)
+  }
+
+  claim every counts in result { counts.measured_mm >= 0 and counts.unobserved_mm >= 0 }
+
   var counts = List<Counts>(), finished = Counts {}, next = 0
-  for time in times {
+  for at, time in times {
+    invariant 0 <= next <= steps.size and counts.size == at
+    invariant next == 0 or (at > 0 and steps[next - 1].end <= times[at - 1])
+    invariant finished.measured_mm == steps[..next].sum(step => step.measured_mm)
+    invariant finished.unobserved_mm == steps[..next].sum(step => step.unobserved_mm)
+    invariant every i in 0..at {
+      counts[i].measured_mm == measured_mm_by(steps, times[i])
+        and counts[i].unobserved_mm == unobserved_mm_by(steps, times[i])
+    }
+
+    invariant every each in counts { each.measured_mm >= 0 and each.unobserved_mm >= 0 }
+
     while next < steps.size and steps[next].end <= time {
+      invariant 0 <= next <= steps.size
+      invariant next == 0 or steps[next - 1].end <= time
+      invariant finished.measured_mm == steps[..next].sum(step => step.measured_mm)
+      invariant finished.unobserved_mm == steps[..next].sum(step => step.unobserved_mm)
+
       finished = finished.after(steps[next], time)
       next += 1
     }
 
+    proof only_one_step_is_under_way(steps, next, time)
     counts.push(if next < steps.size { finished.after(steps[next], time) } else { finished })
   }
 
   counts
+}
+
+// The steps before `next` count in full, and those after it haven't begun.
+proof fn only_one_step_is_under_way(steps: [Step], next: Int, time: Int) {
+  require are_in_order(steps) and 0 <= next <= steps.size
+  require next == 0 or steps[next - 1].end <= time
+  require next == steps.size or time < steps[next].end
+
+  claim measured_mm_by(steps, time)
+    == steps[..next].sum(step => step.measured_mm)
+      + (if next < steps.size {
+        exact_share(steps[next], steps[next].measured_mm, time)
+      } else {
+        0
+      })
+
+  claim unobserved_mm_by(steps, time)
+    == steps[..next].sum(step => step.unobserved_mm)
+      + (if next < steps.size {
+        exact_share(steps[next], steps[next].unobserved_mm, time)
+      } else {
+        0
+      })
+
+  if next + 1 < steps.size {
+    only_one_step_is_under_way(steps[..steps.size - 1], next, time)
+  } else {
+    sum_same(
+      steps[..next],
+      step => exact_share(step, step.measured_mm, time),
+      step => step.measured_mm,
+    )
+    sum_same(
+      steps[..next],
+      step => exact_share(step, step.unobserved_mm, time),
+      step => step.unobserved_mm,
+    )
+  }
 }
 
 fn whole_meters(millimeters: Int) -> Int { (millimeters + 500) / 1000 }
@@ -80,16 +204,36 @@ fn distance_between(start: Counts, end: Counts, duration_ms: Int) -> Distance {
 pub data Tally { legs: List<Distance>, total: Distance }
 
 // Returns the distance from each boundary to the next, and from the first to the last.
-pub fn tally(path: [Waypoint], boundaries: [Time], max_gap_ms: Int) -> Tally {
-  require boundaries.size >= 2 and boundaries.is_sorted()
+pub fn tally(steps: [Step], boundaries: [Time]) -> Tally {
+  proved require are_in_order(steps) and boundaries.size >= 2 and boundaries.is_sorted()
 
-  steps = List.filled_by(max(path.size - 1, 0), i => step_between(path[i], path[i + 1], max_gap_ms))
+  claim result.legs.size == boundaries.size - 1
+  claim result.legs.sum(leg => leg.measured_m) == result.total.measured_m
+  claim result.legs.sum(leg => leg.unobserved_m) == result.total.unobserved_m
+  claim every i, leg in result.legs { is_fair(leg, steps, boundaries[i], boundaries[i + 1]) }
+
   counts = counts_at(steps, boundaries)
   last = boundaries.size - 1
-  Tally {
-    legs: List.filled_by(last, leg => {
-      distance_between(counts[leg], counts[leg + 1], boundaries[leg + 1] - boundaries[leg])
-    }),
-    total: distance_between(counts[0], counts[last], boundaries[last] - boundaries[0]),
+  var legs = List<Distance>()
+  for i in 0..last {
+    invariant legs.size == i
+    invariant legs.sum(leg => leg.measured_m)
+      == whole_meters(counts[i].measured_mm) - whole_meters(counts[0].measured_mm)
+    invariant legs.sum(leg => leg.unobserved_m)
+      == whole_meters(counts[i].unobserved_mm) - whole_meters(counts[0].unobserved_mm)
+    invariant every j, leg in legs { is_fair(leg, steps, boundaries[j], boundaries[j + 1]) }
+
+    legs.push(distance_between(counts[i], counts[i + 1], boundaries[i + 1] - boundaries[i]))
   }
+
+  Tally { legs, total: distance_between(counts[0], counts[last], boundaries[last] - boundaries[0]) }
+}
+
+// Says that a leg has what the steps added during it, to within a meter.
+pub spec fn is_fair(leg: Distance, steps: [Step], start: Int, end: Int) -> Bool {
+  is_rounding_of(leg.measured_m, measured_mm_by(steps, end) - measured_mm_by(steps, start))
+    and is_rounding_of(
+      leg.unobserved_m,
+      unobserved_mm_by(steps, end) - unobserved_mm_by(steps, start),
+    )
 }

@@ -4,44 +4,48 @@ fn moving(second: Int, east: F64, north: F64 = 0.0) -> Waypoint {
   Waypoint { time: second * 1000, position: Vector { east, north }, is_stationary: false }
 }
 
+fn tally_path(path: [Waypoint], boundaries: [Time], max_gap_ms: Int) -> Tally {
+  tally(steps_along(path, max_gap_ms), boundaries)
+}
+
 fn distance(measured_m: Int, unobserved_m: Int, unobserved_ms: Int) -> Distance {
   Distance { measured_m, unobserved_m, unobserved_ms }
 }
 
 test "a path is as long as the straight lines between its points" {
   path = [moving(0, 0.0), moving(10, 30.0, 40.0), moving(20, 0.0, 80.0)]
-  expect tally(path, [0, 20_000], 30_000).total == distance(100, 0, 0)
+  expect tally_path(path, [0, 20_000], 30_000).total == distance(100, 0, 0)
 }
 
 test "a wait is a gap only once it's over the limit" {
   path = [moving(0, 0.0), moving(30, 300.0)]
-  expect tally(path, [0, 30_000], 30_000).total == distance(300, 0, 0)
-  expect tally(path, [0, 30_000], 29_999).total == distance(0, 300, 30_000)
+  expect tally_path(path, [0, 30_000], 30_000).total == distance(300, 0, 0)
+  expect tally_path(path, [0, 30_000], 29_999).total == distance(0, 300, 30_000)
 }
 
 test "a boundary inside a step or a gap divides it by time" {
   path = [moving(0, 0.0), moving(10, 100.0), moving(110, 600.0)]
-  expect tally(path, [0, 4000, 30_000, 110_000], 30_000).legs
+  expect tally_path(path, [0, 4000, 30_000, 110_000], 30_000).legs
     == [distance(40, 0, 0), distance(60, 100, 20_000), distance(0, 400, 80_000)]
 }
 
 test "time outside the path is unobserved, and path outside the trip isn't counted" {
   path = [moving(10, 0.0), moving(20, 100.0)]
-  expect tally(path, [0, 25_000], 30_000).total == distance(100, 0, 15_000)
-  expect tally(path, [12_000, 15_000], 30_000).total == distance(30, 0, 0)
-  expect tally([], [0, 5000], 30_000).total == distance(0, 0, 5000)
+  expect tally_path(path, [0, 25_000], 30_000).total == distance(100, 0, 15_000)
+  expect tally_path(path, [12_000, 15_000], 30_000).total == distance(30, 0, 0)
+  expect tally_path([], [0, 5000], 30_000).total == distance(0, 0, 5000)
 }
 
 test "fractions of a meter are carried from leg to leg" {
   path = List.filled_by(6, second => moving(second, 10.4 * F64(second)))
-  counted = tally(path, path.map(point => point.time), 30_000)
+  counted = tally_path(path, path.map(point => point.time), 30_000)
   expect counted.legs.map(leg => leg.measured_m) == [10, 11, 10, 11, 10]
   expect counted.total.measured_m == 52
 }
 
 test "a leg that takes no time has no distance" {
   path = [moving(0, 0.0), moving(10, 100.0)]
-  expect tally(path, [5000, 5000], 30_000).legs == [distance(0, 0, 0)]
+  expect tally_path(path, [5000, 5000], 30_000).legs == [distance(0, 0, 0)]
 }
 
 type Seconds = Int where 1 <= it <= 40
@@ -62,7 +66,7 @@ test "legs agree with adding up each second" (moves: List<Move>, lengths: List<S
     boundaries.push(boundaries[boundaries.size - 1] + length * 1000)
   }
 
-  for leg, counted in tally(path, boundaries, 30_000).legs {
+  for leg, counted in tally_path(path, boundaries, 30_000).legs {
     var measured = 0.0, unobserved = 0.0, unobserved_ms = 0
     for second in boundaries[leg] / 1000..boundaries[leg + 1] / 1000 {
       (meters, is_gap) = seconds.get(second) else (0.0, true)

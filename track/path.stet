@@ -4,15 +4,32 @@ import ./fix { Fix, Label, Time, Vector, Waypoint, is_kept }
 import ./kalman
 import ./stops
 
-pub fn kept_fixes(fixes: [Fix], labels: [Label]) -> List<Fix> {
-  require labels.size == fixes.size
-
-  var kept = List<Fix>()
-  for i, fix in fixes {
-    if is_kept(labels[i]) { kept.push(fix) }
+// Returns the index of each reading that's kept.
+pub fn kept_indexes(labels: [Label]) -> List<Int> {
+  claim every i in result { 0 <= i < labels.size and is_kept(labels[i]) }
+  claim every i, label in labels {
+    if is_kept(label) { result.has(i) }
   }
 
-  kept
+  claim every a in 0..result.size {
+    every b in a + 1..result.size { result[a] < result[b] }
+  }
+
+  var indexes = List<Int>()
+  for i, label in labels {
+    invariant every j in indexes { 0 <= j < i and is_kept(labels[j]) }
+    invariant every j in 0..i {
+      if is_kept(labels[j]) { indexes.has(j) }
+    }
+
+    invariant every a in 0..indexes.size {
+      every b in a + 1..indexes.size { indexes[a] < indexes[b] }
+    }
+
+    if is_kept(label) { indexes.push(i) }
+  }
+
+  indexes
 }
 
 // Returns a waypoint for each fix.

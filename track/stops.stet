@@ -21,6 +21,10 @@ fn drift_radius(fix: Fix) -> F64 { max(3.0 * fix.accuracy, 10.0) }
 
 // Returns the longest pause that begins at `start`. If the rider is moving, it has just that fix.
 fn pause_from(start: Size, fixes: [Fix], motions: [Motion]) -> Pause {
+  require start < fixes.size and motions.size == fixes.size
+
+  claim start < result.end <= fixes.size
+
   var pause = Pause { end: start + 1, center: motions[start].position }
   if motions[start].velocity.length() >= still_speed { return pause }
 
@@ -36,12 +40,26 @@ fn pause_from(start: Size, fixes: [Fix], motions: [Motion]) -> Pause {
   pause
 }
 
+pub spec fn stops_are_frozen(path: [Waypoint]) -> Bool {
+  every i in 1..path.size {
+    if path[i - 1].is_stationary and path[i].is_stationary {
+      identical(path[i - 1].position, path[i].position)
+    }
+  }
+}
+
 // Returns a waypoint for each fix, which is at its smoothed position unless it's part of a stop.
 pub fn freeze(fixes: [Fix], motions: [Motion]) -> List<Waypoint> {
   require motions.size == fixes.size
 
+  claim result.size == fixes.size and every i, point in result { point.time == fixes[i].time }
+  claim stops_are_frozen(result)
+
   var path = List<Waypoint>()
   while path.size < fixes.size {
+    invariant path.size <= fixes.size and stops_are_frozen(path)
+    invariant every i, point in path { point.time == fixes[i].time }
+
     start = path.size
 
     // A moving waypoint separates each stop from the next, so that the way between them counts.
@@ -54,6 +72,12 @@ pub fn freeze(fixes: [Fix], motions: [Motion]) -> List<Waypoint> {
 
     is_stationary = fixes[pause.end - 1].time - fixes[start].time >= min_stop_ms
     for i in start..pause.end {
+      invariant path.size == i and stops_are_frozen(path)
+      invariant every j, point in path { point.time == fixes[j].time }
+      invariant i == start
+        or (path[i - 1].is_stationary == is_stationary
+          and if is_stationary { identical(path[i - 1].position, pause.center) })
+
       position = if is_stationary { pause.center } else { motions[i].position }
       path.push(Waypoint { time: fixes[i].time, position, is_stationary })
     }
