@@ -1,8 +1,10 @@
 // Gives a defensible distance for each of a courier's deliveries, from the phone's position log.
 
-import ./track/fix { Fix, Label, Time, Vector, Waypoint, are_in_time_order, max_time_ms }
+part proofs/fairtrack
+
+import ./track/fix { Fix, Label, Time, Vector, Waypoint, is_kept, max_time_ms }
 import ./track/odometer { Distance }
-import ./track/path { kept_indexes, path_through, position_at }
+import ./track/path { kept_indexes, lists_kept, path_through, position_at }
 import ./track/screening
 
 pub data Options {
@@ -69,6 +71,30 @@ export fn measure(
       and result.legs.sum(leg => leg.unobserved_m) == result.total.unobserved_m
   }
 
+  // A leg that's spent at a stop has no distance at all.
+  claim if succeeds {
+    every i, leg in result.legs {
+      if is_within_stop(times_ms, result.labels, boundaries_ms[i], boundaries_ms[i + 1]) {
+        leg.measured_m == 0 and leg.unobserved_m == 0
+      }
+    }
+  }
+
+  // A leg that's spent in a long gap has no measured distance.
+  claim if succeeds {
+    every i, leg in result.legs {
+      if is_within_gap(
+        times_ms,
+        result.labels,
+        options.max_gap_ms,
+        boundaries_ms[i],
+        boundaries_ms[i + 1],
+      ) {
+        leg.measured_m == 0
+      }
+    }
+  }
+
   if not options.is_valid() { fail :bad_options }
   fixes = read_fixes(times_ms, east_m, north_m, accuracy_m)
   boundaries = read_boundaries(boundaries_ms)
@@ -79,8 +105,67 @@ export fn measure(
   label_stops(path, kept, edit labels)
   correct_positions(path, fixes, edit east_m, edit north_m)
 
-  tally = odometer.tally(odometer.steps_along(path, options.max_gap_ms), boundaries)
+  steps = odometer.steps_along(path, options.max_gap_ms)
+  tally = odometer.tally(steps, boundaries)
+  prove every i, leg in tally.legs {
+    (if is_within_stop(times_ms, labels, boundaries[i], boundaries[i + 1]) {
+      leg.measured_m == 0 and leg.unobserved_m == 0
+    })
+      and (if is_within_gap(
+        times_ms,
+        labels,
+        options.max_gap_ms,
+        boundaries[i],
+        boundaries[i + 1],
+      ) {
+        leg.measured_m == 0
+      })
+  } by {
+    stops_overlap_only_idle_steps(times_ms, labels, kept, path, boundaries[i], boundaries[i + 1])
+    gaps_overlap_only_long_steps(
+      times_ms,
+      labels,
+      kept,
+      path,
+      options.max_gap_ms,
+      boundaries[i],
+      boundaries[i + 1],
+    )
+    odometer.idle_steps_add_nothing(leg, steps, boundaries[i], boundaries[i + 1])
+  }
+
   Report { labels, legs: tally.legs, total: tally.total }
+}
+
+// Says that a period is between two stationary readings, with no moving one between them.
+spec fn is_within_stop(times: [Int], labels: [Label], start: Int, end: Int) -> Bool {
+  any first in 0..labels.size {
+    any last in first..labels.size {
+      times[first] <= start
+        and end <= times[last]
+        and labels[first] is :stationary
+        and labels[last] is :stationary
+        and every i in first..last { labels[i] is not :moving }
+    }
+  }
+}
+
+// Says that a period is part of a long one that has no kept reading inside it.
+spec fn is_within_gap(
+  times: [Int],
+  labels: [Label],
+  max_gap_ms: Int,
+  start: Int,
+  end: Int,
+) -> Bool {
+  any from: Int {
+    any to: Int {
+      from <= start
+        and end <= to
+        and to - from > max_gap_ms
+        and every i, label in labels { not (is_kept(label) and from < times[i] < to) }
+    }
+  }
 }
 
 spec fn is_timeline(times_ms: [Int]) -> Bool {
@@ -140,7 +225,17 @@ fn read_boundaries(boundaries_ms: [Int]) -> List<Time> fails Problem {
 
 // The path has a waypoint for each index in `kept`.
 fn label_stops(path: [Waypoint], kept: [Int], edit labels: [Label]) {
+  proved require kept.size == path.size and lists_kept(kept, labels)
+
+  claim labels.size == (old labels).size and lists_kept(kept, labels)
+  claim every i, label in labels { is_kept(label) == is_kept((old labels)[i]) }
+  claim every i, point in path { (labels[kept[i]] is :stationary) == point.is_stationary }
+
   for i, point in path {
+    invariant labels.size == (old labels).size
+    invariant every j, label in labels { is_kept(label) == is_kept((old labels)[j]) }
+    invariant every j in 0..i { (labels[kept[j]] is :stationary) == path[j].is_stationary }
+
     labels[kept[i]] = if point.is_stationary { :stationary } else { :moving }
   }
 }

@@ -1,6 +1,8 @@
 // Turns a path into distances. Each step is rounded once, to millimeters, and from there on the
 // arithmetic is exact.
 
+part proofs/odometer
+
 import ./fix { Time, Waypoint }
 
 // What a leg or a whole trip came to.
@@ -150,44 +152,6 @@ fn counts_at(steps: [Step], times: [Time]) -> List<Counts> {
   }
 
   counts
-}
-
-// The steps before `next` count in full, and those after it haven't begun.
-proof fn only_one_step_is_under_way(steps: [Step], next: Int, time: Int) {
-  require are_in_order(steps) and 0 <= next <= steps.size
-  require next == 0 or steps[next - 1].end <= time
-  require next == steps.size or time < steps[next].end
-
-  claim measured_mm_by(steps, time)
-    == steps[..next].sum(step => step.measured_mm)
-      + (if next < steps.size {
-        exact_share(steps[next], steps[next].measured_mm, time)
-      } else {
-        0
-      })
-
-  claim unobserved_mm_by(steps, time)
-    == steps[..next].sum(step => step.unobserved_mm)
-      + (if next < steps.size {
-        exact_share(steps[next], steps[next].unobserved_mm, time)
-      } else {
-        0
-      })
-
-  if next + 1 < steps.size {
-    only_one_step_is_under_way(steps[..steps.size - 1], next, time)
-  } else {
-    sum_same(
-      steps[..next],
-      step => exact_share(step, step.measured_mm, time),
-      step => step.measured_mm,
-    )
-    sum_same(
-      steps[..next],
-      step => exact_share(step, step.unobserved_mm, time),
-      step => step.unobserved_mm,
-    )
-  }
 }
 
 fn whole_meters(millimeters: Int) -> Int { (millimeters + 500) / 1000 }

@@ -4,27 +4,23 @@ import ./fix { Fix, Label, Time, Vector, Waypoint, is_kept }
 import ./kalman
 import ./stops
 
-// Returns the index of each reading that's kept.
-pub fn kept_indexes(labels: [Label]) -> List<Int> {
-  claim every i in result { 0 <= i < labels.size and is_kept(labels[i]) }
-  claim every i, label in labels {
-    if is_kept(label) { result.has(i) }
-  }
+// Says that `indexes` has the index of each kept reading, in order, and nothing else.
+pub spec fn lists_kept(indexes: [Int], labels: [Label]) -> Bool {
+  (every i in indexes { 0 <= i < labels.size and is_kept(labels[i]) })
+    and (every i, label in labels {
+      if is_kept(label) { indexes.has(i) }
+    })
+    and every a in 0..indexes.size {
+      every b in a + 1..indexes.size { indexes[a] < indexes[b] }
+    }
+}
 
-  claim every a in 0..result.size {
-    every b in a + 1..result.size { result[a] < result[b] }
-  }
+pub fn kept_indexes(labels: [Label]) -> List<Int> {
+  claim lists_kept(result, labels)
 
   var indexes = List<Int>()
   for i, label in labels {
-    invariant every j in indexes { 0 <= j < i and is_kept(labels[j]) }
-    invariant every j in 0..i {
-      if is_kept(labels[j]) { indexes.has(j) }
-    }
-
-    invariant every a in 0..indexes.size {
-      every b in a + 1..indexes.size { indexes[a] < indexes[b] }
-    }
+    invariant lists_kept(indexes, labels[..i])
 
     if is_kept(label) { indexes.push(i) }
   }

@@ -1,0 +1,51 @@
+part of fairtrack
+
+// Says that the path has a waypoint for each kept reading, with its time and its label.
+spec fn follows_labels(times: [Int], labels: [Label], kept: [Int], path: [Waypoint]) -> Bool {
+  times.size == labels.size
+    and times.is_sorted()
+    and kept.size == path.size
+    and lists_kept(kept, labels)
+    and every i, point in path {
+      point.time == times[kept[i]] and (labels[kept[i]] is :stationary) == point.is_stationary
+    }
+}
+
+proof fn stops_overlap_only_idle_steps(
+  times: [Int],
+  labels: [Label],
+  kept: [Int],
+  path: [Waypoint],
+  start: Int,
+  end: Int,
+) {
+  require follows_labels(times, labels, kept, path)
+
+  claim if is_within_stop(times, labels, start, end) {
+    every i in 0..path.size - 1 {
+      path[i + 1].time <= start
+        or end <= path[i].time
+        or (path[i].is_stationary and path[i + 1].is_stationary)
+    }
+  }
+}
+
+proof fn gaps_overlap_only_long_steps(
+  times: [Int],
+  labels: [Label],
+  kept: [Int],
+  path: [Waypoint],
+  max_gap_ms: Int,
+  start: Int,
+  end: Int,
+) {
+  require follows_labels(times, labels, kept, path)
+
+  claim if is_within_gap(times, labels, max_gap_ms, start, end) {
+    every i in 0..path.size - 1 {
+      path[i + 1].time <= start
+        or end <= path[i].time
+        or path[i + 1].time - path[i].time > max_gap_ms
+    }
+  }
+}

@@ -1,0 +1,68 @@
+part of odometer
+
+// The steps before `next` count in full, and those after it haven't begun.
+proof fn only_one_step_is_under_way(steps: [Step], next: Int, time: Int) {
+  require are_in_order(steps) and 0 <= next <= steps.size
+  require next == 0 or steps[next - 1].end <= time
+  require next == steps.size or time < steps[next].end
+
+  claim measured_mm_by(steps, time)
+    == steps[..next].sum(step => step.measured_mm)
+      + (if next < steps.size {
+        exact_share(steps[next], steps[next].measured_mm, time)
+      } else {
+        0
+      })
+
+  claim unobserved_mm_by(steps, time)
+    == steps[..next].sum(step => step.unobserved_mm)
+      + (if next < steps.size {
+        exact_share(steps[next], steps[next].unobserved_mm, time)
+      } else {
+        0
+      })
+
+  if next + 1 < steps.size {
+    only_one_step_is_under_way(steps[..steps.size - 1], next, time)
+  } else {
+    sum_same(
+      steps[..next],
+      step => exact_share(step, step.measured_mm, time),
+      step => step.measured_mm,
+    )
+    sum_same(
+      steps[..next],
+      step => exact_share(step, step.unobserved_mm, time),
+      step => step.unobserved_mm,
+    )
+  }
+}
+
+// A leg has nothing if no step that overlaps it adds anything.
+pub proof fn idle_steps_add_nothing(leg: Distance, steps: [Step], start: Int, end: Int) {
+  require start <= end and is_fair(leg, steps, start, end)
+
+  claim if every step in steps {
+    step.end <= start or end <= step.start or step.measured_mm == 0
+  } {
+    leg.measured_m == 0
+  } by {
+    sum_same(
+      steps,
+      step => exact_share(step, step.measured_mm, start),
+      step => exact_share(step, step.measured_mm, end),
+    )
+  }
+
+  claim if every step in steps {
+    step.end <= start or end <= step.start or step.unobserved_mm == 0
+  } {
+    leg.unobserved_m == 0
+  } by {
+    sum_same(
+      steps,
+      step => exact_share(step, step.unobserved_mm, start),
+      step => exact_share(step, step.unobserved_mm, end),
+    )
+  }
+}
