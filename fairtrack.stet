@@ -95,46 +95,68 @@ export fn measure(
     }
   }
 
+  // The distances and the corrected positions are worked out from the kept readings alone.
+  claim if succeeds {
+    any readings: List<Fix> {
+      are_kept_readings(readings, times_ms, old east_m, old north_m, accuracy_m, result.labels)
+        and result.legs
+          == odometer.tally(
+            odometer.steps_along(path_through(readings, options.max_gap_ms), options.max_gap_ms),
+            boundaries_ms,
+          ).legs
+        and (readings.is_empty() or every i, time in times_ms {
+          identical(
+            Vector { east: east_m[i], north: north_m[i] },
+            position_at(path_through(readings, options.max_gap_ms), time),
+          )
+        })
+    }
+  }
+
   if not options.is_valid() { fail :bad_options }
   fixes = read_fixes(times_ms, east_m, north_m, accuracy_m)
   boundaries = read_boundaries(boundaries_ms)
 
-  var labels = screening.screen(fixes, options.max_accuracy_m, options.max_gap_ms)
+  max_gap_ms = options.max_gap_ms
+  var labels = screening.screen(fixes, options.max_accuracy_m, max_gap_ms)
   kept = kept_indexes(labels)
-  path = path_through(kept.map(i => fixes[i]), options.max_gap_ms)
+  kept_fixes = kept.map(i => fixes[i])
+  path = path_through(kept_fixes, max_gap_ms)
+  spec screened = labels
   label_stops(path, kept, edit labels)
+  proof filter_same(
+    range_list(0, labels.size),
+    i => is_kept(screened[i]),
+    i => labels[i] is :moving | :stationary,
+  )
+  prove are_kept_readings(kept_fixes, times_ms, east_m, north_m, accuracy_m, labels)
+
   correct_positions(path, fixes, edit east_m, edit north_m)
 
-  steps = odometer.steps_along(path, options.max_gap_ms)
+  steps = odometer.steps_along(path, max_gap_ms)
   tally = odometer.tally(steps, boundaries)
-  prove every i, leg in tally.legs {
-    (if is_within_stop(times_ms, labels, boundaries[i], boundaries[i + 1]) {
-      leg.measured_m == 0 and leg.unobserved_m == 0
-    })
-      and (if is_within_gap(
-        times_ms,
-        labels,
-        options.max_gap_ms,
-        boundaries[i],
-        boundaries[i + 1],
-      ) {
-        leg.measured_m == 0
-      })
-  } by {
-    stops_overlap_only_idle_steps(times_ms, labels, kept, path, boundaries[i], boundaries[i + 1])
-    gaps_overlap_only_long_steps(
-      times_ms,
-      labels,
-      kept,
-      path,
-      options.max_gap_ms,
-      boundaries[i],
-      boundaries[i + 1],
-    )
-    odometer.idle_steps_add_nothing(leg, steps, boundaries[i], boundaries[i + 1])
-  }
-
+  prove tally.legs == odometer.tally(steps, boundaries_ms).legs
+  proof stops_and_gaps_add_nothing(
+    times_ms, labels, kept, path, steps, boundaries, tally.legs, max_gap_ms,
+  )
   Report { labels, legs: tally.legs, total: tally.total }
+}
+
+// Says that `readings` are exactly those of the log that are labeled as kept, in order.
+spec fn are_kept_readings(
+  readings: [Fix],
+  times: [Int],
+  east: [F64],
+  north: [F64],
+  accuracy: [F64],
+  labels: [Label],
+) -> Bool {
+  kept = range_list(0, labels.size).filter(i => labels[i] is :moving | :stationary)
+  readings.size == kept.size and every k, i in kept {
+    readings[k].time == times[i]
+      and identical(readings[k].position, Vector { east: east[i], north: north[i] })
+      and identical(readings[k].accuracy, accuracy[i])
+  }
 }
 
 // Says that a period is between two stationary readings, with no moving one between them.
@@ -160,10 +182,9 @@ spec fn is_within_gap(
 ) -> Bool {
   any from: Int {
     any to: Int {
-      from <= start
-        and end <= to
-        and to - from > max_gap_ms
-        and every i, label in labels { not (is_kept(label) and from < times[i] < to) }
+      from <= start and end <= to and to - from > max_gap_ms and every i, label in labels {
+        not (label is :moving | :stationary and from < times[i] < to)
+      }
     }
   }
 }
@@ -188,6 +209,13 @@ fn read_fixes(times_ms: [Int], east_m: [F64], north_m: [F64], accuracy_m: [F64])
     result.size == times_ms.size and every i, fix in result { fix.time == times_ms[i] }
   }
 
+  claim if succeeds {
+    every i, fix in result {
+      identical(fix.position, Vector { east: east_m[i], north: north_m[i] })
+        and identical(fix.accuracy, accuracy_m[i])
+    }
+  }
+
   size = times_ms.size
   if east_m.size != size or north_m.size != size or accuracy_m.size != size { fail :sizes_differ }
 
@@ -195,6 +223,10 @@ fn read_fixes(times_ms: [Int], east_m: [F64], north_m: [F64], accuracy_m: [F64])
   for i, time_ms in times_ms {
     invariant fixes.size == i and is_timeline(times_ms[..i])
     invariant every j, fix in fixes { fix.time == times_ms[j] }
+    invariant every j, fix in fixes {
+      identical(fix.position, Vector { east: east_m[j], north: north_m[j] })
+        and identical(fix.accuracy, accuracy_m[j])
+    }
 
     time = Time.of(time_ms) else fail :time_out_of_range(i)
     if i > 0 and time < times_ms[i - 1] { fail :time_goes_back(i) }
@@ -241,8 +273,18 @@ fn label_stops(path: [Waypoint], kept: [Int], edit labels: [Label]) {
 }
 
 fn correct_positions(path: [Waypoint], fixes: [Fix], edit east_m: [F64], edit north_m: [F64]) {
+  require east_m.size == fixes.size and north_m.size == fixes.size
+
+  claim path.is_empty() or every i, fix in fixes {
+    identical(Vector { east: east_m[i], north: north_m[i] }, position_at(path, fix.time))
+  }
+
   if path.is_empty() { return }
   for i, fix in fixes {
+    invariant every j in 0..i {
+      identical(Vector { east: east_m[j], north: north_m[j] }, position_at(path, fixes[j].time))
+    }
+
     position = position_at(path, fix.time)
     (east_m[i], north_m[i]) = (position.east, position.north)
   }

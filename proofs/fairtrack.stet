@@ -49,3 +49,47 @@ proof fn gaps_overlap_only_long_steps(
     }
   }
 }
+
+proof fn stops_and_gaps_add_nothing(
+  times: [Int],
+  labels: [Label],
+  kept: [Int],
+  path: [Waypoint],
+  steps: [odometer.Step],
+  boundaries: [Time],
+  legs: [Distance],
+  max_gap_ms: Int,
+) {
+  require follows_labels(times, labels, kept, path)
+    and odometer.are_steps_of(steps, path, max_gap_ms)
+  require boundaries.is_sorted() and legs.size == boundaries.size - 1
+  require every i, leg in legs {
+    odometer.is_fair(leg, steps, boundaries[i], boundaries[i + 1])
+  }
+
+  claim every i, leg in legs {
+    if is_within_stop(times, labels, boundaries[i], boundaries[i + 1]) {
+      leg.measured_m == 0 and leg.unobserved_m == 0
+    }
+  } by {
+    stops_overlap_only_idle_steps(times, labels, kept, path, boundaries[i], boundaries[i + 1])
+    odometer.idle_steps_add_nothing(leg, steps, boundaries[i], boundaries[i + 1])
+  }
+
+  claim every i, leg in legs {
+    if is_within_gap(times, labels, max_gap_ms, boundaries[i], boundaries[i + 1]) {
+      leg.measured_m == 0
+    }
+  } by {
+    gaps_overlap_only_long_steps(
+      times,
+      labels,
+      kept,
+      path,
+      max_gap_ms,
+      boundaries[i],
+      boundaries[i + 1],
+    )
+    odometer.idle_steps_add_nothing(leg, steps, boundaries[i], boundaries[i + 1])
+  }
+}

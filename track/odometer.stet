@@ -75,22 +75,28 @@ fn step_between(from: Waypoint, to: Waypoint, max_gap_ms: Int) -> Step {
   }
 }
 
+// Says that a step joins each waypoint to the next, that a stop adds nothing, and that a gap, and
+// nothing else, is unobserved in place of measured.
+pub spec fn are_steps_of(steps: [Step], path: [Waypoint], max_gap_ms: Int) -> Bool {
+  steps.size == max(path.size - 1, 0) and every i, step in steps {
+    (from, to) = (path[i], path[i + 1])
+    step.start == from.time
+      and step.end == to.time
+      and (if from.is_stationary and to.is_stationary {
+        step.measured_mm == 0 and step.unobserved_mm == 0
+      })
+      and (if to.time - from.time > max_gap_ms {
+        step.measured_mm == 0
+      } else {
+        step.unobserved_mm == 0
+      })
+  }
+}
+
 pub fn steps_along(path: [Waypoint], max_gap_ms: Int) -> List<Step> {
   proved require times_rise(path)
 
-  claim result.size == max(path.size - 1, 0) and are_in_order(result)
-  claim every i, step in result { step.start == path[i].time and step.end == path[i + 1].time }
-
-  // A stop adds nothing, and a gap is never measured.
-  claim every i, step in result {
-    if path[i].is_stationary and path[i + 1].is_stationary {
-      step.measured_mm == 0 and step.unobserved_mm == 0
-    }
-  }
-
-  claim every step in result {
-    if step.end - step.start > max_gap_ms { step.measured_mm == 0 } else { step.unobserved_mm == 0 }
-  }
+  claim are_steps_of(result, path, max_gap_ms) and are_in_order(result)
 
   List.filled_by(max(path.size - 1, 0), i => step_between(path[i], path[i + 1], max_gap_ms))
 }

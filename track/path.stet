@@ -17,10 +17,12 @@ pub spec fn lists_kept(indexes: [Int], labels: [Label]) -> Bool {
 
 pub fn kept_indexes(labels: [Label]) -> List<Int> {
   claim lists_kept(result, labels)
+  claim result == range_list(0, labels.size).filter(i => is_kept(labels[i]))
 
   var indexes = List<Int>()
   for i, label in labels {
     invariant lists_kept(indexes, labels[..i])
+    invariant indexes == range_list(0, i).filter(j => is_kept(labels[j]))
 
     if is_kept(label) { indexes.push(i) }
   }
