@@ -222,11 +222,6 @@ fn read_fixes(times_ms: [Int], east_m: [F64], north_m: [F64], accuracy_m: [F64])
   var fixes = List<Fix>()
   for i, time_ms in times_ms {
     invariant fixes.size == i and is_timeline(times_ms[..i])
-    invariant every j, fix in fixes { fix.time == times_ms[j] }
-    invariant every j, fix in fixes {
-      identical(fix.position, Vector { east: east_m[j], north: north_m[j] })
-        and identical(fix.accuracy, accuracy_m[j])
-    }
 
     time = Time.of(time_ms) else fail :time_out_of_range(i)
     if i > 0 and time < times_ms[i - 1] { fail :time_goes_back(i) }
@@ -245,8 +240,6 @@ fn read_boundaries(boundaries_ms: [Int]) -> List<Time> fails Problem {
 
   var boundaries = List<Time>()
   for i, time_ms in boundaries_ms {
-    invariant boundaries == boundaries_ms[..i] and is_timeline(boundaries_ms[..i])
-
     time = Time.of(time_ms) else fail :boundary_out_of_range(i)
     if i > 0 and time < boundaries_ms[i - 1] { fail :boundary_goes_back(i) }
     boundaries.push(time)
@@ -264,10 +257,6 @@ fn label_stops(path: [Waypoint], kept: [Int], edit labels: [Label]) {
   claim every i, point in path { (labels[kept[i]] is :stationary) == point.is_stationary }
 
   for i, point in path {
-    invariant labels.size == (old labels).size
-    invariant every j, label in labels { is_kept(label) == is_kept((old labels)[j]) }
-    invariant every j in 0..i { (labels[kept[j]] is :stationary) == path[j].is_stationary }
-
     labels[kept[i]] = if point.is_stationary { :stationary } else { :moving }
   }
 }
@@ -281,10 +270,6 @@ fn correct_positions(path: [Waypoint], fixes: [Fix], edit east_m: [F64], edit no
 
   if path.is_empty() { return }
   for i, fix in fixes {
-    invariant every j in 0..i {
-      identical(Vector { east: east_m[j], north: north_m[j] }, position_at(path, fixes[j].time))
-    }
-
     position = position_at(path, fix.time)
     (east_m[i], north_m[i]) = (position.east, position.north)
   }

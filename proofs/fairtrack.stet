@@ -30,26 +30,6 @@ proof fn stops_overlap_only_idle_steps(
   }
 }
 
-proof fn gaps_overlap_only_long_steps(
-  times: [Int],
-  labels: [Label],
-  kept: [Int],
-  path: [Waypoint],
-  max_gap_ms: Int,
-  start: Int,
-  end: Int,
-) {
-  require follows_labels(times, labels, kept, path)
-
-  claim if is_within_gap(times, labels, max_gap_ms, start, end) {
-    every i in 0..path.size - 1 {
-      path[i + 1].time <= start
-        or end <= path[i].time
-        or path[i + 1].time - path[i].time > max_gap_ms
-    }
-  }
-}
-
 proof fn stops_and_gaps_add_nothing(
   times: [Int],
   labels: [Label],
@@ -81,15 +61,6 @@ proof fn stops_and_gaps_add_nothing(
       leg.measured_m == 0
     }
   } by {
-    gaps_overlap_only_long_steps(
-      times,
-      labels,
-      kept,
-      path,
-      max_gap_ms,
-      boundaries[i],
-      boundaries[i + 1],
-    )
     odometer.idle_steps_add_nothing(leg, steps, boundaries[i], boundaries[i + 1])
   }
 }

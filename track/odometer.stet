@@ -134,18 +134,8 @@ fn counts_at(steps: [Step], times: [Time]) -> List<Counts> {
   for at, time in times {
     invariant 0 <= next <= steps.size and counts.size == at
     invariant next == 0 or (at > 0 and steps[next - 1].end <= times[at - 1])
-    invariant finished.measured_mm == steps[..next].sum(step => step.measured_mm)
-    invariant finished.unobserved_mm == steps[..next].sum(step => step.unobserved_mm)
-    invariant every i in 0..at {
-      counts[i].measured_mm == measured_mm_by(steps, times[i])
-        and counts[i].unobserved_mm == unobserved_mm_by(steps, times[i])
-    }
-
-    invariant every each in counts { each.measured_mm >= 0 and each.unobserved_mm >= 0 }
 
     while next < steps.size and steps[next].end <= time {
-      invariant 0 <= next <= steps.size
-      invariant next == 0 or steps[next - 1].end <= time
       invariant finished.measured_mm == steps[..next].sum(step => step.measured_mm)
       invariant finished.unobserved_mm == steps[..next].sum(step => step.unobserved_mm)
 

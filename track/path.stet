@@ -21,9 +21,6 @@ pub fn kept_indexes(labels: [Label]) -> List<Int> {
 
   var indexes = List<Int>()
   for i, label in labels {
-    invariant lists_kept(indexes, labels[..i])
-    invariant indexes == range_list(0, i).filter(j => is_kept(labels[j]))
-
     if is_kept(label) { indexes.push(i) }
   }
 

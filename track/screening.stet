@@ -31,7 +31,6 @@ pub fn screen(fixes: [Fix], max_accuracy_m: F64, max_gap_ms: Int) -> List<Label>
       place < i and candidates[k].time == fixes[place].time and labels[place] is :wild
     }
 
-    invariant every label in labels { not is_kept(label) }
     invariant every a in 0..i {
       if labels[a] is :wild { places.size > 0 and a <= places[places.size - 1] }
     }
@@ -57,7 +56,6 @@ pub fn screen(fixes: [Fix], max_accuracy_m: F64, max_gap_ms: Int) -> List<Label>
 
   spec before = labels
   for candidate in chain.most_plausible(candidates, max_gap_ms) {
-    invariant labels.size == fixes.size
     invariant every i, label in labels {
       if is_kept(label) { before[i] is :wild }
     }

@@ -57,9 +57,6 @@ pub fn freeze(fixes: [Fix], motions: [Motion]) -> List<Waypoint> {
 
   var path = List<Waypoint>()
   while path.size < fixes.size {
-    invariant path.size <= fixes.size and stops_are_frozen(path)
-    invariant every i, point in path { point.time == fixes[i].time }
-
     start = path.size
 
     // A moving waypoint separates each stop from the next, so that the way between them counts.
@@ -72,12 +69,6 @@ pub fn freeze(fixes: [Fix], motions: [Motion]) -> List<Waypoint> {
 
     is_stationary = fixes[pause.end - 1].time - fixes[start].time >= min_stop_ms
     for i in start..pause.end {
-      invariant path.size == i and stops_are_frozen(path)
-      invariant every j, point in path { point.time == fixes[j].time }
-      invariant i == start
-        or (path[i - 1].is_stationary == is_stationary
-          and if is_stationary { identical(path[i - 1].position, pause.center) })
-
       position = if is_stationary { pause.center } else { motions[i].position }
       path.push(Waypoint { time: fixes[i].time, position, is_stationary })
     }

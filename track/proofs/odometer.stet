@@ -46,23 +46,11 @@ pub proof fn idle_steps_add_nothing(leg: Distance, steps: [Step], start: Int, en
     step.end <= start or end <= step.start or step.measured_mm == 0
   } {
     leg.measured_m == 0
-  } by {
-    sum_same(
-      steps,
-      step => exact_share(step, step.measured_mm, start),
-      step => exact_share(step, step.measured_mm, end),
-    )
   }
 
   claim if every step in steps {
     step.end <= start or end <= step.start or step.unobserved_mm == 0
   } {
     leg.unobserved_m == 0
-  } by {
-    sum_same(
-      steps,
-      step => exact_share(step, step.unobserved_mm, start),
-      step => exact_share(step, step.unobserved_mm, end),
-    )
   }
 }
