@@ -59,6 +59,7 @@ test "any log gives a finite path, and a leg for each step obeys the rules" (ent
 
     if report.labels[from] is :stationary and report.labels[to] is :stationary {
       expect measured == 0 and unobserved == 0
+      expect east[from] == east[to] and north[from] == north[to]
     }
 
     // Anyone can check a distance from the corrected positions.

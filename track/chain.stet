@@ -14,6 +14,22 @@ const reward = 6.0
 // skipped if it's more than about four standard deviations out.
 const skip_penalty = 10.0
 
+// A wild run jumps away and then jumps back. So a chain also pays this for each fix in a skipped
+// run that doesn't have both jumps. Otherwise it could cheaply join a long wild run, by skipping
+// good fixes until there had been time to ride there.
+const one_sided_penalty = 24.0
+
+// A run at the start or the end of the log can only have one jump, so it's let off for this many
+// fixes. Beyond that it pays too, or a chain would rather drop the rest of a ride than cross a
+// shift.
+const edge_allowance = 30
+
+// A misfit over this is a jump. It's three standard deviations.
+const jump_misfit = 9.0
+
+// After a longer wait than this, a jump can hide in what the rider might have done.
+const jump_visible_ms = 3000
+
 // No courier rides faster than this, in meters per second. It's 144 km/h.
 const top_speed = 40.0
 
@@ -29,36 +45,55 @@ fn is_reachable(from: Fix, to: Fix) -> Bool {
   to.position.minus(from.position).length_squared() <= reach * reach
 }
 
-fn penalty(skipped: Int) -> F64 {
-  if skipped == 0 { 0.0 } else { skip_penalty }
+// Says whether a fix may have broken away from the chain that ends just before it.
+fn may_be_jump(chain: Chain, from: Fix, to: Fix) -> Bool {
+  to.time - from.time > jump_visible_ms
+    or not is_reachable(from, to)
+    or chain.estimate.predict(to.time).misfit(to) > jump_misfit
 }
 
-// Returns the chain that goes from `previous` straight to `next`, or none if nobody could ride it.
-fn extend(chain: Chain, fixes: [Fix], previous: Size, next: Size, max_gap_ms: Int) -> Chain? {
-  (from, to) = (fixes[previous], fixes[next])
-  if not is_reachable(from, to) { return none }
+// `jumps[i]` says whether there may be a jump from fix `i` to the next.
+fn penalty(jumps: [Bool], previous: Size, next: Size) -> F64 {
+  skipped = next - previous - 1
+  if skipped == 0 { return 0.0 }
+  if jumps[previous] and jumps[next - 1] { return skip_penalty }
+  skip_penalty + F64(skipped) * one_sided_penalty
+}
 
-  score = chain.score + reward - penalty(skipped: next - previous - 1)
-  if to.time - from.time > max_gap_ms {
-    return Chain { score, previous, estimate: first_estimate(to) }
-  }
+fn edge_penalty(skipped: Int) -> F64 {
+  if skipped == 0 { return 0.0 }
+  skip_penalty + F64(max(skipped - edge_allowance, 0)) * one_sided_penalty
+}
+
+// Returns a chain's score and estimate after one more fix, or none if nobody could have got there.
+fn extend(chain: Chain, from: Fix, to: Fix, max_gap_ms: Int) -> (F64, Estimate)? {
+  if not is_reachable(from, to) { return none }
+  if to.time - from.time > max_gap_ms { return (chain.score + reward, first_estimate(to)) }
 
   predicted = chain.estimate.predict(to.time)
-  Chain { score: score - predicted.misfit(to), previous, estimate: predicted.update(to) }
+  (chain.score + reward - predicted.misfit(to), predicted.update(to))
 }
 
 // Returns the best chain that ends at the next fix. `leaders[i]` is the best of `chains[..=i]`.
-fn next_chain(chains: [Chain], leaders: [Size], fixes: [Fix], max_gap_ms: Int) -> Chain {
+fn next_chain(
+  chains: [Chain],
+  leaders: [Size],
+  jumps: [Bool],
+  fixes: [Fix],
+  max_gap_ms: Int,
+) -> Chain {
   next = chains.size
-  estimate = first_estimate(fixes[next])
-  var best = Chain { score: reward - penalty(skipped: next), previous: none, estimate }
+  fresh_score = reward - edge_penalty(skipped: next)
+  var best = Chain { score: fresh_score, previous: none, estimate: first_estimate(fixes[next]) }
   for i in reverse max(next - lookback - 1, 0)..next {
     // On a good log this ends the search at once, since no older chain can catch up.
     if chains[leaders[i]].score + reward <= best.score { break }
 
     previous = if next - i > lookback { leaders[i] } else { i }
-    chain = extend(chains[previous], fixes, previous, next, max_gap_ms) else continue
-    if chain.score > best.score { best = chain }
+    (gross_score, estimate) =
+      extend(chains[previous], fixes[previous], fixes[next], max_gap_ms) else continue
+    score = gross_score - penalty(jumps, previous, next)
+    if score > best.score { best = Chain { score, previous, estimate } }
   }
 
   best
@@ -68,16 +103,23 @@ fn next_chain(chains: [Chain], leaders: [Size], fixes: [Fix], max_gap_ms: Int) -
 pub fn most_plausible(fixes: [Fix], max_gap_ms: Int) -> List<Size> {
   if fixes.is_empty() { return [] }
 
-  var chains = List<Chain>(), leaders = List<Size>(), leader: Size = 0
+  var chains = List<Chain>(), leaders = List<Size>(), jumps = List<Bool>(), leader: Size = 0
   for i in 0..fixes.size {
-    chains.push(next_chain(chains, leaders, fixes, max_gap_ms))
+    if i > 0 {
+      jumps.push(may_be_jump(chains[i - 1], fixes[i - 1], fixes[i]))
+    }
+
+    chains.push(next_chain(chains, leaders, jumps, fixes, max_gap_ms))
     if chains[i].score > chains[leader].score { leader = i }
     leaders.push(leader)
   }
 
-  // A chain that ends early has skipped a run of fixes too.
-  last = fixes.size - 1
-  end = if chains[leader].score - skip_penalty > chains[last].score { leader } else { last }
+  var end = fixes.size - 1, end_score = chains[end].score
+  for i, chain in chains {
+    score = chain.score - edge_penalty(skipped: fixes.size - 1 - i)
+    if score > end_score { (end, end_score) = (i, score) }
+  }
+
   var kept = List<Size>(), link: Size? = end
   while link is some(i) {
     kept.push(i)

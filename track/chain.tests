@@ -41,6 +41,17 @@ test "a run of wild fixes that agree with each other is rejected whole" {
   expect wild_indexes(shifted(ride(80), from, to, each(100.0, 400.0))) == indexes(from, to)
 }
 
+test "a long wild run isn't joined by skipping the good fixes around it" {
+  (seconds, north) = each((30, 100.0), (60, 300.0), (120, 1000.0))
+  expect wild_indexes(shifted(ride(800), 300, 300 + seconds, north)) == indexes(300, 300 + seconds)
+}
+
+test "a shift that never ends is crossed, and doesn't cost the ride on either side" {
+  at = each(90, 310)
+  wild = wild_indexes(shifted(ride(400), at, 400, 1000.0))
+  expect wild.size <= 30 and wild.all(i => (i - at).abs() <= 30)
+}
+
 test "stale fixes at the start don't lock out the real ride" {
   expect wild_indexes(shifted(ride(200), 0, 20, 3000.0)) == indexes(0, 20)
 }
