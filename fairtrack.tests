@@ -121,3 +121,31 @@ test "an hour of drift at a stop adds nothing" {
 
   expect log.east.all(east => east == log.east[0]) and log.east[0].abs() < 0.1
 }
+
+test "a phone that sticks and then catches up loses only the readings that it repeated" {
+  var log = steady_ride(300)
+  end = 120 + each(10, 29, 60, 100)
+  for i in 120..end { log.east[i] = log.east[119] }
+  report = log.measure([10_000, 290_000])
+  for i, label in report.labels {
+    expect label == if 120 <= i < end { :stuck } else { :moving }
+  }
+
+  gap_m = if end - 119 > 30 { 10 * (end - 119) } else { 0 }
+  expect report.total.measured_m == 2800 - gap_m and report.total.unobserved_m == gap_m
+}
+
+test "a phone that holds its position while it's parked is at a stop" {
+  var log = steady_ride(200)
+  for i in 0..=200 { log.east[i] = 5.0 * F64(max(i - 100, 0)) }
+  report = log.measure([0, 95_000])
+  expect report.labels[..95].all(label => label is :stationary)
+  expect report.total == Distance { measured_m: 0, unobserved_m: 0, unobserved_ms: 0 }
+}
+
+test "minutes at one far position, such as a cell tower's, add nothing" {
+  var log = steady_ride(600)
+  for i in 200..400 { (log.east[i], log.north[i]) = (2000.0, 1500.0) }
+  total = log.measure([10_000, 590_000]).total
+  expect total.measured_m == 3790 and total.unobserved_m == 2010
+}

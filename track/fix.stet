@@ -47,6 +47,8 @@ pub type Label =
   | stationary
   // It was rejected as a jump, since it doesn't fit the motion before and after it.
   | wild
+  // It was rejected, since the phone had stuck on its last position, and then caught up in a jump.
+  | stuck
   // It was rejected, since its accuracy is worse than the limit in the options.
   | vague
   // It was rejected, since an earlier reading has the same time.
@@ -55,6 +57,6 @@ pub type Label =
   | invalid
 
 pub table is_kept(label: Label) -> Bool {
-  :moving or :stationary                   => true
-  :wild or :vague or :repeated or :invalid => false
+  :moving or :stationary                             => true
+  :wild or :stuck or :vague or :repeated or :invalid => false
 }
