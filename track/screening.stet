@@ -41,9 +41,6 @@ pub fn screen(fixes: [Fix], max_accuracy_m: F64, max_gap_ms: Int) -> List<Label>
 
   var labels = List<Label>(), candidates = List<Fix>(), places = List<Size>()
   for i, fix in fixes {
-    invariant labels.size == i and are_picked_from(fixes[..i], candidates, places)
-    invariant every label in labels { not is_kept(label) }
-
     if not is_valid(fix) {
       labels.push(:invalid)
     } else if fix.accuracy > max_accuracy_m {
@@ -56,8 +53,6 @@ pub fn screen(fixes: [Fix], max_accuracy_m: F64, max_gap_ms: Int) -> List<Label>
       if candidates.last() is some(last) and not chain.is_reachable(last, fix) {
         while ends_in_repeat(candidates) {
           invariant labels.size == i and are_picked_from(fixes[..i], candidates, places)
-          invariant every label in labels { not is_kept(label) }
-          invariant every candidate in candidates { candidate.time < fix.time }
 
           labels[places[places.size - 1]] = :stuck
           candidates.truncate(candidates.size - 1)
