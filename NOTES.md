@@ -19,3 +19,24 @@
 4. My legs, in whole meters, add up to my trip's total, and rounding costs no leg a meter or more.
 5. My distance is close to what I really rode, even among tall buildings.
 6. A call that's refused leaves my log as it was.
+
+## Other rules
+- A reading is `invalid` if a coordinate is NaN or beyond 100,000 km, or its accuracy isn't above 0.
+  That rejects the reading, and doesn't refuse the log.
+- Of several usable readings with the same time, the first is considered and the rest are `repeated`.
+- Readings are `stuck` if they repeat the last position exactly and the next one is out of reach. A
+  parked phone that holds its position and then jumps looks the same, so that wait is unobserved.
+- One kept reading is always within reach of the next, which means 144 km/h plus three times their
+  accuracies. That holds across a gap too.
+- Rejected readings don't shorten a gap. A wait of exactly the limit isn't a gap.
+- An accuracy better than 2 m is weighed as 2 m.
+- A stop lasts at least 4 seconds, begins and ends below 1 m/s, never exceeds 3 m/s, and stays within
+  three times the accuracy (at least 10 m) of its center. It can span a gap.
+- A crawl below 1 m/s becomes a row of stops, and the hops between them are measured.
+- A rejected reading is moved to where the path is at its time, or to the path's nearer end. If no
+  reading is kept, no position changes.
+- A boundary between two readings divides that step, or that gap, in proportion to time. Boundaries
+  may be equal, or outside the log. Readings outside the trip help the smoothing but add no distance.
+- The running total is rounded, and not each leg, so the same stretch may be a meter longer or
+  shorter in another trip.
+- A time more than about 8,000 years from zero is refused, which catches Unix times in microseconds.

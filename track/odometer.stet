@@ -9,7 +9,7 @@ import ./fix { Time, Waypoint }
 pub data Distance {
   // The meters that were ridden while the phone was giving good readings.
   measured_m: Int,
-  // The meters in a straight line across each long gap. The real route was at least this long.
+  // The meters in a straight line across each long gap. A winding road is longer than that.
   unobserved_m: Int,
   // The time that was spent in long gaps, or before the first kept reading or after the last.
   unobserved_ms: Int,
