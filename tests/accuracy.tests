@@ -1,9 +1,8 @@
 // Sets the library's answers beside the truth of simulated rides, which are about 6 km long.
 
 import random
-import /fairtrack { Report }
 import /track/fix { is_kept }
-import ./rides { Phone, Recording, Ride, city_ride }
+import ./rides { Phone, Recording, Ride, city_ride, measure }
 
 const jumpy = Phone { jump_chance: 0.01 }
 
@@ -11,10 +10,6 @@ fn simulate_ride(phone: Phone, seed: Int) -> (Ride, Recording) {
   var rng = random.new(seed)
   ride = city_ride(edit rng, blocks: 20)
   (ride, phone.record(ride, edit rng))
-}
-
-fn measure(edit log: Recording, boundaries: [Int]) -> Report {
-  fairtrack.measure(log.times, edit log.east, edit log.north, log.accuracy, boundaries)
 }
 
 fn percent_error(meters: Int, truth: F64) -> F64 { 100.0 * (F64(meters) / truth - 1.0) }

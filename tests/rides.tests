@@ -2,6 +2,7 @@
 
 import math { pi }
 import random { Rng }
+import /fairtrack { Report }
 import /track/fix { Vector, zero }
 
 const ticks_per_second = 10
@@ -69,6 +70,14 @@ pub data Recording {
   is_jump: List<Bool> = [],
 }
 
+pub fn Recording.add(edit self, time: Int, position: Vector, accuracy: F64, is_jump: Bool = false) {
+  @times.push(time)
+  @east.push(position.east)
+  @north.push(position.north)
+  @accuracy.push(accuracy)
+  @is_jump.push(is_jump)
+}
+
 // Returns the readings whose indexes pass the test.
 pub fn Recording.only(self, passes: fn(Int) -> Bool) -> Recording {
   indexes = List.filled_by(@times.size, i => i).filter(passes)
@@ -104,13 +113,23 @@ pub fn Phone.record(self, ride: Ride, edit rng: Rng) -> Recording {
 
     error =
       drift.plus(noise(edit rng, deviation / 2.0)).plus(if time < jump_end { jump } else { zero })
-    position = ride.positions[at].plus(error)
-    log.times.push(time)
-    log.east.push(position.east)
-    log.north.push(position.north)
-    log.accuracy.push(@reported_accuracy)
-    log.is_jump.push(time < jump_end)
+    log.add(time, ride.positions[at].plus(error), @reported_accuracy, is_jump: time < jump_end)
   }
 
   log
+}
+
+// A log with a reading at each second up to `end`, which is given as east, north and accuracy.
+pub fn each_second(end: Int, reading_at: fn(Int) -> (F64, F64, F64)) -> Recording {
+  var log = Recording {}
+  for second in 0..=end {
+    (east, north, accuracy) = reading_at(second)
+    log.add(second * 1000, Vector { east, north }, accuracy)
+  }
+
+  log
+}
+
+pub fn measure(edit log: Recording, boundaries: [Int]) -> Report {
+  fairtrack.measure(log.times, edit log.east, edit log.north, log.accuracy, boundaries)
 }
