@@ -35,6 +35,12 @@ fn Rider.wait(edit self, seconds: Int) {
   for _ in 0..seconds * ticks_per_second { @advance(0.0, 0.0) }
 }
 
+pub fn standing_still(seconds: Int) -> Ride {
+  var rider = Rider { ride: Ride { positions: [zero], meters: [0.0] } }
+  rider.wait(seconds)
+  rider.ride
+}
+
 // A ride through city blocks, with bends, corners, red lights and jams.
 pub fn city_ride(edit rng: Rng, blocks: Int) -> Ride {
   var rider = Rider { ride: Ride { positions: [zero], meters: [0.0] } }
