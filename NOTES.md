@@ -1,15 +1,7 @@
 # Notes
 
 ## Open questions
-- **How long is a "long" gap?** SPEC.md doesn't say. It's taken to be more than 30 seconds without
-  a kept reading, and the caller can change that.
-- **What distance does a gap get?** The straight line across it, as unobserved. That's the least
-  that the courier can have ridden, so it understates a winding road.
-- **Where does a leg end?** The spec passes only the readings, so the caller also gives the times
-  at which the legs begin and end.
-- **What does the reported accuracy mean?** It's taken as Android's, a radius in meters that holds
-  the true position about two times in three.
-- **Do the settings suit real phones?** No real logs were given, so they were chosen on simulated
+- **Do the settings suit real phones?** There are no real logs, so they were chosen on simulated
   rides. Check them on a few routes of known length before a figure is used in a dispute.
 
 ## Rules that must always hold
@@ -19,8 +11,11 @@
 4. My legs, in whole meters, add up to my trip's total, and rounding costs no leg a meter or more.
 5. My distance is close to what I really rode, even among tall buildings.
 6. A call that's refused leaves my log as it was.
+7. A long wait in one place adds nothing to my distance, even where the signal is poor.
 
 ## Other rules
+- The reported accuracy is read as Android's, a radius in meters that holds the true position about
+  two times in three.
 - A reading is `invalid` if a coordinate is NaN or beyond 100,000 km, or its accuracy isn't above 0.
   That rejects the reading, and doesn't refuse the log.
 - Of several usable readings with the same time, the first is considered and the rest are `repeated`.
@@ -30,8 +25,12 @@
   accuracies. That holds across a gap too.
 - Rejected readings don't shorten a gap. A wait of exactly the limit isn't a gap.
 - An accuracy better than 2 m is weighed as 2 m.
-- A stop lasts at least 4 seconds, begins and ends below 1 m/s, never exceeds 3 m/s, and stays within
-  three times the accuracy (at least 10 m) of its center. It can span a gap.
+- A stop that isn't a long wait lasts at least 4 seconds, begins and ends below 1 m/s, never exceeds
+  3 m/s, and stays within three times the accuracy (at least 10 m) of its center.
+- A reading is within a long wait's reach if either its logged or its smoothed position is. The center
+  is the mean so far, in which good readings weigh a little more. Two waits that overlap are joined
+  if their centers are within twice the average accuracy.
+- Any stop can span a gap, whose time counts toward its length but is still unobserved.
 - A crawl below 1 m/s becomes a row of stops, and the hops between them are measured.
 - A rejected reading is moved to where the path is at its time, or to the path's nearer end. If no
   reading is kept, no position changes.

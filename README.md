@@ -63,6 +63,22 @@ int main(void) {
 | `unobserved_ms` | The time in gaps, and before the first kept reading or after the last |
 | `labels` | `moving` or `stationary` for a kept reading, or else `wild`, `stuck`, `vague`, `repeated` or `invalid` |
 
+## Long waits
+
+A wait of three minutes or more is one stop if its readings stay **within three times their accuracy
+of its center**, however quickly they wander. That reach is at least 10 m, and a good reading among
+poor ones gets twice the wait's average accuracy. To be sure of three minutes, 170 seconds are enough.
+
+Real movement within that reach is hidden. At 30 m accuracy the reach is 90 m, and that means:
+
+- An errand of up to 90 m and back from a wait adds nothing, and nor does riding in so tight a circle.
+- The last 90 m to a wait and the first 90 m from it count as straight lines, in one step each. If
+  the log begins or ends within them, they don't count.
+- A crawl below about 1 m/s (1.8 m/s at 50 m accuracy) becomes a row of stops, with straight hops
+  between them.
+- Two waits whose reaches overlap may be joined, or parted at the wrong moment. So may a wait and
+  such a crawl.
+
 ## What's proved
 
 These hold for every call that returns.
@@ -92,7 +108,7 @@ distance, over 100 city rides of about 6 km each:
 | 1 s | 6 m | no | -1% to +2% |
 | 1 s | 6 m | yes | -1% to +2% |
 | 1 s | 15 m | yes | 0% to +6% |
-| 1 s | 30 m | no | 0% to +13% |
+| 1 s | 30 m | no | 0% to +12% |
 | 1 s | 12 m, reported as 6 m | no | 0% to +5% |
 | 5 s | 6 m | yes | -3% to +3% |
 | 15 s | 6 m | no | -5% to 0% |

@@ -33,7 +33,7 @@ test error_range {
   Phone {}                             => (-1, 2)
   jumpy                                => (-1, 2)
   Phone { ..jumpy, true_accuracy: 15.0, reported_accuracy: 15.0 } => (0, 6)
-  Phone { true_accuracy: 30.0, reported_accuracy: 30.0 } => (0, 13)
+  Phone { true_accuracy: 30.0, reported_accuracy: 30.0 } => (0, 12)
   Phone { true_accuracy: 12.0, reported_accuracy: 6.0 } => (0, 5)
   Phone { ..jumpy, interval_ms: 5000 } => (-3, 3)
   Phone { interval_ms: 15_000 }        => (-5, 0)

@@ -28,6 +28,10 @@ pub fn Vector.distance_to(self, other: Vector) -> F64 { other.minus(self).length
 // One reading from the phone. Its accuracy is a radius in meters.
 pub data Fix { time: Time, position: Vector, accuracy: F64 }
 
+// How far drift can take a position from the center of its stop, in meters. This limit keeps a slow
+// crawl through traffic from vanishing into one stop.
+pub fn drift_radius(fix: Fix) -> F64 { max(3.0 * fix.accuracy, 10.0) }
+
 pub spec fn are_in_time_order(fixes: [Fix]) -> Bool {
   every i in 0..fixes.size {
     every j in i + 1..fixes.size { fixes[i].time <= fixes[j].time }

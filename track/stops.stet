@@ -1,7 +1,8 @@
 // Freezes each stop at one point, since a parked phone's position drifts for as long as it waits.
 
-import ./fix { Fix, Vector, Waypoint }
+import ./fix { Fix, Vector, Waypoint, drift_radius }
 import ./kalman { Motion }
+import ./waits
 
 // A stop begins and ends below this speed, in meters per second. A walk is about 1.4.
 const still_speed = 1.0
@@ -14,10 +15,6 @@ const min_stop_ms = 4000
 
 // The fixes up to but not including `end`, during which the rider stayed around `center`.
 data Pause { end: Size, center: Vector }
-
-// How far drift can take a position from the center of its stop, in meters. This limit keeps a slow
-// crawl through traffic from vanishing into one stop.
-fn drift_radius(fix: Fix) -> F64 { max(3.0 * fix.accuracy, 10.0) }
 
 // Returns the longest pause that begins at `start`. If the rider is moving, it has just that fix.
 fn pause_from(start: Size, fixes: [Fix], motions: [Motion]) -> Pause {
@@ -55,7 +52,8 @@ pub fn freeze(fixes: [Fix], motions: [Motion]) -> List<Waypoint> {
   claim result.size == fixes.size and every i, point in result { point.time == fixes[i].time }
   claim stops_are_frozen(result)
 
-  var path = List<Waypoint>()
+  long_waits = waits.find(fixes, motions)
+  var path = List<Waypoint>(), next_wait = 0
   while path.size < fixes.size {
     start = path.size
 
@@ -63,8 +61,13 @@ pub fn freeze(fixes: [Fix], motions: [Motion]) -> List<Waypoint> {
     follows_stop = start > 0 and path[start - 1].is_stationary
     pause = if follows_stop {
       Pause { end: start + 1, center: motions[start].position }
+    } else if long_waits.get(next_wait) is some(wait) and wait.start <= start {
+      next_wait += 1
+      Pause { end: wait.end, center: wait.center() }
     } else {
-      pause_from(start, fixes, motions)
+      // A shorter stop has to end in time to leave that waypoint before the next long wait.
+      end = max((long_waits.get(next_wait)?.start else fixes.size + 1) - 1, start + 1)
+      pause_from(start, fixes[..end], motions[..end])
     }
 
     is_stationary = fixes[pause.end - 1].time - fixes[start].time >= min_stop_ms

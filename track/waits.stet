@@ -1,0 +1,132 @@
+// Finds the long waits. With a poor signal, drift can look as fast as a ride, so these are told by
+// where the rider stays, and not by speed.
+
+import ./fix { Fix, Vector, drift_radius, zero }
+import ./kalman { Motion }
+
+// Waits are looked for this often, and have to last this long. Together they make three minutes, so
+// no wait of that length is missed.
+const stride_ms = 10_000
+const min_wait_ms = 170_000
+
+// The fixes from `start` up to but not including `end`.
+pub type Wait {
+  pub readonly start: Size,
+  pub readonly end: Size,
+  accuracy_sum: F64 = 0.0,
+  // These are the totals for a weighted mean of the smoothed positions.
+  weight: F64 = 0.0,
+  weighted_sum: Vector = zero,
+}
+
+pub fn Wait.center(self) -> Vector { @weighted_sum.times(1.0 / @weight) }
+
+fn Wait.extend_to(edit self, end: Size, fixes: [Fix], motions: [Motion]) {
+  for i in @end..end {
+    // A good fix weighs only a little more, or a few on the way there would drag the center off.
+    weight = 1.0 / drift_radius(fixes[i]).sqrt()
+    @accuracy_sum += fixes[i].accuracy
+    @weight += weight
+    @weighted_sum = @weighted_sum.plus(motions[i].position.times(weight))
+  }
+
+  @end = end
+}
+
+fn wait_of(start: Size, end: Size, fixes: [Fix], motions: [Motion]) -> Wait {
+  var wait = Wait { start, end: start }
+  wait.extend_to(end, fixes, motions)
+  wait
+}
+
+fn Wait.is_long(self, fixes: [Fix]) -> Bool {
+  @start < @end and fixes[@end - 1].time - fixes[@start].time >= min_wait_ms
+}
+
+// How far the center may be from where the rider really was.
+fn Wait.doubt(self) -> F64 { 2.0 * @accuracy_sum / F64(@end - @start) }
+
+fn Wait.holds(self, fix: Fix, motion: Motion) -> Bool {
+  // A good fix among poor ones gets more than its own radius, since they can put the center out.
+  reach = max(drift_radius(fix), @doubt())
+
+  // Smoothing brings a stray fix back in, but can also draw the last one out after the rider.
+  motion.position.distance_to(@center()) <= reach or fix.position.distance_to(@center()) <= reach
+}
+
+// If the fixes in a window stay around one place, returns the whole wait there.
+fn wait_around(from: Size, to: Size, fixes: [Fix], motions: [Motion]) -> Wait? {
+  var wait = wait_of(from, to, fixes, motions)
+  for i in from..to {
+    if not wait.holds(fixes[i], motions[i]) { return none }
+  }
+
+  while wait.end < fixes.size and wait.holds(fixes[wait.end], motions[wait.end]) {
+    wait.extend_to(wait.end + 1, fixes, motions)
+  }
+
+  // The window may have begun on the way there, or else after the wait did.
+  var start = to
+  while start > 0 and wait.holds(fixes[start - 1], motions[start - 1]) { start -= 1 }
+  whole = wait_of(start, wait.end, fixes, motions)
+  if whole.is_long(fixes) { whole } else { none }
+}
+
+// Returns where a wait should give way to one that overlaps it, so that the fixes which both hold
+// are as near as they can be to their centers.
+fn handover(earlier: Wait, later: Wait, fixes: [Fix], motions: [Motion]) -> Size {
+  later_center = wait_of(earlier.end, later.end, fixes, motions).center()
+  var best = earlier.end, best_gain = 0.0, gain = 0.0
+  for i in reverse max(earlier.start, later.start)..earlier.end {
+    position = motions[i].position
+    gain += position.distance_to(earlier.center()) - position.distance_to(later_center)
+    if gain > best_gain { (best, best_gain) = (i, gain) }
+  }
+
+  best
+}
+
+// Adds a wait that ends after all the others, and settles any overlap with them.
+fn add_wait(edit waits: List<Wait>, wait: Wait, fixes: [Fix], motions: [Motion]) {
+  while waits.last() is some(earlier) and wait.start < earlier.end {
+    later = wait_of(handover(earlier, wait, fixes, motions), wait.end, fixes, motions)
+    if not later.is_long(fixes) { return }  // It's only the way on from the earlier one.
+
+    // Two centers that drift could explain are one place.
+    if later.center().distance_to(earlier.center()) <= max(earlier.doubt(), later.doubt()) {
+      waits[waits.size - 1].extend_to(wait.end, fixes, motions)
+      return
+    }
+
+    shortened = wait_of(earlier.start, later.start, fixes, motions)
+    if shortened.is_long(fixes) {
+      waits[waits.size - 1] = shortened
+      waits.push(later)
+      return
+    }
+
+    _ = waits.pop()  // It was only the way to this one.
+  }
+
+  waits.push(wait)
+}
+
+// Returns the long waits in order. None of them overlaps another.
+pub fn find(fixes: [Fix], motions: [Motion]) -> List<Wait> {
+  require motions.size == fixes.size
+
+  var waits = List<Wait>(), first: Size = 0, last: Size = 0
+  loop {
+    while last < fixes.size and fixes[last].time - fixes[first].time < min_wait_ms { last += 1 }
+    if last == fixes.size { return waits }
+
+    is_covered = last < (waits.last()?.end else 0)
+    if not is_covered and wait_around(first, last + 1, fixes, motions) is some(wait) {
+      add_wait(edit waits, wait, fixes, motions)
+    }
+
+    time = fixes[first].time
+    first += 1
+    while first < last and fixes[first + 1].time - time <= stride_ms { first += 1 }
+  }
+}
