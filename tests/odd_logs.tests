@@ -45,6 +45,15 @@ test "any log gives a finite path, and a leg for each step obeys the rules" (ent
   expect report.legs.sum(leg => leg.measured_m) == report.total.measured_m
   expect report.legs.sum(leg => leg.unobserved_m) == report.total.unobserved_m
 
+  // A repeat isn't a jump.
+  for i in 1..times.size {
+    if entries[i].place is :same
+        and entries[i - 1].place is :same
+        and report.labels[i - 1] is not :repeated {
+      expect report.labels[i] is not :wild
+    }
+  }
+
   kept = List.filled_by(times.size, i => i).filter(i => is_kept(report.labels[i]))
   if not kept.is_empty() { expect (east + north).all(meters => meters.is_finite()) }
   for next in 1..kept.size {

@@ -1,7 +1,9 @@
 // An app that repeats a position until the next one comes doesn't turn a ride into lost signal.
 
+import random
+import /track/fix { Vector }
 import /track/odometer { Distance }
-import ./rides { each_second, measure }
+import ./rides { Phone, Recording, city_ride, each_second, measure, standing_still }
 
 test "a steady ride is measured, though each position is repeated until the next" {
   (speed, interval) = each((10, 5), (15, 3))
@@ -19,4 +21,113 @@ test "a phone that sticks for longer than the limit and then catches up is a gap
   )
   expect measure(edit log, [0, 300_000]).total
     == Distance { measured_m: 1990, unobserved_m: 1010, unobserved_ms: 101_000 }
+}
+
+// Expects a log to come out much the same when each of its positions is repeated until the next.
+fn expect_repeats_are_harmless(original: Recording, end_ms: Int, percent: Int) {
+  var plain = copy original, repeating = original.with_repeats(end_ms)
+  trip = [0, repeating.times[repeating.times.size - 1]]
+  (without, report) = (measure(edit plain, trip), measure(edit repeating, trip))
+  difference = report.total.measured_m - without.total.measured_m
+  expect difference.abs() * 100 <= without.total.measured_m * percent
+  expect report.total.unobserved_m == 0 and report.total.unobserved_ms == 0
+  expect report.labels.count(label => label is :wild)
+    == without.labels.count(label => label is :wild)
+}
+
+// With a poor signal, anything slower can stay within the reach of a long wait.
+type Speed = Int where 3 <= it <= 40
+type Accuracy = Int where 1 <= it <= 50
+type Seconds = Int where 1 <= it <= 30
+
+// New positions come after each of the intervals in turn, so they needn't be regular.
+test "a steady ride measures the same with repeats" (
+  speed: Speed,
+  accuracy: Accuracy,
+  intervals: [Seconds; 4],
+) {
+  var log = Recording {}, second = 0
+  while second < 900 {
+    log.add(second * 1000, Vector { east: F64(speed * second), north: 0.0 }, F64(accuracy))
+    second += intervals[log.times.size % 4]
+  }
+
+  expect_repeats_are_harmless(log, end_ms: (second - 1) * 1000, percent: 1)
+}
+
+test "a city ride measures about the same with repeats" {
+  var rng = random.new(each(0..40))
+  ride = city_ride(edit rng, blocks: 20)
+  phone = Phone {
+    interval_ms: each(2000, 5000, 15_000),
+    true_accuracy: 4.0,
+    reported_accuracy: 4.0,
+  }
+
+  expect_repeats_are_harmless(phone.record(ride, edit rng), ride.duration_ms(), percent: 2)
+}
+
+type RidingSpeed = Int where 3 <= it <= 15
+type Interval = Int where 1 <= it <= 5
+type Delay = Int where 35 <= it <= 400
+
+test "among repeats, a long hold is a gap if the rider went on, and a stop if not" (
+  speed: RidingSpeed,
+  interval: Interval,
+  delay: Delay,
+) {
+  (start, end) = (120, 120 + delay.round_up(interval))
+  updated_at = each_second(end + 120, second => (F64(second - second % interval), 0.0, 5.0))
+  hold = [start * 1000, end * 1000]
+
+  var stuck = copy updated_at, parked = copy updated_at
+  for second, time in updated_at.east {
+    stuck.east[second] = F64(speed) * if start <= second < end { F64(start) } else { time }
+    parked.east[second] = F64(speed) * (time - (time - F64(start)).clamp(0.0, F64(end - start)))
+  }
+
+  gap = measure(edit stuck, hold).total
+  expect gap.measured_m == 0 and gap.unobserved_ms == (end - start) * 1000
+  expect (gap.unobserved_m - speed * (end - start)).abs() <= 1
+
+  report = measure(edit parked, [0, (start + 10) * 1000, (end - 10) * 1000, (end + 120) * 1000])
+  expect report.labels[start + 10..end - 10].all(label => label is :stationary)
+  expect report.legs[1].measured_m == 0 and report.total.unobserved_ms == 0
+  expect (report.total.measured_m - 240 * speed).abs() <= 10
+}
+
+test "a phone that holds its position at a red light is at a stop, even at the end of the log" {
+  interval = each(1, 5)
+  var log = each_second(each(120, 200), second => {
+    time = second - second % interval
+    (10.0 * F64(time - (time - 100).clamp(0, 20)), 0.0, 5.0)
+  })
+
+  report = measure(edit log, [105_000, 115_000])
+  expect report.labels[105..=115].all(label => label is :stationary)
+  expect report.total == Distance { measured_m: 0, unobserved_m: 0, unobserved_ms: 0 }
+}
+
+test "a long wait with a poor signal adds nothing, however seldom new positions come" {
+  var rng = random.new(each(0..10))
+  phone = Phone {
+    interval_ms: each(5000, 20_000, 60_000),
+    true_accuracy: 30.0,
+    reported_accuracy: 30.0,
+  }
+
+  var log = phone.record(standing_still(seconds: 1800), edit rng).with_repeats(1_800_000)
+  total = measure(edit log, [0, 1_800_000]).total
+  expect total.measured_m == 0 and total.unobserved_m == 0
+}
+
+test "a phone that sticks, twitches and then catches up adds no distance" {
+  var log = each_second(200, second => match second {
+    100..=119 => (1000.0, 0.0, 5.0)
+    120 => (1002.0, 0.0, 5.0)
+    else => (10.0 * F64(second), 0.0, 5.0)
+  })
+
+  total = measure(edit log, [0, 200_000]).total
+  expect (total.measured_m - 2000).abs() <= 20 and total.unobserved_ms == 0
 }

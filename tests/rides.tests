@@ -96,6 +96,19 @@ pub fn Recording.only(self, passes: fn(Int) -> Bool) -> Recording {
   }
 }
 
+// Returns the log of an app that writes each second, and repeats a position until the next comes.
+pub fn Recording.with_repeats(self, end_ms: Int) -> Recording {
+  var log = Recording {}
+  for i, time in @times {
+    position = Vector { east: @east[i], north: @north[i] }
+    for written in time..(@times.get(i + 1) else end_ms + 1) by 1000 {
+      log.add(written, position, @accuracy[i], @is_jump[i])
+    }
+  }
+
+  log
+}
+
 fn noise(edit rng: Rng, deviation: F64) -> Vector {
   Vector { east: rng.normal(), north: rng.normal() }.times(deviation)
 }
