@@ -12,6 +12,7 @@
 5. My distance is close to what I really rode, even among tall buildings.
 6. A call that's refused leaves my log as it was.
 7. A long wait in one place adds nothing to my distance, even where the signal is poor.
+8. My app repeating a position until the next one comes doesn't turn my ride into lost signal.
 
 ## Other rules
 - The reported accuracy is read as Android's, a radius in meters that holds the true position about
@@ -19,8 +20,15 @@
 - A reading is `invalid` if a coordinate is NaN or beyond 100,000 km, or its accuracy isn't above 0.
   That rejects the reading, and doesn't refuse the log.
 - Of several usable readings with the same time, the first is considered and the rest are `repeated`.
-- Readings are `stuck` if they repeat the last position exactly and the next one is out of reach. A
-  parked phone that holds its position and then jumps looks the same, so that wait is unobserved.
+- A phone that repeats a position was parked if the next one is only drift. That's within three times
+  the accuracy (at least 10 m), and either at under 1 m/s or after more than the gap limit.
+- It was also parked if the rider could have left within the phone's usual interval, and averaged
+  under 1 m/s, or under half of the speed that follows, since the position was new. The repeats in
+  that last interval are `stuck`.
+- With no position after them within the gap limit, repeats are a stop if they last longer than that
+  limit or twice the interval before, or if the position came by drift.
+- A parked phone that holds its position and then jumps looks stuck, so that wait can be unobserved.
+- The repeats of a wild position are `stuck`.
 - One kept reading is always within reach of the next, which means 144 km/h plus three times their
   accuracies. That holds across a gap too.
 - Rejected readings don't shorten a gap. A wait of exactly the limit isn't a gap.

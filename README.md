@@ -52,7 +52,7 @@ int main(void) {
 - Positions are meters on any flat grid, such as one UTM zone. Times are milliseconds, in order.
 - **The positions are overwritten,** so pass a copy of a log that's needed as evidence.
 - The arrays that are corrected mustn't overlap any other. That aborts the process, as does running
-  out of memory. A call needs about 200 bytes for each reading, and keeps no state.
+  out of memory. A call needs about 250 bytes for each reading, and keeps no state.
 - The options are the longest wait that's still measured (30 s) and the worst accuracy that's kept
   (50 m). The header documents each type, and NOTES.md has the finer rules.
 
@@ -78,6 +78,16 @@ Real movement within that reach is hidden. At 30 m accuracy the reach is 90 m, a
   between them.
 - Two waits whose reaches overlap may be joined, or parted at the wrong moment. So may a wait and
   such a crawl.
+
+## Repeated positions
+
+Some apps write a line each second, and repeat a position exactly until the next one comes. Those
+repeats are labeled **`stuck`**, never `wild`, and the ride is measured from the new positions. It's
+only a gap if none comes within the limit. (The label `repeated` is for a repeated *time*.)
+
+Repeats are kept, as `stationary` or `moving`, where the next position shows that the phone was
+parked. So is one on the log's last line. If new positions are 10 seconds or more apart,
+a parked phone that holds its position can look stuck, and then its stop is reported as a gap.
 
 ## What's proved
 

@@ -40,8 +40,8 @@ const lookback = 300
 // The best chain that ends at some fix.
 data Chain { score: F64, previous: Size?, estimate: Estimate }
 
-pub fn is_reachable(from: Fix, to: Fix) -> Bool {
-  reach = top_speed * seconds_between(from.time, to.time) + 3.0 * (from.accuracy + to.accuracy)
+pub fn is_reachable(from: Fix, to: Fix, speed: F64 = top_speed) -> Bool {
+  reach = speed * seconds_between(from.time, to.time) + 3.0 * (from.accuracy + to.accuracy)
   to.position.minus(from.position).length_squared() <= reach * reach
 }
 

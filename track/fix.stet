@@ -28,6 +28,9 @@ pub fn Vector.distance_to(self, other: Vector) -> F64 { other.minus(self).length
 // One reading from the phone. Its accuracy is a radius in meters.
 pub data Fix { time: Time, position: Vector, accuracy: F64 }
 
+// A short stop begins and ends below this speed, in meters per second. A walk is about 1.4.
+pub const still_speed = 1.0
+
 // How far drift can take a position from the center of its stop, in meters. This limit keeps a slow
 // crawl through traffic from vanishing into one stop.
 pub fn drift_radius(fix: Fix) -> F64 { max(3.0 * fix.accuracy, 10.0) }
@@ -51,7 +54,7 @@ pub type Label =
   | stationary
   // It was rejected as a jump, since it doesn't fit the motion before and after it.
   | wild
-  // It was rejected, since the phone had stuck on its last position, and then caught up in a jump.
+  // It was rejected, since it only repeats the last position, while the phone waited for a new one.
   | stuck
   // It was rejected, since its accuracy is worse than the limit in the options.
   | vague

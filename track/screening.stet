@@ -2,6 +2,7 @@
 
 import ./chain
 import ./fix { Fix, Label, are_in_time_order, is_kept }
+import ./repeats
 
 // This is over twice the way around the Earth, which leaves room for any projection's offsets.
 const max_coordinate_m = 1e8
@@ -11,10 +12,6 @@ fn is_valid(fix: Fix) -> Bool {
   fix.position.east.abs() <= max_coordinate_m
     and fix.position.north.abs() <= max_coordinate_m
     and fix.accuracy > 0.0
-}
-
-fn ends_in_repeat(fixes: [Fix]) -> Bool {
-  fixes.size >= 2 and fixes[fixes.size - 1].position == fixes[fixes.size - 2].position
 }
 
 // Says that each candidate has the time of the fix at its place, and that those times rise.
@@ -41,6 +38,8 @@ pub fn screen(fixes: [Fix], max_accuracy_m: F64, max_gap_ms: Int) -> List<Label>
 
   var labels = List<Label>(), candidates = List<Fix>(), places = List<Size>()
   for i, fix in fixes {
+    invariant labels.size == i and are_picked_from(fixes[..i], candidates, places)
+
     if not is_valid(fix) {
       labels.push(:invalid)
     } else if fix.accuracy > max_accuracy_m {
@@ -48,30 +47,45 @@ pub fn screen(fixes: [Fix], max_accuracy_m: F64, max_gap_ms: Int) -> List<Label>
     } else if candidates.last()?.time == fix.time {
       labels.push(:repeated)
     } else {
-      // Some phones repeat their last position while they have no signal, which would hide the gap.
-      // Others do so while they're parked, but then the next position is close by.
-      if candidates.last() is some(last) and not chain.is_reachable(last, fix) {
-        while ends_in_repeat(candidates) {
-          invariant labels.size == i and are_picked_from(fixes[..i], candidates, places)
-
-          labels[places[places.size - 1]] = :stuck
-          candidates.truncate(candidates.size - 1)
-          places.truncate(places.size - 1)
-        }
-      }
-
-      labels.push(:wild)  // It's wild unless it turns out to be in the chain.
+      labels.push(:wild)  // It's wild unless it turns out to be a repeat, or in the chain.
       candidates.push(fix)
       places.push(i)
     }
   }
 
-  for candidate in chain.most_plausible(candidates, max_gap_ms) {
-    invariant every i, label in labels {
-      if is_kept(label) { places.has(i) }
+  for k, label in judge(candidates, max_gap_ms) {
+    invariant every i, earlier in labels {
+      if is_kept(earlier) { places.has(i) }
     }
 
-    labels[places[candidate]] = :moving
+    labels[places[k]] = label
+  }
+
+  labels
+}
+
+// Labels each usable fix as moving, wild or stuck.
+fn judge(fixes: [Fix], max_gap_ms: Int) -> List<Label> {
+  roles = repeats.roles(fixes, max_gap_ms)
+  var labels = roles.map(role => if role is :new_position { Label.wild } else { :stuck })
+
+  var weighed = List<Size>()
+  for i, role in roles {
+    if role is :new_position | :long_stay { weighed.push(i) }
+  }
+
+  for k in chain.most_plausible(weighed.map(i => fixes[i]), max_gap_ms) {
+    labels[weighed[k]] = :moving
+  }
+
+  // An echo may have been judged by a wild position, so the next kept one has to be in reach too.
+  var next_kept: Fix? = none
+  for i, fix in reverse fixes {
+    if roles[i] is :echo(first) and labels[first] is :moving {
+      if chain.is_reachable(fix, next_kept else fix) { labels[i] = :moving }
+    }
+
+    if labels[i] is :moving { next_kept = fix }
   }
 
   labels

@@ -1,13 +1,10 @@
 // Freezes each stop at one point, since a parked phone's position drifts for as long as it waits.
 
-import ./fix { Fix, Vector, Waypoint, drift_radius }
+import ./fix { Fix, Vector, Waypoint, drift_radius, still_speed }
 import ./kalman { Motion }
 import ./waits
 
-// A stop begins and ends below this speed, in meters per second. A walk is about 1.4.
-const still_speed = 1.0
-
-// Drift can look faster than that for a moment, but not as fast as this.
+// Drift can look faster than `still_speed` for a moment, but not as fast as this.
 const max_drift_speed = 3.0
 
 // A stop lasts at least this long, so that slowing for a turn isn't one.

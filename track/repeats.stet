@@ -1,0 +1,90 @@
+// Decides which repeats of a position to believe. A parked phone holds its position, but so does
+// one that has lost its signal, or whose app writes more often than new positions come.
+
+import ./chain
+import ./fix { Fix, drift_radius, seconds_between, still_speed }
+
+// What a fix is evidence of. Only the first two are weighed when the wild fixes are chosen, or a
+// repeat that was wrongly believed could push out the real positions around it.
+pub type Role =
+  | new_position
+  // It's a repeat from a phone that was parked for longer than the gap limit.
+  | long_stay
+  // It's a repeat that can be kept if the fix at this index is, which first gave its position.
+  | echo(Size)
+  // It's a repeat from after the rider may have moved on.
+  | stale
+
+// The fixes that share one position, and the first fix of each position around it.
+data Hold { before: Fix?, first: Fix, last: Fix, next: Fix?, after_next: Fix? }
+
+fn speed_between(from: Fix, to: Fix) -> F64 {
+  from.position.distance_to(to.position) / seconds_between(from.time, to.time)
+}
+
+// Says whether a parked phone could have gone from one position to the next.
+fn is_drift(from: Fix, to: Fix, max_gap_ms: Int) -> Bool {
+  from.position.distance_to(to.position) <= drift_radius(to)
+    and (speed_between(from, to) < still_speed or to.time - from.time > max_gap_ms)
+}
+
+// Returns the time up to which the rider was really at the held position.
+fn Hold.parked_until(self, max_gap_ms: Int) -> Int {
+  next = @next else return @parked_until_silence(max_gap_ms)
+  if is_drift(@first, next, max_gap_ms) { return @last.time }
+
+  is_near = chain.is_reachable(@last, next)
+  if is_near and next.time - @last.time > max_gap_ms { return @parked_until_silence(max_gap_ms) }
+
+  // The positions on either side show how often new ones come, and how fast the rider went on.
+  var interval_ms = max_gap_ms, speed = 0.0
+  if @before is some(before) { interval_ms = min(interval_ms, @first.time - before.time) }
+  if @after_next is some(after_next) and chain.is_reachable(next, after_next) {
+    interval_ms = min(interval_ms, after_next.time - next.time)
+    speed = speed_between(next, after_next)
+  }
+
+  // A rider who was parked left within the last interval, and so can't have got far.
+  departure = Fix { ..@last, time: max(next.time - interval_ms, @first.time) }
+  was_parked = speed_between(@first, next) < max(speed / 2.0, still_speed)
+    and (is_near or chain.is_reachable(departure, next, speed))
+  if was_parked { departure.time } else { @first.time }
+}
+
+// With no position to follow it, a hold is only a stop if it clearly outlasts the one before.
+fn Hold.parked_until_silence(self, max_gap_ms: Int) -> Int {
+  before = @before else return @last.time
+  is_usual = @last.time - @first.time <= min(2 * (@first.time - before.time), max_gap_ms)
+  if is_usual and not is_drift(before, @first, max_gap_ms) { @first.time } else { @last.time }
+}
+
+// Returns each fix's role. The fixes' times have to rise.
+pub fn roles(fixes: [Fix], max_gap_ms: Int) -> List<Role> {
+  var starts = List<Size>()
+  for i, fix in fixes {
+    if i == 0 or fix.position != fixes[i - 1].position { starts.push(i) }
+  }
+
+  var found = List.filled(fixes.size, Role.new_position)
+  for k, start in starts {
+    end = starts.get(k + 1) else fixes.size
+    if end == start + 1 { continue }
+
+    hold = Hold {
+      before: starts.get(k - 1).map(i => fixes[i]),
+      first: fixes[start],
+      last: fixes[end - 1],
+      next: fixes.get(end),
+      after_next: starts.get(k + 2).map(i => fixes[i]),
+    }
+
+    until = hold.parked_until(max_gap_ms)
+    parked: Role = if until - hold.first.time > max_gap_ms { :long_stay } else { :echo(start) }
+    for i in start + 1..end {
+      // A log that ends before its next position is due hasn't lost the signal.
+      found[i] = if fixes[i].time <= until or i == fixes.size - 1 { parked } else { :stale }
+    }
+  }
+
+  found
+}
