@@ -38,7 +38,9 @@
 - A reading is within a long wait's reach if either its logged or its smoothed position is. The center
   is the mean so far, in which good readings weigh a little more. Two waits that overlap are joined
   if their centers are within twice the average accuracy.
-- Any stop can span a gap, whose time counts toward its length but is still unobserved.
+- Any stop can span a gap, whose time counts toward its length but is still unobserved. A long wait
+  is parted at its first or last gap if the log goes on past the wait, and no reading on that side
+  of the gap is within twice the accuracy of the center. That way in or out is then unobserved.
 - A crawl below 1 m/s becomes a row of stops, and the hops between them are measured.
 - A rejected reading is moved to where the path is at its time, or to the path's nearer end. If no
   reading is kept, no position changes.

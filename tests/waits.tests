@@ -168,3 +168,26 @@ test "a short stop on the way to a long wait is still found" {
 
   expect measure(edit log, [35_000, 55_000]).total == nothing
 }
+
+test "a long gap with its ends near each other is unobserved, and isn't taken for a wait" {
+  (apart, wait) = (each(80, 120, 170), each(0, 300))
+  whole = each_second(wait + 400, second => {
+    east = 10 * min(second, 100)
+      + if second >= wait + 300 { apart + 10 * (second - wait - 300) } else { 0 }
+    (F64(east), 0.0, 30.0)
+  })
+
+  var log = whole.only(second => not wait + 100 < second < wait + 300)
+  total = measure(edit log, [0, (wait + 400) * 1000]).total
+  expect (total.unobserved_m - apart).abs() <= 5 and (total.measured_m - 2000).abs() <= 5
+}
+
+test "a wait adds nothing though its signal comes and goes" {
+  var rng = random.new(each(0..20))
+  phone = Phone { true_accuracy: 45.0, reported_accuracy: 45.0 }
+  (heard, period) = each((1, 60), (20, 120), (100, 600))
+  var log =
+    phone.record(standing_still(seconds: 1800), edit rng).only(second => second % period < heard)
+  total = measure(edit log, [0, 1_800_000]).total
+  expect total.measured_m == 0 and total.unobserved_m == 0
+}

@@ -29,7 +29,7 @@ pub fn kept_indexes(labels: [Label]) -> List<Int> {
 
 // Returns a waypoint for each fix.
 pub fn path_through(kept: [Fix], max_gap_ms: Int) -> List<Waypoint> {
-  stops.freeze(kept, kalman.smooth(kept, max_gap_ms))
+  stops.freeze(kept, kalman.smooth(kept, max_gap_ms), max_gap_ms)
 }
 
 // Returns where the path is at some time, or its nearer end if the time is outside it.

@@ -43,13 +43,13 @@ pub spec fn stops_are_frozen(path: [Waypoint]) -> Bool {
 }
 
 // Returns a waypoint for each fix, which is at its smoothed position unless it's part of a stop.
-pub fn freeze(fixes: [Fix], motions: [Motion]) -> List<Waypoint> {
+pub fn freeze(fixes: [Fix], motions: [Motion], max_gap_ms: Int) -> List<Waypoint> {
   require motions.size == fixes.size
 
   claim result.size == fixes.size and every i, point in result { point.time == fixes[i].time }
   claim stops_are_frozen(result)
 
-  long_waits = waits.find(fixes, motions)
+  long_waits = waits.find(fixes, motions, max_gap_ms)
   var path = List<Waypoint>(), next_wait = 0
   while path.size < fixes.size {
     start = path.size

@@ -8,7 +8,7 @@ fn path_at_speeds(speeds: [F64]) -> List<Waypoint> {
     fixes.push(Fix { time: second * 1000, position: Vector { east, north: 0.0 }, accuracy: 5.0 })
   }
 
-  freeze(fixes, kalman.smooth(fixes, 30_000))
+  freeze(fixes, kalman.smooth(fixes, 30_000), 30_000)
 }
 
 fn stop_count(path: [Waypoint]) -> Int {

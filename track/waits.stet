@@ -111,14 +111,43 @@ fn add_wait(edit waits: List<Wait>, wait: Wait, fixes: [Fix], motions: [Motion])
   waits.push(wait)
 }
 
+// Says whether any of the fixes is clearly at this wait's place, and not just within its reach.
+fn Wait.is_visited(self, fixes: [Fix]) -> Bool {
+  fixes.any(fix => {
+    fix.position.distance_to(@center()) <= max(drift_radius(fix) * 2.0 / 3.0, @doubt())
+  })
+}
+
+// Parts a wait at its first or last gap, if the rider came or went during it. Otherwise that way
+// would move into the step before or after the wait, and be measured.
+fn Wait.parted_at_gaps(self, fixes: [Fix], motions: [Motion], max_gap_ms: Int) -> List<Wait> {
+  var gaps = List<Size>(), cuts: List<Size> = [@start]
+  for i in @start + 1..@end {
+    if fixes[i].time - fixes[i - 1].time > max_gap_ms { gaps.push(i) }
+  }
+
+  if @start > 0 and gaps.first() is some(gap) {
+    if not wait_of(gap, @end, fixes, motions).is_visited(fixes[@start..gap]) { cuts.push(gap) }
+  }
+
+  if @end < fixes.size and gaps.last() is some(gap) {
+    if not wait_of(@start, gap, fixes, motions).is_visited(fixes[gap..@end]) { cuts.push(gap) }
+  }
+
+  cuts.push(@end)
+  List
+    .filled_by(cuts.size - 1, k => wait_of(cuts[k], cuts[k + 1], fixes, motions))
+    .filter(wait => wait.is_long(fixes))
+}
+
 // Returns the long waits in order. None of them overlaps another.
-pub fn find(fixes: [Fix], motions: [Motion]) -> List<Wait> {
+pub fn find(fixes: [Fix], motions: [Motion], max_gap_ms: Int) -> List<Wait> {
   require motions.size == fixes.size
 
   var waits = List<Wait>(), first: Size = 0, last: Size = 0
   loop {
     while last < fixes.size and fixes[last].time - fixes[first].time < min_wait_ms { last += 1 }
-    if last == fixes.size { return waits }
+    if last == fixes.size { break }
 
     is_covered = last < (waits.last()?.end else 0)
     if not is_covered and wait_around(first, last + 1, fixes, motions) is some(wait) {
@@ -129,4 +158,6 @@ pub fn find(fixes: [Fix], motions: [Motion]) -> List<Wait> {
     first += 1
     while first < last and fixes[first + 1].time - time <= stride_ms { first += 1 }
   }
+
+  waits.flat_map(wait => wait.parted_at_gaps(fixes, motions, max_gap_ms))
 }
