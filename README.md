@@ -106,9 +106,10 @@ These hold for every call that returns.
 
 ## What's only tested
 
-Choosing which readings to reject and where the stops are is only tested. So are the smoother
-(against a direct regression), the length of each step, and the unobserved time. Some indexes and
-sums are checked at run time, and a bug there would abort the process.
+Choosing which readings to reject and where the stops are is only tested, and that includes the rules
+for long waits and repeated positions. So are the smoother (against a direct regression), the length
+of each step, and the unobserved time. Some indexes and sums are checked at run time, and a bug there
+would abort the process.
 
 **Accuracy has been tested only on simulated rides.** This is the error in measured plus unobserved
 distance, over 100 city rides of about 6 km each:
@@ -122,9 +123,20 @@ distance, over 100 city rides of about 6 km each:
 | 1 s | 12 m, reported as 6 m | no | 0% to +5% |
 | 5 s | 6 m | yes | -3% to +3% |
 | 15 s | 6 m | no | -5% to 0% |
+| 1 s, with a half-hour wait | 30 m | no | -1% to +14% |
+| 1 s, with a half-hour wait | 45 m | no | -8% to +20% |
+| 5 s, repeated each second | 4 m | no | -2% to +1% |
+| 5 s, repeated each second | 6 m | yes | -3% to +3% |
 
-So a poor signal overstates a distance, and a sparse log understates it by cutting corners. At one
-reading a second, a jump of 100 m is rejected if it comes back within about 20 seconds, and one of
-1 km within about two minutes. One that lasts longer is taken for a real detour, and adds distance.
+Standing still for half an hour gave 0 m in all 20 simulations at each of six accuracies, from 3 m to
+50 m.
+
+So a poor signal mostly overstates a distance, though it can understate one by hiding the turns near
+a long wait. A sparse log understates it by cutting corners. There were no real logs to try, so check
+a few routes of known length before a figure is used in a dispute.
+
+At one reading a second, a jump of 100 m is rejected if it comes back within about 20 seconds, and
+one of 1 km within about two minutes. One that lasts longer is taken for a real detour, and adds
+distance.
 
 A million readings take about a second, or about six if few of them agree with each other.

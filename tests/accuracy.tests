@@ -6,9 +6,9 @@ import ./rides { Phone, Recording, Ride, city_ride, measure }
 
 const jumpy = Phone { jump_chance: 0.01 }
 
-fn simulate_ride(phone: Phone, seed: Int) -> (Ride, Recording) {
+fn simulate_ride(phone: Phone, seed: Int, wait_seconds: Int = 0) -> (Ride, Recording) {
   var rng = random.new(seed)
-  ride = city_ride(edit rng, blocks: 20)
+  ride = city_ride(edit rng, blocks: 20, wait_seconds: wait_seconds)
   (ride, phone.record(ride, edit rng))
 }
 
@@ -16,10 +16,10 @@ fn percent_error(meters: Int, truth: F64) -> F64 { 100.0 * (F64(meters) / truth 
 
 // Returns the lowest and the highest error of 100 rides, as percentages rounded away from the
 // truth. The library's settings were chosen on other seeds than these.
-fn error_range(phone: Phone) -> (Int, Int) {
+fn error_range(phone: Phone, wait_seconds: Int = 0) -> (Int, Int) {
   var lowest = 0.0, highest = 0.0
   for seed in 1000..1100 {
-    var (ride, log) = simulate_ride(phone, seed)
+    var (ride, log) = simulate_ride(phone, seed, wait_seconds)
     total = measure(edit log, [0, ride.duration_ms()]).total
     error = percent_error(total.measured_m + total.unobserved_m, ride.meters_by(ride.duration_ms()))
     (lowest, highest) = (min(lowest, error), max(highest, error))
@@ -37,6 +37,10 @@ test error_range {
   Phone { true_accuracy: 12.0, reported_accuracy: 6.0 } => (0, 5)
   Phone { ..jumpy, interval_ms: 5000 } => (-3, 3)
   Phone { interval_ms: 15_000 }        => (-5, 0)
+  Phone { true_accuracy: 30.0, reported_accuracy: 30.0 }, 1800 => (-1, 14)
+  Phone { true_accuracy: 45.0, reported_accuracy: 45.0 }, 1800 => (-8, 20)
+  Phone { interval_ms: 5000, repeats: true, true_accuracy: 4.0, reported_accuracy: 4.0 } => (-2, 1)
+  Phone { ..jumpy, interval_ms: 5000, repeats: true } => (-3, 3)
 }
 
 test "each third of a jumpy ride is within 4% of the truth" {

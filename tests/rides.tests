@@ -41,11 +41,13 @@ pub fn standing_still(seconds: Int) -> Ride {
   rider.ride
 }
 
-// A ride through city blocks, with bends, corners, red lights and jams.
-pub fn city_ride(edit rng: Rng, blocks: Int) -> Ride {
+// A ride through city blocks, with bends, corners, red lights and jams. It may have a long wait for
+// an order halfway.
+pub fn city_ride(edit rng: Rng, blocks: Int, wait_seconds: Int = 0) -> Ride {
   var rider = Rider { ride: Ride { positions: [zero], meters: [0.0] } }
   rider.wait(30)
-  for _ in 0..blocks {
+  for block in 0..blocks {
+    if block == blocks / 2 { rider.wait(wait_seconds) }
     rider.go(80.0 + 400.0 * rng.float(), speed: 5.0 + 10.0 * rng.float(), turn: 0.3 * rng.normal())
     if rng.chance(0.15) { rider.go(60.0, speed: 0.5 + 2.0 * rng.float(), turn: 0.0) }
     if rng.chance(0.35) { rider.wait(rng.between(10, 120)) }
@@ -66,6 +68,8 @@ pub data Phone {
   reported_accuracy: F64 = 6.0,
   // The chance in each second that a jump begins. It's 60 to 400 m, and lasts up to 10 seconds.
   jump_chance: F64 = 0.0,
+  // Whether its app writes each second, and repeats a position until the next.
+  repeats: Bool = false,
 }
 
 pub data Recording {
@@ -135,7 +139,7 @@ pub fn Phone.record(self, ride: Ride, edit rng: Rng) -> Recording {
     log.add(time, ride.positions[at].plus(error), @reported_accuracy, is_jump: time < jump_end)
   }
 
-  log
+  if @repeats { log.with_repeats(ride.duration_ms()) } else { log }
 }
 
 // A log with a reading at each second up to `end`, which is given as east, north and accuracy.

@@ -111,11 +111,30 @@ static void gets_through_a_million_scattered_fixes(void) {
   free_log(log);
 }
 
+// The first half is a ride with a new position every 5 seconds, and the second is one poor wait.
+static void measures_a_million_repeating_and_waiting_fixes(void) {
+  Log log = steady_ride(1000000);
+  for (size_t i = 0; i < 500000; i++) log.east[i] = log.east[i - i % 5];
+  for (size_t i = 500000; i < log.size; i++) {
+    log.east[i] = 5000000.0 + 21.0 * sin((double)i / 7.0);
+    log.north[i] = 21.0 * cos((double)i / 11.0);
+    log.accuracy[i] = 30.0;
+  }
+
+  fairtrack_ReportOrProblem result = measure(log, (int64_t[]){0, 500000000, 1000000000}, 3);
+  assert(result.kind == fairtrack_ReportOrProblem_ok);
+  assert(llabs(result.ok.legs.data[0].measured_m - 5000000) <= 10);
+  assert(result.ok.legs.data[1].measured_m == 0 && result.ok.total.unobserved_ms == 0);
+  fairtrack_drop_Report(&result.ok);
+  free_log(log);
+}
+
 int main(void) {
   corrects_the_callers_arrays();
   names_the_reading_that_it_refuses();
   accepts_null_arrays_for_an_empty_log();
   measures_a_million_legs();
   gets_through_a_million_scattered_fixes();
+  measures_a_million_repeating_and_waiting_fixes();
   puts("The library's C tests passed.");
 }
