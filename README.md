@@ -67,11 +67,12 @@ int main(void) {
 
 A wait of three minutes or more is one stop if its readings stay **within three times their accuracy
 of its center**, however quickly they wander. That reach is at least 10 m, and a good reading among
-poor ones gets twice the wait's average accuracy. To be sure of three minutes, 170 seconds are enough.
+poor ones gets twice the wait's average accuracy. So that none is missed, 170 seconds are enough.
 
 Real movement within that reach is hidden. At 30 m accuracy the reach is 90 m, and that means:
 
-- An errand of up to 90 m and back from a wait adds nothing, and nor does riding in so tight a circle.
+- An errand of up to 90 m and back from a wait adds nothing. Nor may any riding or walking that stays
+  for 170 seconds in a circle 180 m across.
 - The last 90 m to a wait and the first 90 m from it count as straight lines, in one step each. If
   the log begins or ends within them, they don't count.
 - A crawl below about 1 m/s (1.8 m/s at 50 m accuracy) becomes a row of stops, with straight hops
@@ -86,8 +87,8 @@ repeats are labeled **`stuck`**, never `wild`, and the ride is measured from the
 only a gap if none comes within the limit. (The label `repeated` is for a repeated *time*.)
 
 Repeats are kept, as `stationary` or `moving`, where the next position shows that the phone was
-parked. So is one on the log's last line. If new positions are 10 seconds or more apart,
-a parked phone that holds its position can look stuck, and then its stop is reported as a gap.
+parked. So is one on the log's last line. If new positions are 10 seconds or more apart, a parked
+phone that holds its position can look stuck, and then its stop is reported as a gap.
 
 ## What's proved
 
