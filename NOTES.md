@@ -3,6 +3,9 @@
 ## Open questions
 - **Do the settings suit real phones?** There are no real logs, so they were chosen on simulated
   rides. Check them on a few routes of known length before a figure is used in a dispute.
+- **Should a report warn when rule 5 can't be met?** It isn't met in alleys at 30 m accuracy or worse,
+  where rule 7 takes the ride for a wait, nor among tall buildings at a reading each 30 seconds.
+  README.md has the figures. For now rule 7 wins, and the report doesn't say that it's in doubt.
 
 ## Rules that must always hold
 1. Standing still adds exactly nothing to my distance.

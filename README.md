@@ -113,28 +113,39 @@ of each step, and the unobserved time. Some indexes and sums are checked at run 
 would abort the process.
 
 **Accuracy has been tested only on simulated rides.** This is the error in measured plus unobserved
-distance, over 100 city rides of about 6 km each:
+distance, over 100 rides of about 6 km each. In the alleys the rider goes at 3 to 5 m/s, and turns a
+right angle every 20 to 80 m.
 
-| Reading every | Accuracy | Jumps | Error |
-|-|-|-|-|
-| 1 s | 6 m | no | -1% to +2% |
-| 1 s | 6 m | yes | -1% to +2% |
-| 1 s | 15 m | yes | 0% to +6% |
-| 1 s | 30 m | no | 0% to +12% |
-| 1 s | 12 m, reported as 6 m | no | 0% to +5% |
-| 5 s | 6 m | yes | -3% to +3% |
-| 15 s | 6 m | no | -5% to 0% |
-| 1 s, with a half-hour wait | 30 m | no | -1% to +14% |
-| 1 s, with a half-hour wait | 45 m | no | -8% to +20% |
-| 5 s, repeated each second | 4 m | no | -2% to +1% |
-| 5 s, repeated each second | 6 m | yes | -3% to +3% |
+| Ride | Reading every | Accuracy | Jumps | Median error | Range |
+|-|-|-|-|-|-|
+| City | 1 s | 6 m | no | +1% | -1% to +2% |
+| City | 1 s | 6 m | yes | 0% | -1% to +2% |
+| City | 1 s | 15 m | yes | +2% | 0% to +6% |
+| City | 1 s | 30 m | no | +6% | 0% to +12% |
+| City | 1 s | 12 m, reported as 6 m | no | +3% | 0% to +5% |
+| City | 5 s | 6 m | yes | -1% | -3% to +3% |
+| City | 15 s | 6 m | no | -2% | -5% to 0% |
+| City | 15 s | 6 m | yes | +3% | -7% to +22% |
+| City | 30 s | 6 m | yes | **+24%** | -5% to +56% |
+| City | 5 s, repeated each second | 4 m | no | 0% | -2% to +1% |
+| City | 5 s, repeated each second | 6 m | yes | -1% | -3% to +3% |
+| City, with a half-hour wait | 1 s | 30 m | no | +5% | -1% to +14% |
+| City, with a half-hour wait | 1 s | 45 m | no | +8% | -8% to +20% |
+| Alleys, left and right in turn | 1 s | 6 m | no | -7% | -9% to -5% |
+| Alleys, left and right in turn | 1 s | 30 m | no | **-16%** | -20% to -13% |
+| Alleys, left and right in turn | 1 s | 45 m | no | **-15%** | -20% to -10% |
+| Alleys, turning at random | 1 s | 15 m | no | -11% | -16% to -8% |
+| Alleys, turning at random | 1 s | 30 m | no | **-41%** | -64% to -16% |
+| Alleys, turning at random | 1 s | 45 m | no | **-67%** | -88% to -41% |
 
 Standing still for half an hour gave 0 m in all 20 simulations at each of six accuracies, from 3 m to
 50 m.
 
-So a poor signal mostly overstates a distance, though it can understate one by hiding the turns near
-a long wait. A sparse log understates it by cutting corners. There were no real logs to try, so check
-a few routes of known length before a figure is used in a dispute.
+So a poor signal overstates a ride on long streets, but **understates one in alleys, often badly.**
+Corners are cut there, and a rider who doubles back can stay within the reach of a long wait. A
+sparse log understates a ride by cutting corners, but **overstates it among tall buildings,** since a
+jump then looks like a detour. There were no real logs to try, so check a few routes of known length
+before a figure is used in a dispute.
 
 At one reading a second, a jump of 100 m is rejected if it comes back within about 20 seconds, and
 one of 1 km within about two minutes. One that lasts longer is taken for a real detour, and adds

@@ -2,45 +2,68 @@
 
 import random
 import /track/fix { is_kept }
-import ./rides { Phone, Recording, Ride, city_ride, measure }
+import ./rides { Phone, Recording, Ride, alley_ride, city_ride, measure }
 
 const jumpy = Phone { jump_chance: 0.01 }
 
-fn simulate_ride(phone: Phone, seed: Int, wait_seconds: Int = 0) -> (Ride, Recording) {
+fn honest(accuracy: F64) -> Phone {
+  Phone { true_accuracy: accuracy, reported_accuracy: accuracy }
+}
+
+type Route = city | city_with_wait | zigzag_alleys | random_alleys
+
+fn simulate_ride(phone: Phone, seed: Int, route: Route = :city) -> (Ride, Recording) {
   var rng = random.new(seed)
-  ride = city_ride(edit rng, blocks: 20, wait_seconds: wait_seconds)
+  ride = match route {
+    :city => city_ride(edit rng, blocks: 20)
+    :city_with_wait => city_ride(edit rng, blocks: 20, wait_seconds: 1800)
+    :zigzag_alleys => alley_ride(edit rng, turns: 120, zigzags: true)
+    :random_alleys => alley_ride(edit rng, turns: 120, zigzags: false)
+  }
+
   (ride, phone.record(ride, edit rng))
 }
 
 fn percent_error(meters: Int, truth: F64) -> F64 { 100.0 * (F64(meters) / truth - 1.0) }
 
-// Returns the lowest and the highest error of 100 rides, as percentages rounded away from the
-// truth. The library's settings were chosen on other seeds than these.
-fn error_range(phone: Phone, wait_seconds: Int = 0) -> (Int, Int) {
-  var lowest = 0.0, highest = 0.0
+fn whole(percent: F64) -> Int { percent.to_int() else panic("NaN") }
+
+// Returns the lowest, the median and the highest error of 100 rides, as percentages. The lowest is
+// rounded down and the highest up. The library's settings were chosen on other seeds than these.
+fn errors(route: Route, phone: Phone) -> (Int, Int, Int) {
+  var percents = List<F64>()
   for seed in 1000..1100 {
-    var (ride, log) = simulate_ride(phone, seed, wait_seconds)
+    var (ride, log) = simulate_ride(phone, seed, route)
     total = measure(edit log, [0, ride.duration_ms()]).total
-    error = percent_error(total.measured_m + total.unobserved_m, ride.meters_by(ride.duration_ms()))
-    (lowest, highest) = (min(lowest, error), max(highest, error))
+    truth = ride.meters_by(ride.duration_ms())
+    percents.push(percent_error(total.measured_m + total.unobserved_m, truth))
   }
 
-  (lowest.floor().to_int() else panic("NaN"), highest.ceil().to_int() else panic("NaN"))
+  percents.sort_by(percent => percent)
+  (whole(percents[0].floor()), whole(percents[50].round()), whole(percents[99].ceil()))
 }
 
 // README.md quotes these figures.
-test error_range {
-  Phone {}                             => (-1, 2)
-  jumpy                                => (-1, 2)
-  Phone { ..jumpy, true_accuracy: 15.0, reported_accuracy: 15.0 } => (0, 6)
-  Phone { true_accuracy: 30.0, reported_accuracy: 30.0 } => (0, 12)
-  Phone { true_accuracy: 12.0, reported_accuracy: 6.0 } => (0, 5)
-  Phone { ..jumpy, interval_ms: 5000 } => (-3, 3)
-  Phone { interval_ms: 15_000 }        => (-5, 0)
-  Phone { true_accuracy: 30.0, reported_accuracy: 30.0 }, 1800 => (-1, 14)
-  Phone { true_accuracy: 45.0, reported_accuracy: 45.0 }, 1800 => (-8, 20)
-  Phone { interval_ms: 5000, repeats: true, true_accuracy: 4.0, reported_accuracy: 4.0 } => (-2, 1)
-  Phone { ..jumpy, interval_ms: 5000, repeats: true } => (-3, 3)
+test errors {
+  :city, Phone {}                                    => (-1, 1, 2)
+  :city, jumpy                                       => (-1, 0, 2)
+  :city, Phone { ..honest(15.0), jump_chance: 0.01 } => (0, 2, 6)
+  :city, honest(30.0)                                => (0, 6, 12)
+  :city, Phone { true_accuracy: 12.0, reported_accuracy: 6.0 } => (0, 3, 5)
+  :city, Phone { ..jumpy, interval_ms: 5000 }        => (-3, -1, 3)
+  :city, Phone { interval_ms: 15_000 }               => (-5, -2, 0)
+  :city, Phone { ..jumpy, interval_ms: 15_000 }      => (-7, 3, 22)
+  :city, Phone { ..jumpy, interval_ms: 30_000 }      => (-5, 24, 56)
+  :city, Phone { ..honest(4.0), interval_ms: 5000, repeats: true } => (-2, 0, 1)
+  :city, Phone { ..jumpy, interval_ms: 5000, repeats: true } => (-3, -1, 3)
+  :city_with_wait, honest(30.0)                      => (-1, 5, 14)
+  :city_with_wait, honest(45.0)                      => (-8, 8, 20)
+  :zigzag_alleys, honest(6.0)                        => (-9, -7, -5)
+  :zigzag_alleys, honest(30.0)                       => (-20, -16, -13)
+  :zigzag_alleys, honest(45.0)                       => (-20, -15, -10)
+  :random_alleys, honest(15.0)                       => (-16, -11, -8)
+  :random_alleys, honest(30.0)                       => (-64, -41, -16)
+  :random_alleys, honest(45.0)                       => (-88, -67, -41)
 }
 
 test "each third of a jumpy ride is within 4% of the truth" {

@@ -61,6 +61,20 @@ pub fn city_ride(edit rng: Rng, blocks: Int, wait_seconds: Int = 0) -> Ride {
   rider.ride
 }
 
+// A slow ride through alleys, with a right angle every 20 to 80 m. It either zigzags across a
+// district, or else turns at random, and so often doubles back.
+pub fn alley_ride(edit rng: Rng, turns: Int, zigzags: Bool) -> Ride {
+  var rider = Rider { ride: Ride { positions: [zero], meters: [0.0] } }
+  for i in 0..turns {
+    speed = 3.0 + 2.0 * rng.float()
+    rider.go(16.0 + 60.0 * rng.float(), speed, turn: 0.0)
+    is_left = if zigzags { i % 2 == 0 } else { rng.chance(0.5) }
+    rider.go(4.0, speed, turn: if is_left { pi / 2.0 } else { -pi / 2.0 })
+  }
+
+  rider.ride
+}
+
 pub data Phone {
   interval_ms: Int = 1000,
   // The radius that holds two errors in three, and the one that the phone reports.
