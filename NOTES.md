@@ -31,7 +31,8 @@
 - With no position after them within the gap limit, repeats are a stop if they last longer than that
   limit or twice the interval before, or if the position came by drift.
 - A parked phone that holds its position and then jumps looks stuck, so that wait can be unobserved.
-- The repeats of a wild position are `stuck`.
+- The repeats of a wild position are `stuck`, however long they last. Other repeats are judged as if
+  the wild positions weren't in the log, so a position that comes back after a wild one is a repeat.
 - One kept reading is always within reach of the next, which means 144 km/h plus three times their
   accuracies. That holds across a gap too.
 - Rejected readings don't shorten a gap. A wait of exactly the limit isn't a gap.

@@ -4,7 +4,7 @@ part proofs/fairtrack
 
 import ./track/fix { Fix, Label, Time, Vector, Waypoint, is_kept, max_time_ms }
 import ./track/odometer { Distance }
-import ./track/path { kept_indexes, lists_kept, path_through, position_at }
+import ./track/path { path_through, position_at }
 import ./track/screening
 
 pub data Options {
@@ -119,7 +119,7 @@ export fn measure(
 
   max_gap_ms = options.max_gap_ms
   var labels = screening.screen(fixes, options.max_accuracy_m, max_gap_ms)
-  kept = kept_indexes(labels)
+  kept = fix.kept_indexes(labels)
   kept_fixes = kept.map(i => fixes[i])
   path = path_through(kept_fixes, max_gap_ms)
   spec screened = labels
@@ -250,9 +250,9 @@ fn read_boundaries(boundaries_ms: [Int]) -> List<Time> fails Problem {
 
 // The path has a waypoint for each index in `kept`.
 fn label_stops(path: [Waypoint], kept: [Int], edit labels: [Label]) {
-  proved require kept.size == path.size and lists_kept(kept, labels)
+  proved require kept.size == path.size and fix.lists_kept(kept, labels)
 
-  claim labels.size == (old labels).size and lists_kept(kept, labels)
+  claim labels.size == (old labels).size and fix.lists_kept(kept, labels)
   claim every i, label in labels { is_kept(label) == is_kept((old labels)[i]) }
   claim every i, point in path { (labels[kept[i]] is :stationary) == point.is_stationary }
 

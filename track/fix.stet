@@ -67,3 +67,26 @@ pub table is_kept(label: Label) -> Bool {
   :moving or :stationary                             => true
   :wild or :stuck or :vague or :repeated or :invalid => false
 }
+
+// Says that `indexes` has the index of each kept reading, in order, and nothing else.
+pub spec fn lists_kept(indexes: [Int], labels: [Label]) -> Bool {
+  (every i in indexes { 0 <= i < labels.size and is_kept(labels[i]) })
+    and (every i, label in labels {
+      if is_kept(label) { indexes.has(i) }
+    })
+    and every a in 0..indexes.size {
+      every b in a + 1..indexes.size { indexes[a] < indexes[b] }
+    }
+}
+
+pub fn kept_indexes(labels: [Label]) -> List<Int> {
+  claim lists_kept(result, labels)
+  claim result == range_list(0, labels.size).filter(i => is_kept(labels[i]))
+
+  var indexes = List<Int>()
+  for i, label in labels {
+    if is_kept(label) { indexes.push(i) }
+  }
+
+  indexes
+}

@@ -10,8 +10,8 @@ pub type Role =
   | new_position
   // It's a repeat from a phone that was parked for longer than the gap limit.
   | long_stay
-  // It's a repeat that can be kept if the fix at this index is, which first gave its position.
-  | echo(Size)
+  // It's a repeat from a shorter stay.
+  | echo
   // It's a repeat from after the rider may have moved on.
   | stale
 
@@ -79,7 +79,7 @@ pub fn roles(fixes: [Fix], max_gap_ms: Int) -> List<Role> {
     }
 
     until = hold.parked_until(max_gap_ms)
-    parked: Role = if until - hold.first.time > max_gap_ms { :long_stay } else { :echo(start) }
+    parked: Role = if until - hold.first.time > max_gap_ms { :long_stay } else { :echo }
     for i in start + 1..end {
       // A log that ends before its next position is due hasn't lost the signal.
       found[i] = if fixes[i].time <= until or i == fixes.size - 1 { parked } else { :stale }
@@ -87,4 +87,20 @@ pub fn roles(fixes: [Fix], max_gap_ms: Int) -> List<Role> {
   }
 
   found
+}
+
+// Says of each fix whether to keep it. None of them may be wild, and their times have to rise.
+pub fn believed(fixes: [Fix], max_gap_ms: Int) -> List<Bool> {
+  var is_believed = List.filled(fixes.size, true), next_kept: Fix? = none
+  for i, role in reverse roles(fixes, max_gap_ms) {
+    is_believed[i] = match role {
+      :new_position => true
+      :long_stay | :echo => next_kept is not some(next) or chain.is_reachable(fixes[i], next)
+      :stale => false
+    }
+
+    if is_believed[i] { next_kept = fixes[i] }
+  }
+
+  is_believed
 }

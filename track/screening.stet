@@ -1,7 +1,7 @@
-// Decides which readings to keep.
+// Decides which readings to keep. Each pass rejects some more, and sees only those that are left.
 
 import ./chain
-import ./fix { Fix, Label, are_in_time_order, is_kept }
+import ./fix { Fix, Label, are_in_time_order, is_kept, kept_indexes }
 import ./repeats
 
 // This is over twice the way around the Earth, which leaves room for any projection's offsets.
@@ -12,17 +12,6 @@ fn is_valid(fix: Fix) -> Bool {
   fix.position.east.abs() <= max_coordinate_m
     and fix.position.north.abs() <= max_coordinate_m
     and fix.accuracy > 0.0
-}
-
-// Says that each candidate has the time of the fix at its place, and that those times rise.
-spec fn are_picked_from(fixes: [Fix], candidates: [Fix], places: [Size]) -> Bool {
-  places.size == candidates.size
-    and (every k, place in places {
-      place < fixes.size and candidates[k].time == fixes[place].time
-    })
-    and every a in 0..places.size {
-      every b in a + 1..places.size { candidates[a].time < candidates[b].time }
-    }
 }
 
 // Labels each fix as moving, or else with the reason that it's rejected.
@@ -36,57 +25,75 @@ pub fn screen(fixes: [Fix], max_accuracy_m: F64, max_gap_ms: Int) -> List<Label>
     }
   }
 
-  var labels = List<Label>(), candidates = List<Fix>(), places = List<Size>()
-  for i, fix in fixes {
-    invariant labels.size == i and are_picked_from(fixes[..i], candidates, places)
+  var labels = label_unusable(fixes, max_accuracy_m)
+  reject_jumps(fixes, find_plausible(fixes, labels, max_gap_ms), edit labels)
+  reject_stale_repeats(fixes, max_gap_ms, edit labels)
+  labels
+}
 
+// Labels each fix as invalid, vague or repeated, or else as moving.
+fn label_unusable(fixes: [Fix], max_accuracy_m: F64) -> List<Label> {
+  var labels = List<Label>(), last_time: Int? = none
+  for fix in fixes {
     if not is_valid(fix) {
       labels.push(:invalid)
     } else if fix.accuracy > max_accuracy_m {
       labels.push(:vague)
-    } else if candidates.last()?.time == fix.time {
+    } else if last_time == fix.time {
       labels.push(:repeated)
     } else {
-      labels.push(:wild)  // It's wild unless it turns out to be a repeat, or in the chain.
-      candidates.push(fix)
-      places.push(i)
+      labels.push(:moving)
+      last_time = fix.time
     }
-  }
-
-  for k, label in judge(candidates, max_gap_ms) {
-    invariant every i, earlier in labels {
-      if is_kept(earlier) { places.has(i) }
-    }
-
-    labels[places[k]] = label
   }
 
   labels
 }
 
-// Labels each usable fix as moving, wild or stuck.
-fn judge(fixes: [Fix], max_gap_ms: Int) -> List<Label> {
-  roles = repeats.roles(fixes, max_gap_ms)
-  var labels = roles.map(role => if role is :new_position { Label.wild } else { :stuck })
-
+// Says of each fix whether it's in the chain that best tells of one ride.
+fn find_plausible(fixes: [Fix], labels: [Label], max_gap_ms: Int) -> List<Bool> {
+  usable = kept_indexes(labels)
   var weighed = List<Size>()
-  for i, role in roles {
-    if role is :new_position | :long_stay { weighed.push(i) }
+  for k, role in repeats.roles(usable.map(i => fixes[i]), max_gap_ms) {
+    if role is :new_position | :long_stay { weighed.push(usable[k]) }
   }
 
+  var is_plausible = List.filled(fixes.size, false)
   for k in chain.most_plausible(weighed.map(i => fixes[i]), max_gap_ms) {
-    labels[weighed[k]] = :moving
+    is_plausible[weighed[k]] = true
   }
 
-  // An echo may have been judged by a wild position, so the next kept one has to be in reach too.
-  var next_kept: Fix? = none
-  for i, fix in reverse fixes {
-    if roles[i] is :echo(first) and labels[first] is :moving {
-      if chain.is_reachable(fix, next_kept else fix) { labels[i] = :moving }
+  is_plausible
+}
+
+// Labels a new position as wild unless it's plausible and within reach, and its repeats as stuck.
+//
+// The chain may have gone by way of repeats that won't be kept, so reach is checked again here,
+// from the fix that first gave the last good position.
+fn reject_jumps(fixes: [Fix], is_plausible: [Bool], edit labels: [Label]) {
+  var previous: Fix? = none, good: Fix? = none
+  for i, fix in fixes {
+    if not is_kept(labels[i]) { continue }
+
+    if good?.position == fix.position {
+      // It's for the next pass to say whether this repeat is stale.
+    } else if previous?.position == fix.position {
+      labels[i] = :stuck
+    } else if is_plausible[i] and chain.is_reachable(good else fix, fix) {
+      good = fix
+    } else {
+      labels[i] = :wild
     }
 
-    if labels[i] is :moving { next_kept = fix }
+    previous = fix
   }
+}
 
-  labels
+// This comes last, since a repeat is judged by the positions around it, and a wild one mustn't be
+// among those.
+fn reject_stale_repeats(fixes: [Fix], max_gap_ms: Int, edit labels: [Label]) {
+  trusted = kept_indexes(labels)
+  for k, is_believed in repeats.believed(trusted.map(i => fixes[i]), max_gap_ms) {
+    if not is_believed { labels[trusted[k]] = :stuck }
+  }
 }
