@@ -30,7 +30,10 @@
   that last interval are `stuck`.
 - With no position after them within the gap limit, repeats are a stop if they last longer than that
   limit or twice the interval before, or if the position came by drift.
-- A parked phone that holds its position and then jumps looks stuck, so that wait can be unobserved.
+- A phone that comes back to the very position that it held was parked there, if it was away for
+  fewer readings than it held the position both before and afterward.
+- Otherwise a parked phone that holds its position and then jumps looks stuck, so that wait can be
+  unobserved, and the jump can be kept.
 - The repeats of a wild position are `stuck`, however long they last. Other repeats are judged as if
   the wild positions weren't in the log, so a position that comes back after a wild one is a repeat.
 - One kept reading is always within reach of the next, which means 144 km/h plus three times their

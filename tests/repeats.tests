@@ -131,3 +131,13 @@ test "a phone that sticks, twitches and then catches up adds no distance" {
   total = measure(edit log, [0, 200_000]).total
   expect (total.measured_m - 2000).abs() <= 20 and total.unobserved_ms == 0
 }
+
+test "a stuck phone isn't taken for a parked one when it flashes back to its old position" {
+  flash = each(221, 222, 225)
+  var log = each_second(300, second => {
+    (if 120 <= second <= 219 or second == flash { 1190.0 } else { 10.0 * F64(second) }, 0.0, 5.0)
+  })
+
+  expect measure(edit log, [0, 300_000]).total
+    == Distance { measured_m: 1990, unobserved_m: 1010, unobserved_ms: 101_000 }
+}

@@ -8,9 +8,9 @@ import ./fix { Fix, drift_radius, seconds_between, still_speed }
 // repeat that was wrongly believed could push out the real positions around it.
 pub type Role =
   | new_position
-  // It's a repeat from a phone that was parked for longer than the gap limit.
-  | long_stay
-  // It's a repeat from a shorter stay.
+  // It's a repeat from a phone that was parked for longer than the gap limit, or around a jump.
+  | sure_stay
+  // It's a repeat from any other stay.
   | echo
   // It's a repeat from after the rider may have moved on.
   | stale
@@ -58,6 +58,16 @@ fn Hold.parked_until_silence(self, max_gap_ms: Int) -> Int {
   if is_usual and not is_drift(before, @first, max_gap_ms) { @first.time } else { @last.time }
 }
 
+// Returns where the position that's held from `start` up to `end` comes back, if it's away for
+// fewer fixes than it's held both before and afterward. A phone doesn't come back to the very same
+// position unless it never left.
+fn resumption(fixes: [Fix], start: Size, end: Size) -> Int? {
+  (position, rest) = (fixes[start].position, fixes[end..])
+  away = try rest.first_items(end - start).find_where(fix => fix.position == position)
+  held = rest[away..].first_items(away + 1)
+  if held.size > away and held.all(fix => fix.position == position) { end + away } else { none }
+}
+
 // Returns each fix's role. The fixes' times have to rise.
 pub fn roles(fixes: [Fix], max_gap_ms: Int) -> List<Role> {
   var starts = List<Size>()
@@ -65,7 +75,7 @@ pub fn roles(fixes: [Fix], max_gap_ms: Int) -> List<Role> {
     if i == 0 or fix.position != fixes[i - 1].position { starts.push(i) }
   }
 
-  var found = List.filled(fixes.size, Role.new_position)
+  var found = List.filled(fixes.size, Role.new_position), resumptions = Set<Int>()
   for k, start in starts {
     end = starts.get(k + 1) else fixes.size
     if end == start + 1 { continue }
@@ -78,8 +88,14 @@ pub fn roles(fixes: [Fix], max_gap_ms: Int) -> List<Role> {
       after_next: starts.get(k + 2).map(i => fixes[i]),
     }
 
-    until = hold.parked_until(max_gap_ms)
-    parked: Role = if until - hold.first.time > max_gap_ms { :long_stay } else { :echo }
+    var until: Int = hold.parked_until(max_gap_ms)
+    var is_sure = until - hold.first.time > max_gap_ms or resumptions.has(start)
+    if resumption(fixes, start, end) is some(at) {
+      (until, is_sure) = (hold.last.time, true)
+      resumptions.add(at)
+    }
+
+    parked: Role = if is_sure { :sure_stay } else { :echo }
     for i in start + 1..end {
       // A log that ends before its next position is due hasn't lost the signal.
       found[i] = if fixes[i].time <= until or i == fixes.size - 1 { parked } else { :stale }
@@ -95,7 +111,7 @@ pub fn believed(fixes: [Fix], max_gap_ms: Int) -> List<Bool> {
   for i, role in reverse roles(fixes, max_gap_ms) {
     is_believed[i] = match role {
       :new_position => true
-      :long_stay | :echo => next_kept is not some(next) or chain.is_reachable(fixes[i], next)
+      :sure_stay | :echo => next_kept is not some(next) or chain.is_reachable(fixes[i], next)
       :stale => false
     }
 

@@ -55,7 +55,7 @@ fn find_plausible(fixes: [Fix], labels: [Label], max_gap_ms: Int) -> List<Bool> 
   usable = kept_indexes(labels)
   var weighed = List<Size>()
   for k, role in repeats.roles(usable.map(i => fixes[i]), max_gap_ms) {
-    if role is :new_position | :long_stay { weighed.push(usable[k]) }
+    if role is :new_position | :sure_stay { weighed.push(usable[k]) }
   }
 
   var is_plausible = List.filled(fixes.size, false)
