@@ -69,6 +69,15 @@ export fn measure(
       and result.legs.size == boundaries_ms.size - 1
       and result.legs.sum(leg => leg.measured_m) == result.total.measured_m
       and result.legs.sum(leg => leg.unobserved_m) == result.total.unobserved_m
+      and result.legs.sum(leg => leg.unobserved_ms) == result.total.unobserved_ms
+  }
+
+  // No figure is negative, and no more time is unobserved than there was.
+  claim if succeeds {
+    odometer.is_possible(result.total, boundaries_ms[0], boundaries_ms[boundaries_ms.size - 1])
+      and every i, leg in result.legs {
+        odometer.is_possible(leg, boundaries_ms[i], boundaries_ms[i + 1])
+      }
   }
 
   // A leg that's spent at a stop has no distance at all.
@@ -80,7 +89,7 @@ export fn measure(
     }
   }
 
-  // A leg that's spent in a long gap has no measured distance.
+  // A leg that's spent in a long gap has no measured distance, and all of its time is unobserved.
   claim if succeeds {
     every i, leg in result.legs {
       if is_within_gap(
@@ -90,7 +99,7 @@ export fn measure(
         boundaries_ms[i],
         boundaries_ms[i + 1],
       ) {
-        leg.measured_m == 0
+        leg.measured_m == 0 and leg.unobserved_ms == boundaries_ms[i + 1] - boundaries_ms[i]
       }
     }
   }
@@ -139,6 +148,7 @@ export fn measure(
   proof stops_and_gaps_add_nothing(
     times_ms, labels, kept, path, steps, boundaries, tally.legs, max_gap_ms,
   )
+  proof figures_are_possible(tally, steps, boundaries)
   Report { labels, legs: tally.legs, total: tally.total }
 }
 

@@ -58,9 +58,33 @@ proof fn stops_and_gaps_add_nothing(
 
   claim every i, leg in legs {
     if is_within_gap(times, labels, max_gap_ms, boundaries[i], boundaries[i + 1]) {
-      leg.measured_m == 0
+      leg.measured_m == 0 and leg.unobserved_ms == boundaries[i + 1] - boundaries[i]
     }
   } by {
     odometer.idle_steps_add_nothing(leg, steps, boundaries[i], boundaries[i + 1])
+  }
+}
+
+proof fn figures_are_possible(tally: odometer.Tally, steps: [odometer.Step], boundaries: [Time]) {
+  require odometer.are_in_order(steps) and boundaries.is_sorted()
+  require tally.legs.size == boundaries.size - 1
+  require odometer.is_fair(tally.total, steps, boundaries[0], boundaries[boundaries.size - 1])
+  require every i, leg in tally.legs {
+    odometer.is_fair(leg, steps, boundaries[i], boundaries[i + 1])
+  }
+
+  claim odometer.is_possible(tally.total, boundaries[0], boundaries[boundaries.size - 1]) by {
+    odometer.fair_legs_are_possible(
+      tally.total,
+      steps,
+      boundaries[0],
+      boundaries[boundaries.size - 1],
+    )
+  }
+
+  claim every i, leg in tally.legs {
+    odometer.is_possible(leg, boundaries[i], boundaries[i + 1])
+  } by {
+    odometer.fair_legs_are_possible(leg, steps, boundaries[i], boundaries[i + 1])
   }
 }

@@ -3,7 +3,7 @@
 
 part proofs/odometer
 
-import ./fix { Time, Waypoint }
+import ./fix { Time, Vector, Waypoint }
 
 // What a leg or a whole trip came to.
 pub data Distance {
@@ -16,7 +16,7 @@ pub data Distance {
 }
 
 // What's added between one waypoint and the next.
-pub data Step { start: Time, end: Time, measured_mm: Size, unobserved_mm: Size, observed_ms: Size }
+pub data Step { start: Time, end: Time, measured_mm: Size, unobserved_mm: Size, is_gap: Bool }
   where start < end
 
 // The part of an amount that a step has added by some time, at a steady rate.
@@ -36,6 +36,15 @@ pub spec fn measured_mm_by(steps: [Step], time: Int) -> Int {
 
 pub spec fn unobserved_mm_by(steps: [Step], time: Int) -> Int {
   steps.sum(step => exact_share(step, step.unobserved_mm, time))
+}
+
+spec fn observed_share(step: Step, time: Int) -> Int {
+  if step.is_gap { 0 } else { min(max(time, step.start), step.end) - step.start }
+}
+
+// How long has been spent in steps that aren't gaps.
+pub spec fn observed_ms_by(steps: [Step], time: Int) -> Int {
+  steps.sum(step => observed_share(step, time))
 }
 
 pub spec fn are_in_order(steps: [Step]) -> Bool {
@@ -66,31 +75,42 @@ fn millimeters_between(from: Waypoint, to: Waypoint) -> Size {
 fn step_between(from: Waypoint, to: Waypoint, max_gap_ms: Int) -> Step {
   require from.time < to.time
 
+  claim is_step_between(result, from, to, max_gap_ms)
+
   length = if from.is_stationary and to.is_stationary { 0 } else { millimeters_between(from, to) }
   (start, end) = (from.time, to.time)
   if end - start > max_gap_ms {
-    Step { start, end, measured_mm: 0, unobserved_mm: length, observed_ms: 0 }
+    Step { start, end, measured_mm: 0, unobserved_mm: length, is_gap: true }
   } else {
-    Step { start, end, measured_mm: length, unobserved_mm: 0, observed_ms: end - start }
+    Step { start, end, measured_mm: length, unobserved_mm: 0, is_gap: false }
   }
 }
 
-// Says that a step joins each waypoint to the next, that a stop adds nothing, and that a gap, and
-// nothing else, is unobserved in place of measured.
+// The length of a straight line, to the nearest millimeter. It shares no code with what it checks.
+spec fn line_mm(from: Vector, to: Vector) -> Int? {
+  (east, north) = (to.east - from.east, to.north - from.north)
+  ((east * east + north * north).sqrt() * 1000.0).round().to_int()
+}
+
+// Says that a step adds nothing in a stop, and otherwise the length of its line. That's unobserved
+// in a gap, and measured anywhere else.
+spec fn is_step_between(step: Step, from: Waypoint, to: Waypoint, max_gap_ms: Int) -> Bool {
+  length = step.measured_mm + step.unobserved_mm
+  step.start == from.time
+    and step.end == to.time
+    and step.is_gap == (to.time - from.time > max_gap_ms)
+    and (if step.is_gap { step.measured_mm == 0 } else { step.unobserved_mm == 0 })
+    and if from.is_stationary and to.is_stationary {
+      length == 0
+    } else {
+      line_mm(from.position, to.position) is some(line) and length == line
+    }
+}
+
+// Says that a step joins each waypoint to the next.
 pub spec fn are_steps_of(steps: [Step], path: [Waypoint], max_gap_ms: Int) -> Bool {
-  steps.size == max(path.size - 1, 0) and every i, step in steps {
-    (from, to) = (path[i], path[i + 1])
-    step.start == from.time
-      and step.end == to.time
-      and (if from.is_stationary and to.is_stationary {
-        step.measured_mm == 0 and step.unobserved_mm == 0
-      })
-      and (if to.time - from.time > max_gap_ms {
-        step.measured_mm == 0
-      } else {
-        step.unobserved_mm == 0
-      })
-  }
+  steps.size == max(path.size - 1, 0)
+    and every i, step in steps { is_step_between(step, path[i], path[i + 1], max_gap_ms) }
 }
 
 pub fn steps_along(path: [Waypoint], max_gap_ms: Int) -> List<Step> {
@@ -114,7 +134,8 @@ fn Counts.after(self, step: Step, time: Time) -> Counts {
   Counts {
     measured_mm: @measured_mm + step.share(step.measured_mm, time),
     unobserved_mm: @unobserved_mm + step.share(step.unobserved_mm, time),
-    observed_ms: @observed_ms + step.share(step.observed_ms, time),
+    observed_ms: @observed_ms
+      + if step.is_gap { 0 } else { time.clamp(step.start, step.end) - step.start },
   }
 }
 
@@ -126,6 +147,7 @@ fn counts_at(steps: [Step], times: [Time]) -> List<Counts> {
   claim every i, time in times {
     result[i].measured_mm == measured_mm_by(steps, time)
       and result[i].unobserved_mm == unobserved_mm_by(steps, time)
+      and result[i].observed_ms == observed_ms_by(steps, time)
   }
 
   claim every counts in result { counts.measured_mm >= 0 and counts.unobserved_mm >= 0 }
@@ -138,6 +160,7 @@ fn counts_at(steps: [Step], times: [Time]) -> List<Counts> {
     while next < steps.size and steps[next].end <= time {
       invariant finished.measured_mm == steps[..next].sum(step => step.measured_mm)
       invariant finished.unobserved_mm == steps[..next].sum(step => step.unobserved_mm)
+      invariant finished.observed_ms == steps[..next].sum(step => observed_share(step, step.end))
 
       finished = finished.after(steps[next], time)
       next += 1
@@ -170,7 +193,9 @@ pub fn tally(steps: [Step], boundaries: [Time]) -> Tally {
   claim result.legs.size == boundaries.size - 1
   claim result.legs.sum(leg => leg.measured_m) == result.total.measured_m
   claim result.legs.sum(leg => leg.unobserved_m) == result.total.unobserved_m
+  claim result.legs.sum(leg => leg.unobserved_ms) == result.total.unobserved_ms
   claim every i, leg in result.legs { is_fair(leg, steps, boundaries[i], boundaries[i + 1]) }
+  claim is_fair(result.total, steps, boundaries[0], boundaries[boundaries.size - 1])
 
   counts = counts_at(steps, boundaries)
   last = boundaries.size - 1
@@ -181,6 +206,8 @@ pub fn tally(steps: [Step], boundaries: [Time]) -> Tally {
       == whole_meters(counts[i].measured_mm) - whole_meters(counts[0].measured_mm)
     invariant legs.sum(leg => leg.unobserved_m)
       == whole_meters(counts[i].unobserved_mm) - whole_meters(counts[0].unobserved_mm)
+    invariant legs.sum(leg => leg.unobserved_ms)
+      == boundaries[i] - boundaries[0] - (counts[i].observed_ms - counts[0].observed_ms)
     invariant every j, leg in legs { is_fair(leg, steps, boundaries[j], boundaries[j + 1]) }
 
     legs.push(distance_between(counts[i], counts[i + 1], boundaries[i + 1] - boundaries[i]))
@@ -189,11 +216,19 @@ pub fn tally(steps: [Step], boundaries: [Time]) -> Tally {
   Tally { legs, total: distance_between(counts[0], counts[last], boundaries[last] - boundaries[0]) }
 }
 
-// Says that a leg has what the steps added during it, to within a meter.
+// Says that a leg has what the steps added during it, to within a meter, and that the rest of
+// its time is unobserved.
 pub spec fn is_fair(leg: Distance, steps: [Step], start: Int, end: Int) -> Bool {
   is_rounding_of(leg.measured_m, measured_mm_by(steps, end) - measured_mm_by(steps, start))
     and is_rounding_of(
       leg.unobserved_m,
       unobserved_mm_by(steps, end) - unobserved_mm_by(steps, start),
     )
+    and leg.unobserved_ms
+      == end - start - (observed_ms_by(steps, end) - observed_ms_by(steps, start))
+}
+
+// Says that no figure is negative, and that no more time is unobserved than there was.
+pub spec fn is_possible(leg: Distance, start: Int, end: Int) -> Bool {
+  leg.measured_m >= 0 and leg.unobserved_m >= 0 and 0 <= leg.unobserved_ms <= end - start
 }

@@ -22,6 +22,10 @@ proof fn only_one_step_is_under_way(steps: [Step], next: Int, time: Int) {
         0
       })
 
+  claim observed_ms_by(steps, time)
+    == steps[..next].sum(step => observed_share(step, step.end))
+      + (if next < steps.size { observed_share(steps[next], time) } else { 0 })
+
   if next + 1 < steps.size {
     only_one_step_is_under_way(steps[..steps.size - 1], next, time)
   } else {
@@ -34,6 +38,11 @@ proof fn only_one_step_is_under_way(steps: [Step], next: Int, time: Int) {
       steps[..next],
       step => exact_share(step, step.unobserved_mm, time),
       step => step.unobserved_mm,
+    )
+    sum_same(
+      steps[..next],
+      step => observed_share(step, time),
+      step => observed_share(step, step.end),
     )
   }
 }
@@ -53,4 +62,39 @@ pub proof fn idle_steps_add_nothing(leg: Distance, steps: [Step], start: Int, en
   } {
     leg.unobserved_m == 0
   }
+
+  claim if every step in steps { step.end <= start or end <= step.start or step.is_gap } {
+    leg.unobserved_ms == end - start
+  }
+}
+
+proof fn shares_grow(step: Step, amount: Int, start: Int, end: Int) {
+  require start <= end and amount >= 0
+
+  claim exact_share(step, amount, start) <= exact_share(step, amount, end)
+}
+
+// The odometer never runs backward, and its clock never runs faster than time does.
+proof fn counts_grow(steps: [Step], start: Int, end: Int) {
+  require start <= end and are_in_order(steps)
+
+  claim measured_mm_by(steps, start) <= measured_mm_by(steps, end)
+  claim unobserved_mm_by(steps, start) <= unobserved_mm_by(steps, end)
+  claim 0
+    <= observed_ms_by(steps, end) - observed_ms_by(steps, start)
+    <= max(0, min(end, steps.last()?.end else start) - start)
+
+  if steps.last() is some(last) {
+    counts_grow(steps[..steps.size - 1], start, end)
+    shares_grow(last, last.measured_mm, start, end)
+    shares_grow(last, last.unobserved_mm, start, end)
+  }
+}
+
+pub proof fn fair_legs_are_possible(leg: Distance, steps: [Step], start: Int, end: Int) {
+  require start <= end and are_in_order(steps) and is_fair(leg, steps, start, end)
+
+  claim is_possible(leg, start, end)
+
+  counts_grow(steps, start, end)
 }
