@@ -36,6 +36,7 @@
   unobserved, and the jump can be kept.
 - The repeats of a wild position are `stuck`, however long they last. Other repeats are judged as if
   the wild positions weren't in the log, so a position that comes back after a wild one is a repeat.
+- A position that's held for longer than the gap limit isn't wild just because the halt was sudden.
 - One kept reading is always within reach of the next, which means 144 km/h plus three times their
   accuracies. That holds across a gap too.
 - Rejected readings don't shorten a gap. A wait of exactly the limit isn't a gap.

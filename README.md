@@ -131,6 +131,8 @@ right angle every 20 to 80 m.
 | City | 5 s, repeated each second | 6 m | yes | -1% | -3% to +3% |
 | City, with a half-hour wait | 1 s | 30 m | no | +5% | -1% to +14% |
 | City, with a half-hour wait | 1 s | 45 m | no | +8% | -8% to +20% |
+| City, with a half-hour wait | 1 s, held while parked | 6 m | yes | +2% | -2% to +31% |
+| City, with a half-hour wait | 5 s, held while parked | 6 m | yes | +4% | -3% to +44% |
 | Alleys, left and right in turn | 1 s | 6 m | no | -7% | -9% to -5% |
 | Alleys, left and right in turn | 1 s | 30 m | no | **-16%** | -20% to -13% |
 | Alleys, left and right in turn | 1 s | 45 m | no | **-15%** | -20% to -10% |

@@ -58,6 +58,8 @@ test errors {
   :city, Phone { ..jumpy, interval_ms: 5000, repeats: true } => (-3, -1, 3)
   :city_with_wait, honest(30.0)                      => (-1, 5, 14)
   :city_with_wait, honest(45.0)                      => (-8, 8, 20)
+  :city_with_wait, Phone { ..jumpy, holds: true }    => (-2, 2, 31)
+  :city_with_wait, Phone { ..jumpy, holds: true, interval_ms: 5000 } => (-3, 4, 44)
   :zigzag_alleys, honest(6.0)                        => (-9, -7, -5)
   :zigzag_alleys, honest(30.0)                       => (-20, -16, -13)
   :zigzag_alleys, honest(45.0)                       => (-20, -15, -10)

@@ -141,3 +141,15 @@ test "a stuck phone isn't taken for a parked one when it flashes back to its old
   expect measure(edit log, [0, 300_000]).total
     == Distance { measured_m: 1990, unobserved_m: 1010, unobserved_ms: 101_000 }
 }
+
+test "a long hold is a stop, however sudden the halt, and however little was seen before it" {
+  (speed, interval) = (each(10, 15, 22, 35), each(1, 2, 5))
+  (approach, follows_gap) = (each(1, 5, 17, 50, 100), each(false, true))
+  whole = each_second(700, second => (F64(speed * min(second, 100)), 0.0, 2.0))
+  var log = whole.only(second => {
+    second % interval == 0 and (second >= 100 - approach or (follows_gap and second < 40))
+  })
+
+  report = measure(edit log, [120_000, 700_000])
+  expect report.total == Distance { measured_m: 0, unobserved_m: 0, unobserved_ms: 0 }
+}

@@ -84,6 +84,8 @@ pub data Phone {
   jump_chance: F64 = 0.0,
   // Whether its app writes each second, and repeats a position until the next.
   repeats: Bool = false,
+  // Whether it holds its position while it's parked, apart from any jumps.
+  holds: Bool = false,
 }
 
 pub data Recording {
@@ -138,6 +140,7 @@ pub fn Phone.record(self, ride: Ride, edit rng: Rng) -> Recording {
   deviation = @true_accuracy / 1.5
   memory = (-seconds / 30.0).exp()
   var log = Recording {}, drift = zero, jump = zero, jump_end = 0
+  var held = zero, held_at = -1.0
   for at in 0..ride.positions.size by @interval_ms * ticks_per_second / 1000 {
     time = at * 1000 / ticks_per_second
     fresh_drift = noise(edit rng, deviation * (0.75 * (1.0 - memory * memory)).sqrt())
@@ -150,7 +153,13 @@ pub fn Phone.record(self, ride: Ride, edit rng: Rng) -> Recording {
 
     error =
       drift.plus(noise(edit rng, deviation / 2.0)).plus(if time < jump_end { jump } else { zero })
-    log.add(time, ride.positions[at].plus(error), @reported_accuracy, is_jump: time < jump_end)
+    var position = ride.positions[at].plus(error)
+    if @holds and time >= jump_end {
+      if ride.meters[at] > held_at { (held, held_at) = (position, ride.meters[at]) }
+      position = held
+    }
+
+    log.add(time, position, @reported_accuracy, is_jump: time < jump_end)
   }
 
   if @repeats { log.with_repeats(ride.duration_ms()) } else { log }

@@ -43,6 +43,10 @@ pub spec fn are_in_time_order(fixes: [Fix]) -> Bool {
 
 pub fn seconds_between(start: Time, end: Time) -> F64 { F64(end - start) / 1000.0 }
 
+pub fn speed_between(from: Fix, to: Fix) -> F64 {
+  from.position.distance_to(to.position) / seconds_between(from.time, to.time)
+}
+
 // A point on the corrected path.
 pub data Waypoint { time: Time, position: Vector, is_stationary: Bool }
 

@@ -2,14 +2,15 @@
 // one that has lost its signal, or whose app writes more often than new positions come.
 
 import ./chain
-import ./fix { Fix, drift_radius, seconds_between, still_speed }
+import ./fix { Fix, drift_radius, speed_between, still_speed }
 
 // What a fix is evidence of. Only the first two are weighed when the wild fixes are chosen, or a
 // repeat that was wrongly believed could push out the real positions around it.
 pub type Role =
   | new_position
   // It's a repeat from a phone that was parked for longer than the gap limit, or around a jump.
-  | sure_stay
+  // The fix at this index first gave its position.
+  | sure_stay(Size)
   // It's a repeat from any other stay.
   | echo
   // It's a repeat from after the rider may have moved on.
@@ -17,10 +18,6 @@ pub type Role =
 
 // The fixes that share one position, and the first fix of each position around it.
 data Hold { before: Fix?, first: Fix, last: Fix, next: Fix?, after_next: Fix? }
-
-fn speed_between(from: Fix, to: Fix) -> F64 {
-  from.position.distance_to(to.position) / seconds_between(from.time, to.time)
-}
 
 // Says whether a parked phone could have gone from one position to the next.
 fn is_drift(from: Fix, to: Fix, max_gap_ms: Int) -> Bool {
@@ -95,7 +92,7 @@ pub fn roles(fixes: [Fix], max_gap_ms: Int) -> List<Role> {
       resumptions.add(at)
     }
 
-    parked: Role = if is_sure { :sure_stay } else { :echo }
+    parked: Role = if is_sure { :sure_stay(start) } else { :echo }
     for i in start + 1..end {
       // A log that ends before its next position is due hasn't lost the signal.
       found[i] = if fixes[i].time <= until or i == fixes.size - 1 { parked } else { :stale }
@@ -111,7 +108,7 @@ pub fn believed(fixes: [Fix], max_gap_ms: Int) -> List<Bool> {
   for i, role in reverse roles(fixes, max_gap_ms) {
     is_believed[i] = match role {
       :new_position => true
-      :sure_stay | :echo => next_kept is not some(next) or chain.is_reachable(fixes[i], next)
+      :sure_stay(_) | :echo => next_kept is not some(next) or chain.is_reachable(fixes[i], next)
       :stale => false
     }
 

@@ -1,7 +1,7 @@
 // Decides which readings to keep. Each pass rejects some more, and sees only those that are left.
 
 import ./chain
-import ./fix { Fix, Label, are_in_time_order, is_kept, kept_indexes }
+import ./fix { Fix, Label, are_in_time_order, is_kept, kept_indexes, speed_between }
 import ./repeats
 
 // This is over twice the way around the Earth, which leaves room for any projection's offsets.
@@ -53,17 +53,36 @@ fn label_unusable(fixes: [Fix], max_accuracy_m: F64) -> List<Label> {
 // Says of each fix whether it's in the chain that best tells of one ride.
 fn find_plausible(fixes: [Fix], labels: [Label], max_gap_ms: Int) -> List<Bool> {
   usable = kept_indexes(labels)
+  roles = repeats.roles(usable.map(i => fixes[i]), max_gap_ms)
   var weighed = List<Size>()
-  for k, role in repeats.roles(usable.map(i => fixes[i]), max_gap_ms) {
-    if role is :new_position | :sure_stay { weighed.push(usable[k]) }
+  for k, role in roles {
+    if role is :new_position | :sure_stay(_) { weighed.push(k) }
   }
 
-  var is_plausible = List.filled(fixes.size, false)
-  for k in chain.most_plausible(weighed.map(i => fixes[i]), max_gap_ms) {
-    is_plausible[weighed[k]] = true
+  var is_plausible = List.filled(fixes.size, false), last: Fix? = none, before_last: Fix? = none
+  for link in reverse chain.most_plausible(weighed.map(k => fixes[usable[k]]), max_gap_ms) {
+    k = weighed[link]
+    is_plausible[usable[k]] = true
+    if roles[k] is :sure_stay(first)
+        and is_arrival(fixes[usable[first]], last, before_last, max_gap_ms) {
+      is_plausible[usable[first]] = true
+    }
+
+    (before_last, last) = (last, fixes[usable[k]])
   }
 
   is_plausible
+}
+
+// A chain may skip the fix that began a stay, to ease a sudden halt, and keep only its repeats.
+// This says whether that fix was no jump, given the chain's last two fixes.
+fn is_arrival(first: Fix, last: Fix?, before_last: Fix?, max_gap_ms: Int) -> Bool {
+  from = last else return true
+  if from.time >= first.time { return false }  // The chain is already within the stay.
+
+  earlier = before_last else return true
+  first.time - from.time > max_gap_ms
+    or chain.is_reachable(from, first, speed_between(earlier, from))
 }
 
 // Labels a new position as wild unless it's plausible and within reach, and its repeats as stuck.
