@@ -3,6 +3,7 @@
 part proofs/fairtrack
 
 import ./track/fix { Fix, Label, Time, Vector, Waypoint, is_kept, max_time_ms }
+import ./track/label_rules
 import ./track/odometer { Distance }
 import ./track/path { path_through, position_at }
 import ./track/screening
@@ -80,6 +81,14 @@ export fn measure(
       }
   }
 
+  // Each reading is rejected for the reason that its label gives.
+  claim if succeeds {
+    any log: List<Fix> {
+      is_log(log, times_ms, old east_m, old north_m, accuracy_m)
+        and label_rules.all_hold(log, result.labels, options.max_accuracy_m)
+    }
+  }
+
   // A leg that's spent at a stop has no distance at all.
   claim if succeeds {
     every i, leg in result.legs {
@@ -133,6 +142,7 @@ export fn measure(
   path = path_through(kept_fixes, max_gap_ms)
   spec screened = labels
   label_stops(path, kept, edit labels)
+  proof label_rules.stops_change_no_rule(fixes, screened, labels, options.max_accuracy_m)
   proof filter_same(
     range_list(0, labels.size),
     i => is_kept(screened[i]),
@@ -150,6 +160,15 @@ export fn measure(
   )
   proof figures_are_possible(tally, steps, boundaries)
   Report { labels, legs: tally.legs, total: tally.total }
+}
+
+// Says that `log` has each of the caller's readings.
+spec fn is_log(log: [Fix], times: [Int], east: [F64], north: [F64], accuracy: [F64]) -> Bool {
+  log.size == times.size and every i, fix in log {
+    fix.time == times[i]
+      and identical(fix.position, Vector { east: east[i], north: north[i] })
+      and identical(fix.accuracy, accuracy[i])
+  }
 }
 
 // Says that `readings` are exactly those of the log that are labeled as kept, in order.
@@ -215,16 +234,7 @@ fn read_fixes(times_ms: [Int], east_m: [F64], north_m: [F64], accuracy_m: [F64])
       and east_m.size == times_ms.size
       and north_m.size == times_ms.size
       and accuracy_m.size == times_ms.size)
-  claim if succeeds {
-    result.size == times_ms.size and every i, fix in result { fix.time == times_ms[i] }
-  }
-
-  claim if succeeds {
-    every i, fix in result {
-      identical(fix.position, Vector { east: east_m[i], north: north_m[i] })
-        and identical(fix.accuracy, accuracy_m[i])
-    }
-  }
+  claim if succeeds { is_log(result, times_ms, east_m, north_m, accuracy_m) }
 
   size = times_ms.size
   if east_m.size != size or north_m.size != size or accuracy_m.size != size { fail :sizes_differ }
@@ -263,7 +273,7 @@ fn label_stops(path: [Waypoint], kept: [Int], edit labels: [Label]) {
   proved require kept.size == path.size and fix.lists_kept(kept, labels)
 
   claim labels.size == (old labels).size and fix.lists_kept(kept, labels)
-  claim every i, label in labels { is_kept(label) == is_kept((old labels)[i]) }
+  claim every i, label in labels { label_rules.is_alike(label, (old labels)[i]) }
   claim every i, point in path { (labels[kept[i]] is :stationary) == point.is_stationary }
 
   for i, point in path {

@@ -65,15 +65,44 @@ fn resumption(fixes: [Fix], start: Size, end: Size) -> Int? {
   if held.size > away and held.all(fix => fix.position == position) { end + away } else { none }
 }
 
-// Returns each fix's role. The fixes' times have to rise.
-pub fn roles(fixes: [Fix], max_gap_ms: Int) -> List<Role> {
+pub spec fn is_new(fixes: [Fix], i: Int) -> Bool {
+  not (0 < i < fixes.size and fixes[i].position == fixes[i - 1].position)
+}
+
+// Returns the index of each fix that isn't a repeat.
+fn new_positions(fixes: [Fix]) -> List<Size> {
+  claim every i in result { i < fixes.size and is_new(fixes, i) }
+  claim every i in 0..fixes.size {
+    if is_new(fixes, i) { result.has(i) }
+  }
+
+  claim every a in 0..result.size {
+    every b in a + 1..result.size { result[a] < result[b] }
+  }
+
   var starts = List<Size>()
   for i, fix in fixes {
     if i == 0 or fix.position != fixes[i - 1].position { starts.push(i) }
   }
 
+  starts
+}
+
+// Returns each fix's role. The fixes' times have to rise.
+pub fn roles(fixes: [Fix], max_gap_ms: Int) -> List<Role> {
+  claim result.size == fixes.size
+  claim every i, role in result { (role is :new_position) == is_new(fixes, i) }
+  claim every role in result {
+    if role is :sure_stay(first) { first < fixes.size }
+  }
+
+  starts = new_positions(fixes)
   var found = List.filled(fixes.size, Role.new_position), resumptions = Set<Int>()
   for k, start in starts {
+    invariant every i, role in found {
+      (role is :new_position) == (is_new(fixes, i) or i >= (starts.get(k) else fixes.size))
+    }
+
     end = starts.get(k + 1) else fixes.size
     if end == start + 1 { continue }
 
@@ -94,6 +123,8 @@ pub fn roles(fixes: [Fix], max_gap_ms: Int) -> List<Role> {
 
     parked: Role = if is_sure { :sure_stay(start) } else { :echo }
     for i in start + 1..end {
+      invariant every j, role in found { (role is :new_position) == (is_new(fixes, j) or j >= i) }
+
       // A log that ends before its next position is due hasn't lost the signal.
       found[i] = if fixes[i].time <= until or i == fixes.size - 1 { parked } else { :stale }
     }
@@ -104,6 +135,8 @@ pub fn roles(fixes: [Fix], max_gap_ms: Int) -> List<Role> {
 
 // Says of each fix whether to keep it. None of them may be wild, and their times have to rise.
 pub fn believed(fixes: [Fix], max_gap_ms: Int) -> List<Bool> {
+  claim result.size == fixes.size and every i in 0..fixes.size { result[i] or not is_new(fixes, i) }
+
   var is_believed = List.filled(fixes.size, true), next_kept: Fix? = none
   for i, role in reverse roles(fixes, max_gap_ms) {
     is_believed[i] = match role {

@@ -2,6 +2,10 @@
 
 import ./chain
 import ./fix { Fix, Label, are_in_time_order, is_kept, kept_indexes, speed_between }
+import ./label_rules {
+  is_at_wild_position, is_usable, names_the_unusable, no_repeat_is_wild, no_wild_position_is_kept,
+  only_repeats_are_stuck,
+}
 import ./repeats
 
 // This is over twice the way around the Earth, which leaves room for any projection's offsets.
@@ -14,16 +18,20 @@ fn is_valid(fix: Fix) -> Bool {
     and fix.accuracy > 0.0
 }
 
+pub spec fn kept_times_rise(fixes: [Fix], labels: [Label]) -> Bool {
+  labels.size <= fixes.size and every i in 0..labels.size {
+    every j in i + 1..labels.size {
+      if is_kept(labels[i]) and is_kept(labels[j]) { fixes[i].time < fixes[j].time }
+    }
+  }
+}
+
 // Labels each fix as moving, or else with the reason that it's rejected.
 pub fn screen(fixes: [Fix], max_accuracy_m: F64, max_gap_ms: Int) -> List<Label> {
   proved require are_in_time_order(fixes)
 
   claim result.size == fixes.size
-  claim every i in 0..fixes.size {
-    every j in i + 1..fixes.size {
-      if is_kept(result[i]) and is_kept(result[j]) { fixes[i].time < fixes[j].time }
-    }
-  }
+  claim kept_times_rise(fixes, result) and label_rules.all_hold(fixes, result, max_accuracy_m)
 
   var labels = label_unusable(fixes, max_accuracy_m)
   reject_jumps(fixes, find_plausible(fixes, labels, max_gap_ms), edit labels)
@@ -33,8 +41,30 @@ pub fn screen(fixes: [Fix], max_accuracy_m: F64, max_gap_ms: Int) -> List<Label>
 
 // Labels each fix as invalid, vague or repeated, or else as moving.
 fn label_unusable(fixes: [Fix], max_accuracy_m: F64) -> List<Label> {
+  proved require are_in_time_order(fixes)
+
+  claim names_the_unusable(fixes, result, max_accuracy_m) and kept_times_rise(fixes, result)
+  claim every label in result { is_usable(label) == (label is :moving) }
+
   var labels = List<Label>(), last_time: Int? = none
-  for fix in fixes {
+  spec var last = -1
+  for i, fix in fixes {
+    invariant labels.size == i and -1 <= last < i
+    invariant if last < 0 {
+      last_time is none
+    } else {
+      last_time == fixes[last].time and labels[last] is :moving
+    }
+
+    invariant every j in 0..i {
+      if label_rules.is_accurate(fixes[j], max_accuracy_m) {
+        last >= 0 and fixes[j].time <= fixes[last].time
+      }
+    }
+
+    invariant names_the_unusable(fixes[..i], labels, max_accuracy_m)
+      and kept_times_rise(fixes, labels)
+
     if not is_valid(fix) {
       labels.push(:invalid)
     } else if fix.accuracy > max_accuracy_m {
@@ -44,6 +74,7 @@ fn label_unusable(fixes: [Fix], max_accuracy_m: F64) -> List<Label> {
     } else {
       labels.push(:moving)
       last_time = fix.time
+      spec last = i
     }
   }
 
@@ -90,8 +121,55 @@ fn is_arrival(first: Fix, last: Fix?, before_last: Fix?, max_gap_ms: Int) -> Boo
 // The chain may have gone by way of repeats that won't be kept, so reach is checked again here,
 // from the fix that first gave the last good position.
 fn reject_jumps(fixes: [Fix], is_plausible: [Bool], edit labels: [Label]) {
+  proved require labels.size == fixes.size
+  proved require every label in labels { is_usable(label) == (label is :moving) }
+  proved require every i, label in labels {
+    if is_usable(label) { fixes[i].position == fixes[i].position }
+  }
+
+  claim every i, label in labels {
+    label == (old labels)[i] or ((old labels)[i] is :moving and label is :wild | :stuck)
+  }
+
+  claim only_repeats_are_stuck(fixes, labels) and no_repeat_is_wild(fixes, labels)
+  claim every i, label in labels {
+    if is_usable(label) { is_kept(label) != is_at_wild_position(fixes, labels, i) }
+  }
+
   var previous: Fix? = none, good: Fix? = none
+  spec var previous_at = -1
+  spec var wild_at = -1
   for i, fix in fixes {
+    invariant -1 <= previous_at < i and -1 <= wild_at <= previous_at
+    invariant every k in i..labels.size { labels[k] == (old labels)[k] }
+    invariant every k in 0..i {
+      labels[k] == (old labels)[k] or ((old labels)[k] is :moving and labels[k] is :wild | :stuck)
+    }
+
+    invariant if previous_at < 0 {
+      previous is none
+    } else {
+      previous is some(p) and identical(p, fixes[previous_at]) and is_usable(labels[previous_at])
+    }
+
+    invariant every k in previous_at + 1..i { not is_usable(labels[k]) }
+    invariant if previous_at >= 0 {
+      is_kept(labels[previous_at])
+        == (good is some(g) and g.position == fixes[previous_at].position)
+    }
+
+    invariant if previous_at >= 0 and not is_kept(labels[previous_at]) {
+      wild_at >= 0 and labels[wild_at] is :wild and every k in wild_at..i {
+        if is_usable(labels[k]) { fixes[k].position == fixes[wild_at].position }
+      }
+    }
+
+    invariant only_repeats_are_stuck(fixes[..i], labels[..i])
+      and no_repeat_is_wild(fixes[..i], labels[..i])
+    invariant every k in 0..i {
+      if is_usable(labels[k]) { is_kept(labels[k]) != is_at_wild_position(fixes, labels, k) }
+    }
+
     if not is_kept(labels[i]) { continue }
 
     if good?.position == fix.position {
@@ -102,15 +180,25 @@ fn reject_jumps(fixes: [Fix], is_plausible: [Bool], edit labels: [Label]) {
       good = fix
     } else {
       labels[i] = :wild
+      spec wild_at = i
     }
 
     previous = fix
+    spec previous_at = i
   }
 }
 
 // This comes last, since a repeat is judged by the positions around it, and a wild one mustn't be
 // among those.
 fn reject_stale_repeats(fixes: [Fix], max_gap_ms: Int, edit labels: [Label]) {
+  proved require only_repeats_are_stuck(fixes, labels)
+
+  claim every i, label in labels {
+    label == (old labels)[i] or (is_kept((old labels)[i]) and label is :stuck)
+  }
+
+  claim only_repeats_are_stuck(fixes, labels)
+
   trusted = kept_indexes(labels)
   for k, is_believed in repeats.believed(trusted.map(i => fixes[i]), max_gap_ms) {
     if not is_believed { labels[trusted[k]] = :stuck }
