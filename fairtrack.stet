@@ -2,7 +2,7 @@
 
 part proofs/fairtrack
 
-import ./track/fix { Fix, Label, Time, Vector, Waypoint, is_kept, max_time_ms }
+import ./track/fix { Fix, Label, Time, Vector, Waypoint, is_kept, max_time_ms, pick }
 import ./track/label_rules
 import ./track/odometer { Distance }
 import ./track/path { path_through, position_at }
@@ -51,6 +51,10 @@ export fn measure(
   boundaries_ms: [Int],
   options: Options = Options {},
 ) -> Report fails Problem {
+  // A panic would abort the caller's program, so only these two are allowed.
+  claim never panics except [odometer.path_left_the_earth, odometer.odometer_is_full]
+  claim terminates
+
   // Only a malformed call is refused, and then the log is left as it was.
   claim succeeds
     == (options.is_valid()
@@ -138,7 +142,7 @@ export fn measure(
   max_gap_ms = options.max_gap_ms
   var labels = screening.screen(fixes, options.max_accuracy_m, max_gap_ms)
   kept = fix.kept_indexes(labels)
-  kept_fixes = kept.map(i => fixes[i])
+  kept_fixes = pick(fixes, kept)
   path = path_through(kept_fixes, max_gap_ms)
   spec screened = labels
   label_stops(path, kept, edit labels)

@@ -82,6 +82,13 @@ fn next_chain(
   fixes: [Fix],
   max_gap_ms: Int,
 ) -> Chain {
+  proved require leaders.size == chains.size
+    and jumps.size == chains.size
+    and chains.size < fixes.size
+  proved require every i, leader in leaders { leader <= i }
+
+  claim if result.previous is some(previous) { previous < chains.size }
+
   next = chains.size
   fresh_score = reward - edge_penalty(skipped: next)
   var best = Chain { score: fresh_score, previous: none, estimate: first_estimate(fixes[next]) }
@@ -101,10 +108,21 @@ fn next_chain(
 
 // Returns the indexes of the fixes to keep, latest first. The fixes' times have to rise.
 pub fn most_plausible(fixes: [Fix], max_gap_ms: Int) -> List<Size> {
+  claim every i in result { i < fixes.size }
+
   if fixes.is_empty() { return [] }
 
   var chains = List<Chain>(), leaders = List<Size>(), jumps = List<Bool>(), leader: Size = 0
   for i in 0..fixes.size {
+    invariant chains.size == i
+      and leaders.size == i
+      and jumps.size == max(i - 1, 0)
+      and leader <= max(i - 1, 0)
+    invariant every k, earlier in leaders { earlier <= k }
+    invariant every k, chain in chains {
+      if chain.previous is some(previous) { previous < k }
+    }
+
     if i > 0 {
       jumps.push(may_be_jump(chains[i - 1], fixes[i - 1], fixes[i]))
     }
@@ -122,6 +140,9 @@ pub fn most_plausible(fixes: [Fix], max_gap_ms: Int) -> List<Size> {
 
   var kept = List<Size>(), link: Size? = end
   while link is some(i) {
+    invariant (link else 0) < fixes.size
+    decreases (link else -1) + 1
+
     kept.push(i)
     link = chains[i].previous
   }

@@ -4,6 +4,9 @@
 pub type Time = Int where -max_time_ms <= it <= max_time_ms
 pub const max_time_ms = 250_000_000_000_000
 
+// The longest wait between kept readings that's still measured, in milliseconds.
+pub type GapLimit = Int where 1 <= it <= 3_600_000
+
 // A position in meters, or a velocity in meters per second.
 pub data Vector { east: F64, north: F64 }
 
@@ -93,4 +96,13 @@ pub fn kept_indexes(labels: [Label]) -> List<Int> {
   }
 
   indexes
+}
+
+// Returns the items at some indexes.
+pub fn pick<T: Copy + Owned>(items: [T], indexes: [Int]) -> List<T> {
+  proved require every i in indexes { 0 <= i < items.size }
+
+  claim result.size == indexes.size and every k, i in indexes { identical(result[k], items[i]) }
+
+  List.filled_by(indexes.size, k => items[indexes[k]])
 }

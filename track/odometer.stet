@@ -64,12 +64,22 @@ pub spec fn is_rounding_of(meters: Int, millimeters: Int) -> Bool {
   (meters * 1000 - millimeters).abs() < 1000
 }
 
+type Millimeters = Int where 0 <= it <= 1 << 62
+
 // What all the steps have added by some time.
-data Counts { measured_mm: Int = 0, unobserved_mm: Int = 0, observed_ms: Int = 0 }
+data Counts { measured_mm: Millimeters = 0, unobserved_mm: Millimeters = 0, observed_ms: Size = 0 }
+
+// Nothing proves that the smoother's floats stay finite, so that's checked at each step.
+pub fn path_left_the_earth() -> never {
+  panic("a path stays near its readings, which are on Earth")
+}
+
+// This would take over 4 trillion km, and 16,000 years at 144 km/h are only 20 billion.
+pub fn odometer_is_full() -> never { panic("a trip's millimeters fit in 62 bits") }
 
 fn millimeters_between(from: Waypoint, to: Waypoint) -> Size {
   millimeters = (from.position.distance_to(to.position) * 1000.0).round()
-  millimeters.to_int(0, 1 << 56) else panic("a path stays near its readings, which are on Earth")
+  millimeters.to_int(0, 1 << 56) else path_left_the_earth()
 }
 
 fn step_between(from: Waypoint, to: Waypoint, max_gap_ms: Int) -> Step {
@@ -132,8 +142,10 @@ fn Step.share(self, amount: Size, time: Time) -> Int {
 
 fn Counts.after(self, step: Step, time: Time) -> Counts {
   Counts {
-    measured_mm: @measured_mm + step.share(step.measured_mm, time),
-    unobserved_mm: @unobserved_mm + step.share(step.unobserved_mm, time),
+    measured_mm: Millimeters.of(@measured_mm + step.share(step.measured_mm, time))
+      else odometer_is_full(),
+    unobserved_mm: Millimeters.of(@unobserved_mm + step.share(step.unobserved_mm, time))
+      else odometer_is_full(),
     observed_ms: @observed_ms
       + if step.is_gap { 0 } else { time.clamp(step.start, step.end) - step.start },
   }
@@ -150,14 +162,16 @@ fn counts_at(steps: [Step], times: [Time]) -> List<Counts> {
       and result[i].observed_ms == observed_ms_by(steps, time)
   }
 
-  claim every counts in result { counts.measured_mm >= 0 and counts.unobserved_mm >= 0 }
-
   var counts = List<Counts>(), finished = Counts {}, next = 0
   for at, time in times {
     invariant 0 <= next <= steps.size and counts.size == at
+    invariant finished.observed_ms
+      <= if next == 0 { 0 } else { steps[next - 1].end - steps[0].start }
     invariant next == 0 or (at > 0 and steps[next - 1].end <= times[at - 1])
 
     while next < steps.size and steps[next].end <= time {
+      invariant finished.observed_ms
+        <= if next == 0 { 0 } else { steps[next - 1].end - steps[0].start }
       invariant finished.measured_mm == steps[..next].sum(step => step.measured_mm)
       invariant finished.unobserved_mm == steps[..next].sum(step => step.unobserved_mm)
       invariant finished.observed_ms == steps[..next].sum(step => observed_share(step, step.end))

@@ -2,7 +2,7 @@
 // one that has lost its signal, or whose app writes more often than new positions come.
 
 import ./chain
-import ./fix { Fix, drift_radius, speed_between, still_speed }
+import ./fix { Fix, GapLimit, are_in_time_order, drift_radius, speed_between, still_speed }
 
 // What a fix is evidence of. Only the first two are weighed when the wild fixes are chosen, or a
 // repeat that was wrongly believed could push out the real positions around it.
@@ -20,13 +20,16 @@ pub type Role =
 data Hold { before: Fix?, first: Fix, last: Fix, next: Fix?, after_next: Fix? }
 
 // Says whether a parked phone could have gone from one position to the next.
-fn is_drift(from: Fix, to: Fix, max_gap_ms: Int) -> Bool {
+fn is_drift(from: Fix, to: Fix, max_gap_ms: GapLimit) -> Bool {
   from.position.distance_to(to.position) <= drift_radius(to)
     and (speed_between(from, to) < still_speed or to.time - from.time > max_gap_ms)
 }
 
 // Returns the time up to which the rider was really at the held position.
-fn Hold.parked_until(self, max_gap_ms: Int) -> Int {
+fn Hold.parked_until(self, max_gap_ms: GapLimit) -> Int {
+  proved require if @before is some(before) { before.time <= @first.time }
+  proved require if @next is some(a) and @after_next is some(b) { a.time <= b.time }
+
   next = @next else return @parked_until_silence(max_gap_ms)
   if is_drift(@first, next, max_gap_ms) { return @last.time }
 
@@ -34,7 +37,7 @@ fn Hold.parked_until(self, max_gap_ms: Int) -> Int {
   if is_near and next.time - @last.time > max_gap_ms { return @parked_until_silence(max_gap_ms) }
 
   // The positions on either side show how often new ones come, and how fast the rider went on.
-  var interval_ms = max_gap_ms, speed = 0.0
+  var interval_ms: Int = max_gap_ms, speed = 0.0
   if @before is some(before) { interval_ms = min(interval_ms, @first.time - before.time) }
   if @after_next is some(after_next) and chain.is_reachable(next, after_next) {
     interval_ms = min(interval_ms, after_next.time - next.time)
@@ -49,7 +52,7 @@ fn Hold.parked_until(self, max_gap_ms: Int) -> Int {
 }
 
 // With no position to follow it, a hold is only a stop if it clearly outlasts the one before.
-fn Hold.parked_until_silence(self, max_gap_ms: Int) -> Int {
+fn Hold.parked_until_silence(self, max_gap_ms: GapLimit) -> Int {
   before = @before else return @last.time
   is_usual = @last.time - @first.time <= min(2 * (@first.time - before.time), max_gap_ms)
   if is_usual and not is_drift(before, @first, max_gap_ms) { @first.time } else { @last.time }
@@ -89,7 +92,9 @@ fn new_positions(fixes: [Fix]) -> List<Size> {
 }
 
 // Returns each fix's role. The fixes' times have to rise.
-pub fn roles(fixes: [Fix], max_gap_ms: Int) -> List<Role> {
+pub fn roles(fixes: [Fix], max_gap_ms: GapLimit) -> List<Role> {
+  proved require are_in_time_order(fixes)
+
   claim result.size == fixes.size
   claim every i, role in result { (role is :new_position) == is_new(fixes, i) }
   claim every role in result {
@@ -134,7 +139,9 @@ pub fn roles(fixes: [Fix], max_gap_ms: Int) -> List<Role> {
 }
 
 // Says of each fix whether to keep it. None of them may be wild, and their times have to rise.
-pub fn believed(fixes: [Fix], max_gap_ms: Int) -> List<Bool> {
+pub fn believed(fixes: [Fix], max_gap_ms: GapLimit) -> List<Bool> {
+  proved require are_in_time_order(fixes)
+
   claim result.size == fixes.size and every i in 0..fixes.size { result[i] or not is_new(fixes, i) }
 
   var is_believed = List.filled(fixes.size, true), next_kept: Fix? = none

@@ -1,7 +1,7 @@
 // Decides which readings to keep. Each pass rejects some more, and sees only those that are left.
 
 import ./chain
-import ./fix { Fix, Label, are_in_time_order, is_kept, kept_indexes, speed_between }
+import ./fix { Fix, GapLimit, Label, are_in_time_order, is_kept, kept_indexes, pick, speed_between }
 import ./label_rules {
   is_at_wild_position, is_usable, names_the_unusable, no_repeat_is_wild, no_wild_position_is_kept,
   only_repeats_are_stuck,
@@ -27,7 +27,7 @@ pub spec fn kept_times_rise(fixes: [Fix], labels: [Label]) -> Bool {
 }
 
 // Labels each fix as moving, or else with the reason that it's rejected.
-pub fn screen(fixes: [Fix], max_accuracy_m: F64, max_gap_ms: Int) -> List<Label> {
+pub fn screen(fixes: [Fix], max_accuracy_m: F64, max_gap_ms: GapLimit) -> List<Label> {
   proved require are_in_time_order(fixes)
 
   claim result.size == fixes.size
@@ -82,16 +82,20 @@ fn label_unusable(fixes: [Fix], max_accuracy_m: F64) -> List<Label> {
 }
 
 // Says of each fix whether it's in the chain that best tells of one ride.
-fn find_plausible(fixes: [Fix], labels: [Label], max_gap_ms: Int) -> List<Bool> {
+fn find_plausible(fixes: [Fix], labels: [Label], max_gap_ms: GapLimit) -> List<Bool> {
+  proved require labels.size == fixes.size and are_in_time_order(fixes)
+
+  claim result.size == fixes.size
+
   usable = kept_indexes(labels)
-  roles = repeats.roles(usable.map(i => fixes[i]), max_gap_ms)
-  var weighed = List<Size>()
+  roles = repeats.roles(pick(fixes, usable), max_gap_ms)
+  var weighed = List<Int>()
   for k, role in roles {
     if role is :new_position | :sure_stay(_) { weighed.push(k) }
   }
 
   var is_plausible = List.filled(fixes.size, false), last: Fix? = none, before_last: Fix? = none
-  for link in reverse chain.most_plausible(weighed.map(k => fixes[usable[k]]), max_gap_ms) {
+  for link in reverse chain.most_plausible(pick(fixes, pick(usable, weighed)), max_gap_ms) {
     k = weighed[link]
     is_plausible[usable[k]] = true
     if roles[k] is :sure_stay(first)
@@ -107,7 +111,7 @@ fn find_plausible(fixes: [Fix], labels: [Label], max_gap_ms: Int) -> List<Bool> 
 
 // A chain may skip the fix that began a stay, to ease a sudden halt, and keep only its repeats.
 // This says whether that fix was no jump, given the chain's last two fixes.
-fn is_arrival(first: Fix, last: Fix?, before_last: Fix?, max_gap_ms: Int) -> Bool {
+fn is_arrival(first: Fix, last: Fix?, before_last: Fix?, max_gap_ms: GapLimit) -> Bool {
   from = last else return true
   if from.time >= first.time { return false }  // The chain is already within the stay.
 
@@ -121,7 +125,7 @@ fn is_arrival(first: Fix, last: Fix?, before_last: Fix?, max_gap_ms: Int) -> Boo
 // The chain may have gone by way of repeats that won't be kept, so reach is checked again here,
 // from the fix that first gave the last good position.
 fn reject_jumps(fixes: [Fix], is_plausible: [Bool], edit labels: [Label]) {
-  proved require labels.size == fixes.size
+  proved require labels.size == fixes.size and is_plausible.size == fixes.size
   proved require every label in labels { is_usable(label) == (label is :moving) }
   proved require every i, label in labels {
     if is_usable(label) { fixes[i].position == fixes[i].position }
@@ -190,8 +194,8 @@ fn reject_jumps(fixes: [Fix], is_plausible: [Bool], edit labels: [Label]) {
 
 // This comes last, since a repeat is judged by the positions around it, and a wild one mustn't be
 // among those.
-fn reject_stale_repeats(fixes: [Fix], max_gap_ms: Int, edit labels: [Label]) {
-  proved require only_repeats_are_stuck(fixes, labels)
+fn reject_stale_repeats(fixes: [Fix], max_gap_ms: GapLimit, edit labels: [Label]) {
+  proved require only_repeats_are_stuck(fixes, labels) and are_in_time_order(fixes)
 
   claim every i, label in labels {
     label == (old labels)[i] or (is_kept((old labels)[i]) and label is :stuck)
@@ -200,7 +204,7 @@ fn reject_stale_repeats(fixes: [Fix], max_gap_ms: Int, edit labels: [Label]) {
   claim only_repeats_are_stuck(fixes, labels)
 
   trusted = kept_indexes(labels)
-  for k, is_believed in repeats.believed(trusted.map(i => fixes[i]), max_gap_ms) {
+  for k, is_believed in repeats.believed(pick(fixes, trusted), max_gap_ms) {
     if not is_believed { labels[trusted[k]] = :stuck }
   }
 }

@@ -19,9 +19,27 @@ pub type Wait {
   weighted_sum: Vector = zero,
 }
 
+// Says that there's a motion for each fix, and that those from `start` up to `end` exist.
+spec fn is_span(start: Int, end: Int, fixes: [Fix], motions: [Motion]) -> Bool {
+  start <= end <= fixes.size and motions.size == fixes.size
+}
+
+// Says that each wait has at least two fixes between `from` and `to`, and ends before the next
+// begins.
+pub spec fn are_apart(waits: [Wait], from: Int, to: Int) -> Bool {
+  (every wait in waits { from <= wait.start and wait.start + 2 <= wait.end <= to })
+    and every a in 0..waits.size {
+      every b in a + 1..waits.size { waits[a].end <= waits[b].start }
+    }
+}
+
 pub fn Wait.center(self) -> Vector { @weighted_sum.times(1.0 / @weight) }
 
 fn Wait.extend_to(edit self, end: Size, fixes: [Fix], motions: [Motion]) {
+  proved require is_span(@end, end, fixes, motions)
+
+  claim @start == old @start and @end == end
+
   for i in @end..end {
     // A good fix weighs only a little more, or a few on the way there would drag the center off.
     weight = 1.0 / drift_radius(fixes[i]).sqrt()
@@ -34,12 +52,18 @@ fn Wait.extend_to(edit self, end: Size, fixes: [Fix], motions: [Motion]) {
 }
 
 fn wait_of(start: Size, end: Size, fixes: [Fix], motions: [Motion]) -> Wait {
+  proved require is_span(start, end, fixes, motions)
+
+  claim result.start == start and result.end == end
+
   var wait = Wait { start, end: start }
   wait.extend_to(end, fixes, motions)
   wait
 }
 
 fn Wait.is_long(self, fixes: [Fix]) -> Bool {
+  proved require @end <= fixes.size
+
   @start < @end and fixes[@end - 1].time - fixes[@start].time >= min_wait_ms
 }
 
@@ -56,6 +80,12 @@ fn Wait.holds(self, fix: Fix, motion: Motion) -> Bool {
 
 // If the fixes in a window stay around one place, returns the whole wait there.
 fn wait_around(from: Size, to: Size, fixes: [Fix], motions: [Motion]) -> Wait? {
+  proved require is_span(from, to, fixes, motions)
+
+  claim if result is some(found) {
+    found.start + 2 <= found.end and to <= found.end <= fixes.size
+  }
+
   var wait = wait_of(from, to, fixes, motions)
   for i in from..to {
     if not wait.holds(fixes[i], motions[i]) { return none }
@@ -75,6 +105,10 @@ fn wait_around(from: Size, to: Size, fixes: [Fix], motions: [Motion]) -> Wait? {
 // Returns where a wait should give way to one that overlaps it, so that the fixes which both hold
 // are as near as they can be to their centers.
 fn handover(earlier: Wait, later: Wait, fixes: [Fix], motions: [Motion]) -> Size {
+  proved require earlier.start <= earlier.end and is_span(earlier.end, later.end, fixes, motions)
+
+  claim earlier.start <= result <= earlier.end
+
   later_center = wait_of(earlier.end, later.end, fixes, motions).center()
   var best = earlier.end, best_gain = 0.0, gain = 0.0
   for i in reverse max(earlier.start, later.start)..earlier.end {
@@ -88,7 +122,13 @@ fn handover(earlier: Wait, later: Wait, fixes: [Fix], motions: [Motion]) -> Size
 
 // Adds a wait that ends after all the others, and settles any overlap with them.
 fn add_wait(edit waits: List<Wait>, wait: Wait, fixes: [Fix], motions: [Motion]) {
+  proved require is_span(wait.start + 2, wait.end, fixes, motions) and are_apart(waits, 0, wait.end)
+
+  claim are_apart(waits, 0, wait.end)
+
   while waits.last() is some(earlier) and wait.start < earlier.end {
+    invariant are_apart(waits, 0, wait.end)
+
     later = wait_of(handover(earlier, wait, fixes, motions), wait.end, fixes, motions)
     if not later.is_long(fixes) { return }  // It's only the way on from the earlier one.
 
@@ -121,6 +161,10 @@ fn Wait.is_visited(self, fixes: [Fix]) -> Bool {
 // Parts a wait at its first or last gap, if the rider came or went during it. Otherwise that way
 // would move into the step before or after the wait, and be measured.
 fn Wait.parted_at_gaps(self, fixes: [Fix], motions: [Motion], max_gap_ms: Int) -> List<Wait> {
+  proved require is_span(@start, @end, fixes, motions)
+
+  claim are_apart(result, @start, @end)
+
   var gaps = List<Size>(), cuts: List<Size> = [@start]
   for i in @start + 1..@end {
     if fixes[i].time - fixes[i - 1].time > max_gap_ms { gaps.push(i) }
@@ -135,17 +179,27 @@ fn Wait.parted_at_gaps(self, fixes: [Fix], motions: [Motion], max_gap_ms: Int) -
   }
 
   cuts.push(@end)
-  List
-    .filled_by(cuts.size - 1, k => wait_of(cuts[k], cuts[k + 1], fixes, motions))
-    .filter(wait => wait.is_long(fixes))
+  var parts = List<Wait>()
+  for k in 1..cuts.size {
+    invariant are_apart(parts, @start, cuts[k - 1])
+
+    part = wait_of(cuts[k - 1], cuts[k], fixes, motions)
+    if part.is_long(fixes) { parts.push(part) }
+  }
+
+  parts
 }
 
 // Returns the long waits in order. None of them overlaps another.
 pub fn find(fixes: [Fix], motions: [Motion], max_gap_ms: Int) -> List<Wait> {
   require motions.size == fixes.size
 
+  claim are_apart(result, 0, fixes.size)
+
   var waits = List<Wait>(), first: Size = 0, last: Size = 0
   loop {
+    invariant first <= last <= fixes.size and are_apart(waits, 0, fixes.size)
+
     while last < fixes.size and fixes[last].time - fixes[first].time < min_wait_ms { last += 1 }
     if last == fixes.size { break }
 
@@ -159,5 +213,12 @@ pub fn find(fixes: [Fix], motions: [Motion], max_gap_ms: Int) -> List<Wait> {
     while first < last and fixes[first + 1].time - time <= stride_ms { first += 1 }
   }
 
-  waits.flat_map(wait => wait.parted_at_gaps(fixes, motions, max_gap_ms))
+  var parts = List<Wait>()
+  for k, wait in waits {
+    invariant are_apart(parts, 0, if k == 0 { 0 } else { waits[k - 1].end })
+
+    parts.append(wait.parted_at_gaps(fixes, motions, max_gap_ms))
+  }
+
+  parts
 }
