@@ -2,6 +2,7 @@
 
 import /fairtrack { Options }
 import /track/fix { Vector, is_kept }
+import ./rides { Recording }
 
 table Wait | ms: Int {
   no_time  | 0
@@ -55,6 +56,16 @@ test "any log gives a finite path, and a leg for each step obeys the rules" (ent
   }
 
   kept = List.filled_by(times.size, i => i).filter(i => is_kept(report.labels[i]))
+
+  // Rejecting every reading would keep the other rules.
+  expect not kept.is_empty() or not report.labels.any(label => label is :wild | :stuck)
+
+  for run in kept.chunks_by(i => report.labels[i]) {
+    if report.labels[run[0]] is :stationary {
+      expect times[run[run.size - 1]] - times[run[0]] >= 4000
+    }
+  }
+
   if not kept.is_empty() { expect (east + north).all(meters => meters.is_finite()) }
   for next in 1..kept.size {
     (from, to) = (kept[next - 1], kept[next])
@@ -75,4 +86,46 @@ test "any log gives a finite path, and a leg for each step obeys the rules" (ent
     straight = (east[to] - east[from]).hypot(north[to] - north[from])
     expect (F64(measured + unobserved) - straight).abs() < 1.001
   }
+}
+
+table Radius | meters: F64 {
+  tiny       | 1e-300
+  good       | 5.0
+  poor       | 500.0
+  worst      | 10_000.0
+}
+
+type Count = Int where 1 <= it <= 40
+data Stretch { wait: Wait, radius: Radius, count: Count, swings: Bool, pace: i8 }
+type Stretches = List<Stretch> where 1 <= it.size <= 12
+
+// The smoother's floats aren't proved to stay in range, and a step of 7e13 m would abort the call.
+// So this moves as far as is allowed, with times and accuracies that are many powers of ten apart,
+// and expects a wide margin. Such a log has no right answer, so the path needn't be near it.
+fn expect_far_from_aborting(stretches: [Stretch], start: i8) {
+  var log = Recording {}, time = 0, east = 1e8 * F64(start) / 128.0
+  for stretch in stretches {
+    wait_ms = min(stretch.wait.ms, 86_400_000)
+    reach = 0.04 * F64(wait_ms) + 6.0 * stretch.radius.meters
+    for i in 0..stretch.count {
+      direction = if stretch.swings and i % 2 == 1 { -1.0 } else { 1.0 }
+      time += wait_ms
+      east += direction * reach * F64(stretch.pace) / 180.0
+      log.add(time, Vector { east, north: -east }, stretch.radius.meters)
+    }
+  }
+
+  _ = fairtrack.measure(log.times, edit log.east, edit log.north, log.accuracy, [0, time], loosest)
+  expect (log.east + log.north).all(meters => meters.abs() < 1e11)
+}
+
+test "the harshest logs are far from aborting the call" (stretches: Stretches, start: i8) {
+  expect_far_from_aborting(stretches, start)
+}
+
+test "so is a leap by very poor readings, whose repeats claim to be exact" {
+  exact = Stretch { wait: :instant, radius: :tiny, count: 25, swings: false, pace: 0 }
+  leap = Stretch { ..exact, radius: :worst, count: each(2, 40), pace: each(8, 127) }
+  later = Stretch { ..exact, wait: :hour, radius: :worst, count: 2 }
+  expect_far_from_aborting([Stretch { ..exact, pace: 1 }, leap, exact, later], 0)
 }
