@@ -5,8 +5,9 @@ part proofs/fairtrack
 import ./track/fix { Fix, Label, Time, Vector, Waypoint, is_kept, max_time_ms, pick }
 import ./track/label_rules
 import ./track/odometer { Distance }
-import ./track/path { path_through, position_at }
+import ./track/path { is_on_path, path_through, position_at }
 import ./track/screening
+import ./track/stops
 
 pub data Options {
   // A longer wait between kept readings is a gap, and isn't measured. From 1 ms to an hour.
@@ -102,6 +103,19 @@ export fn measure(
     }
   }
 
+  // Every reading in a stop is put at the same point, even if it was rejected.
+  claim if succeeds {
+    every first in 0..times_ms.size {
+      every last in first..times_ms.size {
+        if is_stop(result.labels, first, last) {
+          every i in first..=last {
+            identical(east_m[i], east_m[first]) and identical(north_m[i], north_m[first])
+          }
+        }
+      }
+    }
+  }
+
   // A leg that's spent in a long gap has no measured distance, and all of its time is unobserved.
   claim if succeeds {
     every i, leg in result.legs {
@@ -115,6 +129,19 @@ export fn measure(
         leg.measured_m == 0 and leg.unobserved_ms == boundaries_ms[i + 1] - boundaries_ms[i]
       }
     }
+  }
+
+  // Anyone can work out each figure from the labels and the corrected positions. A rejected reading
+  // is put on the path through the kept ones, or left alone if there are none.
+  claim if succeeds {
+    any path: List<Waypoint> {
+      is_corrected_path(path, times_ms, east_m, north_m, result.labels)
+        and measures_path(result, path, boundaries_ms, options.max_gap_ms)
+    }
+  }
+
+  claim if succeeds and not result.labels.any(label => is_kept(label)) {
+    identical(east_m, old east_m) and identical(north_m, old north_m)
   }
 
   // The distances and the corrected positions are worked out from the kept readings alone.
@@ -155,6 +182,8 @@ export fn measure(
   prove are_kept_readings(kept_fixes, times_ms, east_m, north_m, accuracy_m, labels)
 
   correct_positions(path, fixes, edit east_m, edit north_m)
+  prove is_corrected_path(path, times_ms, east_m, north_m, labels)
+  proof stops_are_points(times_ms, east_m, north_m, labels, kept, path)
 
   steps = odometer.steps_along(path, max_gap_ms)
   tally = odometer.tally(steps, boundaries)
@@ -192,15 +221,52 @@ spec fn are_kept_readings(
   }
 }
 
-// Says that a period is between two stationary readings, with no moving one between them.
+// Says that the path has a waypoint for each kept reading, and that every reading is on it.
+spec fn is_corrected_path(
+  path: [Waypoint],
+  times: [Int],
+  east: [F64],
+  north: [F64],
+  labels: [Label],
+) -> Bool {
+  kept = range_list(0, labels.size).filter(i => labels[i] is :moving | :stationary)
+  path.size == kept.size
+    and (every k, i in kept {
+      path[k].time == times[i] and path[k].is_stationary == (labels[i] is :stationary)
+    })
+    and every i, time in times {
+      is_on_path(Vector { east: east[i], north: north[i] }, path, time)
+    }
+}
+
+// Says that each leg, and the total, has what the path's steps add in its time.
+spec fn measures_path(
+  report: Report,
+  path: [Waypoint],
+  boundaries: [Int],
+  max_gap_ms: Int,
+) -> Bool {
+  any steps: List<odometer.Step> {
+    odometer.are_steps_of(steps, path, max_gap_ms)
+      and odometer.is_fair(report.total, steps, boundaries[0], boundaries[boundaries.size - 1])
+      and every i, leg in report.legs {
+        odometer.is_fair(leg, steps, boundaries[i], boundaries[i + 1])
+      }
+  }
+}
+
+// Says that two readings are stationary, with no moving one between them.
+spec fn is_stop(labels: [Label], first: Int, last: Int) -> Bool {
+  labels[first] is :stationary
+    and labels[last] is :stationary
+    and every i in first..last { labels[i] is not :moving }
+}
+
+// Says that a period is part of a stop.
 spec fn is_within_stop(times: [Int], labels: [Label], start: Int, end: Int) -> Bool {
   any first in 0..labels.size {
     any last in first..labels.size {
-      times[first] <= start
-        and end <= times[last]
-        and labels[first] is :stationary
-        and labels[last] is :stationary
-        and every i in first..last { labels[i] is not :moving }
+      times[first] <= start and end <= times[last] and is_stop(labels, first, last)
     }
   }
 }
@@ -287,6 +353,16 @@ fn label_stops(path: [Waypoint], kept: [Int], edit labels: [Label]) {
 
 fn correct_positions(path: [Waypoint], fixes: [Fix], edit east_m: [F64], edit north_m: [F64]) {
   require east_m.size == fixes.size and north_m.size == fixes.size
+
+  claim if path.is_empty() {
+    identical(east_m, old east_m) and identical(north_m, old north_m)
+  }
+
+  claim if odometer.times_rise(path) {
+    every i, fix in fixes {
+      is_on_path(Vector { east: east_m[i], north: north_m[i] }, path, fix.time)
+    }
+  }
 
   claim path.is_empty() or every i, fix in fixes {
     identical(Vector { east: east_m[i], north: north_m[i] }, position_at(path, fix.time))

@@ -88,3 +88,76 @@ proof fn figures_are_possible(tally: odometer.Tally, steps: [odometer.Step], bou
     odometer.fair_legs_are_possible(leg, steps, boundaries[i], boundaries[i + 1])
   }
 }
+
+// A reading between two waypoints of one stop is at the first of them.
+proof fn stays_at_stop(position: Vector, path: [Waypoint], time: Int, first: Int, last: Int) {
+  require stops.stops_are_frozen(path) and is_on_path(position, path, time)
+  require 0 <= first <= last < path.size and path[first].time <= time <= path[last].time
+  require every k in first..=last { path[k].is_stationary }
+
+  claim identical(position, path[first].position)
+
+  decreases last - first
+
+  if first < last and path[first + 1].time <= time {
+    stays_at_stop(position, path, time, first + 1, last)
+  }
+}
+
+proof fn stop_is_a_point(
+  times: [Int],
+  east: [F64],
+  north: [F64],
+  labels: [Label],
+  kept: [Int],
+  path: [Waypoint],
+  first: Int,
+  last: Int,
+) {
+  require follows_labels(times, labels, kept, path) and stops.stops_are_frozen(path)
+  require east.size == times.size and north.size == times.size and 0 <= first <= last < times.size
+  require every i, time in times {
+    is_on_path(Vector { east: east[i], north: north[i] }, path, time)
+  }
+
+  claim if is_stop(labels, first, last) {
+    every i in first..=last {
+      identical(east[i], east[first]) and identical(north[i], north[first])
+    }
+  }
+
+  if is_stop(labels, first, last) and kept.find(first) is some(a) and kept.find(last) is some(b) {
+    prove every i in first..=last {
+      identical(Vector { east: east[i], north: north[i] }, path[a].position)
+    } by {
+      stays_at_stop(Vector { east: east[i], north: north[i] }, path, times[i], a, b)
+    }
+  }
+}
+
+proof fn stops_are_points(
+  times: [Int],
+  east: [F64],
+  north: [F64],
+  labels: [Label],
+  kept: [Int],
+  path: [Waypoint],
+) {
+  require follows_labels(times, labels, kept, path) and stops.stops_are_frozen(path)
+  require east.size == times.size and north.size == times.size
+  require every i, time in times {
+    is_on_path(Vector { east: east[i], north: north[i] }, path, time)
+  }
+
+  claim every first in 0..times.size {
+    every last in first..times.size {
+      if is_stop(labels, first, last) {
+        every i in first..=last {
+          identical(east[i], east[first]) and identical(north[i], north[first])
+        }
+      }
+    }
+  } by {
+    stop_is_a_point(times, east, north, labels, kept, path, first, last)
+  }
+}
