@@ -66,12 +66,36 @@ pub spec fn no_wild_position_is_kept(fixes: [Fix], labels: [Label]) -> Bool {
   }
 }
 
+// 144 km/h, and three times each accuracy.
+pub spec fn is_within_reach(from: Fix, to: Fix) -> Bool {
+  reach = 40.0 * (F64(to.time - from.time) / 1000.0) + 3.0 * (from.accuracy + to.accuracy)
+  (east, north) = (to.position.east - from.position.east, to.position.north - from.position.north)
+  from.position == to.position or east * east + north * north <= reach * reach
+}
+
+// Says that two readings are kept, and that none between them is.
+pub spec fn are_neighbors(labels: [Label], a: Int, b: Int) -> Bool {
+  0 <= a < b < labels.size
+    and is_kept(labels[a])
+    and is_kept(labels[b])
+    and every k in a + 1..b { not is_kept(labels[k]) }
+}
+
+pub spec fn neighbors_are_within_reach(fixes: [Fix], labels: [Label]) -> Bool {
+  labels.size == fixes.size and every a in 0..labels.size {
+    every b in a + 1..labels.size {
+      if are_neighbors(labels, a, b) { is_within_reach(fixes[a], fixes[b]) }
+    }
+  }
+}
+
 pub spec fn all_hold(fixes: [Fix], labels: [Label], max_accuracy_m: F64) -> Bool {
   opaque
   names_the_unusable(fixes, labels, max_accuracy_m)
     and only_repeats_are_stuck(fixes, labels)
     and no_repeat_is_wild(fixes, labels)
     and no_wild_position_is_kept(fixes, labels)
+    and neighbors_are_within_reach(fixes, labels)
 }
 
 // Says that two labels are the same, unless one is moving and the other is stationary.

@@ -3,6 +3,7 @@
 
 import ./chain
 import ./fix { Fix, GapLimit, are_in_time_order, drift_radius, speed_between, still_speed }
+import ./label_rules
 
 // What a fix is evidence of. Only the first two are weighed when the wild fixes are chosen, or a
 // repeat that was wrongly believed could push out the real positions around it.
@@ -138,21 +139,56 @@ pub fn roles(fixes: [Fix], max_gap_ms: GapLimit) -> List<Role> {
   found
 }
 
+// Says that only repeats are dropped, and that one is only kept if the next kept fix is in its
+// reach.
+pub spec fn drops_repeats_safely(fixes: [Fix], is_kept: [Bool]) -> Bool {
+  is_kept.size == fixes.size and every a in 0..fixes.size {
+    if is_new(fixes, a) {
+      is_kept[a]
+    } else {
+      every b in a + 1..fixes.size {
+        if is_kept[a] and is_kept[b] and every k in a + 1..b { not is_kept[k] } {
+          label_rules.is_within_reach(fixes[a], fixes[b])
+        }
+      }
+    }
+  }
+}
+
 // Says of each fix whether to keep it. None of them may be wild, and their times have to rise.
 pub fn believed(fixes: [Fix], max_gap_ms: GapLimit) -> List<Bool> {
   proved require are_in_time_order(fixes)
 
-  claim result.size == fixes.size and every i in 0..fixes.size { result[i] or not is_new(fixes, i) }
+  claim drops_repeats_safely(fixes, result)
 
+  spec var next_at = fixes.size
   var is_believed = List.filled(fixes.size, true), next_kept: Fix? = none
   for i, role in reverse roles(fixes, max_gap_ms) {
+    invariant i <= next_at <= fixes.size and every k in i..next_at { not is_believed[k] }
+    invariant if next_at == fixes.size {
+      next_kept is none
+    } else {
+      is_believed[next_at] and next_kept is some(next) and identical(next, fixes[next_at])
+    }
+
+    invariant every a in i..fixes.size {
+      every b in a + 1..fixes.size {
+        if is_believed[a] and is_believed[b] and every k in a + 1..b { not is_believed[k] } {
+          is_new(fixes, a) or label_rules.is_within_reach(fixes[a], fixes[b])
+        }
+      }
+    }
+
     is_believed[i] = match role {
       :new_position => true
       :sure_stay(_) | :echo => next_kept is not some(next) or chain.is_reachable(fixes[i], next)
       :stale => false
     }
 
-    if is_believed[i] { next_kept = fixes[i] }
+    if is_believed[i] {
+      next_kept = fixes[i]
+      spec next_at = i
+    }
   }
 
   is_believed

@@ -1,10 +1,14 @@
 // Decides which readings to keep. Each pass rejects some more, and sees only those that are left.
 
+part proofs/screening
+
 import ./chain
-import ./fix { Fix, GapLimit, Label, are_in_time_order, is_kept, kept_indexes, pick, speed_between }
+import ./fix {
+  Fix, GapLimit, Label, are_in_time_order, is_kept, kept_indexes, lists_kept, pick, speed_between,
+}
 import ./label_rules {
-  is_at_wild_position, is_usable, names_the_unusable, no_repeat_is_wild, no_wild_position_is_kept,
-  only_repeats_are_stuck,
+  is_at_wild_position, is_usable, is_within_reach, are_neighbors, neighbors_are_within_reach,
+  names_the_unusable, no_repeat_is_wild, no_wild_position_is_kept, only_repeats_are_stuck,
 }
 import ./repeats
 
@@ -140,6 +144,9 @@ fn reject_jumps(fixes: [Fix], is_plausible: [Bool], edit labels: [Label]) {
     if is_usable(label) { is_kept(label) != is_at_wild_position(fixes, labels, i) }
   }
 
+  claim moves_are_within_reach(fixes, labels, labels.size)
+
+  spec var good_at = -1
   var previous: Fix? = none, good: Fix? = none
   spec var previous_at = -1
   spec var wild_at = -1
@@ -156,6 +163,23 @@ fn reject_jumps(fixes: [Fix], is_plausible: [Bool], edit labels: [Label]) {
       previous is some(p) and identical(p, fixes[previous_at]) and is_usable(labels[previous_at])
     }
 
+    invariant -1 <= good_at < i
+    invariant if good_at < 0 {
+      good is none
+    } else {
+      good is some(g) and identical(g, fixes[good_at]) and is_kept(labels[good_at])
+    }
+
+    invariant every k in good_at + 1..i {
+      if is_kept(labels[k]) {
+        good_at >= 0
+          and fixes[k].position == fixes[good_at].position
+          and is_repeat(fixes, labels, k)
+      }
+    }
+
+    invariant good_at < 0 or not is_repeat(fixes, labels, good_at)
+    invariant moves_are_within_reach(fixes, labels, i)
     invariant every k in previous_at + 1..i { not is_usable(labels[k]) }
     invariant if previous_at >= 0 {
       is_kept(labels[previous_at])
@@ -176,17 +200,21 @@ fn reject_jumps(fixes: [Fix], is_plausible: [Bool], edit labels: [Label]) {
 
     if not is_kept(labels[i]) { continue }
 
+    spec before = labels
+    spec good_before = good_at
     if good?.position == fix.position {
       // It's for the next pass to say whether this repeat is stale.
     } else if previous?.position == fix.position {
       labels[i] = :stuck
     } else if is_plausible[i] and chain.is_reachable(good else fix, fix) {
       good = fix
+      spec good_at = i
     } else {
       labels[i] = :wild
       spec wild_at = i
     }
 
+    proof one_more_move(fixes, before, labels, i, good_before)
     previous = fix
     spec previous_at = i
   }
@@ -195,16 +223,23 @@ fn reject_jumps(fixes: [Fix], is_plausible: [Bool], edit labels: [Label]) {
 // This comes last, since a repeat is judged by the positions around it, and a wild one mustn't be
 // among those.
 fn reject_stale_repeats(fixes: [Fix], max_gap_ms: GapLimit, edit labels: [Label]) {
+  proved require moves_are_within_reach(fixes, labels, labels.size)
   proved require only_repeats_are_stuck(fixes, labels) and are_in_time_order(fixes)
 
   claim every i, label in labels {
     label == (old labels)[i] or (is_kept((old labels)[i]) and label is :stuck)
   }
 
-  claim only_repeats_are_stuck(fixes, labels)
+  claim only_repeats_are_stuck(fixes, labels) and neighbors_are_within_reach(fixes, labels)
 
   trusted = kept_indexes(labels)
-  for k, is_believed in repeats.believed(pick(fixes, trusted), max_gap_ms) {
+  trusted_fixes = pick(fixes, trusted)
+  believed = repeats.believed(trusted_fixes, max_gap_ms)
+  for k, is_believed in believed {
+    invariant every j, i in trusted { is_kept(labels[i]) == (j >= k or believed[j]) }
+
     if not is_believed { labels[trusted[k]] = :stuck }
   }
+
+  proof believed_are_within_reach(fixes, old labels, labels, trusted, trusted_fixes, believed)
 }

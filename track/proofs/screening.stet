@@ -1,0 +1,147 @@
+part of screening
+
+// Says that a fix has the position of the kept one before it.
+spec fn is_repeat(fixes: [Fix], labels: [Label], i: Int) -> Bool {
+  0 <= i < fixes.size and any j in 0..i {
+    are_neighbors(labels, j, i) and fixes[j].position == fixes[i].position
+  }
+}
+
+// Says that each kept position is within reach of the fix that first gave the one before.
+spec fn moves_are_within_reach(fixes: [Fix], labels: [Label], end: Int) -> Bool {
+  end <= labels.size and labels.size == fixes.size and every a in 0..end {
+    every b in a + 1..end {
+      if is_kept(labels[a])
+          and is_kept(labels[b])
+          and not is_repeat(fixes, labels, a)
+          and every k in a + 1..b {
+            if is_kept(labels[k]) { fixes[k].position == fixes[a].position }
+          } {
+        is_within_reach(fixes[a], fixes[b])
+      }
+    }
+  }
+}
+
+// The fixes that are dropped after one that's kept all have its position.
+proof fn only_repeats_are_dropped(fixes: [Fix], before: [Label], after: [Label], a: Int, b: Int) {
+  require before.size == fixes.size and after.size == fixes.size and 0 <= a < b <= fixes.size
+  require every i, label in after {
+    if is_kept(before[i]) and not is_kept(label) { is_repeat(fixes, before, i) }
+  }
+
+  claim if is_kept(before[a]) and every k in a + 1..b { not is_kept(after[k]) } {
+    every k in a + 1..b {
+      if is_kept(before[k]) { fixes[k].position == fixes[a].position }
+    }
+  }
+
+  decreases b
+
+  if a + 1 < b { only_repeats_are_dropped(fixes, before, after, a, b - 1) }
+}
+
+proof fn repeats_agree(fixes: [Fix], labels: [Label], kept: [Int], k: Int) {
+  require labels.size == fixes.size and lists_kept(kept, labels) and 0 <= k < kept.size
+
+  claim is_repeat(fixes, labels, kept[k])
+    == (k > 0 and fixes[kept[k]].position == fixes[kept[k - 1]].position)
+
+  if k > 0 { prove are_neighbors(labels, kept[k - 1], kept[k]) }
+}
+
+// Says that `after` keeps just those of the trusted fixes that are believed.
+spec fn keeps_believed(before: [Label], after: [Label], trusted: [Int], believed: [Bool]) -> Bool {
+  after.size == before.size
+    and believed.size == trusted.size
+    and lists_kept(trusted, before)
+    and (every i, label in after { is_kept(before[i]) or not is_kept(label) })
+    and every k, i in trusted { is_kept(after[i]) == believed[k] }
+}
+
+proof fn believed_are_within_reach(
+  fixes: [Fix],
+  before: [Label],
+  after: [Label],
+  trusted: [Int],
+  picked: [Fix],
+  believed: [Bool],
+) {
+  require moves_are_within_reach(fixes, before, before.size)
+    and keeps_believed(before, after, trusted, believed)
+  require picked.size == trusted.size and every k, i in trusted { identical(picked[k], fixes[i]) }
+  require repeats.drops_repeats_safely(picked, believed)
+
+  claim neighbors_are_within_reach(fixes, after)
+  claim every i, label in after {
+    if is_kept(before[i]) and not is_kept(label) { is_repeat(fixes, before, i) }
+  }
+
+  prove every k, i in trusted { is_repeat(fixes, before, i) != repeats.is_new(picked, k) } by {
+    repeats_agree(fixes, before, trusted, k)
+  }
+
+  prove every i, label in after {
+    if is_kept(before[i]) and not is_kept(label) { is_repeat(fixes, before, i) }
+  }
+
+  prove every j, a in trusted {
+    every k, b in trusted {
+      if are_neighbors(after, a, b) { is_within_reach(fixes[a], fixes[b]) }
+    }
+  } by {
+    if are_neighbors(after, a, b) {
+      if is_repeat(fixes, before, a) {
+        prove j < k and every m in j + 1..k { not believed[m] }
+        prove is_within_reach(picked[j], picked[k])
+      } else {
+        only_repeats_are_dropped(fixes, before, after, a, b)
+      }
+    }
+  }
+}
+
+proof fn later_labels_change_no_repeat(fixes: [Fix], before: [Label], after: [Label], i: Int) {
+  require 0 <= i < before.size and after.size == before.size
+  require every k in 0..=i { after[k] == before[k] }
+
+  claim is_repeat(fixes, after, i) == is_repeat(fixes, before, i)
+
+  prove every j in 0..i { are_neighbors(after, j, i) == are_neighbors(before, j, i) }
+}
+
+proof fn one_more_move(fixes: [Fix], before: [Label], after: [Label], i: Int, good: Int) {
+  require moves_are_within_reach(fixes, before, i)
+    and -1 <= good < i < before.size
+    and after.size == before.size
+  require every k in 0..i { after[k] == before[k] }
+  require good < 0 or is_kept(before[good])
+  require every k in good + 1..i {
+    if is_kept(before[k]) {
+      good >= 0 and is_repeat(fixes, before, k) and fixes[k].position == fixes[good].position
+    }
+  }
+
+  require good < 0 or not is_repeat(fixes, before, good)
+  require if is_kept(after[i]) and good >= 0 { is_within_reach(fixes[good], fixes[i]) }
+
+  claim moves_are_within_reach(fixes, after, i + 1)
+  claim every k in 0..i { is_repeat(fixes, after, k) == is_repeat(fixes, before, k) }
+
+  prove every k in 0..i { is_repeat(fixes, after, k) == is_repeat(fixes, before, k) } by {
+    later_labels_change_no_repeat(fixes, before, after, k)
+  }
+
+  prove moves_are_within_reach(fixes, after, i)
+  prove every a in 0..good {
+    if is_kept(after[a]) and every k in a + 1..i {
+      if is_kept(after[k]) { fixes[k].position == fixes[a].position }
+    } {
+      is_repeat(fixes, before, good)
+    }
+  } by {
+    if before[..max(good, 0)].find_last_where(label => is_kept(label)) is some(j) {
+      prove are_neighbors(before, j, good) or not is_kept(before[good])
+    }
+  }
+}
