@@ -86,11 +86,13 @@ export fn measure(
       }
   }
 
-  // Each reading is rejected for the reason that its label gives.
+  // Each reading is rejected for the reason that its label gives. One that's unusable or at a wild
+  // position has no say in which of the rest are kept.
   claim if succeeds {
     any log: List<Fix> {
       is_log(log, times_ms, old east_m, old north_m, accuracy_m)
         and label_rules.all_hold(log, result.labels, options.max_accuracy_m)
+        and screening.ignores_the_untrusted(log, result.labels, options.max_gap_ms)
     }
   }
 
@@ -174,6 +176,7 @@ export fn measure(
   spec screened = labels
   label_stops(path, kept, edit labels)
   proof label_rules.stops_change_no_rule(fixes, screened, labels, options.max_accuracy_m)
+  proof screening.stops_change_no_trust(fixes, screened, labels, max_gap_ms)
   proof filter_same(
     range_list(0, labels.size),
     i => is_kept(screened[i]),

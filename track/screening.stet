@@ -30,12 +30,33 @@ pub spec fn kept_times_rise(fixes: [Fix], labels: [Label]) -> Bool {
   }
 }
 
+// Says that a reading is usable, and is neither wild nor a repeat of a wild one.
+spec fn is_trusted(fixes: [Fix], labels: [Label], i: Int) -> Bool {
+  0 <= i < labels.size and is_usable(labels[i]) and not is_at_wild_position(fixes, labels, i)
+}
+
+// Says that which of the trusted readings are kept is worked out from those readings alone.
+pub spec fn ignores_the_untrusted(fixes: [Fix], labels: [Label], max_gap_ms: GapLimit) -> Bool {
+  opaque
+  places = range_list(0, labels.size).filter(i => is_trusted(fixes, labels, i))
+  labels.size == fixes.size and any trusted: List<Fix> {
+    trusted.size == places.size
+      and (every k, i in places { identical(trusted[k], fixes[i]) })
+      and are_in_time_order(trusted)
+      and repeats.believed(trusted, max_gap_ms) returns _
+      and every k, i in places {
+        is_kept(labels[i]) == repeats.believed(trusted, max_gap_ms)[k]
+      }
+  }
+}
+
 // Labels each fix as moving, or else with the reason that it's rejected.
 pub fn screen(fixes: [Fix], max_accuracy_m: F64, max_gap_ms: GapLimit) -> List<Label> {
   proved require are_in_time_order(fixes)
 
   claim result.size == fixes.size
   claim kept_times_rise(fixes, result) and label_rules.all_hold(fixes, result, max_accuracy_m)
+  claim ignores_the_untrusted(fixes, result, max_gap_ms)
 
   var labels = label_unusable(fixes, max_accuracy_m)
   reject_jumps(fixes, find_plausible(fixes, labels, max_gap_ms), edit labels)
@@ -224,6 +245,7 @@ fn reject_jumps(fixes: [Fix], is_plausible: [Bool], edit labels: [Label]) {
 // among those.
 fn reject_stale_repeats(fixes: [Fix], max_gap_ms: GapLimit, edit labels: [Label]) {
   proved require moves_are_within_reach(fixes, labels, labels.size)
+  proved require every i, label in labels { is_kept(label) == is_trusted(fixes, labels, i) }
   proved require only_repeats_are_stuck(fixes, labels) and are_in_time_order(fixes)
 
   claim every i, label in labels {
@@ -231,6 +253,7 @@ fn reject_stale_repeats(fixes: [Fix], max_gap_ms: GapLimit, edit labels: [Label]
   }
 
   claim only_repeats_are_stuck(fixes, labels) and neighbors_are_within_reach(fixes, labels)
+  claim ignores_the_untrusted(fixes, labels, max_gap_ms)
 
   trusted = kept_indexes(labels)
   trusted_fixes = pick(fixes, trusted)
@@ -242,4 +265,11 @@ fn reject_stale_repeats(fixes: [Fix], max_gap_ms: GapLimit, edit labels: [Label]
   }
 
   proof believed_are_within_reach(fixes, old labels, labels, trusted, trusted_fixes, believed)
+  proof same_are_trusted(fixes, old labels, labels)
+  proof filter_same(
+    range_list(0, labels.size),
+    i => is_kept((old labels)[i]),
+    i => is_trusted(fixes, labels, i),
+  )
+  prove trusted == range_list(0, labels.size).filter(i => is_trusted(fixes, labels, i))
 }

@@ -145,3 +145,31 @@ proof fn one_more_move(fixes: [Fix], before: [Label], after: [Label], i: Int, go
     }
   }
 }
+
+proof fn same_are_trusted(fixes: [Fix], before: [Label], after: [Label]) {
+  require after.size == before.size and every i, label in after {
+    is_usable(label) == is_usable(before[i]) and (label is :wild) == (before[i] is :wild)
+  }
+
+  claim every i in 0..after.size { is_trusted(fixes, after, i) == is_trusted(fixes, before, i) }
+}
+
+pub proof fn stops_change_no_trust(
+  fixes: [Fix],
+  before: [Label],
+  after: [Label],
+  max_gap_ms: GapLimit,
+) {
+  require ignores_the_untrusted(fixes, before, max_gap_ms)
+  require after.size == before.size
+    and every i, label in after { label_rules.is_alike(label, before[i]) }
+
+  claim ignores_the_untrusted(fixes, after, max_gap_ms)
+
+  same_are_trusted(fixes, before, after)
+  filter_same(
+    range_list(0, after.size),
+    i => is_trusted(fixes, before, i),
+    i => is_trusted(fixes, after, i),
+  )
+}
