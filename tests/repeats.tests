@@ -145,11 +145,44 @@ test "a stuck phone isn't taken for a parked one when it flashes back to its old
 test "a long hold is a stop, however sudden the halt, and however little was seen before it" {
   (speed, interval) = (each(10, 15, 22, 35), each(1, 2, 5))
   (approach, follows_gap) = (each(1, 5, 17, 50, 100), each(false, true))
-  whole = each_second(700, second => (F64(speed * min(second, 100)), 0.0, 2.0))
+  whole = each_second(700, second => {
+    is_crawling = follows_gap and second < 40 and approach < 60
+    (F64(if is_crawling { speed * 40 + second } else { speed * min(second, 100) }), 0.0, 2.0)
+  })
+
   var log = whole.only(second => {
     second % interval == 0 and (second >= 100 - approach or (follows_gap and second < 40))
   })
 
   report = measure(edit log, [120_000, 700_000])
   expect report.total == Distance { measured_m: 0, unobserved_m: 0, unobserved_ms: 0 }
+}
+
+// Counts the stuck readings of a log that has a line each second, and holds each position in turn.
+// A hold is its first second, its last, and its position.
+fn stuck_count(accuracy: F64, holds: [(Int, Int, F64)]) -> Int {
+  var log = Recording {}
+  for (first, last, east) in holds {
+    for second in first..=last {
+      log.add(second * 1000, Vector { east, north: 0.0 }, accuracy)
+    }
+  }
+
+  measure(edit log, [0, 0]).labels.count(label => label is :stuck)
+}
+
+test "the last repeats are a stop if they outlast twice the interval, or came by drift" {
+  expect stuck_count(5.0, [(0, 0, 0.0), (5, 15, 50.0)]) == 9  // The last line is always kept.
+  expect stuck_count(5.0, [(0, 0, 0.0), (5, 16, 50.0)]) == 0
+  expect stuck_count(5.0, [(0, 0, 0.0), (5, 15, 4.0)]) == 0
+}
+
+test "repeats before a gap are judged as the log's last ones are" {
+  expect stuck_count(5.0, [(0, 0, 0.0), (5, 15, 50.0), (60, 60, 600.0)]) == 10
+  expect stuck_count(5.0, [(0, 0, 0.0), (5, 16, 50.0), (60, 60, 600.0)]) == 0
+}
+
+test "a hold that outlasts the gap limit is a stop if the next position is within drift of it" {
+  expect stuck_count(30.0, [(0, 39, 0.0), (40, 40, 90.0)]) == 0
+  expect stuck_count(30.0, [(0, 39, 0.0), (40, 40, 91.0)]) == 39
 }

@@ -191,3 +191,15 @@ test "a wait adds nothing though its signal comes and goes" {
   total = measure(edit log, [0, 1_800_000]).total
   expect total.measured_m == 0 and total.unobserved_m == 0
 }
+
+test "a gap on the way to or from a wait is unobserved, though the log begins or ends in the wait" {
+  is_arriving = each(false, true)
+  whole = each_second(600, second => {
+    since = if is_arriving { 600 - second } else { second }
+    (if since <= 400 { F64(since % 2) } else { F64(80 + 10 * (since - 500)) }, 0.0, 30.0)
+  })
+
+  var log = whole.only(second => not 400 < (if is_arriving { 600 - second } else { second }) < 500)
+  total = measure(edit log, [0, 600_000]).total
+  expect (total.unobserved_m - 80).abs() <= 5 and (total.measured_m - 1000).abs() <= 5
+}

@@ -92,3 +92,10 @@ test "the two passes agree with one regression on all the fixes" (samples: Sampl
     expect motion.position.distance_to(Vector { east: east[i], north: north[i] }) < 0.001
   }
 }
+
+test "an accuracy better than 2 m is weighed as 2 m" {
+  zigzag = List.filled_by(9, second => fix_at(second, F64(second % 2), accuracy: 2.0))
+  smoothed = smooth(zigzag, 30_000)
+  expect smooth(zigzag.map(fix => Fix { ..fix, accuracy: 0.1 }), 30_000) == smoothed
+  expect smooth(zigzag.map(fix => Fix { ..fix, accuracy: 2.1 }), 30_000) != smoothed
+}

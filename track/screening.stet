@@ -140,8 +140,9 @@ fn is_arrival(first: Fix, last: Fix?, before_last: Fix?, max_gap_ms: GapLimit) -
   from = last else return true
   if from.time >= first.time { return false }  // The chain is already within the stay.
 
+  // Nothing is known of the rider's speed just after a gap.
   earlier = before_last else return true
-  first.time - from.time > max_gap_ms
+  max(from.time - earlier.time, first.time - from.time) > max_gap_ms
     or chain.is_reachable(from, first, speed_between(earlier, from))
 }
 

@@ -1,3 +1,4 @@
+import ./fix { Time, zero }
 import ./kalman
 
 // The path of a rider who goes due east at the given speed in each second.
@@ -44,4 +45,27 @@ test "a crawl through a jam still gets somewhere" {
   for second, point in path {
     expect point.position.east.is_near(0.5 * F64(second + 1), 16.0)
   }
+}
+
+// Says whether three smoothed readings are one stop. The middle one has the given offset and speed.
+fn is_one_stop(duration_ms: Time, accuracy: F64, offset: F64, speed: F64) -> Bool {
+  fixes = [0, 1000, duration_ms].map(time => Fix { time, position: zero, accuracy })
+  still = Motion { position: zero, velocity: zero }
+  middle = Motion {
+    position: Vector { ..zero, east: offset },
+    velocity: Vector { ..zero, east: speed },
+  }
+
+  freeze(fixes, [still, middle, still], 30_000).all(point => point.is_stationary)
+}
+
+test is_one_stop {
+  4000, 5.0, 0.0, 0.0  => true
+  3999, 5.0, 0.0, 0.0  => false
+  4000, 5.0, 0.0, 3.0  => true
+  4000, 5.0, 0.0, 3.1  => false
+  4000, 5.0, 15.0, 0.0 => true
+  4000, 5.0, 15.1, 0.0 => false
+  4000, 1.0, 10.0, 0.0 => true
+  4000, 1.0, 10.1, 0.0 => false
 }
