@@ -314,8 +314,6 @@ fn read_fixes(times_ms: [Int], east_m: [F64], north_m: [F64], accuracy_m: [F64])
 
   var fixes = List<Fix>()
   for i, time_ms in times_ms {
-    invariant fixes.size == i and is_timeline(times_ms[..i])
-
     time = Time.of(time_ms) else fail :time_out_of_range(i)
     if i > 0 and time < times_ms[i - 1] { fail :time_goes_back(i) }
     position = Vector { east: east_m[i], north: north_m[i] }

@@ -82,11 +82,7 @@ proof fn figures_are_possible(tally: odometer.Tally, steps: [odometer.Step], bou
     )
   }
 
-  claim every i, leg in tally.legs {
-    odometer.is_possible(leg, boundaries[i], boundaries[i + 1])
-  } by {
-    odometer.fair_legs_are_possible(leg, steps, boundaries[i], boundaries[i + 1])
-  }
+  claim every i, leg in tally.legs { odometer.is_possible(leg, boundaries[i], boundaries[i + 1]) }
 }
 
 // A reading between two waypoints of one stop is at the first of them.

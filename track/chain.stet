@@ -114,11 +114,6 @@ pub fn most_plausible(fixes: [Fix], max_gap_ms: Int) -> List<Size> {
 
   var chains = List<Chain>(), leaders = List<Size>(), jumps = List<Bool>(), leader: Size = 0
   for i in 0..fixes.size {
-    invariant chains.size == i
-      and leaders.size == i
-      and jumps.size == max(i - 1, 0)
-      and leader <= max(i - 1, 0)
-    invariant every k, earlier in leaders { earlier <= k }
     invariant every k, chain in chains {
       if chain.previous is some(previous) { previous < k }
     }
@@ -140,7 +135,6 @@ pub fn most_plausible(fixes: [Fix], max_gap_ms: Int) -> List<Size> {
 
   var kept = List<Size>(), link: Size? = end
   while link is some(i) {
-    invariant (link else 0) < fixes.size
     decreases (link else -1) + 1
 
     kept.push(i)

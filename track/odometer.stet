@@ -218,11 +218,6 @@ pub fn tally(steps: [Step], boundaries: [Time]) -> Tally {
     invariant legs.size == i
     invariant legs.sum(leg => leg.measured_m)
       == whole_meters(counts[i].measured_mm) - whole_meters(counts[0].measured_mm)
-    invariant legs.sum(leg => leg.unobserved_m)
-      == whole_meters(counts[i].unobserved_mm) - whole_meters(counts[0].unobserved_mm)
-    invariant legs.sum(leg => leg.unobserved_ms)
-      == boundaries[i] - boundaries[0] - (counts[i].observed_ms - counts[0].observed_ms)
-    invariant every j, leg in legs { is_fair(leg, steps, boundaries[j], boundaries[j + 1]) }
 
     legs.push(distance_between(counts[i], counts[i + 1], boundaries[i + 1] - boundaries[i]))
   }

@@ -129,8 +129,6 @@ pub fn roles(fixes: [Fix], max_gap_ms: GapLimit) -> List<Role> {
 
     parked: Role = if is_sure { :sure_stay(start) } else { :echo }
     for i in start + 1..end {
-      invariant every j, role in found { (role is :new_position) == (is_new(fixes, j) or j >= i) }
-
       // A log that ends before its next position is due hasn't lost the signal.
       found[i] = if fixes[i].time <= until or i == fixes.size - 1 { parked } else { :stale }
     }

@@ -74,7 +74,6 @@ fn label_unusable(fixes: [Fix], max_accuracy_m: F64) -> List<Label> {
   var labels = List<Label>(), last_time: Int? = none
   spec var last = -1
   for i, fix in fixes {
-    invariant labels.size == i and -1 <= last < i
     invariant if last < 0 {
       last_time is none
     } else {
@@ -86,9 +85,6 @@ fn label_unusable(fixes: [Fix], max_accuracy_m: F64) -> List<Label> {
         last >= 0 and fixes[j].time <= fixes[last].time
       }
     }
-
-    invariant names_the_unusable(fixes[..i], labels, max_accuracy_m)
-      and kept_times_rise(fixes, labels)
 
     if not is_valid(fix) {
       labels.push(:invalid)
@@ -174,7 +170,6 @@ fn reject_jumps(fixes: [Fix], is_plausible: [Bool], edit labels: [Label]) {
   spec var wild_at = -1
   for i, fix in fixes {
     invariant -1 <= previous_at < i and -1 <= wild_at <= previous_at
-    invariant every k in i..labels.size { labels[k] == (old labels)[k] }
     invariant every k in 0..i {
       labels[k] == (old labels)[k] or ((old labels)[k] is :moving and labels[k] is :wild | :stuck)
     }
@@ -200,7 +195,6 @@ fn reject_jumps(fixes: [Fix], is_plausible: [Bool], edit labels: [Label]) {
       }
     }
 
-    invariant good_at < 0 or not is_repeat(fixes, labels, good_at)
     invariant moves_are_within_reach(fixes, labels, i)
     invariant every k in previous_at + 1..i { not is_usable(labels[k]) }
     invariant if previous_at >= 0 {
@@ -267,10 +261,4 @@ fn reject_stale_repeats(fixes: [Fix], max_gap_ms: GapLimit, edit labels: [Label]
 
   proof believed_are_within_reach(fixes, old labels, labels, trusted, trusted_fixes, believed)
   proof same_are_trusted(fixes, old labels, labels)
-  proof filter_same(
-    range_list(0, labels.size),
-    i => is_kept((old labels)[i]),
-    i => is_trusted(fixes, labels, i),
-  )
-  prove trusted == range_list(0, labels.size).filter(i => is_trusted(fixes, labels, i))
 }

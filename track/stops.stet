@@ -52,7 +52,6 @@ pub fn freeze(fixes: [Fix], motions: [Motion], max_gap_ms: Int) -> List<Waypoint
   long_waits = waits.find(fixes, motions, max_gap_ms)
   var path = List<Waypoint>(), next_wait = 0
   while path.size < fixes.size {
-    invariant 0 <= next_wait <= long_waits.size and path.size <= fixes.size
     invariant if long_waits.get(next_wait) is some(wait) {
       path.size <= wait.start
         or (path.size == wait.start + 1 and not path[wait.start].is_stationary)

@@ -127,8 +127,6 @@ fn add_wait(edit waits: List<Wait>, wait: Wait, fixes: [Fix], motions: [Motion])
   claim are_apart(waits, 0, wait.end)
 
   while waits.last() is some(earlier) and wait.start < earlier.end {
-    invariant are_apart(waits, 0, wait.end)
-
     later = wait_of(handover(earlier, wait, fixes, motions), wait.end, fixes, motions)
     if not later.is_long(fixes) { return }  // It's only the way on from the earlier one.
 

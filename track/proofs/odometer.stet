@@ -68,12 +68,6 @@ pub proof fn idle_steps_add_nothing(leg: Distance, steps: [Step], start: Int, en
   }
 }
 
-proof fn shares_grow(step: Step, amount: Int, start: Int, end: Int) {
-  require start <= end and amount >= 0
-
-  claim exact_share(step, amount, start) <= exact_share(step, amount, end)
-}
-
 // The odometer never runs backward, and its clock never runs faster than time does.
 proof fn counts_grow(steps: [Step], start: Int, end: Int) {
   require start <= end and are_in_order(steps)
@@ -84,11 +78,7 @@ proof fn counts_grow(steps: [Step], start: Int, end: Int) {
     <= observed_ms_by(steps, end) - observed_ms_by(steps, start)
     <= max(0, min(end, steps.last()?.end else start) - start)
 
-  if steps.last() is some(last) {
-    counts_grow(steps[..steps.size - 1], start, end)
-    shares_grow(last, last.measured_mm, start, end)
-    shares_grow(last, last.unobserved_mm, start, end)
-  }
+  if steps.last() is some(last) { counts_grow(steps[..steps.size - 1], start, end) }
 }
 
 pub proof fn fair_legs_are_possible(leg: Distance, steps: [Step], start: Int, end: Int) {

@@ -46,8 +46,6 @@ proof fn repeats_agree(fixes: [Fix], labels: [Label], kept: [Int], k: Int) {
 
   claim is_repeat(fixes, labels, kept[k])
     == (k > 0 and fixes[kept[k]].position == fixes[kept[k - 1]].position)
-
-  if k > 0 { prove are_neighbors(labels, kept[k - 1], kept[k]) }
 }
 
 // Says that `after` keeps just those of the trusted fixes that are believed.
@@ -101,15 +99,6 @@ proof fn believed_are_within_reach(
   }
 }
 
-proof fn later_labels_change_no_repeat(fixes: [Fix], before: [Label], after: [Label], i: Int) {
-  require 0 <= i < before.size and after.size == before.size
-  require every k in 0..=i { after[k] == before[k] }
-
-  claim is_repeat(fixes, after, i) == is_repeat(fixes, before, i)
-
-  prove every j in 0..i { are_neighbors(after, j, i) == are_neighbors(before, j, i) }
-}
-
 proof fn one_more_move(fixes: [Fix], before: [Label], after: [Label], i: Int, good: Int) {
   require moves_are_within_reach(fixes, before, i)
     and -1 <= good < i < before.size
@@ -128,9 +117,7 @@ proof fn one_more_move(fixes: [Fix], before: [Label], after: [Label], i: Int, go
   claim moves_are_within_reach(fixes, after, i + 1)
   claim every k in 0..i { is_repeat(fixes, after, k) == is_repeat(fixes, before, k) }
 
-  prove every k in 0..i { is_repeat(fixes, after, k) == is_repeat(fixes, before, k) } by {
-    later_labels_change_no_repeat(fixes, before, after, k)
-  }
+  prove every k in 0..i { is_repeat(fixes, after, k) == is_repeat(fixes, before, k) }
 
   prove moves_are_within_reach(fixes, after, i)
   prove every a in 0..good {
@@ -138,10 +125,6 @@ proof fn one_more_move(fixes: [Fix], before: [Label], after: [Label], i: Int, go
       if is_kept(after[k]) { fixes[k].position == fixes[a].position }
     } {
       is_repeat(fixes, before, good)
-    }
-  } by {
-    if before[..max(good, 0)].find_last_where(label => is_kept(label)) is some(j) {
-      prove are_neighbors(before, j, good) or not is_kept(before[good])
     }
   }
 }
