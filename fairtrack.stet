@@ -2,7 +2,9 @@
 
 part proofs/fairtrack
 
-import ./track/fix { Fix, Label, Time, Vector, Waypoint, is_kept, max_time_ms, pick }
+import ./track/fix {
+  Fix, Label, Time, Vector, Waypoint, is_kept, kept_indexes, lists_kept, max_time_ms, pick,
+}
 import ./track/label_rules
 import ./track/odometer { Distance }
 import ./track/path { is_on_path, path_through, position_at }
@@ -58,7 +60,8 @@ export fn measure(
 
   // Only a malformed call is refused, and then the log is left as it was.
   claim succeeds
-    == (options.is_valid()
+    == (1 <= options.max_gap_ms <= 3_600_000
+      and 0.0 < options.max_accuracy_m <= 10_000.0
       and east_m.size == times_ms.size
       and north_m.size == times_ms.size
       and accuracy_m.size == times_ms.size
@@ -170,7 +173,7 @@ export fn measure(
 
   max_gap_ms = options.max_gap_ms
   var labels = screening.screen(fixes, options.max_accuracy_m, max_gap_ms)
-  kept = fix.kept_indexes(labels)
+  kept = kept_indexes(labels)
   kept_fixes = pick(fixes, kept)
   path = path_through(kept_fixes, max_gap_ms)
   spec screened = labels
@@ -341,9 +344,9 @@ fn read_boundaries(boundaries_ms: [Int]) -> List<Time> fails Problem {
 
 // The path has a waypoint for each index in `kept`.
 fn label_stops(path: [Waypoint], kept: [Int], edit labels: [Label]) {
-  proved require kept.size == path.size and fix.lists_kept(kept, labels)
+  proved require kept.size == path.size and lists_kept(kept, labels)
 
-  claim labels.size == (old labels).size and fix.lists_kept(kept, labels)
+  claim labels.size == (old labels).size and lists_kept(kept, labels)
   claim every i, label in labels { label_rules.is_alike(label, (old labels)[i]) }
   claim every i, point in path { (labels[kept[i]] is :stationary) == point.is_stationary }
 

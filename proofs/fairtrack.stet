@@ -5,7 +5,7 @@ spec fn follows_labels(times: [Int], labels: [Label], kept: [Int], path: [Waypoi
   times.size == labels.size
     and times.is_sorted()
     and kept.size == path.size
-    and fix.lists_kept(kept, labels)
+    and lists_kept(kept, labels)
     and every i, point in path {
       point.time == times[kept[i]] and (labels[kept[i]] is :stationary) == point.is_stationary
     }

@@ -1,6 +1,6 @@
 // The corrected path, which is made from the kept readings alone.
 
-import ./fix { Fix, Label, Time, Vector, Waypoint, is_kept }
+import ./fix { Fix, Time, Vector, Waypoint }
 import ./kalman
 import ./odometer { times_rise }
 import ./stops { stops_are_frozen }

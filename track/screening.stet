@@ -7,8 +7,8 @@ import ./fix {
   Fix, GapLimit, Label, are_in_time_order, is_kept, kept_indexes, lists_kept, pick, speed_between,
 }
 import ./label_rules {
-  is_at_wild_position, is_usable, is_within_reach, are_neighbors, neighbors_are_within_reach,
-  names_the_unusable, no_repeat_is_wild, no_wild_position_is_kept, only_repeats_are_stuck,
+  are_neighbors, is_at_wild_position, is_usable, is_within_reach, names_the_unusable,
+  neighbors_are_within_reach, no_repeat_is_wild, only_repeats_are_stuck,
 }
 import ./repeats
 
@@ -150,7 +150,7 @@ fn reject_jumps(fixes: [Fix], is_plausible: [Bool], edit labels: [Label]) {
   proved require labels.size == fixes.size and is_plausible.size == fixes.size
   proved require every label in labels { is_usable(label) == (label is :moving) }
   proved require every i, label in labels {
-    if is_usable(label) { fixes[i].position == fixes[i].position }
+    if is_usable(label) { label_rules.is_sound(fixes[i]) }
   }
 
   claim every i, label in labels {
@@ -164,48 +164,16 @@ fn reject_jumps(fixes: [Fix], is_plausible: [Bool], edit labels: [Label]) {
 
   claim moves_are_within_reach(fixes, labels, labels.size)
 
-  spec var good_at = -1
   var previous: Fix? = none, good: Fix? = none
   spec var previous_at = -1
+  spec var good_at = -1
   spec var wild_at = -1
   for i, fix in fixes {
-    invariant -1 <= previous_at < i and -1 <= wild_at <= previous_at
+    invariant is_last_good(fixes, labels, i, good, good_at)
+    invariant is_last_usable(fixes, labels, i, previous, previous_at, good, wild_at)
+    invariant moves_are_within_reach(fixes, labels, i)
     invariant every k in 0..i {
       labels[k] == (old labels)[k] or ((old labels)[k] is :moving and labels[k] is :wild | :stuck)
-    }
-
-    invariant if previous_at < 0 {
-      previous is none
-    } else {
-      previous is some(p) and identical(p, fixes[previous_at]) and is_usable(labels[previous_at])
-    }
-
-    invariant -1 <= good_at < i
-    invariant if good_at < 0 {
-      good is none
-    } else {
-      good is some(g) and identical(g, fixes[good_at]) and is_kept(labels[good_at])
-    }
-
-    invariant every k in good_at + 1..i {
-      if is_kept(labels[k]) {
-        good_at >= 0
-          and fixes[k].position == fixes[good_at].position
-          and is_repeat(fixes, labels, k)
-      }
-    }
-
-    invariant moves_are_within_reach(fixes, labels, i)
-    invariant every k in previous_at + 1..i { not is_usable(labels[k]) }
-    invariant if previous_at >= 0 {
-      is_kept(labels[previous_at])
-        == (good is some(g) and g.position == fixes[previous_at].position)
-    }
-
-    invariant if previous_at >= 0 and not is_kept(labels[previous_at]) {
-      wild_at >= 0 and labels[wild_at] is :wild and every k in wild_at..i {
-        if is_usable(labels[k]) { fixes[k].position == fixes[wild_at].position }
-      }
     }
 
     invariant only_repeats_are_stuck(fixes[..i], labels[..i])

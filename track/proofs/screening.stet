@@ -23,6 +23,54 @@ spec fn moves_are_within_reach(fixes: [Fix], labels: [Label], end: Int) -> Bool 
   }
 }
 
+// Says that `good`, which is at `at`, first gave the last position that's kept before `end`.
+spec fn is_last_good(fixes: [Fix], labels: [Label], end: Int, good: Fix?, at: Int) -> Bool {
+  -1 <= at < end <= labels.size
+    and labels.size == fixes.size
+    and (if at < 0 {
+      good is none
+    } else {
+      good is some(fix)
+        and identical(fix, fixes[at])
+        and is_kept(labels[at])
+        and not is_repeat(fixes, labels, at)
+    })
+    and every k in at + 1..end {
+      if is_kept(labels[k]) {
+        at >= 0 and fixes[k].position == fixes[at].position and is_repeat(fixes, labels, k)
+      }
+    }
+}
+
+// Says that `previous`, which is at `at`, is the last usable fix before `end`. It's either kept and
+// at the good position, or else at the position that has been held since the wild fix at `wild_at`.
+spec fn is_last_usable(
+  fixes: [Fix],
+  labels: [Label],
+  end: Int,
+  previous: Fix?,
+  at: Int,
+  good: Fix?,
+  wild_at: Int,
+) -> Bool {
+  -1 <= wild_at <= at < end <= labels.size
+    and labels.size == fixes.size
+    and (every k in at + 1..end { not is_usable(labels[k]) })
+    and if at < 0 {
+      previous is none
+    } else {
+      previous is some(fix)
+        and identical(fix, fixes[at])
+        and is_usable(labels[at])
+        and is_kept(labels[at]) == (good is some(last) and last.position == fix.position)
+        and if not is_kept(labels[at]) {
+          wild_at >= 0 and labels[wild_at] is :wild and every k in wild_at..end {
+            if is_usable(labels[k]) { fixes[k].position == fixes[wild_at].position }
+          }
+        }
+    }
+}
+
 // The fixes that are dropped after one that's kept all have its position.
 proof fn only_repeats_are_dropped(fixes: [Fix], before: [Label], after: [Label], a: Int, b: Int) {
   require before.size == fixes.size and after.size == fixes.size and 0 <= a < b <= fixes.size
@@ -99,6 +147,7 @@ proof fn believed_are_within_reach(
   }
 }
 
+// Labeling fix `i` keeps the moves within reach, if it's only kept within reach of the good one.
 proof fn one_more_move(fixes: [Fix], before: [Label], after: [Label], i: Int, good: Int) {
   require moves_are_within_reach(fixes, before, i)
     and -1 <= good < i < before.size
