@@ -87,30 +87,58 @@ repeats are labeled **`stuck`**, never `wild`, and the ride is measured from the
 only a gap if none comes within the limit. (The label `repeated` is for a repeated *time*.)
 
 Repeats are kept, as `stationary` or `moving`, where the next position shows that the phone was
-parked. So is one on the log's last line. If new positions are 10 seconds or more apart, a parked
+parked. So is one on the log's last line, unless its position was wild. A brief jump away from a
+held position and back doesn't end the stop. If new positions are 10 seconds or more apart, a parked
 phone that holds its position can look stuck, and then its stop is reported as a gap.
 
 ## What's proved
 
-These hold for every call that returns.
+These are claims on `measure`, for any input. They're about what the caller gets back.
 
+**Distances**
+- Each figure follows from the labels and the corrected positions. A step between two kept readings
+  is as long as its straight line, to the millimeter. Each leg, and the total, is less than a meter
+  from what its steps add up to.
 - A leg that's spent within a stop has exactly zero distance. In any other leg, a step between two
-  stationary readings adds nothing.
-- A leg that's spent within a long gap has no measured distance. In any other leg, a gap adds
-  nothing to the measured distance.
-- The distances and the corrected positions are worked out from the kept readings alone, so a
-  reading that's labeled as rejected has no pull on them.
-- The legs' whole meters add up to the trip's total, both measured and unobserved. Each leg is less
-  than a meter from what its steps add up to in millimeters.
+  stationary readings adds nothing. Every reading in a stop is put at exactly the same point.
+- A leg that's spent within a long gap has no measured distance, and all of its time is unobserved.
+  In any other leg, a gap adds nothing to the measured distance. The unobserved time is exactly the
+  time in gaps and outside the kept readings.
+- The legs add up to the trip's total, in all three figures. No figure is negative.
+
+**Labels**
+- A reading is `invalid`, `vague` or `repeated` exactly when its numbers say so.
+- Only a repeat of a position is `stuck`, and a reading that repeats the usable one before it is
+  never `wild`. If a position is wild, the repeats that follow it are stuck.
+- Each kept reading is within reach of the next, which is 144 km/h plus three times their accuracies.
+
+**No pull**
+- The distances and the corrected positions are worked out from the kept readings alone. A rejected
+  reading is then put on that path.
+- Once the wild positions are chosen, they and the unusable readings have no say in which of the
+  rest are kept.
+- **The proof stops at that choice.** It weighs the usable readings against each other, so a jump
+  can take good readings beside it along as `wild`. Stuck repeats also count as evidence of how long
+  the phone held its position.
+
+**Calls**
 - A call is refused exactly when its sizes, times, boundaries or options are malformed, and then the
   positions are left as they were.
+- Every call ends, and no index, conversion or sum can abort it, apart from the two checks below.
+
+## What's checked at run time
+
+The process aborts if a step of the smoothed path isn't finite or is over 70 billion km, or if a log
+adds up to over 4 trillion km. The harshest generated logs stay far from both. To survive those, or
+running out of memory, make the call inside the header's `fairtrack_TRY`.
 
 ## What's only tested
 
-Choosing which readings to reject and where the stops are is only tested, and that includes the rules
-for long waits and repeated positions. So are the smoother (against a direct regression), the length
-of each step, and the unobserved time. Some indexes and sums are checked at run time, and a bug there
-would abort the process.
+- Which positions are wild, which repeats are believed, and that some usable reading is always kept.
+  Rejecting every usable reading as a jump would pass the proofs.
+- Where the stops are, which includes the rules for long waits.
+- That the corrected path is near the readings. The smoother is compared with a direct regression.
+- Which problem a refusal names, and the C interface.
 
 **Accuracy has been tested only on simulated rides.** This is the error in measured plus unobserved
 distance, over 100 rides of about 6 km each. In the alleys the rider goes at 3 to 5 m/s, and turns a
