@@ -6,8 +6,8 @@
 - **Should a report warn when rule 5 can't be met?** It isn't met in alleys at 30 m accuracy or worse,
   where rule 7 takes the ride for a wait, nor among tall buildings at a reading each 30 seconds.
   README.md has the figures. For now rule 7 wins, and the report doesn't say that it's in doubt.
-- **Is a far position that's then held for minutes a jump or a stop?** It's taken for a jump, so that
-  whole wait is unobserved, and the way to it isn't measured.
+- **Is a far position that's then held for minutes a jump or a stop?** If its first reading is
+  wild, it's taken for a jump, so the whole wait is unobserved and the way to it isn't measured.
 
 ## Rules that must always hold
 1. Standing still adds exactly nothing to my distance.
