@@ -216,6 +216,8 @@ pub fn tally(steps: [Step], boundaries: [Time]) -> Tally {
   var legs = List<Distance>()
   for i in 0..last {
     invariant legs.size == i
+
+    // The roundings between legs cancel out.
     invariant legs.sum(leg => leg.measured_m)
       == whole_meters(counts[i].measured_mm) - whole_meters(counts[0].measured_mm)
 

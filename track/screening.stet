@@ -171,11 +171,12 @@ fn reject_jumps(fixes: [Fix], is_plausible: [Bool], edit labels: [Label]) {
   for i, fix in fixes {
     invariant is_last_good(fixes, labels, i, good, good_at)
     invariant is_last_usable(fixes, labels, i, previous, previous_at, good, wild_at)
-    invariant moves_are_within_reach(fixes, labels, i)
     invariant every k in 0..i {
       labels[k] == (old labels)[k] or ((old labels)[k] is :moving and labels[k] is :wild | :stuck)
     }
 
+    // Each claim holds of the fixes so far.
+    invariant moves_are_within_reach(fixes, labels, i)
     invariant only_repeats_are_stuck(fixes[..i], labels[..i])
       and no_repeat_is_wild(fixes[..i], labels[..i])
     invariant every k in 0..i {
