@@ -23,6 +23,17 @@ test "a phone that sticks for longer than the limit and then catches up is a gap
     == Distance { measured_m: 1990, unobserved_m: 1010, unobserved_ms: 101_000 }
 }
 
+test "a phone that sticks, and then falls silent before it catches up, is a gap" {
+  // The rider takes two minutes over 480 m, and the log has no lines for the last 20 seconds.
+  whole = each_second(320, second => {
+    (F64(if second < 220 { 10 * min(second, 100) } else { 1480 + 10 * (second - 220) }), 0.0, 5.0)
+  })
+
+  var log = whole.only(second => not 200 < second < 220)
+  expect measure(edit log, [0, 320_000]).total
+    == Distance { measured_m: 2000, unobserved_m: 480, unobserved_ms: 120_000 }
+}
+
 // Expects a log to come out much the same when each of its positions is repeated until the next.
 fn expect_repeats_are_harmless(original: Recording, end_ms: Int, percent: Int) {
   var plain = copy original, repeating = original.with_repeats(end_ms)
