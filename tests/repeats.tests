@@ -107,6 +107,46 @@ test "among repeats, a long hold is a gap if the rider went on, and a stop if no
   expect (report.total.measured_m - 240 * speed).abs() <= 10
 }
 
+// What a phone does with the last position that it had, while it has no signal.
+type Silence = writes_nothing | turns_vague | grows_doubtful
+type Percent = Int where 0 <= it <= 100
+
+// Under 120 m, a parked rider could have covered it since the line before.
+type Way = Int where 120 <= it <= 1000
+
+data Outage { seconds: Delay, meters: Way, repeated_for: Percent, then: Silence }
+
+test "the way through a long loss of signal is unobserved, however much of it has repeats" (
+  speed: RidingSpeed,
+  interval: Interval,
+  outage: Outage,
+) {
+  (start, end) = (120, 120 + outage.seconds.round_up(interval))
+  last_repeat = start + (end - 1 - start) * outage.repeated_for / 100
+  whole = each_second(end + 120, second => {
+    time = second - second % interval
+    if second <= start {
+      (F64(speed * time), 0.0, 5.0)
+    } else if second >= end {
+      (F64(speed * (start + time - end) + outage.meters), 0.0, 5.0)
+    } else if outage.then is :grows_doubtful {
+      (F64(speed * start), 0.0, 5.0 + 45.0 * F64(second - start) / F64(last_repeat + 1 - start))
+    } else {
+      (F64(speed * start), 0.0, if second <= last_repeat { 5.0 } else { 600.0 })
+    }
+  })
+
+  var log =
+    whole.only(second => not (outage.then is :writes_nothing and last_repeat < second < end))
+  total = measure(edit log, [0, (end + 120) * 1000]).total
+
+  // Repeats that end in a gap may be kept as a stop. The smoother then overshoots that sudden halt,
+  // by as much as their accuracy allows.
+  overshoot = if outage.then is :grows_doubtful { 50 } else { 20 }
+  expect (total.measured_m - 240 * speed).abs() <= overshoot
+  expect (total.unobserved_m - outage.meters).abs() <= overshoot
+}
+
 test "a phone that holds its position at a red light is at a stop, even at the end of the log" {
   interval = each(1, 5)
   var log = each_second(each(120, 200), second => {
