@@ -29,7 +29,8 @@
   the accuracy (at least 10 m), and either at under 1 m/s or after more than the gap limit.
 - It was also parked if the rider could have left within the phone's usual interval, and averaged
   under 1 m/s, or under half of the speed that follows, since the position was new. The repeats in
-  that last interval are `stuck`.
+  that last interval are `stuck`. Missing, rejected or less accurate lines at the end of the repeats
+  give the rider no more time or room to leave, so a wait that ends that way can be unobserved.
 - With no position after them within the gap limit, repeats are a stop if they last longer than that
   limit or twice the interval before, or if the position came by drift.
 - A phone that comes back to the very position that it held was parked there, if it was away for

@@ -159,6 +159,13 @@ test "a phone that holds its position at a red light is at a stop, even at the e
   expect report.total == Distance { measured_m: 0, unobserved_m: 0, unobserved_ms: 0 }
 }
 
+test "an app that writes less often while it's parked still shows the stop" {
+  whole = each_second(500, second => (10.0 * F64(second - (second - 100).clamp(0, 305)), 0.0, 5.0))
+  var log = whole.only(second => not 100 < second < 420 or second % 20 == 0)
+  report = measure(edit log, [120_000, 380_000])
+  expect report.total == Distance { measured_m: 0, unobserved_m: 0, unobserved_ms: 0 }
+}
+
 test "a long wait with a poor signal adds nothing, however seldom new positions come" {
   var rng = random.new(each(0..10))
   phone = Phone {

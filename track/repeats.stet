@@ -18,7 +18,15 @@ pub type Role =
   | stale
 
 // The fixes that share one position, and the first fix of each position around it.
-data Hold { before: Fix?, first: Fix, last: Fix, next: Fix?, after_next: Fix? }
+data Hold {
+  before: Fix?,
+  first: Fix,
+  last: Fix,
+  next: Fix?,
+  after_next: Fix?,
+  // The average time from one of its own fixes to the next.
+  spacing_ms: Size,
+}
 
 // Says whether a parked phone could have gone from one position to the next.
 fn is_drift(from: Fix, to: Fix, max_gap_ms: GapLimit) -> Bool {
@@ -34,8 +42,9 @@ fn Hold.parked_until(self, max_gap_ms: GapLimit) -> Int {
   next = @next else return @parked_until_silence(max_gap_ms)
   if is_drift(@first, next, max_gap_ms) { return @last.time }
 
-  is_near = chain.is_reachable(@last, next)
-  if is_near and next.time - @last.time > max_gap_ms { return @parked_until_silence(max_gap_ms) }
+  if next.time - @last.time > max_gap_ms and chain.is_reachable(@last, next) {
+    return @parked_until_silence(max_gap_ms)
+  }
 
   // The positions on either side show how often new ones come, and how fast the rider went on.
   var interval_ms: Int = max_gap_ms, speed = 0.0
@@ -45,10 +54,13 @@ fn Hold.parked_until(self, max_gap_ms: GapLimit) -> Int {
     speed = speed_between(next, after_next)
   }
 
-  // A rider who was parked left within the last interval, and so can't have got far.
-  departure = Fix { ..@last, time: max(next.time - interval_ms, @first.time) }
+  // A rider who was parked left within the last interval, or in a hurry since the last line was
+  // due, and so can't have got far. A phone that falls silent or loses its accuracy allows no more
+  // than that, since those are signs of a lost signal.
+  departure = Fix { ..@first, time: max(next.time - interval_ms, @first.time) }
+  last_line = Fix { ..@first, time: max(next.time - @spacing_ms, @last.time) }
   was_parked = speed_between(@first, next) < max(speed / 2.0, still_speed)
-    and (is_near or chain.is_reachable(departure, next, speed))
+    and (chain.is_reachable(departure, next, speed) or chain.is_reachable(last_line, next))
   if was_parked { departure.time } else { @first.time }
 }
 
@@ -118,6 +130,7 @@ pub fn roles(fixes: [Fix], max_gap_ms: GapLimit) -> List<Role> {
       last: fixes[end - 1],
       next: fixes.get(end),
       after_next: starts.get(k + 2).map(i => fixes[i]),
+      spacing_ms: (fixes[end - 1].time - fixes[start].time) / (end - 1 - start),
     }
 
     var until: Int = hold.parked_until(max_gap_ms)
