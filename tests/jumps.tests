@@ -1,5 +1,6 @@
 // A jump adds no distance, wherever it falls in the log.
 
+import /track/fix { Vector, is_kept, zero }
 import /track/odometer { Distance }
 import ./rides { each_second, measure }
 
@@ -20,4 +21,54 @@ test "a jump is rejected though the signal is lost before it comes back" {
   var log = whole.only(second => not 300 < second < 360)
   expect measure(edit log, [0, 600_000]).total
     == Distance { measured_m: 5000, unobserved_m: 1000, unobserved_ms: 100_000 }
+}
+
+type Speed = Int where 0 <= it <= 15
+type Meters = Int where 200 <= it <= 1500
+type Degrees = Int where 0 <= it < 360
+type Percent = Int where 0 <= it <= 100
+
+data Jump { meters: Meters, bearing: Degrees, length: Percent }
+
+// The farther a jump goes, the longer it can last without being taken for a detour.
+fn Jump.seconds(self) -> Int { 1 + @meters / 15 * @length / 100 }
+
+fn Jump.offset(self) -> Vector {
+  angle = F64(@bearing).to_radians()
+  Vector { east: angle.sin(), north: angle.cos() }.times(F64(@meters))
+}
+
+// A ride due east, which sways a little so that no position is a repeat.
+fn on_route(speed: Speed, second: Int) -> Vector {
+  Vector { east: F64(speed * second), north: F64(second).sin() }
+}
+
+type Edge = log_start | log_end | gap_start | gap_end
+type Margin = Int where 0 <= it <= 60
+
+// The margin is how many good readings are between the jump and the edge.
+test "a jump is rejected however near it is to a gap or an end of the log" (
+  speed: Speed,
+  jump: Jump,
+  edge: Edge,
+  margin: Margin,
+) {
+  // At an end of the log it has to come back, or nothing would say which side of it is right.
+  start = match edge {
+    :log_start => margin + 1
+    :log_end => 1000 - margin - jump.seconds()
+    :gap_start => 451 - margin - jump.seconds()
+    :gap_end => 550 + margin
+  }
+
+  end = start + jump.seconds()
+  whole = each_second(1000, second => {
+    at = on_route(speed, second).plus(if start <= second < end { jump.offset() } else { zero })
+    (at.east, at.north, 5.0)
+  })
+
+  var log = whole.only(second => not 450 < second < 550)
+  for i, label in measure(edit log, [0, 1_000_000]).labels {
+    expect is_kept(label) == not (start * 1000 <= log.times[i] < end * 1000)
+  }
 }
