@@ -148,7 +148,7 @@ right angle every 20 to 80 m.
 |-|-|-|-|-|-|
 | City | 1 s | 6 m | no | +1% | -1% to +2% |
 | City | 1 s | 6 m | yes | 0% | -1% to +2% |
-| City | 1 s | 15 m | yes | +2% | 0% to +6% |
+| City | 1 s | 15 m | yes | +2% | 0% to +7% |
 | City | 1 s | 30 m | no | +6% | 0% to +12% |
 | City | 1 s | 12 m, reported as 6 m | no | +3% | 0% to +5% |
 | City | 5 s | 6 m | yes | -1% | -3% to +3% |

@@ -47,7 +47,7 @@ fn errors(route: Route, phone: Phone) -> (Int, Int, Int) {
 test errors {
   :city, Phone {}                                    => (-1, 1, 2)
   :city, jumpy                                       => (-1, 0, 2)
-  :city, Phone { ..honest(15.0), jump_chance: 0.01 } => (0, 2, 6)
+  :city, Phone { ..honest(15.0), jump_chance: 0.01 } => (0, 2, 7)
   :city, honest(30.0)                                => (0, 6, 12)
   :city, Phone { true_accuracy: 12.0, reported_accuracy: 6.0 } => (0, 3, 5)
   :city, Phone { ..jumpy, interval_ms: 5000 }        => (-3, -1, 3)

@@ -9,8 +9,9 @@ test "a jump of 40 seconds is rejected just before the log ends" {
     (10.0 * F64(second), if 557 <= second < 597 { 1000.0 } else { 0.0 }, 5.0)
   })
 
+  // The last four readings are smoothed by themselves, which takes a meter off them.
   expect measure(edit log, [0, 600_000]).total
-    == Distance { measured_m: 5590, unobserved_m: 410, unobserved_ms: 41_000 }
+    == Distance { measured_m: 5589, unobserved_m: 410, unobserved_ms: 41_000 }
 }
 
 test "a jump is rejected though the signal is lost before it comes back" {

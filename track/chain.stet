@@ -45,11 +45,27 @@ pub fn is_reachable(from: Fix, to: Fix, speed: F64 = top_speed) -> Bool {
   to.position.minus(from.position).length_squared() <= reach * reach
 }
 
-// Says whether a fix may have broken away from the chain that ends just before it.
-fn may_be_jump(chain: Chain, from: Fix, to: Fix) -> Bool {
-  to.time - from.time > jump_visible_ms
-    or not is_reachable(from, to)
-    or chain.estimate.predict(to.time).misfit(to) > jump_misfit
+// Says of each fix but the last whether there may be a jump from it to the next.
+//
+// This follows every fix, and not a chain. One that has just leapt into a wild run has the leap's
+// velocity, and so would see another jump at each fix of the run.
+fn find_jumps(fixes: [Fix]) -> List<Bool> {
+  proved require not fixes.is_empty()
+
+  claim result.size == fixes.size - 1
+
+  var jumps = List<Bool>(), estimate = first_estimate(fixes[0])
+  for i in 1..fixes.size {
+    (from, to) = (fixes[i - 1], fixes[i])
+    predicted = estimate.predict(to.time)
+    is_jump = to.time - from.time > jump_visible_ms
+      or not is_reachable(from, to)
+      or predicted.misfit(to) > jump_misfit
+    jumps.push(is_jump)
+    estimate = if is_jump { predicted.moved_to(to) } else { predicted.update(to) }
+  }
+
+  jumps
 }
 
 // `jumps[i]` says whether there may be a jump from fix `i` to the next.
@@ -83,7 +99,7 @@ fn next_chain(
   max_gap_ms: Int,
 ) -> Chain {
   proved require leaders.size == chains.size
-    and jumps.size == chains.size
+    and jumps.size == fixes.size - 1
     and chains.size < fixes.size
   proved require every i, leader in leaders { leader <= i }
 
@@ -112,14 +128,11 @@ pub fn most_plausible(fixes: [Fix], max_gap_ms: Int) -> List<Size> {
 
   if fixes.is_empty() { return [] }
 
-  var chains = List<Chain>(), leaders = List<Size>(), jumps = List<Bool>(), leader: Size = 0
+  jumps = find_jumps(fixes)
+  var chains = List<Chain>(), leaders = List<Size>(), leader: Size = 0
   for i in 0..fixes.size {
     invariant every k, chain in chains {
       if chain.previous is some(previous) { previous < k }
-    }
-
-    if i > 0 {
-      jumps.push(may_be_jump(chains[i - 1], fixes[i - 1], fixes[i]))
     }
 
     chains.push(next_chain(chains, leaders, jumps, fixes, max_gap_ms))

@@ -77,6 +77,16 @@ pub fn Estimate.update(self, fix: Fix) -> Estimate {
   }
 }
 
+// Takes a fix's position as it is, and learns nothing about the velocity from it.
+pub fn Estimate.moved_to(self, fix: Fix) -> Estimate {
+  Estimate {
+    ..self,
+    motion: Motion { ..@motion, position: fix.position },
+    position_variance: variance(fix),
+    covariance: 0.0,
+  }
+}
+
 // Returns this estimate's motion, corrected by the smoothed motion at the next fix.
 fn Estimate.with_hindsight(self, next_time: Time, next: Motion) -> Motion {
   predicted = @predict(next_time)
