@@ -24,6 +24,17 @@ test "a jump is rejected though the signal is lost before it comes back" {
     == Distance { measured_m: 5000, unobserved_m: 1000, unobserved_ms: 100_000 }
 }
 
+test "a moment of good readings in the middle of a jump doesn't make it a detour" {
+  var log = each_second(600, second => {
+    is_at_tower = 200 <= second < 240 or 242 <= second < 282
+    if is_at_tower { (2300.0, 1500.0, 20.0) } else { (10.0 * F64(second), 0.0, 5.0) }
+  })
+
+  report = measure(edit log, [0, 600_000])
+  expect (report.total.measured_m + report.total.unobserved_m - 6000).abs() <= 5
+  expect log.north.all(north => north == 0.0)
+}
+
 type Speed = Int where 0 <= it <= 15
 type Meters = Int where 200 <= it <= 1500
 type Degrees = Int where 0 <= it < 360
