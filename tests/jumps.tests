@@ -84,3 +84,41 @@ test "a jump is rejected however near it is to a gap or an end of the log" (
     expect is_kept(label) == not (start * 1000 <= log.times[i] < end * 1000)
   }
 }
+
+// A reflection moves with the rider. A tower's position is repeated, or else nearly so.
+type Source = reflection | tower | wobbling_tower
+type FarMeters = Int where 400 <= it <= 1500
+type AwaySeconds = Int where 1 <= it <= 40
+type BackSeconds = Int where 1 <= it <= 10
+
+// The jump is to one side, since a tower that's on the route can be where the rider really is.
+test "a jump is rejected however often good readings interrupt it" (
+  speed: Speed,
+  meters: FarMeters,
+  source: Source,
+  away: AwaySeconds,
+  back: BackSeconds,
+) {
+  is_away = List.filled_by(1000, second => {
+    400 <= second < 400 + meters / 10 and (second - 400) % (away + back) < away
+  })
+
+  offset = Vector { east: 0.0, north: F64(meters) }
+  tower = on_route(speed, 400).plus(offset)
+  var log = each_second(999, second => {
+    at = match source {
+      _ if not is_away[second] => on_route(speed, second)
+      :reflection => on_route(speed, second).plus(offset)
+      :tower => tower
+      :wobbling_tower => Vector { ..tower, east: tower.east + F64(second).cos() }
+    }
+
+    (at.east, at.north, 5.0)
+  })
+
+  // The good readings within the jump may be rejected with it.
+  for second, label in measure(edit log, [0, 0]).labels {
+    if is_away[second] { expect not is_kept(label) }
+    if not 400 <= second < 400 + meters / 10 { expect is_kept(label) }
+  }
+}
