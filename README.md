@@ -151,16 +151,16 @@ right angle every 20 to 80 m.
 | City | 1 s | 15 m | yes | +2% | 0% to +7% |
 | City | 1 s | 30 m | no | +6% | 0% to +12% |
 | City | 1 s | 12 m, reported as 6 m | no | +3% | 0% to +5% |
-| City | 5 s | 6 m | yes | -1% | -3% to +3% |
+| City | 5 s | 6 m | yes | -1% | -4% to +3% |
 | City | 15 s | 6 m | no | -2% | -5% to 0% |
 | City | 15 s | 6 m | yes | +3% | -7% to +22% |
-| City | 30 s | 6 m | yes | **+24%** | -5% to +56% |
+| City | 30 s | 6 m | yes | **+25%** | -8% to +56% |
 | City | 5 s, repeated each second | 4 m | no | 0% | -2% to +1% |
-| City | 5 s, repeated each second | 6 m | yes | -1% | -3% to +3% |
+| City | 5 s, repeated each second | 6 m | yes | -1% | -3% to +2% |
 | City, with a half-hour wait | 1 s | 30 m | no | +5% | -1% to +14% |
 | City, with a half-hour wait | 1 s | 45 m | no | +8% | -8% to +20% |
-| City, with a half-hour wait | 1 s, held while parked | 6 m | yes | +2% | -2% to +31% |
-| City, with a half-hour wait | 5 s, held while parked | 6 m | yes | +4% | -3% to +44% |
+| City, with a half-hour wait | 1 s, held while parked | 6 m | yes | 0% | -2% to +18% |
+| City, with a half-hour wait | 5 s, held while parked | 6 m | yes | +3% | -3% to +36% |
 | Alleys, left and right in turn | 1 s | 6 m | no | -7% | -9% to -5% |
 | Alleys, left and right in turn | 1 s | 30 m | no | **-16%** | -20% to -13% |
 | Alleys, left and right in turn | 1 s | 45 m | no | **-15%** | -20% to -10% |

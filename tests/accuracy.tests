@@ -50,16 +50,16 @@ test errors {
   :city, Phone { ..honest(15.0), jump_chance: 0.01 } => (0, 2, 7)
   :city, honest(30.0)                                => (0, 6, 12)
   :city, Phone { true_accuracy: 12.0, reported_accuracy: 6.0 } => (0, 3, 5)
-  :city, Phone { ..jumpy, interval_ms: 5000 }        => (-3, -1, 3)
+  :city, Phone { ..jumpy, interval_ms: 5000 }        => (-4, -1, 3)
   :city, Phone { interval_ms: 15_000 }               => (-5, -2, 0)
   :city, Phone { ..jumpy, interval_ms: 15_000 }      => (-7, 3, 22)
-  :city, Phone { ..jumpy, interval_ms: 30_000 }      => (-5, 24, 56)
+  :city, Phone { ..jumpy, interval_ms: 30_000 }      => (-8, 25, 56)
   :city, Phone { ..honest(4.0), interval_ms: 5000, repeats: true } => (-2, 0, 1)
-  :city, Phone { ..jumpy, interval_ms: 5000, repeats: true } => (-3, -1, 3)
+  :city, Phone { ..jumpy, interval_ms: 5000, repeats: true } => (-3, -1, 2)
   :city_with_wait, honest(30.0)                      => (-1, 5, 14)
   :city_with_wait, honest(45.0)                      => (-8, 8, 20)
-  :city_with_wait, Phone { ..jumpy, holds: true }    => (-2, 2, 31)
-  :city_with_wait, Phone { ..jumpy, holds: true, interval_ms: 5000 } => (-3, 4, 44)
+  :city_with_wait, Phone { ..jumpy, holds: true }    => (-2, 0, 18)
+  :city_with_wait, Phone { ..jumpy, holds: true, interval_ms: 5000 } => (-3, 3, 36)
   :zigzag_alleys, honest(6.0)                        => (-9, -7, -5)
   :zigzag_alleys, honest(30.0)                       => (-20, -16, -13)
   :zigzag_alleys, honest(45.0)                       => (-20, -15, -10)

@@ -4,7 +4,7 @@
 // wild ones as soon as its doubt had grown. So each fix instead remembers the best chain that ends
 // at it, as in the Viterbi algorithm, and nothing is decided until the end of the log.
 
-import ./fix { Fix, seconds_between }
+import ./fix { Fix, Vector, seconds_between, zero }
 import ./kalman { Estimate, first_estimate }
 
 // A chain earns this for each fix, less the fix's misfit, which is at most 2 for an average one.
@@ -18,6 +18,10 @@ const skip_penalty = 10.0
 // run that doesn't have both jumps. Otherwise it could cheaply join a long wild run, by skipping
 // good fixes until there had been time to ride there.
 const one_sided_penalty = 24.0
+
+// In `goes_and_returns`, `crossed` equals `jumped` for a run that comes back, and is 0 for a
+// flicker. In a sparse log, or at a tower's position, the rider's own way blurs both.
+const flicker_ratio = 0.75
 
 // A run at the start or the end of the log can only have one jump, so it's let off for this many
 // fixes. Beyond that it pays too, or a chain would rather drop the rest of a ride than cross a
@@ -45,34 +49,56 @@ pub fn is_reachable(from: Fix, to: Fix, speed: F64 = top_speed) -> Bool {
   to.position.minus(from.position).length_squared() <= reach * reach
 }
 
-// Says of each fix but the last whether there may be a jump from it to the next.
+// Whether a fix may have come by a jump, and the sum of all the jumps up to it.
+data Arrival { is_jump: Bool, shift: Vector }
+
+// Returns how each fix came.
 //
 // This follows every fix, and not a chain. One that has just leapt into a wild run has the leap's
 // velocity, and so would see another jump at each fix of the run.
-fn find_jumps(fixes: [Fix]) -> List<Bool> {
+fn find_arrivals(fixes: [Fix]) -> List<Arrival> {
   proved require not fixes.is_empty()
 
-  claim result.size == fixes.size - 1
+  claim result.size == fixes.size
 
-  var jumps = List<Bool>(), estimate = first_estimate(fixes[0])
+  var arrivals: List<Arrival> = [Arrival { is_jump: false, shift: zero }]
+  var estimate = first_estimate(fixes[0]), shift = zero
   for i in 1..fixes.size {
     (from, to) = (fixes[i - 1], fixes[i])
     predicted = estimate.predict(to.time)
     is_jump = to.time - from.time > jump_visible_ms
       or not is_reachable(from, to)
       or predicted.misfit(to) > jump_misfit
-    jumps.push(is_jump)
+    if is_jump { shift = shift.plus(predicted.surprise(to)) }
+    arrivals.push(Arrival { is_jump, shift })
     estimate = if is_jump { predicted.moved_to(to) } else { predicted.update(to) }
   }
 
-  jumps
+  arrivals
 }
 
-// `jumps[i]` says whether there may be a jump from fix `i` to the next.
-fn penalty(jumps: [Bool], previous: Size, next: Size) -> F64 {
+// Says whether the fixes between `previous` and `next` may have jumped away and then back.
+//
+// A phone that flickers between two tracks also makes runs that jump the same way at both ends. The
+// first fix of such a run is on the track of `next`, and its last is on the track of `previous`.
+fn goes_and_returns(arrivals: [Arrival], previous: Size, next: Size) -> Bool {
+  proved require previous < next < arrivals.size
+
+  (from, first) = (arrivals[previous], arrivals[previous + 1])
+  (last, to) = (arrivals[next - 1], arrivals[next])
+  if not (first.is_jump and to.is_jump) { return false }
+
+  jumped = from.shift.distance_to(first.shift) + last.shift.distance_to(to.shift)
+  crossed = from.shift.distance_to(last.shift) + first.shift.distance_to(to.shift)
+  crossed >= flicker_ratio * jumped
+}
+
+fn penalty(arrivals: [Arrival], previous: Size, next: Size) -> F64 {
+  proved require previous < next < arrivals.size
+
   skipped = next - previous - 1
   if skipped == 0 { return 0.0 }
-  if jumps[previous] and jumps[next - 1] { return skip_penalty }
+  if goes_and_returns(arrivals, previous, next) { return skip_penalty }
   skip_penalty + F64(skipped) * one_sided_penalty
 }
 
@@ -94,12 +120,12 @@ fn extend(chain: Chain, from: Fix, to: Fix, max_gap_ms: Int) -> (F64, Estimate)?
 fn next_chain(
   chains: [Chain],
   leaders: [Size],
-  jumps: [Bool],
+  arrivals: [Arrival],
   fixes: [Fix],
   max_gap_ms: Int,
 ) -> Chain {
   proved require leaders.size == chains.size
-    and jumps.size == fixes.size - 1
+    and arrivals.size == fixes.size
     and chains.size < fixes.size
   proved require every i, leader in leaders { leader <= i }
 
@@ -115,7 +141,7 @@ fn next_chain(
     previous = if next - i > lookback { leaders[i] } else { i }
     (gross_score, estimate) =
       extend(chains[previous], fixes[previous], fixes[next], max_gap_ms) else continue
-    score = gross_score - penalty(jumps, previous, next)
+    score = gross_score - penalty(arrivals, previous, next)
     if score > best.score { best = Chain { score, previous, estimate } }
   }
 
@@ -128,14 +154,14 @@ pub fn most_plausible(fixes: [Fix], max_gap_ms: Int) -> List<Size> {
 
   if fixes.is_empty() { return [] }
 
-  jumps = find_jumps(fixes)
+  arrivals = find_arrivals(fixes)
   var chains = List<Chain>(), leaders = List<Size>(), leader: Size = 0
   for i in 0..fixes.size {
     invariant every k, chain in chains {
       if chain.previous is some(previous) { previous < k }
     }
 
-    chains.push(next_chain(chains, leaders, jumps, fixes, max_gap_ms))
+    chains.push(next_chain(chains, leaders, arrivals, fixes, max_gap_ms))
     if chains[i].score > chains[leader].score { leader = i }
     leaders.push(leader)
   }

@@ -54,14 +54,17 @@ pub fn Estimate.predict(self, time: Time) -> Estimate {
   }
 }
 
+// Returns the way from the prediction for a fix's time to the fix.
+pub fn Estimate.surprise(self, fix: Fix) -> Vector { fix.position.minus(@motion.position) }
+
 // Returns the square of how many standard deviations a fix is from the prediction for its time.
 pub fn Estimate.misfit(self, fix: Fix) -> F64 {
-  fix.position.minus(@motion.position).length_squared() / (@position_variance + variance(fix))
+  @surprise(fix).length_squared() / (@position_variance + variance(fix))
 }
 
 // Weighs a fix against the prediction for its time.
 pub fn Estimate.update(self, fix: Fix) -> Estimate {
-  surprise = fix.position.minus(@motion.position)
+  surprise = @surprise(fix)
   surprise_variance = @position_variance + variance(fix)
   position_gain = @position_variance / surprise_variance
   velocity_gain = @covariance / surprise_variance
