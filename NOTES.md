@@ -6,6 +6,9 @@
 - **Should a report warn when rule 5 can't be met?** It isn't met in alleys at 30 m accuracy or worse,
   where rule 7 takes the ride for a wait, nor among tall buildings at a reading each 30 seconds.
   README.md has the figures. For now rule 7 wins, and the report doesn't say that it's in doubt.
+- **Should a brief trip away from a wait and back be taken for a jump?** Now it's a ride if it could
+  have been one, so rules 1 and 7 aren't met among tall buildings. At a reading each 15 or 30 seconds,
+  half an hour parked adds 1 to 5 km. Rejecting such trips would also hide real errands of a minute.
 - **Is a far position that's then held for minutes a jump or a stop?** If its first reading is
   wild, it's taken for a jump, so the whole wait is unobserved and the way to it isn't measured.
 

@@ -169,7 +169,16 @@ right angle every 20 to 80 m.
 | Alleys, turning at random | 1 s | 45 m | no | **-67%** | -88% to -41% |
 
 Standing still for half an hour gave 0 m in all 20 simulations at each of six accuracies, from 3 m to
-50 m.
+50 m. **But a wait does add distance if its readings stray beyond three times their accuracy.** This
+is what half an hour of standing still added, over 20 simulations.
+
+| Reading every | Accuracy | Jumps | Median | Most |
+|-|-|-|-|-|
+| 1 s | 6 m | yes | 0 m | 0 m |
+| 1 s | 15 m | yes | 0 m | 299 m |
+| 1 s | 12 m, reported as 6 m | no | 117 m | 289 m |
+| 15 s | 6 m | yes | **1,047 m** | 2,014 m |
+| 30 s | 6 m | yes | **5,385 m** | 7,292 m |
 
 So a poor signal overstates a ride on long streets, but **understates one in alleys, often badly.**
 Corners are cut there, and a rider who doubles back can stay within the reach of a long wait. A

@@ -2,7 +2,7 @@
 
 import random
 import /track/fix { is_kept }
-import ./rides { Phone, Recording, Ride, alley_ride, city_ride, measure }
+import ./rides { Phone, Recording, Ride, alley_ride, city_ride, measure, standing_still }
 
 const jumpy = Phone { jump_chance: 0.01 }
 
@@ -66,6 +66,29 @@ test errors {
   :random_alleys, honest(15.0)                       => (-16, -11, -8)
   :random_alleys, honest(30.0)                       => (-64, -41, -16)
   :random_alleys, honest(45.0)                       => (-88, -67, -41)
+}
+
+// Returns the median and the highest distance of 20 waits of half an hour, in meters.
+fn meters_while_parked(phone: Phone) -> (Int, Int) {
+  var meters = List<Int>()
+  for seed in 1000..1020 {
+    var rng = random.new(seed)
+    var log = phone.record(standing_still(seconds: 1800), edit rng)
+    total = measure(edit log, [0, 1_800_000]).total
+    meters.push(total.measured_m + total.unobserved_m)
+  }
+
+  meters.sort()
+  (meters[10], meters[19])
+}
+
+// README.md quotes these too. Each should be 0, and NOTES.md asks the owner about the rest.
+test meters_while_parked {
+  jumpy                                       => (0, 0)
+  Phone { ..honest(15.0), jump_chance: 0.01 } => (0, 299)
+  Phone { true_accuracy: 12.0, reported_accuracy: 6.0 } => (117, 289)
+  Phone { ..jumpy, interval_ms: 15_000 }      => (1047, 2014)
+  Phone { ..jumpy, interval_ms: 30_000 }      => (5385, 7292)
 }
 
 test "each third of a jumpy ride is within 4% of the truth" {
