@@ -11,6 +11,15 @@
   half an hour parked adds 1 to 5 km. Rejecting such trips would also hide real errands of a minute.
 - **Is a far position that's then held for minutes a jump or a stop?** If its first reading is
   wild, it's taken for a jump, so the whole wait is unobserved and the way to it isn't measured.
+- **Should a position that keeps coming back be trusted over a ride between its returns?** Now it is.
+  A phone that falls back on one position for most of each minute, for minutes on end, can lose
+  its good readings. That way is then unobserved, and can be several hundred meters too long.
+- **Should a log's first position be trusted if it's only repeated?** An app may begin with the last
+  position that it knew. Now that's kept if it's within reach, so one that's 500 m off and held for
+  20 seconds adds over 300 measured meters. Distrusting it would lose the start of some real rides.
+- **How much of a lost signal may be measured, against rule 3?** A stop can span a gap, and so move up
+  to three times the accuracy into the measured distance. And where lines are 15 seconds apart, a phone
+  that sticks for minutes in a jam can look parked, and the 375 m that it missed can be measured.
 
 ## Rules that must always hold
 1. Standing still adds exactly nothing to my distance.

@@ -68,6 +68,7 @@ int main(void) {
 A wait of three minutes or more is one stop if its readings stay **within three times their accuracy
 of its center**, however quickly they wander. That reach is at least 10 m, and a good reading among
 poor ones gets twice the wait's average accuracy. So that none is missed, 170 seconds are enough.
+The center is the mean so far, so readings that roam near the edge of that reach can split a wait.
 
 Real movement within that reach is hidden. At 30 m accuracy the reach is 90 m, and that means:
 
@@ -89,11 +90,14 @@ only a gap if none comes within the limit. (The label `repeated` is for a repeat
 Repeats are kept, as `stationary` or `moving`, where the next position shows that the phone was
 parked. So is one on the log's last line, unless its position was wild. A brief jump away from a
 held position and back doesn't end the stop. If new positions are 10 seconds or more apart, a parked
-phone that holds its position can look stuck, and then its stop is reported as a gap.
+phone that holds its position can look stuck, and then its stop is reported as a gap. So is a stop
+whose last seconds are lost, if the next position is too far off to have been reached in one interval.
 
 ## What's proved
 
-These are claims on `measure`, for any input. They're about what the caller gets back.
+These are claims on `measure`, for any input. They're about what the caller gets back. A *stop* here
+is a run of readings labeled `stationary`, and a *gap* is a long wait between kept readings. Whether
+the rider really stood still, or the phone really had a signal, is only tested.
 
 **Distances**
 - Each figure follows from the labels and the corrected positions. A step between two kept readings
@@ -104,13 +108,16 @@ These are claims on `measure`, for any input. They're about what the caller gets
 - A leg that's spent within a long gap has no measured distance, and all of its time is unobserved.
   In any other leg, a gap adds nothing to the measured distance. The unobserved time is exactly the
   time in gaps and outside the kept readings.
+- A stop can span a gap. A short way that was ridden in that gap, within the stop's reach, is then
+  measured as part of the ways in and out.
 - The legs add up to the trip's total, in all three figures. No figure is negative.
 
 **Labels**
 - A reading is `invalid`, `vague` or `repeated` exactly when its numbers say so.
 - Only a repeat of a position is `stuck`, and a reading that repeats the usable one before it is
   never `wild`. If a position is wild, the repeats that follow it are stuck.
-- Each kept reading is within reach of the next, which is 144 km/h plus three times their accuracies.
+- As logged, each kept reading is within reach of the next, which is 144 km/h plus three times their
+  accuracies.
 
 **No pull**
 - The distances and the corrected positions are worked out from the kept readings alone. A rejected
@@ -186,8 +193,10 @@ sparse log understates a ride by cutting corners, but **overstates it among tall
 jump then looks like a detour. There were no real logs to try, so check a few routes of known length
 before a figure is used in a dispute.
 
-At one reading a second, a jump of 100 m is rejected if it comes back within about 20 seconds, and
-one of 1 km within about two minutes. One that lasts longer is taken for a real detour, and adds
+At one reading a second and 10 m accuracy or better, a jump of 100 m is rejected if it comes back
+within about 20 seconds, and one of 1 km within about two minutes. Good readings in the middle of a
+jump count toward that time. It can be less beside a gap or an end of the log, and is about a minute
+for 1 km at a reading each 5 seconds. A jump that lasts longer is taken for a real detour, and adds
 distance.
 
-A million readings take about a second, or about six if few of them agree with each other.
+A million readings take about a second, or about seven if few of them agree with each other.
