@@ -1,8 +1,9 @@
 // Finds the long waits. With a poor signal, drift can look as fast as a ride, so these are told by
 // where the rider stays, and not by speed.
 
-import ./fix { Fix, Vector, drift_radius, zero }
+import ./fix { Fix, Vector, drift_radius }
 import ./kalman { Motion }
+import ./place { Place, nowhere }
 
 // Waits are looked for this often, and have to last this long. Together they make three minutes, so
 // no wait of that length is missed.
@@ -10,14 +11,7 @@ const stride_ms = 10_000
 const min_wait_ms = 170_000
 
 // The fixes from `start` up to but not including `end`.
-pub type Wait {
-  pub readonly start: Size,
-  pub readonly end: Size,
-  accuracy_sum: F64 = 0.0,
-  // These are the totals for a weighted mean of the smoothed positions.
-  weight: F64 = 0.0,
-  weighted_sum: Vector = zero,
-}
+pub type Wait { pub readonly start: Size, pub readonly end: Size, place: Place = nowhere }
 
 // Says that there's a motion for each fix, and that those from `start` up to `end` exist.
 spec fn is_span(start: Int, end: Int, fixes: [Fix], motions: [Motion]) -> Bool {
@@ -33,21 +27,14 @@ pub spec fn are_apart(waits: [Wait], from: Int, to: Int) -> Bool {
     }
 }
 
-pub fn Wait.center(self) -> Vector { @weighted_sum.times(1.0 / @weight) }
+pub fn Wait.center(self) -> Vector { @place.center() }
 
 fn Wait.extend_to(edit self, end: Size, fixes: [Fix], motions: [Motion]) {
   proved require is_span(@end, end, fixes, motions)
 
   claim @start == old @start and @end == end
 
-  for i in @end..end {
-    // A good fix weighs only a little more, or a few on the way there would drag the center off.
-    weight = 1.0 / drift_radius(fixes[i]).sqrt()
-    @accuracy_sum += fixes[i].accuracy
-    @weight += weight
-    @weighted_sum = @weighted_sum.plus(motions[i].position.times(weight))
-  }
-
+  for i in @end..end { @place.add(fixes[i], motions[i].position) }
   @end = end
 }
 
@@ -67,16 +54,7 @@ fn Wait.is_long(self, fixes: [Fix]) -> Bool {
   @start < @end and fixes[@end - 1].time - fixes[@start].time >= min_wait_ms
 }
 
-// How far the center may be from where the rider really was.
-fn Wait.doubt(self) -> F64 { 2.0 * @accuracy_sum / F64(@end - @start) }
-
-fn Wait.holds(self, fix: Fix, motion: Motion) -> Bool {
-  // A good fix among poor ones gets more than its own radius, since they can put the center out.
-  reach = max(drift_radius(fix), @doubt())
-
-  // Smoothing brings a stray fix back in, but can also draw the last one out after the rider.
-  motion.position.distance_to(@center()) <= reach or fix.position.distance_to(@center()) <= reach
-}
+fn Wait.holds(self, fix: Fix, motion: Motion) -> Bool { @place.holds(fix, motion.position) }
 
 // If the fixes in a window stay around one place, returns the whole wait there.
 fn wait_around(from: Size, to: Size, fixes: [Fix], motions: [Motion]) -> Wait? {
@@ -131,7 +109,8 @@ fn add_wait(edit waits: List<Wait>, wait: Wait, fixes: [Fix], motions: [Motion])
     if not later.is_long(fixes) { return }  // It's only the way on from the earlier one.
 
     // Two centers that drift could explain are one place.
-    if later.center().distance_to(earlier.center()) <= max(earlier.doubt(), later.doubt()) {
+    doubt = max(earlier.place.doubt(), later.place.doubt())
+    if later.center().distance_to(earlier.center()) <= doubt {
       waits[waits.size - 1].extend_to(wait.end, fixes, motions)
       return
     }
@@ -152,7 +131,7 @@ fn add_wait(edit waits: List<Wait>, wait: Wait, fixes: [Fix], motions: [Motion])
 // Says whether any of the fixes is clearly at this wait's place, and not just within its reach.
 fn Wait.is_visited(self, fixes: [Fix]) -> Bool {
   fixes.any(fix => {
-    fix.position.distance_to(@center()) <= max(drift_radius(fix) * 2.0 / 3.0, @doubt())
+    fix.position.distance_to(@center()) <= max(drift_radius(fix) * 2.0 / 3.0, @place.doubt())
   })
 }
 
