@@ -6,9 +6,6 @@
 - **Should a report warn when rule 5 can't be met?** It isn't met in alleys at 30 m accuracy or worse,
   where rule 7 takes the ride for a wait, nor among tall buildings at a reading each 30 seconds.
   README.md has the figures. For now rule 7 wins, and the report doesn't say that it's in doubt.
-- **Should a brief trip away from a wait and back be taken for a jump?** Now it's a ride if it could
-  have been one, so rules 1 and 7 aren't met among tall buildings. At a reading each 15 or 30 seconds,
-  half an hour parked adds 1 to 5 km. Rejecting such trips would also hide real errands of a minute.
 - **Is a far position that's then held for minutes a jump or a stop?** If its first reading is
   wild, it's taken for a jump, so the whole wait is unobserved and the way to it isn't measured.
 - **Should a position that keeps coming back be trusted over a ride between its returns?** Now it is.
@@ -30,6 +27,7 @@
 6. A call that's refused leaves my log as it was.
 7. A long wait in one place adds nothing to my distance, even where the signal is poor.
 8. My app repeating a position until the next one comes doesn't turn my ride into lost signal.
+9. Within README.md's limits, a brief jump away from where I'm waiting adds nothing to my distance.
 
 ## Other rules
 - The reported accuracy is read as Android's, a radius in meters that holds the true position about
@@ -61,6 +59,11 @@
 - A reading is within a long wait's reach if either its logged or its smoothed position is. The center
   is the mean so far, in which good readings weigh a little more. Two waits that overlap are joined
   if their centers are within twice the average accuracy.
+- A brief trip's positions are counted whether or not they'd be rejected anyway, and each has the
+  reach of the reading that gave it. One that the trip comes back to exactly counts once, and is
+  `wild` each time. Any other jump that's rejected doesn't break the wait, but isn't at the place.
+- Jumps from a wait don't make a wait of their own. But where two waits overlap, each may take some
+  of the other's readings for a brief trip, and the way between them can then be unobserved.
 - Any stop can span a gap, whose time counts toward its length but is still unobserved. A long wait
   is parted at its first or last gap if the log goes on past the wait, and no reading on that side
   of the gap is within twice the accuracy of the center. That way in or out is then unobserved.

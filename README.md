@@ -81,6 +81,29 @@ Real movement within that reach is hidden. At 30 m accuracy the reach is 90 m, a
 - Two waits whose reaches overlap may be joined, or parted at the wrong moment. So may a wait and
   such a crawl.
 
+## Jumps during a wait
+
+In a sparse log, a jump looks just like a very short errand. So a trip away from a wait and back is
+taken for a jump, and doesn't break the wait, if all of these hold:
+
+- It has at most **three positions**. Exact repeats don't count as more.
+- Each is farther from the wait's center than **twice the reach**, which is 36 m at 6 m accuracy.
+- The readings at the place just before and just after it are at most **two minutes** apart.
+- With such trips counted in, the wait lasts **three minutes** or more, and most of its usable
+  readings are at the place.
+
+Those positions are `wild`, and their repeats are `stuck`. They don't shorten a gap, so their time
+is unobserved if the kept readings around them are over the limit apart.
+
+**This hides real errands** that fit the rule. At a reading each 30 seconds, that's any errand that's
+back within two minutes, such as 500 m and back. At 15 seconds it's one minute, and at 5 it's 20
+seconds.
+
+**Waiting can still add distance,** since any other trip is kept if it could have been a ride. That
+goes for four positions or more, a longer absence, a position between one and two reaches out, a jump
+as the rider arrives or leaves, a wait of under three minutes, and one where half of the readings
+are jumps. The figures are under "What's only tested".
+
 ## Repeated positions
 
 Some apps write a line each second, and repeat a position exactly until the next one comes. Those
@@ -143,7 +166,7 @@ running out of memory, make the call inside the header's `fairtrack_TRY`.
 
 - Which positions are wild, which repeats are believed, and that some usable reading is always kept.
   Rejecting every usable reading as a jump would pass the proofs.
-- Where the stops are, which includes the rules for long waits.
+- Where the stops are, which includes the rules for long waits and for jumps during them.
 - That the corrected path is near the readings. The smoother is compared with a direct regression.
 - Which problem a refusal names, and the C interface.
 
@@ -166,8 +189,8 @@ right angle every 20 to 80 m.
 | City | 5 s, repeated each second | 6 m | yes | -1% | -3% to +2% |
 | City, with a half-hour wait | 1 s | 30 m | no | +5% | -1% to +14% |
 | City, with a half-hour wait | 1 s | 45 m | no | +8% | -8% to +20% |
-| City, with a half-hour wait | 1 s, held while parked | 6 m | yes | 0% | -2% to +18% |
-| City, with a half-hour wait | 5 s, held while parked | 6 m | yes | +3% | -3% to +36% |
+| City, with a half-hour wait | 1 s, held while parked | 6 m | yes | 0% | -2% to +16% |
+| City, with a half-hour wait | 5 s, held while parked | 6 m | yes | -1% | -4% to +25% |
 | Alleys, left and right in turn | 1 s | 6 m | no | -7% | -9% to -5% |
 | Alleys, left and right in turn | 1 s | 30 m | no | **-16%** | -20% to -13% |
 | Alleys, left and right in turn | 1 s | 45 m | no | **-15%** | -20% to -10% |
@@ -176,16 +199,18 @@ right angle every 20 to 80 m.
 | Alleys, turning at random | 1 s | 45 m | no | **-67%** | -88% to -41% |
 
 Standing still for half an hour gave 0 m in all 20 simulations at each of six accuracies, from 3 m to
-50 m. **But a wait does add distance if its readings stray beyond three times their accuracy.** This
-is what half an hour of standing still added, over 20 simulations.
+50 m. **But a wait does add distance if its readings stray beyond three times their accuracy,** other
+than on a brief trip. This is what half an hour of standing still added, over 20 simulations.
 
 | Reading every | Accuracy | Jumps | Median | Most |
 |-|-|-|-|-|
 | 1 s | 6 m | yes | 0 m | 0 m |
 | 1 s | 15 m | yes | 0 m | 299 m |
 | 1 s | 12 m, reported as 6 m | no | 117 m | 289 m |
-| 15 s | 6 m | yes | **1,047 m** | 2,014 m |
-| 30 s | 6 m | yes | **5,385 m** | 7,292 m |
+| 5 s | 6 m | yes | 0 m | 0 m |
+| 15 s | 6 m | yes | 0 m | 661 m |
+| 30 s | 6 m | yes | 77 m | **1,433 m** |
+| 60 s | 6 m | yes, in 6 readings of 10 | **5,995 m** | 9,489 m |
 
 So a poor signal overstates a ride on long streets, but **understates one in alleys, often badly.**
 Corners are cut there, and a rider who doubles back can stay within the reach of a long wait. A

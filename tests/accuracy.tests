@@ -58,8 +58,8 @@ test errors {
   :city, Phone { ..jumpy, interval_ms: 5000, repeats: true } => (-3, -1, 2)
   :city_with_wait, honest(30.0)                      => (-1, 5, 14)
   :city_with_wait, honest(45.0)                      => (-8, 8, 20)
-  :city_with_wait, Phone { ..jumpy, holds: true }    => (-2, 0, 18)
-  :city_with_wait, Phone { ..jumpy, holds: true, interval_ms: 5000 } => (-3, 3, 36)
+  :city_with_wait, Phone { ..jumpy, holds: true }    => (-2, 0, 16)
+  :city_with_wait, Phone { ..jumpy, holds: true, interval_ms: 5000 } => (-4, -1, 25)
   :zigzag_alleys, honest(6.0)                        => (-9, -7, -5)
   :zigzag_alleys, honest(30.0)                       => (-20, -16, -13)
   :zigzag_alleys, honest(45.0)                       => (-20, -15, -10)
@@ -82,13 +82,15 @@ fn meters_while_parked(phone: Phone) -> (Int, Int) {
   (meters[10], meters[19])
 }
 
-// README.md quotes these too. Each should be 0, and NOTES.md asks the owner about the rest.
+// README.md quotes these too. What isn't 0 comes from readings that aren't on a brief trip.
 test meters_while_parked {
   jumpy                                       => (0, 0)
   Phone { ..honest(15.0), jump_chance: 0.01 } => (0, 299)
   Phone { true_accuracy: 12.0, reported_accuracy: 6.0 } => (117, 289)
-  Phone { ..jumpy, interval_ms: 15_000 }      => (1047, 2014)
-  Phone { ..jumpy, interval_ms: 30_000 }      => (5385, 7292)
+  Phone { ..jumpy, interval_ms: 5000 }        => (0, 0)
+  Phone { ..jumpy, interval_ms: 15_000 }      => (0, 661)
+  Phone { ..jumpy, interval_ms: 30_000 }      => (77, 1433)
+  Phone { ..jumpy, interval_ms: 60_000 }      => (5995, 9489)
 }
 
 test "each third of a jumpy ride is within 4% of the truth" {

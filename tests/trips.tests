@@ -4,7 +4,7 @@ import math { tau }
 import random
 import /track/fix { Vector, is_kept, zero }
 import /track/odometer { Distance }
-import ./rides { Recording, measure }
+import ./rides { Recording, each_second, measure }
 
 const nothing = Distance { measured_m: 0, unobserved_m: 0, unobserved_ms: 0 }
 
@@ -71,11 +71,13 @@ table Interval | seconds: Int {
 }
 
 type Accuracy = Int where 1 <= it <= 50
-type Percent = Int where 0 <= it <= 100
 type Speed = Int where 3 <= it <= 15
 type Readings = Int where 1 <= it <= 20
 type Positions = Int where 1 <= it <= 3
 type Meters = Int where 1 <= it <= 2000
+
+// As a percentage of the accuracy. Up to half the reach, no reading can be beyond it.
+type Drift = Int where 0 <= it <= 150
 
 // It follows some readings at the place, and goes some meters farther than it has to.
 data Trip { after: Readings, positions: Positions, farther: Meters, scatters: Bool }
@@ -84,8 +86,8 @@ type Trips = List<Trip> where 1 <= it.size <= 8
 data Wait {
   interval: Interval,
   accuracy: Accuracy,
-  // This is of twice the accuracy. At 0, the phone holds its position.
-  drift: Percent,
+  // At 0, the phone holds its position.
+  drift: Drift,
   repeats: Bool,
   trips: Trips,
   // Whether the trips are at the end of the wait, or else at its start.
@@ -102,7 +104,7 @@ fn Wait.record(self) -> Recording {
   var rng = random.new(@seed)
   step = @interval.seconds
   reach = F64(max(3 * @accuracy, 10))
-  drift = F64(2 * @accuracy * @drift) / 100.0
+  drift = F64(@accuracy * @drift) / 100.0
 
   // The drift and the ends of the ways move the wait's center.
   far = 2.0 * reach + drift + if @speed is none { 0.0 } else { reach / 2.0 }
@@ -127,7 +129,12 @@ fn Wait.record(self) -> Recording {
     ridden = (@speed else 0) * step * (i - i.clamp(0, offsets.size - 1))
     offset = offsets.get(i) else zero
     error = toward(tau * rng.float()).times(drift * rng.float().sqrt())
-    position = Vector { east: 0.0, north: F64(ridden) }.plus(offset).plus(error)
+    position = if offset == zero {
+      Vector { ..zero, north: F64(ridden) }.plus(error)
+    } else {
+      offset
+    }
+
     log.add((way + i) * step * 1000, position, F64(@accuracy), is_jump: offset != zero)
   }
 
@@ -145,6 +152,10 @@ fn expect_trips_add_nothing(wait: Wait) {
     }
   }
 
+  // A trip that lands on the way there or on can make a wait with it, by the very same rule. Then a
+  // good reading between them is a trip too.
+  if wait.speed is not none and wait.trips.any(trip => trip.scatters) { return }
+
   expect report.legs == without.legs
   expect log.only(i => not log.is_jump[i]) == calm
   if wait.speed is none {
@@ -154,4 +165,228 @@ fn expect_trips_add_nothing(wait: Wait) {
 
 test "a wait with brief trips comes out just as it does without them" (wait: Wait) {
   expect_trips_add_nothing(wait)
+}
+
+test "a wait's trips are found though the way there is at the edge of its reach" {
+  long = Trip { after: 8, positions: 3, farther: 1, scatters: false }
+  scattered = Trip { ..long, scatters: true }
+  expect_trips_add_nothing(Wait {
+    interval: :sparse,
+    accuracy: 45,
+    drift: 140,
+    repeats: false,
+    trips: [
+      Trip { ..long, farther: 14 },
+      long,
+      Trip { ..long, farther: 13 },
+      Trip { ..scattered, after: 4 },
+      Trip { ..scattered, after: 1, farther: 5 },
+      Trip { ..scattered, after: 13 },
+      Trip { ..long, after: 2, farther: 44 },
+      Trip { ..long, after: 3 },
+    ],
+    are_late: false,
+    speed: 3,
+    seed: 215,
+  })
+}
+
+test "a trip is rejected though it lands on the way there, and makes a wait with it" {
+  expect_trips_add_nothing(Wait {
+    interval: :rare,
+    accuracy: 36,
+    drift: 0,
+    repeats: false,
+    trips: [Trip { after: 1, positions: 1, farther: 1, scatters: true }],
+    are_late: false,
+    speed: 3,
+    seed: 44,
+  })
+}
+
+test "the way to a wait isn't taken for a part of it" {
+  trip = Trip { after: 3, positions: 1, farther: 1, scatters: false }
+  expect_trips_add_nothing(Wait {
+    interval: :dense,
+    accuracy: 10,
+    drift: 116,
+    repeats: false,
+    trips: [trip, Trip { ..trip, after: 1 }],
+    are_late: false,
+    speed: 6,
+    seed: 115,
+  })
+}
+
+test "a trip is found though the wait has just one reading before it" {
+  trip = Trip { after: 1, positions: 1, farther: 1, scatters: false }
+  expect_trips_add_nothing(Wait {
+    interval: :rare,
+    accuracy: 46,
+    drift: 120,
+    repeats: false,
+    trips: [trip, trip, trip],
+    are_late: false,
+    speed: 4,
+    seed: 68,
+  })
+}
+
+test "trips are rejected though they'd otherwise be kept in place of a held position" {
+  trip = Trip { after: 1, positions: 3, farther: 3, scatters: false }
+  expect_trips_add_nothing(Wait {
+    interval: :dense,
+    accuracy: 1,
+    drift: 0,
+    repeats: false,
+    trips: [trip, Trip { after: 1, positions: 2, farther: 1, scatters: true }],
+    are_late: false,
+    speed: none,
+    seed: 1,
+  })
+}
+
+test "trips are found though a slow way there pulls on the wait's center" {
+  trip = Trip { after: 1, positions: 1, farther: 1, scatters: false }
+  expect_trips_add_nothing(Wait {
+    interval: :sparse,
+    accuracy: 45,
+    drift: 143,
+    repeats: false,
+    trips: [
+      trip,
+      Trip { ..trip, after: 2, positions: 2 },
+      Trip { ..trip, after: 2 },
+      Trip { ..trip, scatters: true },
+    ],
+    are_late: true,
+    speed: 3,
+    seed: 0,
+  })
+}
+
+test "a trip is found though the first guess at the center is between the wait and the way" {
+  expect_trips_add_nothing(Wait {
+    interval: :rare,
+    accuracy: 36,
+    drift: 80,
+    repeats: false,
+    trips: [Trip { after: 1, positions: 1, farther: 1, scatters: true }],
+    are_late: true,
+    speed: 4,
+    seed: 157,
+  })
+}
+
+// The rest try the rule's edges, by the seconds of the wild readings. Here the phone is 100 m or
+// more off for some readings in a row.
+fn wild_in_a_row(count: Size) -> List<Int> {
+  outcome(parked(1800, 15, List.filled_by(count, i => (900 + 15 * i, 100.0 + F64(i), 0.0)))).1
+}
+
+test wild_in_a_row {
+  3 => [900, 915, 930]
+  4 => []
+}
+
+test "a position that a trip comes back to doesn't count twice" {
+  var log = parked(1800, 15, [])
+  for i in 60..66 {
+    (log.east[i], log.north[i]) = (if i % 2 == 0 { 100.0 } else { 110.0 }, 0.0)
+  }
+
+  expect outcome(log)
+    == (Distance { ..nothing, unobserved_ms: 105_000 }, [900, 915, 930, 945, 960, 975])
+}
+
+// A trip has two positions, of which the second is some way off and has some accuracy.
+fn wild_at(meters: F64, accuracy: F64) -> List<Int> {
+  var log = parked(1800, 30, [(900, 100.0, 0.0)])
+  (log.east[31], log.north[31], log.accuracy[31]) = (meters, 0.0, accuracy)
+  outcome(log).1
+}
+
+test wild_at {
+  36.5, 6.0   => [900, 930]
+  35.5, 6.0   => []
+  120.5, 20.0 => [900, 930]
+  119.5, 20.0 => []
+  24.5, 1.0   => [900, 930]
+  23.5, 1.0   => []
+}
+
+// The lines around a jump are lost, so that the readings at the place are some time apart.
+fn wild_when_away_for(ms: Int) -> List<Int> {
+  var log = parked(1800, 30, [(900, 100.0, 0.0)]).only(i => i != 31 and i != 32)
+  log.times[31] = log.times[29] + ms
+  outcome(log).1
+}
+
+test wild_when_away_for {
+  120_000 => [900]
+  120_001 => []
+}
+
+fn wild_in_a_wait_of(ms: Int) -> List<Int> {
+  var log = parked(180, 15, [(90, 100.0, 0.0)])
+  log.times[12] = ms
+  outcome(log).1
+}
+
+test wild_in_a_wait_of {
+  180_000 => [90]
+  179_999 => []
+}
+
+// Four of a wait's readings are away, and some of the others may be too vague to count.
+fn wild_among(usable: Size) -> List<Int> {
+  var log =
+    parked(300, 30, [(30, 90.0, 0.0), (60, 0.0, 90.0), (120, -90.0, 0.0), (150, 0.0, -90.0)])
+  for i in usable..11 { log.accuracy[i] = 500.0 }
+  outcome(log).1
+}
+
+test wild_among {
+  9 => [30, 60, 120, 150]
+  8 => []
+}
+
+test "a jump isn't a trip unless the phone is at the place both before and after it" {
+  expect outcome(parked(1800, 30, [(each(0, 1800), 100.0, 0.0)])).1 == []
+}
+
+// A wait of five minutes has a jump, and some other readings in its middle.
+fn wild_beside(others: Size, meters: F64) -> List<Int> {
+  middle = List.filled_by(others, i => (135 + 15 * i, 0.0, meters))
+  outcome(parked(300, 15, [(60, 100.0, 0.0)] + middle)).1
+}
+
+test "what breaks a wait leaves it too short, but a jump that's rejected anyway doesn't" {
+  expect wild_beside(4, 100.0) == [] and wild_beside(1, 30.0) == []
+  expect wild_beside(4, 9000.0) == [60, 135, 150, 165, 180]
+}
+
+test "a stray reading that smoothing brings back in doesn't break the wait either" {
+  var log = parked(240, 15, [(60, 300.0, 0.0), (120, 0.0, 125.0)])
+  log.accuracy = List.filled(17, 40.0)
+  expect outcome(log) == (nothing, [60])
+}
+
+test "jumps that keep going to one place don't make a wait of their own" {
+  seconds: List<Int> = [900, 930, 960, 1020, 1050, 1080]
+  expect outcome(parked(1800, 30, seconds.map(at => (at, 100.0, 0.0))))
+    == (Distance { ..nothing, unobserved_ms: 240_000 }, seconds)
+}
+
+test "a far position that's held for minutes stays a jump, though good readings interrupt it" {
+  (interval, good) = (each(1, 5), each(1, 3))
+  whole = each_second(600, second => {
+    is_at_tower = 200 <= second < 300 or 300 + good * interval <= second < 450
+    if is_at_tower { (2300.0, 1500.0, 20.0) } else { (10.0 * F64(second), 0.0, 5.0) }
+  })
+
+  var log = whole.only(second => second % interval == 0)
+  total = measure(edit log, [0, 600_000]).total
+  expect (total.measured_m + total.unobserved_m - 6000).abs() <= 5
+  expect log.north.all(north => north == 0.0)
 }

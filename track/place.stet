@@ -12,12 +12,12 @@ pub type Place {
 
 pub const nowhere = Place {}
 
-// Counts a fix as being at some position, which may be its smoothed one.
-pub fn Place.add(edit self, fix: Fix, position: Vector) {
+// Counts a fix, and any repeats of it, as being at some position, which may be its smoothed one.
+pub fn Place.add(edit self, fix: Fix, position: Vector, readings: F64 = 1.0) {
   // A good fix weighs only a little more, or a few on the way there would drag the center off.
-  weight = 1.0 / drift_radius(fix).sqrt()
-  @readings += 1.0
-  @accuracy_sum += fix.accuracy
+  weight = readings / drift_radius(fix).sqrt()
+  @readings += readings
+  @accuracy_sum += readings * fix.accuracy
   @weight += weight
   @weighted_sum = @weighted_sum.plus(position.times(weight))
 }

@@ -11,6 +11,7 @@ import ./label_rules {
   neighbors_are_within_reach, no_repeat_is_wild, only_repeats_are_stuck,
 }
 import ./repeats
+import ./trips
 
 // This is over twice the way around the Earth, which leaves room for any projection's offsets.
 const max_coordinate_m = 1e8
@@ -58,8 +59,31 @@ pub fn screen(fixes: [Fix], max_accuracy_m: F64, max_gap_ms: GapLimit) -> List<L
   claim kept_times_rise(fixes, result) and label_rules.all_hold(fixes, result, max_accuracy_m)
   claim ignores_the_untrusted(fixes, result, max_gap_ms)
 
+  // A wait is told from the labels. If it rules out some fixes, the rest are judged anew, since
+  // those may have pushed good ones out.
+  var ruled_out = Set<Int>()
+  var labels = judge(fixes, ruled_out, max_accuracy_m, max_gap_ms)
+  for i in trips.find(fixes, labels, max_gap_ms) { ruled_out.add(i) }
+  if not ruled_out.is_empty() { labels = judge(fixes, ruled_out, max_accuracy_m, max_gap_ms) }
+  labels
+}
+
+// Labels each fix. Those at the indexes that are ruled out aren't weighed, and so are rejected.
+fn judge(
+  fixes: [Fix],
+  ruled_out: Set<Int>,
+  max_accuracy_m: F64,
+  max_gap_ms: GapLimit,
+) -> List<Label> {
+  proved require are_in_time_order(fixes)
+
+  claim result.size == fixes.size
+  claim kept_times_rise(fixes, result) and label_rules.all_hold(fixes, result, max_accuracy_m)
+  claim ignores_the_untrusted(fixes, result, max_gap_ms)
+
   var labels = label_unusable(fixes, max_accuracy_m)
-  reject_jumps(fixes, find_plausible(fixes, labels, max_gap_ms), edit labels)
+  candidates = List.filled_by(labels.size, i => if ruled_out.has(i) { :wild } else { labels[i] })
+  reject_jumps(fixes, find_plausible(fixes, candidates, max_gap_ms), edit labels)
   reject_stale_repeats(fixes, max_gap_ms, edit labels)
   labels
 }

@@ -1,0 +1,219 @@
+// Finds the brief trips away from a long wait. In a sparse log a jump could have been a ride, so
+// the chain keeps it. It's told here by the wait around it, though that hides a very short errand.
+
+import ./fix { Fix, Label, Time, Vector, is_kept, kept_indexes, pick }
+import ./kalman
+import ./place { Place, nowhere }
+
+// A brief trip has at most this many positions, and each is over this many reaches from the center.
+const max_positions = 3
+const min_reaches = 2.0
+
+// The readings at the place on either side of it are at most this far apart.
+const max_away_ms = 120_000
+
+// With its trips, the wait lasts at least this long.
+const min_wait_ms = 180_000
+
+// The first guess at a wait's center is made from at most this many positions.
+const survey_size = 16
+
+// A usable position and the repeats that follow it, which are all judged by the fix that gave it.
+data Spot {
+  fix: Fix,
+  // Where that fix is in the log.
+  index: Size,
+  readings: Size,
+  last_time: Time,
+  // Where the smoother puts it, if it's kept.
+  smoothed: Vector?,
+}
+
+fn spots_of(fixes: [Fix], labels: [Label], max_gap_ms: Int) -> List<Spot> {
+  proved require labels.size == fixes.size
+
+  motions = kalman.smooth(pick(fixes, kept_indexes(labels)), max_gap_ms)
+  var spots = List<Spot>(), kept = 0
+  for index, fix in fixes {
+    if labels[index] is :invalid | :vague | :repeated { continue }
+
+    if spots.last()?.fix.position != fix.position {
+      spots.push(Spot { fix, index, readings: 0, last_time: fix.time, smoothed: none })
+    }
+
+    edit spot = spots[spots.size - 1]
+    spot.readings += 1
+    spot.last_time = fix.time
+    if is_kept(labels[index]) {
+      spot.smoothed = motions[kept].position
+      kept += 1
+    }
+  }
+
+  spots
+}
+
+fn Spot.add_to(self, edit place: Place) { place.add(@fix, @fix.position, F64(@readings)) }
+
+fn Spot.is_far_from(self, place: Place) -> Bool {
+  @fix.position.distance_to(place.center()) > min_reaches * place.reach(@fix)
+}
+
+fn Spot.is_at(self, place: Place) -> Bool {
+  not @is_far_from(place) and place.holds(@fix, @smoothed else @fix.position)
+}
+
+// Says whether a wait would end here, unless this is part of a brief trip.
+fn Spot.breaks(self, place: Place) -> Bool {
+  @smoothed is some(smoothed) and not place.holds(@fix, smoothed)
+}
+
+// Guesses the center of a wait at the first spot, which may itself be at the edge of the reach.
+fn survey(spots: [Spot]) -> Place? {
+  seed = try spots.first()
+  ahead = spots.first_items(survey_size)
+  soon = ahead[..ahead.partition_point(spot => spot.fix.time - seed.fix.time <= min_wait_ms)]
+  var rough = nowhere, guess = nowhere
+  for i, spot in soon {
+    if i == 0 or not spot.is_far_from(rough) { spot.add_to(edit rough) }
+  }
+
+  if not seed.is_at(rough) { return none }
+  for spot in soon {
+    if spot.is_at(rough) { spot.add_to(edit guess) }
+  }
+
+  if seed.is_at(guess) { guess } else { none }
+}
+
+// Returns the next spot that's at a place, going one way in time, unless the rider clearly leaves.
+fn next_visit(spots: [Spot], from: Size, step: Int, place: Place) -> Size? {
+  // Rejected spots are only passed over from a kept one, or a long run of them would be searched
+  // from each of its own.
+  passes_rejected = spots[from].smoothed is not none
+  var at = from + step, away = List<Vector>()
+  while away.size <= max_positions and spots.get(at) is some(spot) {
+    if spot.is_at(place) { return at }
+    if spot.breaks(place) or not passes_rejected { away.push_unique(spot.fix.position) }
+    at += step
+  }
+
+  none
+}
+
+// Returns the indexes of the spots that are at the seed's place, in order. As in any long wait,
+// each is judged by the mean so far.
+fn visits_around(spots: [Spot], seed: Size, guess: Place) -> List<Size> {
+  var visits: List<Size> = [seed], place = guess
+  for step in [1, -1] {
+    var from = seed
+    while next_visit(spots, from, step, place) is some(next) {
+      visits.push(next)
+      spots[next].add_to(edit place)
+      from = next
+    }
+  }
+
+  visits.sort()
+  visits
+}
+
+fn place_of(spots: [Spot], visits: [Size]) -> Place {
+  var place = nowhere
+  for at in visits { spots[at].add_to(edit place) }
+  place
+}
+
+// The mean so far is rough at first, so it can take in the way there and miss a visit. This mends
+// both, by the mean of them all.
+fn with_hindsight(spots: [Spot], visits: [Size]) -> List<Size> {
+  place = place_of(spots, visits)
+  var mended = List<Size>()
+  for k, visit in visits {
+    for at in visit..(visits.get(k + 1) else visit + 1) {
+      if (at == visit and not mended.is_empty()) or spots[at].is_at(place) { mended.push(at) }
+    }
+  }
+
+  mended
+}
+
+// Says whether the spots between two visits to a place are a brief trip away from it.
+fn is_brief_trip(before: Spot, away: [Spot], after: Spot, place: Place) -> Bool {
+  var positions = List<Vector>()
+  for spot in away {
+    positions.push_unique(spot.fix.position)
+    if positions.size > max_positions or not spot.is_far_from(place) { return false }
+  }
+
+  after.fix.time - before.last_time <= max_away_ms
+}
+
+fn spans_a_wait(first: Spot, last: Spot) -> Bool { last.last_time - first.fix.time >= min_wait_ms }
+
+// The spots from one visit to another, with nothing between them that breaks a wait.
+data Stay { first: Size, last: Size, readings_there: Size, trips: List<Size> = [] }
+
+fn Stay.is_long_wait(self, spots: [Spot]) -> Bool {
+  spans_a_wait(spots[@first], spots[@last])
+    and 2 * @readings_there > spots[@first..=@last].sum(spot => spot.readings)
+}
+
+// Returns the indexes of the spots that are on brief trips from a long wait among these visits.
+fn trips_among(spots: [Spot], visits: [Size]) -> List<Size> {
+  place = place_of(spots, visits)
+  var stays = List<Stay>()
+  for at in visits {
+    if edit stays.last() is some(stay) {
+      away = spots[stay.last + 1..at]
+      is_trip = is_brief_trip(spots[stay.last], away, spots[at], place)
+      if is_trip {
+        stay.trips.append(List.filled_by(away.size, i => stay.last + 1 + i))
+      }
+
+      if is_trip or not away.any(spot => spot.breaks(place)) {
+        stay.last = at
+        stay.readings_there += spots[at].readings
+        continue
+      }
+    }
+
+    stays.push(Stay { first: at, last: at, readings_there: spots[at].readings })
+  }
+
+  stays.filter(stay => stay.is_long_wait(spots)).flat_map(stay => stay.trips)
+}
+
+// Returns the indexes of the fixes that are on brief trips. The labels say what's kept so far.
+pub fn find(fixes: [Fix], labels: [Label], max_gap_ms: Int) -> List<Int> {
+  proved require labels.size == fixes.size
+
+  spots = spots_of(fixes, labels, max_gap_ms)
+  var is_tried = List.filled(spots.size, false), found = List<Int>()
+  for seed in 0..spots.size {
+    // The seed may be wild, since the chain can prefer the jumps to the wait.
+    if is_tried[seed] { continue }
+
+    guess = survey(spots[seed..]) else continue
+    visits = visits_around(spots, seed, guess)
+    last = visits[visits.size - 1]
+
+    // Among many visits, another seed would only lead through the same wait, even one that strays a
+    // little. Among a few, it may give a better center.
+    if visits.size > survey_size {
+      place = place_of(spots, visits)
+      for at in visits { is_tried[at] = true }
+      for at in seed..last {
+        if not spots[at].is_far_from(place) { is_tried[at] = true }
+      }
+    }
+
+    if not spans_a_wait(spots[visits[0]], spots[last]) { continue }
+    for at in trips_among(spots, with_hindsight(spots, visits)) {
+      is_tried[at] = true  // Jumps that keep going to one place aren't a wait.
+      for index in spots[at].index..spots[at + 1].index { found.push(index) }
+    }
+  }
+
+  found
+}
