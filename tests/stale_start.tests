@@ -1,6 +1,6 @@
 // A stale position that an app repeats at the start of its log adds nothing.
 
-import /track/fix { Label }
+import /track/fix { Label, Vector }
 import /track/odometer { Distance }
 import ./rides { Recording, each_second, measure }
 
@@ -40,4 +40,52 @@ test "a stale first position adds no unobserved distance either, if it outlasts 
 test "a first position is trusted for up to twice the interval that follows" {
   expect total_of(ride_after(2, 0.0)) == after_unobserved(0, 3000)
   expect total_of(ride_after(3, 0.0)) == after_unobserved(3, 2970)
+}
+
+type Speed = Int where 0 <= it <= 15
+type Interval = Int where 1 <= it <= 30
+type Seconds = Int where 1 <= it <= 600
+type Meters = Int where 1 <= it <= 5000
+type Degrees = Int where 0 <= it < 360
+
+// What else the app writes before the first real position.
+type Clutter = nothing | vague_first_line | jump_in_the_hold
+
+// It's held for some seconds longer, and is some meters farther off, than it has to be.
+data Stale { longer: Seconds, farther: Meters, bearing: Degrees, clutter: Clutter }
+
+test "a log with a stale start comes out just as it does without it" (
+  stale: Stale,
+  speed: Speed,
+  interval: Interval,
+  repeats: Bool,
+) {
+  // A rider who was parked could have covered any less than this since the last line.
+  meters = F64(max(speed * interval, 40) + 32 + stale.farther)
+  angle = F64(stale.bearing).to_radians()
+  old_position = Vector { east: angle.sin(), north: angle.cos() }.times(meters)
+  start = 2 * interval + stale.longer
+
+  var log = Recording {}
+  if stale.clutter is :vague_first_line { log.add(-1000, old_position.times(2.0), 900.0) }
+  for second in 0..start {
+    is_jump = stale.clutter is :jump_in_the_hold and second == start / 2
+    log.add(second * 1000, old_position.times(if is_jump { 1000.0 } else { 1.0 }), 5.0)
+  }
+
+  for second in 0..=300 by if repeats { 1 } else { interval } {
+    time = second - second % interval
+    log.add(
+      (start + second) * 1000,
+      Vector { east: F64(speed * time), north: F64(time).sin() },
+      5.0,
+    )
+  }
+
+  var real = log.only(i => log.times[i] >= start * 1000)
+  boundaries = [0] + real.times
+  (report, without) = (measure(edit log, boundaries), measure(edit real, boundaries))
+  expect report.legs[0] == after_unobserved(start, 0)
+  expect report.legs == without.legs
+  expect log.only(i => log.times[i] >= start * 1000) == real
 }
