@@ -11,9 +11,8 @@
 - **Should a position that keeps coming back be trusted over a ride between its returns?** Now it is.
   A phone that falls back on one position for most of each minute, for minutes on end, can lose
   its good readings. That way is then unobserved, and can be several hundred meters too long.
-- **Should a log's first position be trusted if it's only repeated?** An app may begin with the last
-  position that it knew. Now that's kept if it's within reach, so one that's 500 m off and held for
-  20 seconds adds over 300 measured meters. Distrusting it would lose the start of some real rides.
+- **Should a stale position be distrusted if it isn't the log's very first?** Now only the first
+  usable position is. One that follows a wild first reading, or another stale one, can add distance.
 - **How much of a lost signal may be measured, against rule 3?** A stop can span a gap, and so move up
   to three times the accuracy into the measured distance. And where lines are 15 seconds apart, a phone
   that sticks for minutes in a jam can look parked, and the 375 m that it missed can be measured.
@@ -26,8 +25,10 @@
 5. My distance is close to what I really rode, even among tall buildings.
 6. A call that's refused leaves my log as it was.
 7. A long wait in one place adds nothing to my distance, even where the signal is poor.
-8. My app repeating a position until the next one comes doesn't turn my ride into lost signal.
+8. My app repeating a position until the next one comes doesn't turn my ride into lost signal, apart
+   from a first position that's taken for a stale one.
 9. Within README.md's limits, a brief jump away from where I'm waiting adds nothing to my distance.
+10. Within those limits, a stale position that my app repeats at the start of its log adds nothing.
 
 ## Other rules
 - The reported accuracy is read as Android's, a radius in meters that holds the true position about
@@ -49,6 +50,9 @@
   unobserved, and the jump can be kept.
 - The repeats of a wild position are `stuck`, however long they last. Other repeats are judged as if
   the wild positions weren't in the log, so a position that comes back after a wild one is a repeat.
+- To tell a stale first position, the second and the third are the next two that are kept. If it
+  comes back after a jump it's `wild` again, unless the phone is then judged to have been parked.
+  Brief trips are found first, so a ride that soon comes back past it can be taken for one.
 - A position that's held for longer than the gap limit isn't wild just because the halt was sudden.
 - One kept reading is always within reach of the next, which means 144 km/h plus three times their
   accuracies. That holds across a gap too.

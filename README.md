@@ -116,6 +116,17 @@ held position and back doesn't end the stop. If new positions are 10 seconds or 
 phone that holds its position can look stuck, and then its stop is reported as a gap. So is a stop
 whose last seconds are lost, if the next position is too far off to have been reached in one interval.
 
+## A stale first position
+
+Many apps begin with the last position that they knew, and repeat it until a real one comes. So the
+log's first usable position is `wild` if all of its repeats are `stuck`, and the wait for the second
+position is **over twice** the wait from the second to the third. The time until the first kept
+reading is then unobserved, with no distance, even if it's longer than the gap limit.
+
+**This can lose the start of a real ride,** where the phone was just slow to give its second
+position. And a stale position is still trusted, and can add distance, if it isn't repeated, if the
+phone is judged to have been parked there, or if there's no third position.
+
 ## What's proved
 
 These are claims on `measure`, for any input. They're about what the caller gets back. A *stop* here
@@ -164,9 +175,11 @@ running out of memory, make the call inside the header's `fairtrack_TRY`.
 
 ## What's only tested
 
-- Which positions are wild, which repeats are believed, and that some usable reading is always kept.
-  Rejecting every usable reading as a jump would pass the proofs.
-- Where the stops are, which includes the rules for long waits and for jumps during them.
+- Which positions are wild, which includes the rules for jumps during a wait and for a stale first
+  position.
+- Which repeats are believed, and that some usable reading is always kept. Rejecting every usable
+  reading as a jump would pass the proofs.
+- Where the stops are, which includes the rules for long waits.
 - That the corrected path is near the readings. The smoother is compared with a direct regression.
 - Which problem a refusal names, and the C interface.
 

@@ -36,14 +36,16 @@ test "a phone that sticks, and then falls silent before it catches up, is a gap"
 
 // Expects a log to come out much the same when each of its positions is repeated until the next.
 fn expect_repeats_are_harmless(original: Recording, end_ms: Int, percent: Int) {
-  var plain = copy original, repeating = original.with_repeats(end_ms)
+  // A first position that's held for over twice the next interval is taken for a stale one.
+  lost = if original.times[1] > 2 * (original.times[2] - original.times[1]) { 1 } else { 0 }
+  var plain = original.only(i => i >= lost), repeating = original.with_repeats(end_ms)
   trip = [0, repeating.times[repeating.times.size - 1]]
   (without, report) = (measure(edit plain, trip), measure(edit repeating, trip))
   difference = report.total.measured_m - without.total.measured_m
   expect difference.abs() * 100 <= without.total.measured_m * percent
-  expect report.total.unobserved_m == 0 and report.total.unobserved_ms == 0
+  expect report.total.unobserved_m == 0 and report.total.unobserved_ms == original.times[lost]
   expect report.labels.count(label => label is :wild)
-    == without.labels.count(label => label is :wild)
+    == without.labels.count(label => label is :wild) + lost
 }
 
 // With a poor signal, anything slower can stay within the reach of a long wait.

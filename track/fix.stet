@@ -75,6 +75,9 @@ pub table is_kept(label: Label) -> Bool {
   :wild or :stuck or :vague or :repeated or :invalid => false
 }
 
+// Says whether a reading was rejected by its own numbers, and so was never weighed.
+pub fn is_unusable(label: Label) -> Bool { label is :vague | :repeated | :invalid }
+
 // Says that `indexes` has the index of each kept reading, in order, and nothing else.
 pub spec fn lists_kept(indexes: [Int], labels: [Label]) -> Bool {
   (every i in indexes { 0 <= i < labels.size and is_kept(labels[i]) })

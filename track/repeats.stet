@@ -2,7 +2,10 @@
 // one that has lost its signal, or whose app writes more often than new positions come.
 
 import ./chain
-import ./fix { Fix, GapLimit, are_in_time_order, drift_radius, speed_between, still_speed }
+import ./fix {
+  Fix, GapLimit, Label, are_in_time_order, drift_radius, is_unusable, kept_indexes, speed_between,
+  still_speed,
+}
 import ./label_rules
 
 // What a fix is evidence of. Only the first two are weighed when the wild fixes are chosen, or a
@@ -203,4 +206,33 @@ pub fn believed(fixes: [Fix], max_gap_ms: GapLimit) -> List<Bool> {
   }
 
   is_believed
+}
+
+// Returns the indexes of the fixes at the log's first usable position, if it's one that the app
+// only remembered. The positions after it are those that the labels keep.
+pub fn stale_start(fixes: [Fix], labels: [Label], max_gap_ms: GapLimit) -> List<Int>? {
+  proved require labels.size == fixes.size and are_in_time_order(fixes)
+
+  first = fixes[try labels.find_where(label => not is_unusable(label))]
+  kept = kept_indexes(labels)
+  next = try kept.find_where(i => fixes[i].position != first.position)
+  if next > 1 { return none }  // A repeat was believed.
+
+  second = fixes[kept[next]]
+  third = fixes[try kept[next..].first_where(i => fixes[i].position != second.position)]
+  if second.time - first.time <= 2 * (third.time - second.time) { return none }
+
+  var held = List<Int>()
+  for i in 0..kept[next] {
+    if not is_unusable(labels[i]) and fixes[i].position == first.position { held.push(i) }
+  }
+
+  if held.size < 2 { return none }
+  if next == 0 { return held }  // It's wild already, but may have cost the first good fixes.
+
+  // A parked phone's repeats are all stuck too, if they all came as the rider was leaving.
+  last = fixes[held[held.size - 1]]
+  spacing_ms = (last.time - first.time) / (held.size - 1)
+  hold = Hold { before: none, first, last, next: second, after_next: third, spacing_ms }
+  if hold.parked_until(max_gap_ms) > first.time { none } else { held }
 }

@@ -59,12 +59,17 @@ pub fn screen(fixes: [Fix], max_accuracy_m: F64, max_gap_ms: GapLimit) -> List<L
   claim kept_times_rise(fixes, result) and label_rules.all_hold(fixes, result, max_accuracy_m)
   claim ignores_the_untrusted(fixes, result, max_gap_ms)
 
-  // A wait is told from the labels. If it rules out some fixes, the rest are judged anew, since
-  // those may have pushed good ones out.
+  // Brief trips and a stale start are told from the labels so far. Once they're ruled out, the rest
+  // are judged anew, since they may have pushed good fixes out.
   var ruled_out = Set<Int>()
   var labels = judge(fixes, ruled_out, max_accuracy_m, max_gap_ms)
-  for i in trips.find(fixes, labels, max_gap_ms) { ruled_out.add(i) }
+  ruled_out.extend(trips.find(fixes, labels, max_gap_ms))
   if not ruled_out.is_empty() { labels = judge(fixes, ruled_out, max_accuracy_m, max_gap_ms) }
+  if repeats.stale_start(fixes, labels, max_gap_ms) is some(held) {
+    ruled_out.extend(held)
+    labels = judge(fixes, ruled_out, max_accuracy_m, max_gap_ms)
+  }
+
   labels
 }
 

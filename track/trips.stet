@@ -1,7 +1,7 @@
 // Finds the brief trips away from a long wait. In a sparse log a jump could have been a ride, so
 // the chain keeps it. It's told here by the wait around it, though that hides a very short errand.
 
-import ./fix { Fix, Label, Time, Vector, is_kept, kept_indexes, pick }
+import ./fix { Fix, Label, Time, Vector, is_kept, is_unusable, kept_indexes, pick }
 import ./kalman
 import ./place { Place, nowhere }
 
@@ -35,7 +35,7 @@ fn spots_of(fixes: [Fix], labels: [Label], max_gap_ms: Int) -> List<Spot> {
   motions = kalman.smooth(pick(fixes, kept_indexes(labels)), max_gap_ms)
   var spots = List<Spot>(), kept = 0
   for index, fix in fixes {
-    if labels[index] is :invalid | :vague | :repeated { continue }
+    if is_unusable(labels[index]) { continue }
 
     if spots.last()?.fix.position != fix.position {
       spots.push(Spot { fix, index, readings: 0, last_time: fix.time, smoothed: none })
