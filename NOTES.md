@@ -1,21 +1,8 @@
 # Notes
 
 ## Open questions
-- **Do the settings suit real phones?** There are no real logs, so they were chosen on simulated
-  rides. Check them on a few routes of known length before a figure is used in a dispute.
-- **Should a report warn when rule 5 can't be met?** It isn't met in alleys at 30 m accuracy or worse,
-  where rule 7 takes the ride for a wait, nor among tall buildings at a reading each 30 seconds.
-  README.md has the figures. For now rule 7 wins, and the report doesn't say that it's in doubt.
-- **Is a far position that's then held for minutes a jump or a stop?** If its first reading is
-  wild, it's taken for a jump, so the whole wait is unobserved and the way to it isn't measured.
-- **Should a position that keeps coming back be trusted over a ride between its returns?** Now it is.
-  A phone that falls back on one position for most of each minute, for minutes on end, can lose
-  its good readings. That way is then unobserved, and can be several hundred meters too long.
 - **Should a stale position be distrusted if it isn't the log's very first?** Now only the first
   usable position is. One that follows a wild first reading, or another stale one, can add distance.
-- **How much of a lost signal may be measured, against rule 3?** A stop can span a gap, and so move up
-  to three times the accuracy into the measured distance. And where lines are 15 seconds apart, a phone
-  that sticks for minutes in a jam can look parked, and the 375 m that it missed can be measured.
 
 ## Rules that must always hold
 1. Standing still adds exactly nothing to my distance.

@@ -127,6 +127,20 @@ reading is then unobserved, with no distance, even if it's longer than the gap l
 position. And a stale position is still trusted, and can add distance, if it isn't repeated, if the
 phone is judged to have been parked there, or if there's no third position.
 
+## Other limits
+
+- **A far position that's then held for minutes is a jump,** if its first reading is wild. If the
+  rider really waited there, the whole wait is unobserved and the way to it isn't measured.
+- **A position that keeps coming back is trusted** over a ride between its returns. A phone that
+  falls back on one position for most of each minute, for minutes on end, can lose its good readings.
+  That way is then unobserved, and can be several hundred meters too long.
+- **Some lost signal can be measured,** in two ways that the log can't settle. A stop can span a gap,
+  and so move up to three times the accuracy into the measured distance. And where lines are 15
+  seconds apart, a phone that sticks for minutes in a jam can look parked, and the 375 m that it
+  missed can be measured.
+- **The report doesn't say when a figure is in doubt,** as it is in alleys at 30 m accuracy or worse,
+  or among tall buildings at a reading each 30 seconds. The tables below give those errors.
+
 ## What's proved
 
 These are claims on `measure`, for any input. They're about what the caller gets back. A *stop* here
