@@ -1,7 +1,7 @@
 // Finds the brief trips away from a long wait. In a sparse log a jump could have been a ride, so
 // the chain keeps it. It's told here by the wait around it, though that hides a very short errand.
 
-import ./fix { Fix, Label, Time, Vector, is_kept, is_unusable, kept_indexes, pick }
+import ./fix { Fix, Label, Time, Vector, is_unusable, kept_indexes, pick }
 import ./kalman
 import ./place { Place, nowhere }
 
@@ -23,7 +23,8 @@ data Spot {
   fix: Fix,
   // Where that fix is in the log.
   index: Size,
-  readings: Size,
+  // How many readings it has, which is its weight in a wait.
+  readings: F64,
   last_time: Time,
   // Where the smoother puts it, if it's kept.
   smoothed: Vector?,
@@ -32,28 +33,29 @@ data Spot {
 fn spots_of(fixes: [Fix], labels: [Label], max_gap_ms: Int) -> List<Spot> {
   proved require labels.size == fixes.size
 
-  motions = kalman.smooth(pick(fixes, kept_indexes(labels)), max_gap_ms)
-  var spots = List<Spot>(), kept = 0
+  kept = kept_indexes(labels)
+  motions = kalman.smooth(pick(fixes, kept), max_gap_ms)
+  var spots = List<Spot>(), next_kept = 0
   for index, fix in fixes {
     if is_unusable(labels[index]) { continue }
 
     if spots.last()?.fix.position != fix.position {
-      spots.push(Spot { fix, index, readings: 0, last_time: fix.time, smoothed: none })
+      spots.push(Spot { fix, index, readings: 0.0, last_time: fix.time, smoothed: none })
     }
 
     edit spot = spots[spots.size - 1]
-    spot.readings += 1
+    spot.readings += 1.0
     spot.last_time = fix.time
-    if is_kept(labels[index]) {
-      spot.smoothed = motions[kept].position
-      kept += 1
+    if kept.get(next_kept) == index {
+      spot.smoothed = motions[next_kept].position
+      next_kept += 1
     }
   }
 
   spots
 }
 
-fn Spot.add_to(self, edit place: Place) { place.add(@fix, @fix.position, F64(@readings)) }
+fn Spot.add_to(self, edit place: Place) { place.add(@fix, @fix.position, @readings) }
 
 fn Spot.is_far_from(self, place: Place) -> Bool {
   @fix.position.distance_to(place.center()) > min_reaches * place.reach(@fix)
@@ -88,11 +90,19 @@ fn survey(spots: [Spot]) -> Place? {
 
 // Returns the next spot that's at a place, going one way in time, unless the rider clearly leaves.
 fn next_visit(spots: [Spot], from: Size, step: Int, place: Place) -> Size? {
+  proved require from < spots.size and (step == 1 or step == -1)
+
+  claim if result is some(at) {
+    at < spots.size and if step == 1 { at > from } else { at < from }
+  }
+
   // Rejected spots are only passed over from a kept one, or a long run of them would be searched
   // from each of its own.
   passes_rejected = spots[from].smoothed is not none
   var at = from + step, away = List<Vector>()
   while away.size <= max_positions and spots.get(at) is some(spot) {
+    decreases if step == 1 { spots.size - at } else { at + 1 }
+
     if spot.is_at(place) { return at }
     if spot.breaks(place) or not passes_rejected { away.push_unique(spot.fix.position) }
     at += step
@@ -101,24 +111,51 @@ fn next_visit(spots: [Spot], from: Size, step: Int, place: Place) -> Size? {
   none
 }
 
-// Returns the indexes of the spots that are at the seed's place, in order. As in any long wait,
-// each is judged by the mean so far.
-fn visits_around(spots: [Spot], seed: Size, guess: Place) -> List<Size> {
-  var visits: List<Size> = [seed], place = guess
-  for step in [1, -1] {
-    var from = seed
-    while next_visit(spots, from, step, place) is some(next) {
-      visits.push(next)
-      spots[next].add_to(edit place)
-      from = next
-    }
+// Returns each visit beyond the seed, going one way in time, and counts it toward the center.
+fn follow(spots: [Spot], seed: Size, step: Int, edit place: Place) -> List<Size> {
+  proved require seed < spots.size and (step == 1 or step == -1)
+
+  claim every k, at in result {
+    from = if k == 0 { seed } else { result[k - 1] }
+    at < spots.size and if step == 1 { at > from } else { at < from }
   }
 
-  visits.sort()
+  var visits = List<Size>()
+  while next_visit(spots, visits.last() else seed, step, place) is some(next) {
+    decreases if step == 1 {
+      spots.size - (visits.last() else seed)
+    } else {
+      visits.last() else seed
+    }
+
+    visits.push(next)
+    spots[next].add_to(edit place)
+  }
+
   visits
 }
 
+// Says that these are indexes of spots, in order.
+spec fn are_visits(visits: [Size], spots: [Spot]) -> Bool {
+  (every at in visits { at < spots.size })
+    and every k in 1..visits.size { visits[k - 1] < visits[k] }
+}
+
+// Returns the indexes of the spots that are at the seed's place, in order. As in any long wait,
+// each is judged by the mean so far.
+fn visits_around(spots: [Spot], seed: Size, guess: Place) -> List<Size> {
+  proved require seed < spots.size
+
+  claim are_visits(result, spots) and not result.is_empty()
+
+  var place = guess
+  later = follow(spots, seed, 1, edit place)
+  follow(spots, seed, -1, edit place).reversed() + [seed] + later
+}
+
 fn place_of(spots: [Spot], visits: [Size]) -> Place {
+  proved require are_visits(visits, spots)
+
   var place = nowhere
   for at in visits { spots[at].add_to(edit place) }
   place
@@ -127,6 +164,10 @@ fn place_of(spots: [Spot], visits: [Size]) -> Place {
 // The mean so far is rough at first, so it can take in the way there and miss a visit. This mends
 // both, by the mean of them all.
 fn with_hindsight(spots: [Spot], visits: [Size]) -> List<Size> {
+  proved require are_visits(visits, spots)
+
+  claim are_visits(result, spots)
+
   place = place_of(spots, visits)
   var mended = List<Size>()
   for k, visit in visits {
@@ -152,18 +193,28 @@ fn is_brief_trip(before: Spot, away: [Spot], after: Spot, place: Place) -> Bool 
 fn spans_a_wait(first: Spot, last: Spot) -> Bool { last.last_time - first.fix.time >= min_wait_ms }
 
 // The spots from one visit to another, with nothing between them that breaks a wait.
-data Stay { first: Size, last: Size, readings_there: Size, trips: List<Size> = [] }
+data Stay { first: Size, last: Size, readings_there: F64, trips: List<Size> = [] }
 
 fn Stay.is_long_wait(self, spots: [Spot]) -> Bool {
+  proved require @first <= @last < spots.size
+
   spans_a_wait(spots[@first], spots[@last])
-    and 2 * @readings_there > spots[@first..=@last].sum(spot => spot.readings)
+    and 2.0 * @readings_there > spots[@first..=@last].sum(spot => spot.readings)
 }
 
 // Returns the indexes of the spots that are on brief trips from a long wait among these visits.
 fn trips_among(spots: [Spot], visits: [Size]) -> List<Size> {
+  proved require are_visits(visits, spots)
+
+  claim every at in result { at + 1 < spots.size }
+
   place = place_of(spots, visits)
   var stays = List<Stay>()
   for at in visits {
+    invariant every stay in stays {
+      every trip in stay.trips { trip + 1 < spots.size }
+    }
+
     if edit stays.last() is some(stay) {
       away = spots[stay.last + 1..at]
       is_trip = is_brief_trip(spots[stay.last], away, spots[at], place)
