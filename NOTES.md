@@ -37,9 +37,10 @@
   unobserved, and the jump can be kept.
 - The repeats of a wild position are `stuck`, however long they last. Other repeats are judged as if
   the wild positions weren't in the log, so a position that comes back after a wild one is a repeat.
-- To tell a stale first position, the second and the third are the next two that are kept. If it
-  comes back after a jump it's `wild` again, unless the phone is then judged to have been parked.
-  Brief trips are found first, so a ride that soon comes back past it can be taken for one.
+- To tell a stale first position, the second has to be late both among the usable positions and
+  among the kept ones, so that a jump doesn't cost a real start. If the first comes back after a jump
+  it's `wild` again, unless the phone is then judged to have been parked. Brief trips are found
+  first, so a ride that soon comes back past it can be taken for one.
 - A position that's held for longer than the gap limit isn't wild just because the halt was sudden.
 - One kept reading is always within reach of the next, which means 144 km/h plus three times their
   accuracies. That holds across a gap too.
@@ -53,6 +54,8 @@
 - A brief trip's positions are counted whether or not they'd be rejected anyway, and each has the
   reach of the reading that gave it. One that the trip comes back to exactly counts once, and is
   `wild` each time. Any other jump that's rejected doesn't break the wait, but isn't at the place.
+- The readings on either side of a brief trip are judged by the mean so far, so one that's a little
+  beyond the reach of the whole wait's center can count as being at the place.
 - Jumps from a wait don't make a wait of their own. But where two waits overlap, each may take some
   of the other's readings for a brief trip, and the way between them can then be unobserved.
 - Any stop can span a gap, whose time counts toward its length but is still unobserved. A long wait

@@ -125,7 +125,8 @@ reading is then unobserved, with no distance, even if it's longer than the gap l
 
 **This can lose the start of a real ride,** where the phone was just slow to give its second
 position. And a stale position is still trusted, and can add distance, if it isn't repeated, if the
-phone is judged to have been parked there, or if there's no third position.
+phone is judged to have been parked there, or if there's no third position. So it is where a jump
+comes so soon after it that the rule holds only with that jump, or only without it.
 
 ## Other limits
 

@@ -145,3 +145,20 @@ test "a jump in the middle of a stale position doesn't let the rest of it in" {
   log.north[10] = each(900.0, 9000.0)
   expect total_of(log) == after_unobserved(20, 2800)
 }
+
+test "a good first position doesn't give way to a jump that follows it" {
+  var log = each_second(300, second => {
+    time = second - second % 5
+    (10.0 * F64(time), if 5 <= time < 15 { 110.0 + 8.0 * F64(15 - time) } else { 0.0 }, 5.0)
+  })
+
+  report = measure(edit log, [0, 300_000])
+  expect report.labels[5] is :wild and report.labels[10] is :wild
+  expect report.total.measured_m <= 3000
+}
+
+test "nor does a jump cost the start by passing for a quick third position" {
+  var log = each_second(300, second => (10.0 * F64(second - second % 5), 0.0, 5.0))
+  log.north[6] = 5000.0
+  expect total_of(log) == after_unobserved(0, 3000)
+}

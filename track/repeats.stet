@@ -208,31 +208,40 @@ pub fn believed(fixes: [Fix], max_gap_ms: GapLimit) -> List<Bool> {
   is_believed
 }
 
+// Returns the first two positions among some fixes, if the first of them was over twice as long in
+// coming after `start` as the second was after it.
+fn late_positions(start: Fix, fixes: [Fix], indexes: [Int]) -> (Fix, Fix)? {
+  proved require every i in indexes { 0 <= i < fixes.size }
+
+  next = fixes[try indexes.first()]
+  after_next = fixes[try indexes.first_where(i => fixes[i].position != next.position)]
+  is_late = next.time - start.time > 2 * (after_next.time - next.time)
+  if is_late { (next, after_next) } else { none }
+}
+
 // Returns the indexes of the fixes at the log's first usable position, if it's one that the app
-// only remembered. The positions after it are those that the labels keep.
+// only remembered. The labels say what's kept so far.
 pub fn stale_start(fixes: [Fix], labels: [Label], max_gap_ms: GapLimit) -> List<Int>? {
   proved require labels.size == fixes.size and are_in_time_order(fixes)
 
   first = fixes[try labels.find_where(label => not is_unusable(label))]
   kept = kept_indexes(labels)
-  next = try kept.find_where(i => fixes[i].position != first.position)
-  if next > 1 { return none }  // A repeat was believed.
+  moved = try kept.find_where(i => fixes[i].position != first.position)
+  if moved > 1 { return none }  // A repeat was believed.
 
-  second = fixes[kept[next]]
-  third = fixes[try kept[next..].first_where(i => fixes[i].position != second.position)]
-  if second.time - first.time <= 2 * (third.time - second.time) { return none }
-
-  var held = List<Int>()
-  for i in 0..kept[next] {
-    if not is_unusable(labels[i]) and fixes[i].position == first.position { held.push(i) }
-  }
-
+  (next, after_next) = try late_positions(first, fixes, kept[moved..])
+  usable = List.filled_by(fixes.size, i => i).filter(i => not is_unusable(labels[i]))
+  held = usable.filter(i => i < kept[moved] and fixes[i].position == first.position)
   if held.size < 2 { return none }
-  if next == 0 { return held }  // It's wild already, but may have cost the first good fixes.
+
+  // The next position has to be late as logged too, or jumps would pass for a wait for it.
+  last_at = held[held.size - 1]
+  _ = try late_positions(first, fixes, usable.filter(i => i > last_at))
+  if moved == 0 { return held }  // It's wild already, but may have cost the first good fixes.
 
   // A parked phone's repeats are all stuck too, if they all came as the rider was leaving.
-  last = fixes[held[held.size - 1]]
+  last = fixes[last_at]
   spacing_ms = (last.time - first.time) / (held.size - 1)
-  hold = Hold { before: none, first, last, next: second, after_next: third, spacing_ms }
+  hold = Hold { before: none, first, last, next, after_next, spacing_ms }
   if hold.parked_until(max_gap_ms) > first.time { none } else { held }
 }
