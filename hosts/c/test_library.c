@@ -129,6 +129,25 @@ static void measures_a_million_repeating_and_waiting_fixes(void) {
   free_log(log);
 }
 
+// Each reading that strays just beyond the reach could start the search through the wait again.
+static void measures_a_million_fixes_of_a_wait_among_jumps(void) {
+  Log log = steady_ride(1000000);
+  for (size_t i = 0; i < log.size; i++) {
+    log.times[i] = 15000 * (int64_t)i;
+    log.east[i] = sin((double)i) + (i % 40 == 20 ? 100.0 : i % 40 == 0 ? 15.5 : 0.0);
+    log.north[i] = cos((double)i);
+    log.accuracy[i] = 5.0;
+  }
+
+  fairtrack_ReportOrProblem result = measure(log, (int64_t[]){0, 15000000000}, 2);
+  assert(result.kind == fairtrack_ReportOrProblem_ok);
+  for (size_t i = 0; i < log.size; i++) {
+    assert((result.ok.labels.data[i] == fairtrack_Label_wild) == (i % 40 == 20));
+  }
+  fairtrack_drop_Report(&result.ok);
+  free_log(log);
+}
+
 int main(void) {
   corrects_the_callers_arrays();
   names_the_reading_that_it_refuses();
@@ -136,5 +155,6 @@ int main(void) {
   measures_a_million_legs();
   gets_through_a_million_scattered_fixes();
   measures_a_million_repeating_and_waiting_fixes();
+  measures_a_million_fixes_of_a_wait_among_jumps();
   puts("The library's C tests passed.");
 }
