@@ -84,3 +84,16 @@ test "a parked phone that jumps away and back, again and again, is at one stop" 
 test "a jump that's nearly as long as the holds on each side of it doesn't outvote them" {
   expect_one_stop(16, [Jump { seconds: 15, meters: 60, wanders: true, then_held: 16 }])
 }
+
+test "jumps that are most of three minutes don't make a wait inside the real one" {
+  jump = Jump { seconds: 15, meters: 60, wanders: false, then_held: 16 }
+  expect_one_stop(16, [
+    Jump { ..jump, seconds: 7 },
+    jump,
+    jump,
+    jump,
+    jump,
+    Jump { ..jump, wanders: true },
+    jump,
+  ])
+}

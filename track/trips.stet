@@ -192,8 +192,11 @@ fn is_brief_trip(before: Spot, away: [Spot], after: Spot, place: Place) -> Bool 
 
 fn spans_a_wait(first: Spot, last: Spot) -> Bool { last.last_time - first.fix.time >= min_wait_ms }
 
+// A spot that's during a wait, but isn't at its place.
+data Absence { at: Size, is_trip: Bool }
+
 // The spots from one visit to another, with nothing between them that breaks a wait.
-data Stay { first: Size, last: Size, readings_there: F64, trips: List<Size> = [] }
+data Stay { first: Size, last: Size, readings_there: F64, absences: List<Absence> = [] }
 
 fn Stay.is_long_wait(self, spots: [Spot]) -> Bool {
   proved require @first <= @last < spots.size
@@ -202,27 +205,28 @@ fn Stay.is_long_wait(self, spots: [Spot]) -> Bool {
     and 2.0 * @readings_there > spots[@first..=@last].sum(spot => spot.readings)
 }
 
-// Returns the indexes of the spots that are on brief trips from a long wait among these visits.
-fn trips_among(spots: [Spot], visits: [Size]) -> List<Size> {
+// Returns the absences from each long wait among these visits.
+fn absences_among(spots: [Spot], visits: [Size]) -> List<Absence> {
   proved require are_visits(visits, spots)
 
-  claim every at in result { at + 1 < spots.size }
+  claim every absence in result { absence.at + 1 < spots.size }
 
   place = place_of(spots, visits)
   var stays = List<Stay>()
   for at in visits {
     invariant every stay in stays {
-      every trip in stay.trips { trip + 1 < spots.size }
+      every absence in stay.absences { absence.at + 1 < spots.size }
     }
 
     if edit stays.last() is some(stay) {
       away = spots[stay.last + 1..at]
       is_trip = is_brief_trip(spots[stay.last], away, spots[at], place)
-      if is_trip {
-        stay.trips.append(List.filled_by(away.size, i => stay.last + 1 + i))
-      }
-
       if is_trip or not away.any(spot => spot.breaks(place)) {
+        stay.absences.append(List.filled_by(away.size, i => Absence {
+          at: stay.last + 1 + i,
+          is_trip,
+        }))
+
         stay.last = at
         stay.readings_there += spots[at].readings
         continue
@@ -232,7 +236,7 @@ fn trips_among(spots: [Spot], visits: [Size]) -> List<Size> {
     stays.push(Stay { first: at, last: at, readings_there: spots[at].readings })
   }
 
-  stays.filter(stay => stay.is_long_wait(spots)).flat_map(stay => stay.trips)
+  stays.filter(stay => stay.is_long_wait(spots)).flat_map(stay => stay.absences)
 }
 
 // Returns the indexes of the fixes that are on brief trips. The labels say what's kept so far.
@@ -260,9 +264,12 @@ pub fn find(fixes: [Fix], labels: [Label], max_gap_ms: Int) -> List<Int> {
     }
 
     if not spans_a_wait(spots[visits[0]], spots[last]) { continue }
-    for at in trips_among(spots, with_hindsight(spots, visits)) {
-      is_tried[at] = true  // Jumps that keep going to one place aren't a wait.
-      for index in spots[at].index..spots[at + 1].index { found.push(index) }
+    for absence in absences_among(spots, with_hindsight(spots, visits)) {
+      Absence { at, is_trip } = absence
+      is_tried[at] = true  // Jumps from a wait that keep going to one place aren't another.
+      if is_trip {
+        for index in spots[at].index..spots[at + 1].index { found.push(index) }
+      }
     }
   }
 
