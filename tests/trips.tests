@@ -152,15 +152,19 @@ fn expect_trips_add_nothing(wait: Wait) {
     }
   }
 
+  if wait.speed is none {
+    expect report.total.measured_m == 0 and report.total.unobserved_m == 0
+  }
+
+  // Without a trip that's its second position, the log can seem to have a stale start.
+  if without.labels[0] is :wild and wait.repeats { return }
+
   // A trip that lands on the way there or on can make a wait with it, by the very same rule. Then a
   // good reading between them is a trip too.
   if wait.speed is not none and wait.trips.any(trip => trip.scatters) { return }
 
   expect report.legs == without.legs
   expect log.only(i => not log.is_jump[i]) == calm
-  if wait.speed is none {
-    expect report.total.measured_m == 0 and report.total.unobserved_m == 0
-  }
 }
 
 test "a wait with brief trips comes out just as it does without them" (wait: Wait) {
