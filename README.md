@@ -252,4 +252,6 @@ jump count toward that time. It can be less beside a gap or an end of the log, a
 for 1 km at a reading each 5 seconds. A jump that lasts longer is taken for a real detour, and adds
 distance.
 
-A million readings take about a second, or about seven if few of them agree with each other.
+A million readings take about a second, or about seven if few of them agree with each other. A log
+that has brief trips or a stale start is weighed again for each, which can take up to three times as
+long.
