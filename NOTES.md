@@ -1,8 +1,7 @@
 # Notes
 
 ## Open questions
-- **Should a stale position be distrusted if it isn't the log's very first?** Now only the first
-  usable position is. One that follows a wild first reading, or another stale one, can add distance.
+None.
 
 ## Rules that must always hold
 1. Standing still adds exactly nothing to my distance.
@@ -16,6 +15,10 @@
    from a first position that's taken for a stale one.
 9. Within README.md's limits, a brief jump away from where I'm waiting adds nothing to my distance.
 10. Within those limits, a stale position that my app repeats at the start of its log adds nothing.
+11. My shortfall never exceeds what my log supports: doubt adds at most a straight line, and standing
+    still adds nothing.
+12. Every moment of my trip is either firm or in exactly one listed stretch.
+13. Checking my pay changes neither my log nor my distances.
 
 ## Other rules
 - The reported accuracy is read as Android's, a radius in meters that holds the true position about
@@ -69,3 +72,7 @@
 - The running total is rounded, and not each leg, so the same stretch may be a meter longer or
   shorter in another trip.
 - A time more than about 8,000 years from zero is refused, which catches Unix times in microseconds.
+- A stretch in doubt includes its start and not its end, so a trip that takes no time has none.
+- A supported distance is added up in millimeters, as a measured one is, but is rounded for each leg
+  by itself. So the legs' supported distances needn't add up to that of the same trip as one leg.
+- An unchecked leg still has its time in doubt, its supported distance and its "at least" figure.

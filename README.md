@@ -128,6 +128,9 @@ position. And a stale position is still trusted, and can add distance, if it isn
 phone is judged to have been parked there, or if there's no third position. So it is where a jump
 comes so soon after it that the rule holds only with that jump, or only without it.
 
+**Only the log's first usable position is ever stale.** An old position that follows a wild first
+reading, or another stale one, can add distance.
+
 ## Other limits
 
 - **A far position that's then held for minutes is a jump,** if its first reading is wild. If the
