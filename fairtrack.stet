@@ -3,7 +3,8 @@
 part proofs/fairtrack
 
 import ./track/fix {
-  Fix, Label, Time, Vector, Waypoint, is_kept, kept_indexes, lists_kept, max_time_ms, pick,
+  Fix, Label, Time, Vector, Waypoint, are_in_time_order, is_kept, kept_indexes, lists_kept,
+  max_time_ms, pick,
 }
 import ./track/label_rules
 import ./track/odometer { Distance }
@@ -171,6 +172,43 @@ export fn measure(
   fixes = read_fixes(times_ms, east_m, north_m, accuracy_m)
   boundaries = read_boundaries(boundaries_ms)
 
+  Survey { report, kept_fixes, path, steps } = survey(fixes, boundaries, options)
+  spec labels = report.labels
+  spec kept = kept_places(labels)
+  prove are_kept_readings(kept_fixes, times_ms, east_m, north_m, accuracy_m, labels)
+  prove report.legs == odometer.tally(steps, boundaries_ms).legs
+  prove steps
+    == odometer.steps_along(path_through(kept_fixes, options.max_gap_ms), options.max_gap_ms)
+  proof stops_and_gaps_add_nothing(
+    times_ms, labels, kept, path, steps, boundaries, report.legs, options.max_gap_ms,
+  )
+
+  correct_positions(path, fixes, edit east_m, edit north_m)
+  prove is_corrected_path(path, times_ms, east_m, north_m, labels)
+  proof stops_are_points(times_ms, east_m, north_m, labels, kept, path)
+  report
+}
+
+// A report, and what it was worked out from. The path has a waypoint for each kept fix.
+data Survey {
+  report: Report,
+  kept_fixes: List<Fix>,
+  path: List<Waypoint>,
+  steps: List<odometer.Step>,
+}
+
+fn survey(fixes: [Fix], boundaries: [Time], options: Options) -> Survey {
+  require options.is_valid()
+  proved require are_in_time_order(fixes) and boundaries.size >= 2 and boundaries.is_sorted()
+
+  spec places = kept_places(result.report.labels)
+
+  claim result.report.labels.size == fixes.size and lists_kept(places, result.report.labels)
+  claim result.kept_fixes.size == places.size
+    and every k, i in places { identical(result.kept_fixes[k], fixes[i]) }
+  claim identical(result.path, path_through(result.kept_fixes, options.max_gap_ms))
+  claim odometer.times_rise(result.path)
+
   max_gap_ms = options.max_gap_ms
   var labels = screening.screen(fixes, options.max_accuracy_m, max_gap_ms)
   kept = kept_indexes(labels)
@@ -185,20 +223,16 @@ export fn measure(
     i => is_kept(screened[i]),
     i => labels[i] is :moving | :stationary,
   )
-  prove are_kept_readings(kept_fixes, times_ms, east_m, north_m, accuracy_m, labels)
-
-  correct_positions(path, fixes, edit east_m, edit north_m)
-  prove is_corrected_path(path, times_ms, east_m, north_m, labels)
-  proof stops_are_points(times_ms, east_m, north_m, labels, kept, path)
 
   steps = odometer.steps_along(path, max_gap_ms)
   tally = odometer.tally(steps, boundaries)
-  prove tally.legs == odometer.tally(steps, boundaries_ms).legs
-  proof stops_and_gaps_add_nothing(
-    times_ms, labels, kept, path, steps, boundaries, tally.legs, max_gap_ms,
-  )
   proof figures_are_possible(tally, steps, boundaries)
-  Report { labels, legs: tally.legs, total: tally.total }
+  Survey {
+    report: Report { labels, legs: tally.legs, total: tally.total },
+    kept_fixes,
+    path,
+    steps,
+  }
 }
 
 // Says that `log` has each of the caller's readings.
@@ -210,6 +244,10 @@ spec fn is_log(log: [Fix], times: [Int], east: [F64], north: [F64], accuracy: [F
   }
 }
 
+spec fn kept_places(labels: [Label]) -> [Int] {
+  range_list(0, labels.size).filter(i => labels[i] is :moving | :stationary)
+}
+
 // Says that `readings` are exactly those of the log that are labeled as kept, in order.
 spec fn are_kept_readings(
   readings: [Fix],
@@ -219,7 +257,7 @@ spec fn are_kept_readings(
   accuracy: [F64],
   labels: [Label],
 ) -> Bool {
-  kept = range_list(0, labels.size).filter(i => labels[i] is :moving | :stationary)
+  kept = kept_places(labels)
   readings.size == kept.size and every k, i in kept {
     readings[k].time == times[i]
       and identical(readings[k].position, Vector { east: east[i], north: north[i] })
@@ -235,7 +273,7 @@ spec fn is_corrected_path(
   north: [F64],
   labels: [Label],
 ) -> Bool {
-  kept = range_list(0, labels.size).filter(i => labels[i] is :moving | :stationary)
+  kept = kept_places(labels)
   path.size == kept.size
     and (every k, i in kept {
       path[k].time == times[i] and path[k].is_stationary == (labels[i] is :stationary)
