@@ -64,7 +64,7 @@ pub spec fn is_rounding_of(meters: Int, millimeters: Int) -> Bool {
   (meters * 1000 - millimeters).abs() < 1000
 }
 
-type Millimeters = Int where 0 <= it <= 1 << 62
+pub type Millimeters = Int where 0 <= it <= 1 << 62
 
 // What all the steps have added by some time.
 data Counts { measured_mm: Millimeters = 0, unobserved_mm: Millimeters = 0, observed_ms: Size = 0 }
@@ -77,8 +77,8 @@ pub fn path_left_the_earth() -> never {
 // This would take over 4 trillion km, and 16,000 years at 144 km/h are only 20 billion.
 pub fn odometer_is_full() -> never { panic("a trip's millimeters fit in 62 bits") }
 
-fn millimeters_between(from: Waypoint, to: Waypoint) -> Size {
-  millimeters = (from.position.distance_to(to.position) * 1000.0).round()
+pub fn millimeters_between(from: Vector, to: Vector) -> Size {
+  millimeters = (from.distance_to(to) * 1000.0).round()
   millimeters.to_int(0, 1 << 56) else path_left_the_earth()
 }
 
@@ -87,7 +87,12 @@ fn step_between(from: Waypoint, to: Waypoint, max_gap_ms: Int) -> Step {
 
   claim is_step_between(result, from, to, max_gap_ms)
 
-  length = if from.is_stationary and to.is_stationary { 0 } else { millimeters_between(from, to) }
+  length = if from.is_stationary and to.is_stationary {
+    0
+  } else {
+    millimeters_between(from.position, to.position)
+  }
+
   (start, end) = (from.time, to.time)
   if end - start > max_gap_ms {
     Step { start, end, measured_mm: 0, unobserved_mm: length, is_gap: true }
@@ -132,7 +137,7 @@ pub fn steps_along(path: [Waypoint], max_gap_ms: Int) -> List<Step> {
 }
 
 // Returns the part of an amount that a step has added by some time, at a steady rate.
-fn Step.share(self, amount: Size, time: Time) -> Int {
+pub fn Step.share(self, amount: Size, time: Time) -> Int {
   claim result == exact_share(self, amount, time) and 0 <= result <= amount
 
   if time >= @end { return amount }
@@ -187,7 +192,7 @@ fn counts_at(steps: [Step], times: [Time]) -> List<Counts> {
   counts
 }
 
-fn whole_meters(millimeters: Int) -> Int { (millimeters + 500) / 1000 }
+pub fn whole_meters(millimeters: Int) -> Int { (millimeters + 500) / 1000 }
 
 // The odometer is rounded, and not the leg, so that legs add up however the trip is divided.
 fn distance_between(start: Counts, end: Counts, duration_ms: Int) -> Distance {
