@@ -1,7 +1,9 @@
-// Gives a defensible distance for each of a courier's deliveries, from the phone's position log.
+// Gives a defensible distance for each of a courier's deliveries, from the phone's position log,
+// and checks it against the distance that was paid.
 
 part proofs/fairtrack
 
+import ./track/doubt
 import ./track/fix {
   Fix, Label, Time, Vector, Waypoint, are_in_time_order, is_kept, kept_indexes, lists_kept,
   max_time_ms, pick,
@@ -9,6 +11,7 @@ import ./track/fix {
 import ./track/label_rules
 import ./track/odometer { Distance }
 import ./track/path { is_on_path, path_through, position_at }
+import ./track/pay { Terms, TripCheck }
 import ./track/screening
 import ./track/stops
 
@@ -168,10 +171,7 @@ export fn measure(
     }
   }
 
-  if not options.is_valid() { fail :bad_options }
-  fixes = read_fixes(times_ms, east_m, north_m, accuracy_m)
-  boundaries = read_boundaries(boundaries_ms)
-
+  (fixes, boundaries) = read_trip(times_ms, east_m, north_m, accuracy_m, boundaries_ms, options)
   Survey { report, kept_fixes, path, steps } = survey(fixes, boundaries, options)
   spec labels = report.labels
   spec kept = kept_places(labels)
@@ -187,6 +187,52 @@ export fn measure(
   prove is_corrected_path(path, times_ms, east_m, north_m, labels)
   proof stops_are_points(times_ms, east_m, north_m, labels, kept, path)
   report
+}
+
+export fn default_terms() -> Terms { Terms {} }
+
+// Why a check was refused. It's the first of these that fits.
+pub type PayProblem =
+  // `measure` would refuse the call too, for this reason.
+  | cannot_measure(Problem)
+  | bad_terms
+  // There isn't exactly one payment for each leg.
+  | wrong_payment_count
+  // This is the index of the first payment that's below -1.
+  | bad_payment(Size)
+
+pub data PayReport {
+  // The labels and the distances, just as `measure` gives them.
+  report: Report,
+  check: TripCheck,
+}
+
+// Measures each leg of the trip as `measure` does, and checks it against the whole meters that were
+// paid for it. A payment of -1 leaves its leg unchecked. The log is only read.
+export fn check_pay(
+  times_ms: [Int],
+  east_m: [F64],
+  north_m: [F64],
+  accuracy_m: [F64],
+  boundaries_ms: [Int],
+  paid_m: [Int],
+  options: Options = Options {},
+  terms: Terms = Terms {},
+) -> PayReport fails PayProblem {
+  (fixes, boundaries) = read_trip(
+    times_ms, east_m, north_m, accuracy_m, boundaries_ms, options,
+  ) catch problem {
+    fail :cannot_measure(problem)
+  }
+
+  if not terms.are_valid() { fail :bad_terms }
+  if paid_m.size != boundaries.size - 1 { fail :wrong_payment_count }
+  if paid_m.find_where(paid => paid < pay.no_payment) is some(i) { fail :bad_payment(i) }
+
+  Survey { report, kept_fixes, path, steps } = survey(fixes, boundaries, options)
+  graded = doubt.grade_steps(steps, kept_fixes, path, terms.good_accuracy_m, terms.max_firm_step_ms)
+  check = pay.check_trip(graded, boundaries, report.legs, paid_m, terms)
+  PayReport { report, check }
 }
 
 // A report, and what it was worked out from. The path has a waypoint for each kept fix.
@@ -339,6 +385,19 @@ spec fn is_timeline(times_ms: [Int]) -> Bool {
 // The upper limits keep the smoother's variances within what a float can resolve.
 fn Options.is_valid(self) -> Bool {
   1 <= @max_gap_ms <= 3_600_000 and 0.0 < @max_accuracy_m <= 10_000.0
+}
+
+// Returns the log and the boundaries. Both calls begin here, so they refuse for the same reasons.
+fn read_trip(
+  times_ms: [Int],
+  east_m: [F64],
+  north_m: [F64],
+  accuracy_m: [F64],
+  boundaries_ms: [Int],
+  options: Options,
+) -> (List<Fix>, List<Time>) fails Problem {
+  if not options.is_valid() { fail :bad_options }
+  (read_fixes(times_ms, east_m, north_m, accuracy_m), read_boundaries(boundaries_ms))
 }
 
 fn read_fixes(times_ms: [Int], east_m: [F64], north_m: [F64], accuracy_m: [F64]) -> List<Fix>

@@ -2,8 +2,9 @@
 
 import math { pi }
 import random { Rng }
-import /fairtrack { Report }
+import /fairtrack { Options, PayReport, Report }
 import /track/fix { Vector, zero }
+import /track/pay { Terms }
 
 const ticks_per_second = 10
 const tick = 0.1
@@ -178,4 +179,16 @@ pub fn each_second(end: Int, reading_at: fn(Int) -> (F64, F64, F64)) -> Recordin
 
 pub fn measure(edit log: Recording, boundaries: [Int]) -> Report {
   fairtrack.measure(log.times, edit log.east, edit log.north, log.accuracy, boundaries)
+}
+
+pub fn check_pay(
+  log: Recording,
+  boundaries: [Int],
+  paid: [Int],
+  terms: Terms = Terms {},
+  options: Options = Options {},
+) -> PayReport {
+  fairtrack.check_pay(
+    log.times, log.east, log.north, log.accuracy, boundaries, paid, options, terms,
+  )
 }
