@@ -4,6 +4,7 @@
 #include <math.h>
 #include <stdio.h>
 #include <stdlib.h>
+#include <string.h>
 
 #include "fairtrack.h"
 
@@ -148,6 +149,84 @@ static void measures_a_million_fixes_of_a_wait_among_jumps(void) {
   free_log(log);
 }
 
+static fairtrack_PayReportOrPayProblem check_pay(Log log, const int64_t *boundaries,
+                                                 const int64_t *paid, size_t legs) {
+  fairtrack_Options options = fairtrack_default_options();
+  fairtrack_Terms terms = fairtrack_default_terms();
+  return fairtrack_check_pay(
+      (fairtrack_IntSlice){log.times, log.size}, (fairtrack_F64Slice){log.east, log.size},
+      (fairtrack_F64Slice){log.north, log.size}, (fairtrack_F64Slice){log.accuracy, log.size},
+      (fairtrack_IntSlice){boundaries, legs + 1}, (fairtrack_IntSlice){paid, legs}, &options,
+      &terms);
+}
+
+// The courier turns north after 1,500 m, and the signal is poor around the corner.
+static Log ride_around_a_corner(void) {
+  Log log = steady_ride(300);
+  for (size_t i = 101; i < 200; i++) log.accuracy[i] = 30.0;
+  for (size_t i = 150; i < log.size; i++) {
+    log.east[i] = 1500.0;
+    log.north[i] = 10.0 * (double)(i - 150);
+  }
+  return log;
+}
+
+static void checks_pay_and_leaves_the_log_alone(void) {
+  Log log = ride_around_a_corner(), before = ride_around_a_corner();
+  fairtrack_PayReportOrPayProblem result =
+      check_pay(log, (int64_t[]){0, 300000}, (int64_t[]){2600}, 1);
+  assert(result.kind == fairtrack_PayReportOrPayProblem_ok);
+  assert(result.ok.report.labels.size == 301 && result.ok.report.total.measured_m == 2979);
+
+  fairtrack_TripCheck check = result.ok.check;
+  assert(check.legs.size == 1 && check.legs.data[0].verdict == fairtrack_Verdict_unsure);
+  assert(check.legs.data[0].supported_m == 2707 && check.legs.data[0].at_least_m == 2541);
+  assert(check.stretches.size == 1 && check.stretches.data[0].kind == fairtrack_Grade_poor);
+  assert(check.stretches.data[0].start_ms == 100000 && check.stretches.data[0].end_ms == 200000);
+
+  assert(memcmp(log.times, before.times, log.size * sizeof *log.times) == 0);
+  assert(memcmp(log.east, before.east, log.size * sizeof *log.east) == 0);
+  assert(memcmp(log.north, before.north, log.size * sizeof *log.north) == 0);
+  assert(memcmp(log.accuracy, before.accuracy, log.size * sizeof *log.accuracy) == 0);
+  fairtrack_drop_PayReport(&result.ok);
+  free_log(log);
+  free_log(before);
+}
+
+static void says_why_it_refuses_a_check(void) {
+  fairtrack_PayReportOrPayProblem result =
+      check_pay((Log){0}, (int64_t[]){0, 1, 2}, (int64_t[]){-1, INT64_MIN}, 2);
+  assert(result.kind == fairtrack_PayReportOrPayProblem_failed);
+  assert(result.failed.kind == fairtrack_PayProblem_bad_payment && result.failed.bad_payment == 1);
+
+  result = check_pay((Log){0}, (int64_t[]){0, 2, 1}, (int64_t[]){-1, INT64_MIN}, 2);
+  assert(result.kind == fairtrack_PayReportOrPayProblem_failed);
+  assert(result.failed.kind == fairtrack_PayProblem_cannot_measure);
+  assert(result.failed.cannot_measure.kind == fairtrack_Problem_boundary_goes_back);
+  assert(result.failed.cannot_measure.boundary_goes_back == 2);
+}
+
+// Two steps in each ten are poor, and each of the others is 50 m, or at least 17. None is paid.
+static void checks_a_million_legs(void) {
+  Log log = steady_ride(1000000);
+  int64_t *paid = calloc(1000000, sizeof *paid);
+  assert(paid);
+  for (size_t i = 0; i < log.size; i++) {
+    log.times[i] *= 5;
+    log.east[i] *= 5.0;
+    if (i % 10 == 5) log.accuracy[i] = 20.0;
+  }
+
+  fairtrack_PayReportOrPayProblem result = check_pay(log, log.times, paid, 1000000);
+  assert(result.kind == fairtrack_PayReportOrPayProblem_ok);
+  fairtrack_TripCheck check = result.ok.check;
+  assert(check.stretches.size == 100000 && check.poor_ms == 200000 * 5000);
+  assert(check.legs.size == 1000000 && check.shortfall_m == 800000 * 17);
+  fairtrack_drop_PayReport(&result.ok);
+  free(paid);
+  free_log(log);
+}
+
 int main(void) {
   corrects_the_callers_arrays();
   names_the_reading_that_it_refuses();
@@ -156,5 +235,8 @@ int main(void) {
   gets_through_a_million_scattered_fixes();
   measures_a_million_repeating_and_waiting_fixes();
   measures_a_million_fixes_of_a_wait_among_jumps();
+  checks_pay_and_leaves_the_log_alone();
+  says_why_it_refuses_a_check();
+  checks_a_million_legs();
   puts("The library's C tests passed.");
 }
