@@ -15,13 +15,25 @@ dist/test_library
 # 400 m are in an underpass.
 compile check_trip
 dist/check_trip 0 90000 130000 240000 < hosts/c/sample.csv | diff hosts/c/sample.expected -
+dist/check_trip 0 90000 130000 240000 --paid 500 0 800 < hosts/c/sample.csv |
+  diff hosts/c/sample_paid.expected -
 
-# Expects check_trip to refuse a log, with the given message.
+# A poor step, a sparse one and then nothing, in a leg that's left unchecked.
+printf '0,0,0,20\n1000,10,0,5\n9000,90,0,5\n' | dist/check_trip 0 10000 --paid -1 |
+  diff hosts/c/unchecked.expected -
+
+# Expects check_trip to refuse a log, with the given message. Any more arguments are passed on.
 refuses() {
-  status=0
-  message=$(printf "$1" | dist/check_trip 0 1000 2>&1) || status=$?
-  [ "$status: $message" = "1: check_trip: $2" ] || { echo "got $status: $message"; exit 1; }
+  log=$1 expected=$2 status=0
+  shift 2
+  message=$(printf "$log" | dist/check_trip 0 1000 "$@" 2>&1) || status=$?
+  [ "$status: $message" = "1: check_trip: $expected" ] || { echo "got $status: $message"; exit 1; }
 }
 
 refuses '5,0,0,6\n4,0,0,6\n' "the time goes back on line 2"
 refuses '5,0,0,6\n6,0,0\n' "line 2 isn't time_ms,east_m,north_m,accuracy_m"
+refuses '5,0,0,6\n4,0,0,6\n' "the time goes back on line 2" --paid -2
+refuses '' "there has to be one payment for each leg" --paid 5 5
+refuses '' "the payment for leg 2 is below -1" 2000 --paid 5 -2
+refuses '' "'5.5' isn't a payment in whole meters" --paid 5.5
+refuses '' "usage: check_trip START_MS END_MS... --paid METERS... < log.csv" --paid

@@ -1,14 +1,17 @@
 // A small caller, which prints the distance of each leg in a log.
 //
 //   check_trip START_MS END_MS... < log.csv
+//   check_trip START_MS END_MS... --paid METERS... < log.csv
 //
 // The arguments are the time at which the trip begins, and then the time at which each leg ends.
+// With --paid, it also checks the whole meters that were paid for each leg, or -1 to skip one.
 // Each line of the log is time_ms,east_m,north_m,accuracy_m, with no heading.
 #include <errno.h>
 #include <inttypes.h>
 #include <stdarg.h>
 #include <stdio.h>
 #include <stdlib.h>
+#include <string.h>
 
 #include "fairtrack.h"
 
@@ -58,12 +61,15 @@ static Log read_log(FILE *file) {
   return log;
 }
 
-static int64_t parse_time(const char *text) {
-  char *end;
-  errno = 0;
-  int64_t time = strtoll(text, &end, 10);
-  if (errno || end == text || *end) quit("'%s' isn't a time in milliseconds", text);
-  return time;
+static int64_t *parse_numbers(char **texts, size_t count, const char *what) {
+  int64_t *numbers = resize(NULL, count, sizeof *numbers);
+  for (size_t i = 0; i < count; i++) {
+    char *end;
+    errno = 0;
+    numbers[i] = strtoll(texts[i], &end, 10);
+    if (errno || end == texts[i] || *end) quit("'%s' isn't %s", texts[i], what);
+  }
+  return numbers;
 }
 
 static _Noreturn void quit_with(fairtrack_Problem problem) {
@@ -80,6 +86,19 @@ static _Noreturn void quit_with(fairtrack_Problem problem) {
       quit("the time goes back at argument %" PRId64, problem.boundary_goes_back + 1);
     default:
       abort();  // This program uses the default options, and its arrays all have one size.
+  }
+}
+
+static _Noreturn void quit_with_pay_problem(fairtrack_PayProblem problem) {
+  switch (problem.kind) {
+    case fairtrack_PayProblem_cannot_measure:
+      quit_with(problem.cannot_measure);
+    case fairtrack_PayProblem_wrong_payment_count:
+      quit("there has to be one payment for each leg");
+    case fairtrack_PayProblem_bad_payment:
+      quit("the payment for leg %" PRId64 " is below -1", problem.bad_payment + 1);
+    default:
+      abort();  // This program uses the default terms.
   }
 }
 
@@ -105,27 +124,97 @@ static void print_report(const fairtrack_Report *report) {
          report->labels.size - moving - stationary);
 }
 
-int main(int argc, char **argv) {
-  if (argc < 3) quit_with((fairtrack_Problem){.kind = fairtrack_Problem_too_few_boundaries});
-  size_t count = (size_t)argc - 1;
-  int64_t *boundaries = resize(NULL, count, sizeof *boundaries);
-  for (size_t i = 0; i < count; i++) boundaries[i] = parse_time(argv[i + 1]);
+static const char *const verdict_names[] = {
+    [fairtrack_Verdict_unchecked] = "unchecked",
+    [fairtrack_Verdict_underpaid] = "underpaid",
+    [fairtrack_Verdict_fair] = "fair",
+    [fairtrack_Verdict_unsure] = "unsure",
+};
 
-  Log log = read_log(stdin);
+static const char *const doubt_names[] = {
+    [fairtrack_Grade_unobserved] = "unobserved",
+    [fairtrack_Grade_poor] = "poor",
+    [fairtrack_Grade_sparse] = "sparse",
+};
+
+static void print_shortfall_and_doubt(int64_t shortfall_m, int64_t poor_ms, int64_t sparse_ms) {
+  printf("%" PRId64 " m short, %.1f s poor, %.1f s sparse\n", shortfall_m, (double)poor_ms / 1000,
+         (double)sparse_ms / 1000);
+}
+
+static void print_check(const fairtrack_TripCheck *check) {
+  for (size_t i = 0; i < check->legs.size; i++) {
+    fairtrack_LegCheck leg = check->legs.data[i];
+    printf("leg %zu pay: %s, %" PRId64 " m supported, at least %" PRId64 " m, ", i + 1,
+           verdict_names[leg.verdict], leg.supported_m, leg.at_least_m);
+    print_shortfall_and_doubt(leg.shortfall_m, leg.poor_ms, leg.sparse_ms);
+  }
+  printf("total pay: ");
+  print_shortfall_and_doubt(check->shortfall_m, check->poor_ms, check->sparse_ms);
+
+  for (size_t i = 0; i < check->stretches.size; i++) {
+    fairtrack_Stretch stretch = check->stretches.data[i];
+    printf("in doubt: %s from %" PRId64 " to %" PRId64 " ms\n", doubt_names[stretch.kind],
+           stretch.start_ms, stretch.end_ms);
+  }
+}
+
+static void measure(Log log, fairtrack_IntSlice boundaries) {
   fairtrack_Options options = fairtrack_default_options();
   fairtrack_ReportOrProblem result = fairtrack_measure(
       (fairtrack_IntSlice){log.times, log.size}, (fairtrack_MutableF64Slice){log.east, log.size},
       (fairtrack_MutableF64Slice){log.north, log.size}, (fairtrack_F64Slice){log.accuracy, log.size},
-      (fairtrack_IntSlice){boundaries, count}, &options);
+      boundaries, &options);
   if (result.kind == fairtrack_ReportOrProblem_failed) quit_with(result.failed);
 
   print_report(&result.ok);
+  fairtrack_drop_Report(&result.ok);
+}
+
+static void check_pay(Log log, fairtrack_IntSlice boundaries, fairtrack_IntSlice paid) {
+  fairtrack_Options options = fairtrack_default_options();
+  fairtrack_Terms terms = fairtrack_default_terms();
+  fairtrack_PayReportOrPayProblem result = fairtrack_check_pay(
+      (fairtrack_IntSlice){log.times, log.size}, (fairtrack_F64Slice){log.east, log.size},
+      (fairtrack_F64Slice){log.north, log.size}, (fairtrack_F64Slice){log.accuracy, log.size},
+      boundaries, paid, &options, &terms);
+  if (result.kind == fairtrack_PayReportOrPayProblem_failed) quit_with_pay_problem(result.failed);
+
+  print_report(&result.ok.report);
+  print_check(&result.ok.check);
+  fairtrack_drop_PayReport(&result.ok);
+}
+
+int main(int argc, char **argv) {
+  int paid_at = 1;
+  while (paid_at < argc && strcmp(argv[paid_at], "--paid") != 0) paid_at++;
+
+  int64_t *paid = NULL;
+  size_t paid_count = 0;
+  if (paid_at < argc) {
+    paid_count = (size_t)(argc - paid_at - 1);
+    if (paid_at < 3 || paid_count == 0) {
+      quit("usage: check_trip START_MS END_MS... --paid METERS... < log.csv");
+    }
+    paid = parse_numbers(argv + paid_at + 1, paid_count, "a payment in whole meters");
+  }
+
+  if (paid_at < 3) quit_with((fairtrack_Problem){.kind = fairtrack_Problem_too_few_boundaries});
+  size_t count = (size_t)paid_at - 1;
+  int64_t *boundaries = parse_numbers(argv + 1, count, "a time in milliseconds");
+
+  Log log = read_log(stdin);
+  if (paid) {
+    check_pay(log, (fairtrack_IntSlice){boundaries, count}, (fairtrack_IntSlice){paid, paid_count});
+  } else {
+    measure(log, (fairtrack_IntSlice){boundaries, count});
+  }
   if (fflush(stdout) != 0) quit("can't write the report");
 
-  fairtrack_drop_Report(&result.ok);
   free(log.times);
   free(log.east);
   free(log.north);
   free(log.accuracy);
   free(boundaries);
+  free(paid);
 }
