@@ -2,7 +2,8 @@
 
 import random
 import /track/fix { is_kept }
-import ./rides { Phone, Recording, Ride, alley_ride, city_ride, measure, standing_still }
+import /track/pay { Verdict }
+import ./rides { Phone, Recording, Ride, alley_ride, check_pay, city_ride, measure, standing_still }
 
 const jumpy = Phone { jump_chance: 0.01 }
 
@@ -26,7 +27,7 @@ fn simulate_ride(phone: Phone, seed: Int, route: Route = :city) -> (Ride, Record
 
 fn percent_error(meters: Int, truth: F64) -> F64 { 100.0 * (F64(meters) / truth - 1.0) }
 
-fn whole(percent: F64) -> Int { percent.to_int() else panic("NaN") }
+fn whole(number: F64) -> Int { number.to_int() else panic("NaN") }
 
 // Returns the lowest, the median and the highest error of 100 rides, as percentages. The lowest is
 // rounded down and the highest up. The library's settings were chosen on other seeds than these.
@@ -91,6 +92,85 @@ test meters_while_parked {
   Phone { ..jumpy, interval_ms: 15_000 }      => (0, 661)
   Phone { ..jumpy, interval_ms: 30_000 }      => (77, 1433)
   Phone { ..jumpy, interval_ms: 60_000 }      => (5995, 9489)
+}
+
+// Divides each of those 100 rides into three legs. Returns how many of the 300 are called underpaid
+// when they're paid their true distance. Then returns how many have a distance to pay 10% short,
+// and how many of those are called underpaid and fair when they are.
+fn verdicts(route: Route, phone: Phone) -> (Int, Int, Int, Int) {
+  var accused = 0, short = List<Verdict>()
+  for seed in 1000..1100 {
+    (ride, log) = simulate_ride(phone, seed, route)
+    boundaries = List.filled_by(4, third => ride.duration_ms() * third / 3)
+    truths =
+      List.filled_by(3, i => ride.meters_by(boundaries[i + 1]) - ride.meters_by(boundaries[i]))
+    in_full = truths.map(truth => whole(truth.round()))
+    accused += check_pay(log, boundaries, in_full).check.legs
+      .count(leg => leg.verdict is :underpaid)
+
+    paid = truths.map(truth => whole((0.9 * truth).round()))
+    for i, leg in check_pay(log, boundaries, paid).check.legs {
+      if paid[i] < in_full[i] { short.push(leg.verdict) }
+    }
+  }
+
+  (
+    accused,
+    short.size,
+    short.count(verdict => verdict is :underpaid),
+    short.count(verdict => verdict is :fair),
+  )
+}
+
+// README.md quotes these too.
+test verdicts {
+  :city, Phone {}                                    => (0, 300, 300, 0)
+  :city, jumpy                                       => (0, 300, 300, 0)
+  :city, Phone { ..honest(15.0), jump_chance: 0.01 } => (0, 300, 0, 0)
+  :city, honest(30.0)                                => (0, 300, 0, 0)
+  :city, Phone { true_accuracy: 12.0, reported_accuracy: 6.0 } => (9, 300, 300, 0)
+  :city, Phone { ..jumpy, interval_ms: 5000 }        => (1, 300, 279, 2)
+  :city, Phone { interval_ms: 15_000 }               => (0, 300, 0, 0)
+  :city, Phone { ..jumpy, interval_ms: 15_000 }      => (0, 300, 0, 0)
+  :city, Phone { ..jumpy, interval_ms: 30_000 }      => (0, 300, 0, 0)
+  :city, Phone { ..honest(4.0), interval_ms: 5000, repeats: true } => (0, 300, 300, 0)
+  :city, Phone { ..jumpy, interval_ms: 5000, repeats: true } => (1, 300, 280, 3)
+  :city_with_wait, honest(30.0)                      => (0, 200, 0, 0)
+  :city_with_wait, honest(45.0)                      => (0, 200, 0, 0)
+  :city_with_wait, Phone { ..jumpy, holds: true }    => (30, 200, 199, 0)
+  :city_with_wait, Phone { ..jumpy, holds: true, interval_ms: 5000 } => (13, 200, 195, 0)
+  :zigzag_alleys, honest(6.0)                        => (0, 300, 0, 300)
+  :zigzag_alleys, honest(30.0)                       => (0, 300, 0, 0)
+  :zigzag_alleys, honest(45.0)                       => (0, 300, 0, 0)
+  :random_alleys, honest(15.0)                       => (0, 300, 0, 0)
+  :random_alleys, honest(30.0)                       => (0, 300, 0, 0)
+  :random_alleys, honest(45.0)                       => (0, 300, 0, 0)
+}
+
+// Pays nothing for each of those 20 waits. Returns how many are called underpaid, and the highest
+// shortfall.
+fn shortfalls_while_parked(phone: Phone) -> (Int, Int) {
+  var accused = 0, highest = 0
+  for seed in 1000..1020 {
+    var rng = random.new(seed)
+    log = phone.record(standing_still(seconds: 1800), edit rng)
+    shortfall_m = check_pay(log, [0, 1_800_000], [0]).check.shortfall_m
+    if shortfall_m > 0 { accused += 1 }
+    highest = max(highest, shortfall_m)
+  }
+
+  (accused, highest)
+}
+
+// And these. What isn't 0 comes from firm steps that `measure` takes for movement.
+test shortfalls_while_parked {
+  jumpy                                       => (0, 0)
+  Phone { ..honest(15.0), jump_chance: 0.01 } => (0, 0)
+  Phone { true_accuracy: 12.0, reported_accuracy: 6.0 } => (18, 244)
+  Phone { ..jumpy, interval_ms: 5000 }        => (0, 0)
+  Phone { ..jumpy, interval_ms: 15_000 }      => (0, 0)
+  Phone { ..jumpy, interval_ms: 30_000 }      => (0, 0)
+  Phone { ..jumpy, interval_ms: 60_000 }      => (0, 0)
 }
 
 test "each third of a jumpy ride is within 4% of the truth" {
