@@ -20,6 +20,79 @@ pub data GradedStep { step: Step, from: Vector, to: Vector, grade: Grade }
 // A part of the trip that's in doubt, up to but not including its end. Its kind is never firm.
 pub data Stretch { start_ms: Int, end_ms: Int, kind: Grade }
 
+pub spec fn are_in_order(steps: [GradedStep]) -> Bool {
+  every i in 0..steps.size {
+    every j in i + 1..steps.size { steps[i].step.end <= steps[j].step.start }
+  }
+}
+
+// Says that each step has its own ends, and the first grade that fits it.
+pub spec fn are_graded(
+  graded: [GradedStep],
+  steps: [Step],
+  kept: [Fix],
+  path: [Waypoint],
+  good_accuracy_m: F64,
+  max_firm_step_ms: Int,
+) -> Bool {
+  kept.size == path.size
+    and steps.size == max(path.size - 1, 0)
+    and graded.size == steps.size
+    and every i, step in steps {
+      is_poor = kept[i].accuracy > good_accuracy_m or kept[i + 1].accuracy > good_accuracy_m
+      graded[i].step == step
+        and identical(graded[i].from, path[i].position)
+        and identical(graded[i].to, path[i + 1].position)
+        and match graded[i].grade {
+          :unobserved => step.is_gap
+          :poor => not step.is_gap and is_poor
+          :sparse => not step.is_gap and not is_poor and step.end - step.start > max_firm_step_ms
+          :firm => not step.is_gap and not is_poor and step.end - step.start <= max_firm_step_ms
+        }
+    }
+}
+
+// Says that the millisecond from `time` is in a step of some grade. Outside the steps, it's
+// unobserved.
+pub spec fn has_grade(steps: [GradedStep], time: Int, grade: Grade) -> Bool {
+  (any graded in steps {
+    graded.step.start <= time < graded.step.end and graded.grade == grade
+  })
+    or (grade is :unobserved
+      and every graded in steps { not (graded.step.start <= time < graded.step.end) })
+}
+
+// Says that the stretches are within a period and in order, that none is firm or empty, and that
+// none could be joined to the next.
+pub spec fn are_tidy(stretches: [Stretch], start: Int, end: Int) -> Bool {
+  every i, stretch in stretches {
+    start <= stretch.start_ms < stretch.end_ms <= end
+      and stretch.kind is not :firm
+      and every j in i + 1..stretches.size {
+        stretch.end_ms < stretches[j].start_ms
+          or (stretch.end_ms == stretches[j].start_ms and stretch.kind != stretches[j].kind)
+      }
+  }
+}
+
+// Says that each moment of a stretch is of its kind, and that each other moment of a period is
+// firm.
+pub spec fn lists_the_doubt(
+  stretches: [Stretch],
+  steps: [GradedStep],
+  start: Int,
+  end: Int,
+) -> Bool {
+  are_tidy(stretches, start, end)
+    and (every stretch in stretches {
+      every time in stretch.start_ms..stretch.end_ms { has_grade(steps, time, stretch.kind) }
+    })
+    and every time in start..end {
+      has_grade(steps, time, :firm)
+        or any stretch in stretches { stretch.start_ms <= time < stretch.end_ms }
+    }
+}
+
 fn grade_of(step: Step, from: Fix, to: Fix, good_accuracy_m: F64, max_firm_step_ms: Int) -> Grade {
   if step.is_gap {
     :unobserved
@@ -42,6 +115,9 @@ pub fn grade_steps(
 ) -> List<GradedStep> {
   require kept.size == path.size and steps.size == max(path.size - 1, 0)
 
+  claim are_graded(result, steps, kept, path, good_accuracy_m, max_firm_step_ms)
+  claim if odometer.are_in_order(steps) { are_in_order(result) }
+
   List.filled_by(steps.size, i => GradedStep {
     step: steps[i],
     from: path[i].position,
@@ -63,9 +139,15 @@ fn add_period(edit stretches: List<Stretch>, start_ms: Int, end_ms: Int, kind: G
 // Returns the stretches in doubt from one time to another, in order.
 pub fn stretches_in(steps: [GradedStep], start: Time, end: Time) -> List<Stretch> {
   require start <= end
+  proved require are_in_order(steps)
+
+  claim lists_the_doubt(result, steps, start, end)
 
   var stretches = List<Stretch>(), reached: Int = start
-  for graded in steps {
+  for i, graded in steps {
+    invariant reached == if i == 0 { start } else { steps[i - 1].step.end.clamp(start, end) }
+    invariant lists_the_doubt(stretches, steps, start, reached)
+
     (from, to) = (graded.step.start.clamp(start, end), graded.step.end.clamp(start, end))
     add_period(edit stretches, reached, from, :unobserved)
     add_period(edit stretches, from, to, graded.grade)
