@@ -20,7 +20,7 @@ pub data Step { start: Time, end: Time, measured_mm: Size, unobserved_mm: Size, 
   where start < end
 
 // The part of an amount that a step has added by some time, at a steady rate.
-spec fn exact_share(step: Step, amount: Int, time: Int) -> Int {
+pub spec fn exact_share(step: Step, amount: Int, time: Int) -> Int {
   if time >= step.end {
     amount
   } else if time <= step.start {
@@ -78,6 +78,8 @@ pub fn path_left_the_earth() -> never {
 pub fn odometer_is_full() -> never { panic("a trip's millimeters fit in 62 bits") }
 
 pub fn millimeters_between(from: Vector, to: Vector) -> Size {
+  claim line_mm(from, to) is some(line) and result == line
+
   millimeters = (from.distance_to(to) * 1000.0).round()
   millimeters.to_int(0, 1 << 56) else path_left_the_earth()
 }
@@ -102,7 +104,7 @@ fn step_between(from: Waypoint, to: Waypoint, max_gap_ms: Int) -> Step {
 }
 
 // The length of a straight line, to the nearest millimeter. It shares no code with what it checks.
-spec fn line_mm(from: Vector, to: Vector) -> Int? {
+pub spec fn line_mm(from: Vector, to: Vector) -> Int? {
   (east, north) = (to.east - from.east, to.north - from.north)
   ((east * east + north * north).sqrt() * 1000.0).round().to_int()
 }
