@@ -63,15 +63,7 @@ export fn measure(
   claim terminates
 
   // Only a malformed call is refused, and then the log is left as it was.
-  claim succeeds
-    == (1 <= options.max_gap_ms <= 3_600_000
-      and 0.0 < options.max_accuracy_m <= 10_000.0
-      and east_m.size == times_ms.size
-      and north_m.size == times_ms.size
-      and accuracy_m.size == times_ms.size
-      and is_timeline(times_ms)
-      and is_timeline(boundaries_ms)
-      and boundaries_ms.size >= 2)
+  claim succeeds == is_well_formed(times_ms, east_m, north_m, accuracy_m, boundaries_ms, options)
   claim if fails {
     identical(east_m, old east_m) and identical(north_m, old north_m)
   }
@@ -219,6 +211,58 @@ export fn check_pay(
   options: Options = Options {},
   terms: Terms = Terms {},
 ) -> PayReport fails PayProblem {
+  claim never panics except [odometer.path_left_the_earth, odometer.odometer_is_full]
+  claim terminates
+
+  // Only a malformed call is refused.
+  claim succeeds
+    == (is_well_formed(times_ms, east_m, north_m, accuracy_m, boundaries_ms, options)
+      and 0.0 < terms.good_accuracy_m <= 10_000.0
+      and 1 <= terms.max_firm_step_ms <= 3_600_000
+      and 0 <= terms.margin_percent <= 100
+      and 0 <= terms.margin_m <= 10_000
+      and paid_m.size == boundaries_ms.size - 1
+      and every paid in paid_m { paid >= -1 })
+
+  // Checking pay changes no label and no distance.
+  claim if succeeds {
+    result.report == measure_a_copy(times_ms, east_m, north_m, accuracy_m, boundaries_ms, options)
+  }
+
+  // No shortfall exceeds what the log supports, and the trip's is the sum of its legs'.
+  claim if succeeds {
+    result.check.legs.size == paid_m.size
+      and result.check.shortfall_m == result.check.legs.sum(leg => leg.shortfall_m)
+      and every i, leg in result.check.legs {
+        pay.asks_no_more_than_supported(leg, result.report.legs[i], paid_m[i])
+      }
+  }
+
+  // A leg that's spent at a stop supports nothing.
+  claim if succeeds {
+    every i, leg in result.check.legs {
+      if is_within_stop(times_ms, result.report.labels, boundaries_ms[i], boundaries_ms[i + 1]) {
+        leg.supported_m == 0 and leg.shortfall_m == 0
+      }
+    }
+  }
+
+  // Each figure, verdict and stretch follows from the kept readings and the path through them.
+  claim if succeeds {
+    any readings: List<Fix> {
+      are_kept_readings(readings, times_ms, east_m, north_m, accuracy_m, result.report.labels)
+        and checks_path(
+          result,
+          readings,
+          path_through(readings, options.max_gap_ms),
+          boundaries_ms,
+          paid_m,
+          options,
+          terms,
+        )
+    }
+  }
+
   (fixes, boundaries) = read_trip(
     times_ms, east_m, north_m, accuracy_m, boundaries_ms, options,
   ) catch problem {
@@ -345,6 +389,41 @@ spec fn measures_path(
   }
 }
 
+// Says that a check is the right one for the path's steps, as the terms grade them.
+spec fn checks_path(
+  checked: PayReport,
+  readings: [Fix],
+  path: [Waypoint],
+  boundaries: [Int],
+  paid: [Int],
+  options: Options,
+  terms: Terms,
+) -> Bool {
+  any steps: List<odometer.Step> {
+    any graded: List<doubt.GradedStep> {
+      odometer.are_steps_of(steps, path, options.max_gap_ms)
+        and doubt.are_graded(
+          graded, steps, readings, path, terms.good_accuracy_m, terms.max_firm_step_ms,
+        )
+        and doubt.are_in_order(graded)
+        and pay.is_trip_check(checked.check, graded, boundaries, checked.report.legs, paid, terms)
+    }
+  }
+}
+
+// This is only for a claim, which can't make a call that edits its arguments.
+fn measure_a_copy(
+  times_ms: [Int],
+  east_m: [F64],
+  north_m: [F64],
+  accuracy_m: [F64],
+  boundaries_ms: [Int],
+  options: Options,
+) -> Report {
+  var east = copy east_m, north = copy north_m
+  measure(times_ms, edit east, edit north, accuracy_m, boundaries_ms, options)
+}
+
 // Says that two readings are stationary, with no moving one between them.
 spec fn is_stop(labels: [Label], first: Int, last: Int) -> Bool {
   labels[first] is :stationary
@@ -376,6 +455,24 @@ spec fn is_within_gap(
       }
     }
   }
+}
+
+spec fn is_well_formed(
+  times_ms: [Int],
+  east_m: [F64],
+  north_m: [F64],
+  accuracy_m: [F64],
+  boundaries_ms: [Int],
+  options: Options,
+) -> Bool {
+  1 <= options.max_gap_ms <= 3_600_000
+    and 0.0 < options.max_accuracy_m <= 10_000.0
+    and east_m.size == times_ms.size
+    and north_m.size == times_ms.size
+    and accuracy_m.size == times_ms.size
+    and is_timeline(times_ms)
+    and is_timeline(boundaries_ms)
+    and boundaries_ms.size >= 2
 }
 
 spec fn is_timeline(times_ms: [Int]) -> Bool {

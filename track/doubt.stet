@@ -157,3 +157,18 @@ pub fn stretches_in(steps: [GradedStep], start: Time, end: Time) -> List<Stretch
   add_period(edit stretches, reached, end, :unobserved)
   stretches
 }
+
+// Every moment of a trip is either firm or in exactly one stretch, and never both.
+pub proof fn no_moment_is_lost_or_listed_twice(
+  stretches: [Stretch],
+  steps: [GradedStep],
+  start: Int,
+  end: Int,
+  time: Int,
+) {
+  require are_in_order(steps) and lists_the_doubt(stretches, steps, start, end)
+  require start <= time < end
+
+  claim stretches.count(stretch => stretch.start_ms <= time < stretch.end_ms)
+    == if has_grade(steps, time, :firm) { 0 } else { 1 }
+}

@@ -212,6 +212,7 @@ pub fn tally(steps: [Step], boundaries: [Time]) -> Tally {
   proved require are_in_order(steps) and boundaries.size >= 2 and boundaries.is_sorted()
 
   claim result.legs.size == boundaries.size - 1
+  claim result.total.measured_m + result.total.unobserved_m <= 1 << 56
   claim result.legs.sum(leg => leg.measured_m) == result.total.measured_m
   claim result.legs.sum(leg => leg.unobserved_m) == result.total.unobserved_m
   claim result.legs.sum(leg => leg.unobserved_ms) == result.total.unobserved_ms

@@ -3,7 +3,7 @@
 import ./doubt { GradedStep, Stretch }
 import ./fix { Time }
 import ./odometer { Distance, whole_meters }
-import ./support { Support, support_for }
+import ./support { Support, ms_of, support_for, supported_mm }
 
 // What it takes for a figure to stand up in a dispute.
 pub data Terms {
@@ -61,8 +61,83 @@ pub data TripCheck {
   stretches: List<Stretch>,
 }
 
+// What's left of a distance once the margin is off it. It shares no code with what it checks.
+spec fn remainder_of(meters: Int, terms: Terms) -> Int {
+  max(meters * (100 - terms.margin_percent) / 100 - terms.margin_m, 0)
+}
+
+// Says that a leg has the first verdict that fits it, and the shortfall that goes with that.
+spec fn is_judged(
+  check: LegCheck,
+  whole_m: Int,
+  is_mostly_firm: Bool,
+  paid_m: Int,
+  terms: Terms,
+) -> Bool {
+  is_covered = is_mostly_firm and remainder_of(whole_m, terms) <= paid_m
+  check.at_least_m == remainder_of(check.supported_m, terms)
+    and check.shortfall_m == (if paid_m == -1 { 0 } else { max(check.at_least_m - paid_m, 0) })
+    and match check.verdict {
+      :unchecked => paid_m == -1
+      :underpaid => 0 <= paid_m < check.at_least_m
+      :fair => check.at_least_m <= paid_m and is_covered
+      :unsure => check.at_least_m <= paid_m and not is_covered
+    }
+}
+
+// Says that each of a leg's figures follows from its steps, its distance and its payment.
+spec fn is_leg_check(
+  check: LegCheck,
+  leg: Distance,
+  steps: [GradedStep],
+  start: Int,
+  end: Int,
+  paid_m: Int,
+  terms: Terms,
+) -> Bool {
+  whole_m = leg.measured_m + leg.unobserved_m
+  firm_ms = ms_of(:firm, steps, start, end)
+  check.poor_ms == ms_of(:poor, steps, start, end)
+    and check.sparse_ms == ms_of(:sparse, steps, start, end)
+    and check.supported_m
+      == min((supported_mm(steps, steps.size, start, end) + 500) / 1000, whole_m)
+    and (firm_ms > 0 or check.supported_m == 0)
+    and is_judged(check, whole_m, 10 * firm_ms >= 9 * (end - start), paid_m, terms)
+}
+
+// Says the same of each leg, and that the trip's time in doubt follows from its steps.
+pub spec fn is_trip_check(
+  check: TripCheck,
+  steps: [GradedStep],
+  boundaries: [Int],
+  distances: [Distance],
+  paid_m: [Int],
+  terms: Terms,
+) -> Bool {
+  (start, end) = (boundaries[0], boundaries[boundaries.size - 1])
+  check.poor_ms == ms_of(:poor, steps, start, end)
+    and check.sparse_ms == ms_of(:sparse, steps, start, end)
+    and doubt.lists_the_doubt(check.stretches, steps, start, end)
+    and every i, leg in check.legs {
+      is_leg_check(leg, distances[i], steps, boundaries[i], boundaries[i + 1], paid_m[i], terms)
+    }
+}
+
+// Says that a leg's payment and its shortfall come to no more than the log supports, and that the
+// log supports no more than the leg's distance.
+pub spec fn asks_no_more_than_supported(check: LegCheck, leg: Distance, paid_m: Int) -> Bool {
+  0
+      <= check.shortfall_m
+      <= check.at_least_m
+      <= check.supported_m
+      <= leg.measured_m + leg.unobserved_m
+    and (check.shortfall_m == 0 or paid_m + check.shortfall_m <= check.supported_m)
+}
+
 fn Terms.less_margin(self, meters: Size) -> Size {
   require @are_valid()
+
+  claim result == remainder_of(meters, self) and result <= meters
 
   max(meters - (meters * @margin_percent).ceil_div(100) - @margin_m, 0)
 }
@@ -74,6 +149,18 @@ fn check_leg(
   paid_m: Int,
   terms: Terms,
 ) -> LegCheck {
+  proved require terms.are_valid() and paid_m >= no_payment
+  proved require 0 <= leg.measured_m + leg.unobserved_m <= 1 << 56
+
+  claim is_judged(
+    result,
+    leg.measured_m + leg.unobserved_m,
+    10 * support.firm_ms >= 9 * duration_ms,
+    paid_m,
+    terms,
+  )
+  claim asks_no_more_than_supported(result, leg, paid_m)
+
   whole_m = leg.measured_m + leg.unobserved_m
   supported_m = min(whole_meters(support.millimeters), whole_m)
   at_least_m = terms.less_margin(supported_m)
@@ -105,9 +192,20 @@ pub fn check_trip(
   terms: Terms,
 ) -> TripCheck {
   require boundaries.size == distances.size + 1 and paid_m.size == distances.size
+  proved require doubt.are_in_order(steps) and boundaries.is_sorted()
+  proved require terms.are_valid() and every paid in paid_m { paid >= no_payment }
+  proved require every leg in distances { leg.measured_m >= 0 and leg.unobserved_m >= 0 }
+  proved require distances.sum(leg => leg.measured_m + leg.unobserved_m) <= 1 << 56
+
+  claim result.legs.size == distances.size
+  claim result.shortfall_m == result.legs.sum(leg => leg.shortfall_m)
+  claim is_trip_check(result, steps, boundaries, distances, paid_m, terms)
+  claim every i, leg in result.legs { asks_no_more_than_supported(leg, distances[i], paid_m[i]) }
 
   var legs = List<LegCheck>(), shortfall_m = 0
   for i, distance in distances {
+    invariant 0 <= shortfall_m <= distances[..i].sum(leg => leg.measured_m + leg.unobserved_m)
+
     (start, end) = (boundaries[i], boundaries[i + 1])
     leg = check_leg(distance, support_for(steps, start, end), end - start, paid_m[i], terms)
     shortfall_m += leg.shortfall_m
