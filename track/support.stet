@@ -88,10 +88,7 @@ pub fn support_for(steps: [GradedStep], start: Time, end: Time) -> Support {
   // Doubt alone supports nothing.
   claim if result.firm_ms == 0 { result.millimeters == 0 }
 
-  if start == end {
-    proof outside_steps_add_nothing(steps, 0, steps.size, start, end)
-    return Support {}
-  }
+  if start == end { return Support {} }
 
   first = steps.partition_point(graded => graded.step.end <= start)
   after = steps.partition_point(graded => graded.step.start < end)
