@@ -1,7 +1,11 @@
 # Notes
 
 ## Open questions
-None.
+- **Should anything else put a step in doubt?** A kept jump is firm, and so is the drift of a phone
+  that reports a better accuracy than it has. So a leg that was paid in full, or a wait that isn't
+  found to be one stop, can be called underpaid. README.md says how often.
+- **Should a leg in alleys be called fair?** At 6 m accuracy, every simulated one is, even when it's
+  paid 10% short, since its corners are cut.
 
 ## Rules that must always hold
 1. Standing still adds exactly nothing to my distance.

@@ -3,7 +3,8 @@
 A library for C that gives a defensible distance for each of a courier's deliveries, from the
 phone's own position log. It rejects wild fixes, smooths the rest forward and backward with a Kalman
 smoother, and freezes stops. It corrects the positions in place, labels each reading, and totals the
-measured and unobserved stretches separately.
+measured and unobserved stretches separately. A second call checks each delivery against the distance
+that was paid, and says which figures are in doubt.
 
 ## Build it and try it
 
@@ -19,6 +20,15 @@ in an underpass. The arguments are the times at which it begins and at which eac
     leg 3: 399 m measured, 402 m unobserved in 40.0 s
     total: 1008 m measured, 402 m unobserved in 40.0 s
     readings: 58 moving, 40 stationary, 4 rejected
+
+Add `--paid 500 0 800` after the times, which is the meters paid for each leg, and it also prints:
+
+    leg 1 pay: underpaid, 609 m supported, at least 548 m, 48 m short, 0.0 s poor, 8.0 s sparse
+    leg 2 pay: fair, 0 m supported, at least 0 m, 0 m short, 0.0 s poor, 0.0 s sparse
+    leg 3 pay: unsure, 800 m supported, at least 730 m, 0 m short, 0.0 s poor, 0.0 s sparse
+    total pay: 48 m short, 0.0 s poor, 8.0 s sparse
+    in doubt: sparse from 38000 to 46000 ms
+    in doubt: unobserved from 164000 to 204000 ms
 
 test/hosts.sh builds the library and runs its C tests.
 
@@ -50,7 +60,7 @@ int main(void) {
 ```
 
 - Positions are meters on any flat grid, such as one UTM zone. Times are milliseconds, in order.
-- **The positions are overwritten,** so pass a copy of a log that's needed as evidence.
+- **The positions are overwritten,** so pass `measure` a copy of a log that's needed as evidence.
 - The arrays that are corrected mustn't overlap any other. That aborts the process, as does running
   out of memory. A call needs about 250 bytes for each reading, and keeps no state.
 - The options are the longest wait that's still measured (30 s) and the worst accuracy that's kept
@@ -62,6 +72,58 @@ int main(void) {
 | `unobserved_m` | The length of a straight line across each gap |
 | `unobserved_ms` | The time in gaps, and before the first kept reading or after the last |
 | `labels` | `moving` or `stationary` for a kept reading, or else `wild`, `stuck`, `vague`, `repeated` or `invalid` |
+
+## Check the pay
+
+`check_pay` also takes the whole meters paid for each leg, and the terms. **It only reads the log.**
+
+```c
+int64_t paid_m[] = {20, -1};
+fairtrack_Terms terms = fairtrack_default_terms();
+fairtrack_PayReportOrPayProblem checked = fairtrack_check_pay(
+    (fairtrack_IntSlice){times_ms, 6}, (fairtrack_F64Slice){east_m, 6},
+    (fairtrack_F64Slice){north_m, 6}, (fairtrack_F64Slice){accuracy_m, 6},
+    (fairtrack_IntSlice){boundaries_ms, 3}, (fairtrack_IntSlice){paid_m, 2}, &options, &terms);
+if (checked.kind != fairtrack_PayReportOrPayProblem_ok) return 1;  // checked.failed says why.
+
+// checked.ok.report has the labels and distances that `measure` gives.
+printf("%lld m short\n", (long long)checked.ok.check.shortfall_m);
+fairtrack_drop_PayReport(&checked.ok);
+```
+
+Give it the log as the phone wrote it, and not one that `measure` has corrected.
+
+| Term | Default | Allowed |
+|-|-|-|
+| `good_accuracy_m` | 10 | above 0, to 10 km |
+| `max_firm_step_ms` | 6,000 | 1 ms to an hour |
+| `margin_percent` | 5 | 0 to 100 |
+| `margin_m` | 30 | 0 to 10,000 |
+
+A step joins one kept reading to the next, even in a stop. It's `unobserved` if it's a gap, or else
+`poor` if either reading reports worse than good accuracy, or else `sparse` if it's longer than the
+longest firm step. Any other step is `firm`. Time outside the kept readings is unobserved too.
+
+| In the check | What it is |
+|-|-|
+| `stretches` | The trip's time in doubt, in order, each with its start, end and kind. Those of one kind that touch are joined, even across legs |
+| `poor_ms`, `sparse_ms` | The time in such steps, for each leg and for the trip |
+| `supported_m` | What a leg's firm steps measure, and a straight line from each run of them to the next. Doubt before its first firm time or after its last adds nothing. It's to the nearest meter, but never above measured plus unobserved |
+| `at_least_m` | That, less the margin: the percentage of it, rounded up, and then the meters, stopping at 0 |
+| `shortfall_m` | How much more that is than an underpaid leg was paid. The trip's is the sum, and an overpaid leg offsets nothing |
+
+A leg's `verdict` is the first of these that fits:
+
+- `unchecked`: its payment is -1.
+- `underpaid`: its `at_least_m` is more than was paid.
+- `fair`: at least nine tenths of its time is firm, and its measured plus unobserved meters, less the
+  margin, are no more than was paid.
+- `unsure`.
+
+A refusal is the first that fits of `cannot_measure`, which holds the reason that `measure` gives,
+`bad_terms`, `wrong_payment_count` and `bad_payment`, which holds the index of the first below -1.
+
+**A verdict can still be wrong.** "How often a verdict is right", below, gives the figures.
 
 ## Long waits
 
@@ -142,14 +204,15 @@ reading, or another stale one, can add distance.
   and so move up to three times the accuracy into the measured distance. And where lines are 15
   seconds apart, a phone that sticks for minutes in a jam can look parked, and the 375 m that it
   missed can be measured.
-- **The report doesn't say when a figure is in doubt,** as it is in alleys at 30 m accuracy or worse,
-  or among tall buildings at a reading each 30 seconds. The tables below give those errors.
+- **Only `check_pay` says when a figure is in doubt,** as it is in alleys at 30 m accuracy or worse,
+  or among tall buildings at a reading each 30 seconds. The tables below give those errors. It goes
+  by the accuracy that the phone reports, so it can't tell when that's too hopeful.
 
 ## What's proved
 
-These are claims on `measure`, for any input. They're about what the caller gets back. A *stop* here
-is a run of readings labeled `stationary`, and a *gap* is a long wait between kept readings. Whether
-the rider really stood still, or the phone really had a signal, is only tested.
+These are claims on `measure` and `check_pay`, for any input. They're about what the caller gets back.
+A *stop* here is a run of readings labeled `stationary`, and a *gap* is a long wait between kept
+readings. Whether the rider really stood still, or the phone really had a signal, is only tested.
 
 **Distances**
 - Each figure follows from the labels and the corrected positions. A step between two kept readings
@@ -180,16 +243,29 @@ the rider really stood still, or the phone really had a signal, is only tested.
   can take good readings beside it along as `wild`. Stuck repeats also count as evidence of how long
   the phone held its position.
 
+**Pay**
+- `check_pay` gives the very labels and distances that `measure` does. It can't change the log, since
+  the compiler only lets it read those arrays.
+- Each step's kind, the poor and sparse times, and each leg's supported distance, "at least" figure,
+  verdict and shortfall are as "Check the pay" says, for the path through the kept readings. Lengths
+  are to the millimeter. The trip's shortfall is the sum of its legs'.
+- An underpaid leg's payment and shortfall come to no more than its supported distance, which is no
+  more than its measured plus unobserved meters.
+- A leg supports nothing if it has no firm time, or if it's spent within a stop.
+- Every millisecond of the trip is either firm or in exactly one stretch, which is of its kind. The
+  stretches are in order and within the trip, none is empty, and no two of one kind touch.
+
 **Calls**
-- A call is refused exactly when its sizes, times, boundaries or options are malformed, and then the
-  positions are left as they were.
+- A call is refused exactly when its sizes, times, boundaries, options, terms or payments are
+  malformed, and then the positions are left as they were.
 - Every call ends, and no index, conversion or sum can abort it, apart from the two checks below.
 
 ## What's checked at run time
 
-The process aborts if a step of the smoothed path isn't finite or is over 70 billion km, or if a log
-adds up to over 4 trillion km. The harshest generated logs stay far from both. To survive those, or
-running out of memory, make the call inside the header's `fairtrack_TRY`.
+The process aborts if a step of the smoothed path, or a straight line across doubt, isn't finite or
+is over 70 billion km, or if a log adds up to over 4 trillion km. The harshest generated logs stay
+far from both. To survive those, or running out of memory, make the call inside the header's
+`fairtrack_TRY`.
 
 ## What's only tested
 
@@ -199,6 +275,8 @@ running out of memory, make the call inside the header's `fairtrack_TRY`.
   reading as a jump would pass the proofs.
 - Where the stops are, which includes the rules for long waits.
 - That the corrected path is near the readings. The smoother is compared with a direct regression.
+- That the unobserved stretches add up to the report's unobserved time. The whole check is compared
+  with a slow model.
 - Which problem a refusal names, and the C interface.
 
 **Accuracy has been tested only on simulated rides.** This is the error in measured plus unobserved
@@ -257,4 +335,33 @@ distance.
 
 A million readings take about a second, or about seven if few of them agree with each other. A log
 that has brief trips or a stale start is weighed again for each, which can take up to three times as
-long.
+long. Checking the pay adds a few tenths of a second, even for a million legs.
+
+## How often a verdict is right
+
+Each of the 100 simulated rides in a row above is divided by time into three legs, of about 2 km, and
+checked with the default terms. Where there's a half-hour wait, the middle leg is all waiting, so
+only the other two can be paid short.
+
+| Ride | Reading every | Accuracy | Jumps | Paid in full, but called `underpaid` | Paid 10% short, and caught | Paid 10% short, but called `fair` |
+|-|-|-|-|-|-|-|
+| City | 1 s | 6 m | no | 0 of 300 | 300 of 300 | 0 |
+| City | 1 s | 6 m | yes | 0 of 300 | 300 of 300 | 0 |
+| City | 1 s | 12 m, reported as 6 m | no | **9 of 300** | 300 of 300 | 0 |
+| City | 5 s | 6 m | yes | 1 of 300 | 279 of 300 | 2 |
+| City | 5 s, repeated each second | 4 m | no | 0 of 300 | 300 of 300 | 0 |
+| City | 5 s, repeated each second | 6 m | yes | 1 of 300 | 280 of 300 | 3 |
+| City, with a half-hour wait | 1 s, held while parked | 6 m | yes | **30 of 300** | 199 of 200 | 0 |
+| City, with a half-hour wait | 5 s, held while parked | 6 m | yes | **13 of 300** | 195 of 200 | 0 |
+| Alleys, left and right in turn | 1 s | 6 m | no | 0 of 300 | **0 of 300** | **300** |
+| The three sparse rows | 15 or 30 s | 6 m | either | 0 of 900 | **0 of 900** | 0 |
+| The nine poor rows | 1 s | 15 to 45 m | either | 0 of 2,700 | **0 of 2,500** | 0 |
+
+- A log that's poor or sparse throughout supports nothing, so its legs are all `unsure`.
+- **`fair` doesn't mean paid in full.** In alleys even a good signal cuts 7% off the way, and the
+  margin hides the rest of the 10%.
+- **A leg can be wrongly called underpaid** where the phone reports a better accuracy than it has, or
+  where a jump is kept, since those steps are firm.
+- **So can a wait,** if its readings stray beyond three times their accuracy. Of the 20 half-hour
+  waits at 12 m reported as 6 m, each paid nothing, 18 are called underpaid, by up to 244 m. None is
+  in the other rows of that table.
