@@ -1,11 +1,11 @@
 # Notes
 
 ## Open questions
-- **Should anything else put a step in doubt?** A kept jump is firm, and so is the drift of a phone
-  that reports a better accuracy than it has. So a leg that was paid in full, or a wait that isn't
-  found to be one stop, can be called underpaid. README.md says how often.
-- **Should a leg in alleys be called fair?** At 6 m accuracy, every simulated one is, even when it's
-  paid 10% short, since its corners are cut.
+- **May a begun unit count in full where the log doesn't support all of it?** The ticket for claim
+  units always rounds up, but rule 11 outranks it. So a shortfall is rounded down where rounding up
+  would take it and the payment past the leg's supported distance. A leg that supports 3,000 m, and
+  is at least 2,820 m, is 1,000 m short if it's paid 1,500 with a unit of 1,000. Paid 2,500, it's
+  still `underpaid`, but 0 m short.
 
 ## Rules that must always hold
 1. Standing still adds exactly nothing to my distance.
@@ -23,6 +23,8 @@
     still adds nothing.
 12. Every moment of my trip is either firm or in exactly one listed stretch.
 13. Checking my pay changes neither my log nor my distances.
+14. Every shortfall that I'm given is a whole number of units.
+15. The unit changes nothing but my shortfalls.
 
 ## Other rules
 - The reported accuracy is read as Android's, a radius in meters that holds the true position about
