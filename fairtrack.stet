@@ -221,6 +221,7 @@ export fn check_pay(
       and 1 <= terms.max_firm_step_ms <= 3_600_000
       and 0 <= terms.margin_percent <= 100
       and 0 <= terms.margin_m <= 10_000
+      and 1 <= terms.claim_unit_m <= 10_000
       and paid_m.size == boundaries_ms.size - 1
       and every paid in paid_m { paid >= -1 })
 

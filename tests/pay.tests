@@ -111,6 +111,59 @@ test "an empty log is one stretch in doubt" {
   expect check.stretches == [stretch(:unobserved, 0, 60)]
 }
 
+test "each leg's shortfall is rounded up to whole units, and the trip's is their sum" {
+  log = steady(1500)
+  boundaries = List.filled_by(6, i => i * 300_000)
+  paid = [2500, 2720, 2819, 2820, -1]
+  in_hundreds = check_pay(log, boundaries, paid, Terms { claim_unit_m: 100 }).check
+  expect figures(in_hundreds) == [
+    (3000, 2820, :underpaid, 400),
+    (3000, 2820, :underpaid, 100),
+    (3000, 2820, :underpaid, 100),
+    (3000, 2820, :fair, 0),
+    (3000, 2820, :unchecked, 0),
+  ]
+  expect in_hundreds.shortfall_m == 600
+
+  in_meters = check_pay(log, boundaries, paid).check
+  expect in_meters.legs.map(leg => leg.shortfall_m) == [320, 100, 1, 0, 0]
+  expect in_meters.shortfall_m == 421
+}
+
+// Checks a steady ride as one leg.
+fn in_units(seconds: Int, paid_m: Int, claim_unit_m: Int) -> (Int, Int, Verdict, Int) {
+  checked = check_pay(steady(seconds), [0, seconds * 1000], [paid_m], Terms { claim_unit_m })
+  figures(checked.check)[0]
+}
+
+test "a unit that's begun counts in full, even within the margin" {
+  expect in_units(1000, 9000, 250) == (10_000, 9470, :underpaid, 500)
+  expect in_units(1000, 6500, 1000) == (10_000, 9470, :underpaid, 3000)
+  expect in_units(300, 0, 100) == (3000, 2820, :underpaid, 2900)
+  expect in_units(300, 2000, 1000) == (3000, 2820, :underpaid, 1000)
+  expect in_units(300, 3000, 10_000) == (3000, 2820, :fair, 0)
+}
+
+test "a unit that the log doesn't support in full is left out, and the leg is still underpaid" {
+  expect in_units(300, 1500, 1000) == (3000, 2820, :underpaid, 1000)
+  expect in_units(300, 2001, 1000) == (3000, 2820, :underpaid, 0)
+  expect in_units(300, 0, 10_000) == (3000, 2820, :underpaid, 0)
+  expect in_units(100, 810, 100) == (1000, 920, :underpaid, 100)
+}
+
+test "a unit gives an unsure leg no shortfall" {
+  log = steady(300).only(s => not 100 < s < 160)
+  check = check_pay(log, [0, 130_000, 300_000], [1000, 1215], Terms { claim_unit_m: 50 }).check
+  expect figures(check) == [(1000, 920, :unsure, 0), (1400, 1300, :underpaid, 100)]
+  expect check.stretches == [stretch(:unobserved, 100, 160)]
+}
+
+test "a unit that's out of range is refused, before the count of payments" {
+  terms = Terms { claim_unit_m: each(0, -100, 10_001) }
+  expect check_pay(steady(300), [0, 300_000], [3000], terms) fails :bad_terms
+  expect check_pay(steady(300), [0, 300_000], [3000, 3000], terms) fails :bad_terms
+}
+
 test "the log is refused first, then the terms, the count of payments and a payment" {
   var log = steady(500)
   paid = [800, -2, 920, -5, 0]
@@ -135,6 +188,7 @@ test "each term is allowed up to its limits" {
     max_firm_step_ms: each(1, 3_600_000),
     margin_percent: each(0, 100),
     margin_m: each(0, 10_000),
+    claim_unit_m: each(1, 10_000),
   }
 
   expect check_pay(steady(10), [0, 10_000], [100], terms).check.shortfall_m == 0

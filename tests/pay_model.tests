@@ -56,6 +56,13 @@ fn less_margin(meters: Int, terms: Terms) -> Int {
   max(meters * (100 - terms.margin_percent) / 100 - terms.margin_m, 0)
 }
 
+// Adds a unit at a time, for as long as more is owed and the log supports the whole unit.
+fn shortfall(paid_m: Int, at_least_m: Int, supported_m: Int, unit_m: Int) -> Int {
+  var asked_m = paid_m
+  while asked_m < at_least_m and asked_m + unit_m <= supported_m { asked_m += unit_m }
+  asked_m - paid_m
+}
+
 fn expect_as_modeled(
   log: Recording,
   boundaries: [Int],
@@ -109,7 +116,7 @@ fn expect_as_modeled(
     expected: (Verdict, Int) = if paid[i] == -1 {
       (:unchecked, 0)
     } else if paid[i] < at_least_m {
-      (:underpaid, at_least_m - paid[i])
+      (:underpaid, shortfall(paid[i], at_least_m, leg.supported_m, terms.claim_unit_m))
     } else if is_mostly_firm and paid[i] >= less_margin(whole_m, terms) {
       (:fair, 0)
     } else {
@@ -135,7 +142,9 @@ test "a city ride with a patchy signal is checked as the model says" {
     paid.push(if rng.chance(0.1) { -1 } else { rng.below(600) })
   }
 
-  expect_as_modeled(log, boundaries, paid, Terms {}, Options {})
+  for claim_unit_m in [1, [7, 50, 100, 250][rng.below(4)]] {
+    expect_as_modeled(log, boundaries, paid, Terms { claim_unit_m }, Options {})
+  }
 }
 
 table Wait | ms: Int {
@@ -161,7 +170,7 @@ type Entries = List<Entry> where it.size <= 60
 type Legs = List<Leg> where 1 <= it.size <= 8
 type Percent = Int where 0 <= it <= 100
 
-test "so is any log" (entries: Entries, start: i8, legs: Legs, margin_percent: Percent) {
+test "so is any log" (entries: Entries, start: i8, legs: Legs, margin_percent: Percent, unit: u8) {
   var log = Recording {}, time = 0, here = Vector { east: 700_000.0, north: 9_300_000.0 }
   for entry in entries {
     time += entry.wait.ms
@@ -176,6 +185,7 @@ test "so is any log" (entries: Entries, start: i8, legs: Legs, margin_percent: P
 
   paid = legs.map(leg => leg.paid.map(meters => Int(meters)) else -1)
   lenient = Terms { good_accuracy_m: 100.0, max_firm_step_ms: 60_000, margin_percent, margin_m: 0 }
+  rounded = Terms { ..lenient, claim_unit_m: 1 + Int(unit) }
   options = each(Options {}, Options { max_gap_ms: 5000, max_accuracy_m: 100.0 })
-  expect_as_modeled(log, boundaries, paid, each(Terms {}, lenient), options)
+  expect_as_modeled(log, boundaries, paid, each(Terms {}, lenient, rounded), options)
 }

@@ -16,6 +16,8 @@ pub data Terms {
   margin_percent: Int = 5,
   // It then takes off these meters too. From 0 to 10,000.
   margin_m: Int = 30,
+  // A shortfall is a whole number of units of this many meters. From 1 to 10,000.
+  claim_unit_m: Int = 1,
 }
 
 pub fn Terms.are_valid(self) -> Bool {
@@ -23,6 +25,7 @@ pub fn Terms.are_valid(self) -> Bool {
     and 1 <= @max_firm_step_ms <= 3_600_000
     and 0 <= @margin_percent <= 100
     and 0 <= @margin_m <= 10_000
+    and 1 <= @claim_unit_m <= 10_000
 }
 
 // The payment that leaves a leg unchecked.
@@ -45,7 +48,9 @@ pub data LegCheck {
   supported_m: Int,
   // The supported distance, less the margin.
   at_least_m: Int,
-  // How much more `at_least_m` is than was paid. It's 0 unless the leg is underpaid.
+  // How much more `at_least_m` is than an underpaid leg was paid, rounded up to whole claim units.
+  // If that and the payment would exceed `supported_m`, it's rounded down instead, even to 0. It's
+  // 0 for any other leg.
   shortfall_m: Int,
   poor_ms: Int,
   sparse_ms: Int,
@@ -66,6 +71,17 @@ spec fn remainder_of(meters: Int, terms: Terms) -> Int {
   max(meters * (100 - terms.margin_percent) / 100 - terms.margin_m, 0)
 }
 
+// Says that a shortfall is the fewest whole units that bring the payment up to the "at least"
+// figure, or else the most that the log supports.
+spec fn is_rounded_shortfall(check: LegCheck, paid_m: Int, unit_m: Int) -> Bool {
+  asked_m = paid_m + check.shortfall_m
+  unit_m > 0
+    and check.shortfall_m % unit_m == 0
+    and asked_m - unit_m < check.at_least_m
+    and asked_m <= check.supported_m
+    and (asked_m >= check.at_least_m or asked_m + unit_m > check.supported_m)
+}
+
 // Says that a leg has the first verdict that fits it, and the shortfall that goes with that.
 spec fn is_judged(
   check: LegCheck,
@@ -76,10 +92,11 @@ spec fn is_judged(
 ) -> Bool {
   is_covered = is_mostly_firm and remainder_of(whole_m, terms) <= paid_m
   check.at_least_m == remainder_of(check.supported_m, terms)
-    and check.shortfall_m == (if paid_m == -1 { 0 } else { max(check.at_least_m - paid_m, 0) })
+    and (check.verdict is :underpaid or check.shortfall_m == 0)
     and match check.verdict {
       :unchecked => paid_m == -1
-      :underpaid => 0 <= paid_m < check.at_least_m
+      :underpaid =>
+        0 <= paid_m < check.at_least_m and is_rounded_shortfall(check, paid_m, terms.claim_unit_m)
       :fair => check.at_least_m <= paid_m and is_covered
       :unsure => check.at_least_m <= paid_m and not is_covered
     }
@@ -126,11 +143,8 @@ pub spec fn is_trip_check(
 // Says that a leg's payment and its shortfall come to no more than the log supports, and that the
 // log supports no more than the leg's distance.
 pub spec fn asks_no_more_than_supported(check: LegCheck, leg: Distance, paid_m: Int) -> Bool {
-  0
-      <= check.shortfall_m
-      <= check.at_least_m
-      <= check.supported_m
-      <= leg.measured_m + leg.unobserved_m
+  0 <= check.at_least_m <= check.supported_m <= leg.measured_m + leg.unobserved_m
+    and 0 <= check.shortfall_m <= check.supported_m
     and (check.shortfall_m == 0 or paid_m + check.shortfall_m <= check.supported_m)
 }
 
@@ -140,6 +154,14 @@ fn Terms.less_margin(self, meters: Size) -> Size {
   claim result == remainder_of(meters, self) and result <= meters
 
   max(meters - (meters * @margin_percent).ceil_div(100) - @margin_m, 0)
+}
+
+// A unit that's begun counts in full, unless that would ask for more than `most_m`.
+fn Terms.in_whole_units(self, meters: Size, most_m: Size) -> Size {
+  require @are_valid() and meters <= most_m
+
+  rounded_up = meters.round_up(@claim_unit_m)
+  if rounded_up <= most_m { rounded_up } else { meters.round_down(@claim_unit_m) }
 }
 
 fn check_leg(
@@ -174,11 +196,17 @@ fn check_leg(
     :unsure
   }
 
+  shortfall_m = if verdict is :underpaid {
+    terms.in_whole_units(at_least_m - paid_m, most_m: supported_m - paid_m)
+  } else {
+    0
+  }
+
   LegCheck {
     verdict,
     supported_m,
     at_least_m,
-    shortfall_m: if verdict is :underpaid { at_least_m - paid_m } else { 0 },
+    shortfall_m,
     poor_ms: support.poor_ms,
     sparse_ms: support.sparse_ms,
   }
