@@ -18,6 +18,11 @@ dist/check_trip 0 90000 130000 240000 < hosts/c/sample.csv | diff hosts/c/sample
 dist/check_trip 0 90000 130000 240000 --paid 500 0 800 < hosts/c/sample.csv |
   diff hosts/c/sample_paid.expected -
 
+# A unit changes only the shortfalls.
+sed 's/ 48 m short/ 100 m short/' hosts/c/sample_paid.expected > dist/sample_units.expected
+dist/check_trip 0 90000 130000 240000 --paid 500 0 800 --unit 100 < hosts/c/sample.csv |
+  diff dist/sample_units.expected -
+
 # A poor step, a sparse one and then nothing, in a leg that's left unchecked.
 printf '0,0,0,20\n1000,10,0,5\n9000,90,0,5\n' | dist/check_trip 0 10000 --paid -1 |
   diff hosts/c/unchecked.expected -
@@ -36,4 +41,15 @@ refuses '5,0,0,6\n4,0,0,6\n' "the time goes back on line 2" --paid -2
 refuses '' "there has to be one payment for each leg" --paid 5 5
 refuses '' "the payment for leg 2 is below -1" 2000 --paid 5 -2
 refuses '' "'5.5' isn't a payment in whole meters" --paid 5.5
-refuses '' "usage: check_trip START_MS END_MS... --paid METERS... < log.csv" --paid
+refuses '' "'2.5' isn't a unit in whole meters" --paid 5 --unit 2.5
+for unit in 0 -100 10001; do
+  refuses '' "the unit has to be from 1 to 10000 meters" --paid 5 5 --unit "$unit"
+done
+
+usage="usage: check_trip START_MS END_MS... [--paid METERS... [--unit METERS]] < log.csv"
+refuses '' "$usage" --paid
+refuses '' "$usage" --paid --unit 100
+refuses '' "$usage" --paid 5 --unit
+refuses '' "$usage" --paid 5 --unit 100 100
+refuses '' "$usage" --unit 100
+refuses '' "$usage" --unit 100 --paid 5

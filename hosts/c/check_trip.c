@@ -1,10 +1,11 @@
 // A small caller, which prints the distance of each leg in a log.
 //
 //   check_trip START_MS END_MS... < log.csv
-//   check_trip START_MS END_MS... --paid METERS... < log.csv
+//   check_trip START_MS END_MS... --paid METERS... [--unit METERS] < log.csv
 //
 // The arguments are the time at which the trip begins, and then the time at which each leg ends.
 // With --paid, it also checks the whole meters that were paid for each leg, or -1 to skip one.
+// With --unit, each shortfall is a whole number of units of that many meters.
 // Each line of the log is time_ms,east_m,north_m,accuracy_m, with no heading.
 #include <errno.h>
 #include <inttypes.h>
@@ -29,6 +30,10 @@ static _Noreturn void quit(const char *format, ...) {
   fputc('\n', stderr);
   va_end(arguments);
   exit(1);
+}
+
+static _Noreturn void quit_with_usage(void) {
+  quit("usage: check_trip START_MS END_MS... [--paid METERS... [--unit METERS]] < log.csv");
 }
 
 static void *resize(void *items, size_t count, size_t item_size) {
@@ -61,14 +66,17 @@ static Log read_log(FILE *file) {
   return log;
 }
 
+static int64_t parse_number(const char *text, const char *what) {
+  char *end;
+  errno = 0;
+  int64_t number = strtoll(text, &end, 10);
+  if (errno || end == text || *end) quit("'%s' isn't %s", text, what);
+  return number;
+}
+
 static int64_t *parse_numbers(char **texts, size_t count, const char *what) {
   int64_t *numbers = resize(NULL, count, sizeof *numbers);
-  for (size_t i = 0; i < count; i++) {
-    char *end;
-    errno = 0;
-    numbers[i] = strtoll(texts[i], &end, 10);
-    if (errno || end == texts[i] || *end) quit("'%s' isn't %s", texts[i], what);
-  }
+  for (size_t i = 0; i < count; i++) numbers[i] = parse_number(texts[i], what);
   return numbers;
 }
 
@@ -79,7 +87,7 @@ static _Noreturn void quit_with(fairtrack_Problem problem) {
     case fairtrack_Problem_time_goes_back:
       quit("the time goes back on line %" PRId64, problem.time_goes_back + 1);
     case fairtrack_Problem_too_few_boundaries:
-      quit("usage: check_trip START_MS END_MS... < log.csv");
+      quit_with_usage();
     case fairtrack_Problem_boundary_out_of_range:
       quit("argument %" PRId64 " is out of range", problem.boundary_out_of_range + 1);
     case fairtrack_Problem_boundary_goes_back:
@@ -93,12 +101,14 @@ static _Noreturn void quit_with_pay_problem(fairtrack_PayProblem problem) {
   switch (problem.kind) {
     case fairtrack_PayProblem_cannot_measure:
       quit_with(problem.cannot_measure);
+    case fairtrack_PayProblem_bad_terms:  // The other terms are the defaults.
+      quit("the unit has to be from 1 to 10000 meters");
     case fairtrack_PayProblem_wrong_payment_count:
       quit("there has to be one payment for each leg");
     case fairtrack_PayProblem_bad_payment:
       quit("the payment for leg %" PRId64 " is below -1", problem.bad_payment + 1);
     default:
-      abort();  // This program uses the default terms.
+      abort();  // There's no other reason.
   }
 }
 
@@ -171,9 +181,9 @@ static void measure(Log log, fairtrack_IntSlice boundaries) {
   fairtrack_drop_Report(&result.ok);
 }
 
-static void check_pay(Log log, fairtrack_IntSlice boundaries, fairtrack_IntSlice paid) {
+static void check_pay(Log log, fairtrack_IntSlice boundaries, fairtrack_IntSlice paid,
+                      fairtrack_Terms terms) {
   fairtrack_Options options = fairtrack_default_options();
-  fairtrack_Terms terms = fairtrack_default_terms();
   fairtrack_PayReportOrPayProblem result = fairtrack_check_pay(
       (fairtrack_IntSlice){log.times, log.size}, (fairtrack_F64Slice){log.east, log.size},
       (fairtrack_F64Slice){log.north, log.size}, (fairtrack_F64Slice){log.accuracy, log.size},
@@ -185,17 +195,27 @@ static void check_pay(Log log, fairtrack_IntSlice boundaries, fairtrack_IntSlice
   fairtrack_drop_PayReport(&result.ok);
 }
 
+// Returns argc if the flag isn't given.
+static int find_flag(int argc, char **argv, const char *flag) {
+  int at = 1;
+  while (at < argc && strcmp(argv[at], flag) != 0) at++;
+  return at;
+}
+
 int main(int argc, char **argv) {
-  int paid_at = 1;
-  while (paid_at < argc && strcmp(argv[paid_at], "--paid") != 0) paid_at++;
+  int paid_at = find_flag(argc, argv, "--paid"), unit_at = find_flag(argc, argv, "--unit");
+
+  fairtrack_Terms terms = fairtrack_default_terms();
+  if (unit_at < argc) {
+    if (unit_at < paid_at || unit_at != argc - 2) quit_with_usage();
+    terms.claim_unit_m = parse_number(argv[unit_at + 1], "a unit in whole meters");
+  }
 
   int64_t *paid = NULL;
   size_t paid_count = 0;
   if (paid_at < argc) {
-    paid_count = (size_t)(argc - paid_at - 1);
-    if (paid_at < 3 || paid_count == 0) {
-      quit("usage: check_trip START_MS END_MS... --paid METERS... < log.csv");
-    }
+    paid_count = (size_t)(unit_at - paid_at - 1);
+    if (paid_at < 3 || paid_count == 0) quit_with_usage();
     paid = parse_numbers(argv + paid_at + 1, paid_count, "a payment in whole meters");
   }
 
@@ -205,7 +225,8 @@ int main(int argc, char **argv) {
 
   Log log = read_log(stdin);
   if (paid) {
-    check_pay(log, (fairtrack_IntSlice){boundaries, count}, (fairtrack_IntSlice){paid, paid_count});
+    check_pay(log, (fairtrack_IntSlice){boundaries, count}, (fairtrack_IntSlice){paid, paid_count},
+              terms);
   } else {
     measure(log, (fairtrack_IntSlice){boundaries, count});
   }

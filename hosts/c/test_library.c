@@ -150,9 +150,11 @@ static void measures_a_million_fixes_of_a_wait_among_jumps(void) {
 }
 
 static fairtrack_PayReportOrPayProblem check_pay(Log log, const int64_t *boundaries,
-                                                 const int64_t *paid, size_t legs) {
+                                                 const int64_t *paid, size_t legs, int64_t unit_m) {
   fairtrack_Options options = fairtrack_default_options();
   fairtrack_Terms terms = fairtrack_default_terms();
+  assert(terms.claim_unit_m == 1);
+  terms.claim_unit_m = unit_m;
   return fairtrack_check_pay(
       (fairtrack_IntSlice){log.times, log.size}, (fairtrack_F64Slice){log.east, log.size},
       (fairtrack_F64Slice){log.north, log.size}, (fairtrack_F64Slice){log.accuracy, log.size},
@@ -174,7 +176,7 @@ static Log ride_around_a_corner(void) {
 static void checks_pay_and_leaves_the_log_alone(void) {
   Log log = ride_around_a_corner(), before = ride_around_a_corner();
   fairtrack_PayReportOrPayProblem result =
-      check_pay(log, (int64_t[]){0, 300000}, (int64_t[]){2600}, 1);
+      check_pay(log, (int64_t[]){0, 300000}, (int64_t[]){2600}, 1, 1);
   assert(result.kind == fairtrack_PayReportOrPayProblem_ok);
   assert(result.ok.report.labels.size == 301 && result.ok.report.total.measured_m == 2979);
 
@@ -195,11 +197,11 @@ static void checks_pay_and_leaves_the_log_alone(void) {
 
 static void says_why_it_refuses_a_check(void) {
   fairtrack_PayReportOrPayProblem result =
-      check_pay((Log){0}, (int64_t[]){0, 1, 2}, (int64_t[]){-1, INT64_MIN}, 2);
+      check_pay((Log){0}, (int64_t[]){0, 1, 2}, (int64_t[]){-1, INT64_MIN}, 2, 1);
   assert(result.kind == fairtrack_PayReportOrPayProblem_failed);
   assert(result.failed.kind == fairtrack_PayProblem_bad_payment && result.failed.bad_payment == 1);
 
-  result = check_pay((Log){0}, (int64_t[]){0, 2, 1}, (int64_t[]){-1, INT64_MIN}, 2);
+  result = check_pay((Log){0}, (int64_t[]){0, 2, 1}, (int64_t[]){-1, INT64_MIN}, 2, 1);
   assert(result.kind == fairtrack_PayReportOrPayProblem_failed);
   assert(result.failed.kind == fairtrack_PayProblem_cannot_measure);
   assert(result.failed.cannot_measure.kind == fairtrack_Problem_boundary_goes_back);
@@ -207,7 +209,7 @@ static void says_why_it_refuses_a_check(void) {
 }
 
 // Two steps in each ten are poor, and each of the others is 50 m, or at least 17. None is paid.
-static void checks_a_million_legs(void) {
+static void checks_a_million_legs(int64_t unit_m, int64_t shortfall_m) {
   Log log = steady_ride(1000000);
   int64_t *paid = calloc(1000000, sizeof *paid);
   assert(paid);
@@ -217,11 +219,11 @@ static void checks_a_million_legs(void) {
     if (i % 10 == 5) log.accuracy[i] = 20.0;
   }
 
-  fairtrack_PayReportOrPayProblem result = check_pay(log, log.times, paid, 1000000);
+  fairtrack_PayReportOrPayProblem result = check_pay(log, log.times, paid, 1000000, unit_m);
   assert(result.kind == fairtrack_PayReportOrPayProblem_ok);
   fairtrack_TripCheck check = result.ok.check;
   assert(check.stretches.size == 100000 && check.poor_ms == 200000 * 5000);
-  assert(check.legs.size == 1000000 && check.shortfall_m == 800000 * 17);
+  assert(check.legs.size == 1000000 && check.shortfall_m == 800000 * shortfall_m);
   fairtrack_drop_PayReport(&result.ok);
   free(paid);
   free_log(log);
@@ -237,6 +239,7 @@ int main(void) {
   measures_a_million_fixes_of_a_wait_among_jumps();
   checks_pay_and_leaves_the_log_alone();
   says_why_it_refuses_a_check();
-  checks_a_million_legs();
+  checks_a_million_legs(1, 17);
+  checks_a_million_legs(10, 20);
   puts("The library's C tests passed.");
 }
