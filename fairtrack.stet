@@ -239,6 +239,9 @@ export fn check_pay(
       }
   }
 
+  // Every shortfall is a whole number of units.
+  claim if succeeds { pay.is_in_whole_units(result.check, terms.claim_unit_m) }
+
   // A leg that's spent at a stop supports nothing.
   claim if succeeds {
     every i, leg in result.check.legs {
@@ -278,6 +281,31 @@ export fn check_pay(
   graded = doubt.grade_steps(steps, kept_fixes, path, terms.good_accuracy_m, terms.max_firm_step_ms)
   check = pay.check_trip(graded, boundaries, report.legs, paid_m, terms)
   PayReport { report, check }
+}
+
+// Checks a trip twice, with terms that differ only in their unit. This is only here for its claim.
+pub fn unit_changes_only_shortfalls(
+  times_ms: [Int],
+  east_m: [F64],
+  north_m: [F64],
+  accuracy_m: [F64],
+  boundaries_ms: [Int],
+  paid_m: [Int],
+  options: Options,
+  terms: Terms,
+  claim_unit_m: Int,
+) -> ProofOnly<Bool> fails PayProblem {
+  claim if succeeds { result }
+
+  other_terms = Terms { ..terms, claim_unit_m }
+  a = check_pay(times_ms, east_m, north_m, accuracy_m, boundaries_ms, paid_m, options, terms)
+  b = check_pay(times_ms, east_m, north_m, accuracy_m, boundaries_ms, paid_m, options, other_terms)
+  prove a.report == b.report
+  prove a.check.stretches == b.check.stretches
+  proof pay.margins_decide_the_rest(
+    a.check, b.check, boundaries_ms, a.report.legs, paid_m, terms, other_terms,
+  )
+  proof_only(a.report == b.report and pay.differ_only_in_shortfalls(a.check, b.check))
 }
 
 // A report, and what it was worked out from. The path has a waypoint for each kept fix.

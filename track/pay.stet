@@ -1,5 +1,7 @@
 // Sets what the log supports beside what was paid.
 
+part proofs/pay
+
 import ./doubt { GradedStep, Stretch }
 import ./fix { Time }
 import ./odometer { Distance, whole_meters }
@@ -148,6 +150,20 @@ pub spec fn asks_no_more_than_supported(check: LegCheck, leg: Distance, paid_m: 
     and (check.shortfall_m == 0 or paid_m + check.shortfall_m <= check.supported_m)
 }
 
+pub spec fn is_in_whole_units(check: TripCheck, unit_m: Int) -> Bool {
+  unit_m > 0
+    and check.shortfall_m % unit_m == 0
+    and every leg in check.legs { leg.shortfall_m % unit_m == 0 }
+}
+
+pub spec fn differ_only_in_shortfalls(a: TripCheck, b: TripCheck) -> Bool {
+  a == TripCheck { ..b, legs: a.legs, shortfall_m: a.shortfall_m }
+    and a.legs.size == b.legs.size
+    and every i, leg in a.legs {
+      leg == LegCheck { ..b.legs[i], shortfall_m: leg.shortfall_m }
+    }
+}
+
 fn Terms.less_margin(self, meters: Size) -> Size {
   require @are_valid()
 
@@ -229,6 +245,8 @@ pub fn check_trip(
   claim result.shortfall_m == result.legs.sum(leg => leg.shortfall_m)
   claim is_trip_check(result, steps, boundaries, distances, paid_m, terms)
   claim every i, leg in result.legs { asks_no_more_than_supported(leg, distances[i], paid_m[i]) }
+  claim is_in_whole_units(result, terms.claim_unit_m)
+  claim result.stretches == doubt.stretches_in(steps, boundaries[0], boundaries[distances.size])
 
   var legs = List<LegCheck>(), shortfall_m = 0
   for i, distance in distances {
