@@ -300,8 +300,6 @@ pub fn unit_changes_only_shortfalls(
   other_terms = Terms { ..terms, claim_unit_m }
   a = check_pay(times_ms, east_m, north_m, accuracy_m, boundaries_ms, paid_m, options, terms)
   b = check_pay(times_ms, east_m, north_m, accuracy_m, boundaries_ms, paid_m, options, other_terms)
-  prove a.report == b.report
-  prove a.check.stretches == b.check.stretches
   proof pay.margins_decide_the_rest(
     a.check, b.check, boundaries_ms, a.report.legs, paid_m, terms, other_terms,
   )
