@@ -30,6 +30,9 @@ Add `--paid 500 0 800` after the times, which is the meters paid for each leg, a
     in doubt: sparse from 38000 to 46000 ms
     in doubt: unobserved from 164000 to 204000 ms
 
+Add `--unit 100` after the payments for a claim form that takes units of 100 m. The first leg, and the
+trip, are then 100 m short.
+
 test/hosts.sh builds the library and runs its C tests.
 
 ## Call it
@@ -99,6 +102,9 @@ Give it the log as the phone wrote it, and not one that `measure` has corrected.
 | `max_firm_step_ms` | 6,000 | 1 ms to an hour |
 | `margin_percent` | 5 | 0 to 100 |
 | `margin_m` | 30 | 0 to 10,000 |
+| `claim_unit_m` | 1 | 1 to 10,000 |
+
+Start from `fairtrack_default_terms()`, since a unit that's left at 0 is refused.
 
 A step joins one kept reading to the next, even in a stop. It's `unobserved` if it's a gap, or else
 `poor` if either reading reports worse than good accuracy, or else `sparse` if it's longer than the
@@ -110,7 +116,13 @@ longest firm step. Any other step is `firm`. Time outside the kept readings is u
 | `poor_ms`, `sparse_ms` | The time in such steps, for each leg and for the trip |
 | `supported_m` | What a leg's firm steps measure, and a straight line from each run of them to the next. Doubt before its first firm time or after its last adds nothing. It's to the nearest meter, but never above measured plus unobserved |
 | `at_least_m` | That, less the margin: the percentage of it, rounded up, and then the meters, stopping at 0 |
-| `shortfall_m` | How much more that is than an underpaid leg was paid. The trip's is the sum, and an overpaid leg offsets nothing |
+| `shortfall_m` | How much more that is than an underpaid leg was paid, rounded up to whole claim units and given in meters. The trip's is the sum of the rounded ones, and an overpaid leg offsets nothing |
+
+**A shortfall is rounded down instead if rounding up would ask for more than the log supports,** that
+is, if it and the payment would come to more than `supported_m`. So an underpaid leg can be 0 m short.
+Say that a leg supports 1,000 m, and so is at least 920 m, and that the unit is 100. It's 200 m short
+if it's paid 800, but 100 m if it's paid 810, and 0 m if it's paid 910. This only happens where the
+unit is more than the leg's margin, which for 100 m and the default margin means under 1.4 km.
 
 A leg's `verdict` is the first of these that fits:
 
@@ -251,6 +263,8 @@ readings. Whether the rider really stood still, or the phone really had a signal
   are to the millimeter. The trip's shortfall is the sum of its legs'.
 - An underpaid leg's payment and shortfall come to no more than its supported distance, which is no
   more than its measured plus unobserved meters.
+- Each leg's shortfall, and the trip's, is a whole number of claim units.
+- Two checks that differ only in which allowed unit they're given differ only in their shortfalls.
 - A leg supports nothing if it has no firm time, or if it's spent within a stop.
 - Every millisecond of the trip is either firm or in exactly one stretch, which is of its kind. The
   stretches are in order and within the trip, none is empty, and no two of one kind touch.
