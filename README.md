@@ -222,9 +222,14 @@ reading, or another stale one, can add distance.
 
 ## What's proved
 
-These are claims on `measure` and `check_pay`, for any input. They're about what the caller gets back.
-A *stop* here is a run of readings labeled `stationary`, and a *gap* is a long wait between kept
-readings. Whether the rider really stood still, or the phone really had a signal, is only tested.
+These rules hold for what `measure` and `check_pay` give back, for any input. A *kept* reading is one
+that's labeled `moving` or `stationary`, and a *usable* one is any that isn't `invalid`, `vague` or
+`repeated`. A *stop* is a run of stationary readings. A *gap* is a time between two kept readings
+that's over the limit, which is 30 seconds by default.
+
+**It isn't proved that a figure or a verdict matches the real ride.** Choosing which usable readings
+to keep, finding the stops and smoothing the path are only tested. A ride that's wrongly taken for a
+stop has no distance, and can be called `fair`, with every rule below still true.
 
 **Distances**
 - Each figure follows from the labels and the corrected positions. A step between two kept readings
@@ -232,26 +237,28 @@ readings. Whether the rider really stood still, or the phone really had a signal
   from what its steps add up to.
 - A leg that's spent within a stop has exactly zero distance. In any other leg, a step between two
   stationary readings adds nothing. Every reading in a stop is put at exactly the same point.
-- A leg that's spent within a long gap has no measured distance, and all of its time is unobserved.
-  In any other leg, a gap adds nothing to the measured distance. The unobserved time is exactly the
-  time in gaps and outside the kept readings.
-- A stop can span a gap. A short way that was ridden in that gap, within the stop's reach, is then
-  measured as part of the ways in and out.
+- A leg that's spent within a gap has no measured distance, and all of its time is unobserved. In any
+  other leg, the step across a gap adds nothing to the measured distance. But if a stop spans the
+  gap, a way that was ridden in it can be measured as part of the ways to and from that stop. That
+  such a way is short is only tested.
+- The unobserved time is exactly the time in gaps, before the first kept reading and after the last.
 - The legs add up to the trip's total, in all three figures. No figure is negative.
 
 **Labels**
-- A reading is `invalid`, `vague` or `repeated` exactly when its numbers say so.
+- A reading is `invalid` exactly when its position or accuracy is impossible. Any other is `vague`
+  exactly when its accuracy is worse than the limit, or else `repeated` exactly when an earlier
+  usable one has the same time.
 - Only a repeat of a position is `stuck`, and a reading that repeats the usable one before it is
   never `wild`. If a position is wild, the repeats that follow it are stuck.
-- As logged, each kept reading is within reach of the next, which is 144 km/h plus three times their
-  accuracies.
+- As logged, each kept reading is no farther from the next than a ride at 144 km/h, plus three times
+  the sum of their accuracies.
 
-**No pull**
+**Rejected readings**
 - The distances and the corrected positions are worked out from the kept readings alone. A rejected
   reading is then put on that path.
 - Once the wild positions are chosen, they and the unusable readings have no say in which of the
   rest are kept.
-- **The proof stops at that choice.** It weighs the usable readings against each other, so a jump
+- **That choice is only tested.** It weighs the usable readings against each other, so a jump
   can take good readings beside it along as `wild`. Stuck repeats also count as evidence of how long
   the phone held its position.
 
@@ -264,15 +271,16 @@ readings. Whether the rider really stood still, or the phone really had a signal
 - An underpaid leg's payment and shortfall come to no more than its supported distance, which is no
   more than its measured plus unobserved meters.
 - Each leg's shortfall, and the trip's, is a whole number of claim units.
-- Two checks that differ only in which allowed unit they're given differ only in their shortfalls.
+- Changing from one allowed claim unit to another changes nothing but the shortfalls.
 - A leg supports nothing if it has no firm time, or if it's spent within a stop.
-- Every millisecond of the trip is either firm or in exactly one stretch, which is of its kind. The
-  stretches are in order and within the trip, none is empty, and no two of one kind touch.
+- Every millisecond of the trip is either firm or in exactly one stretch, whose kind says why it's in
+  doubt. The stretches are in order and within the trip, none is empty, and no two of one kind touch.
 
 **Calls**
 - A call is refused exactly when its sizes, times, boundaries, options, terms or payments are
   malformed, and then the positions are left as they were.
 - Every call ends, and no index, conversion or sum can abort it, apart from the two checks below.
+  Overlapping arrays, or running out of memory, still can.
 
 ## What's checked at run time
 
