@@ -76,6 +76,41 @@ pub fn alley_ride(edit rng: Rng, turns: Int, zigzags: Bool) -> Ride {
   rider.ride
 }
 
+// A right angle may be taken at full speed, at 4 m/s, or after a red light. A bend has a radius of
+// 60 to 200 m, and goes up to half a circle.
+pub type Turn = fast_corner | slow_corner | red_light | bend
+
+// A ride that's all turns, each of one of some kinds, and to the left or the right at random. Each
+// corner ends a block of 100 to 300 m.
+pub fn turning_ride(edit rng: Rng, speed: F64, kinds: [Turn]) -> Ride {
+  var rider = Rider { ride: Ride { positions: [zero], meters: [0.0] }, speed }
+  for _ in 0..30 {
+    (block, side) = (100.0 + 200.0 * rng.float(), if rng.chance(0.5) { 1.0 } else { -1.0 })
+    match kinds[rng.below(kinds.size)] {
+      :fast_corner => {
+        rider.go(block, speed, turn: 0.0)
+        rider.heading += side * pi / 2.0
+      }
+      :slow_corner => {
+        rider.go(block - 45.0, speed, turn: 0.0)
+        rider.go(35.0, min(speed, 4.0), turn: 0.0)
+        rider.go(10.0, min(speed, 4.0), turn: side * pi / 2.0)
+      }
+      :red_light => {
+        rider.go(block, speed, turn: 0.0)
+        rider.wait(rng.between(5, 60))
+        rider.heading += side * pi / 2.0
+      }
+      :bend => {
+        angle = pi * rng.float()
+        rider.go(angle * (60.0 + 140.0 * rng.float()), speed, turn: side * angle)
+      }
+    }
+  }
+
+  rider.ride
+}
+
 pub data Phone {
   interval_ms: Int = 1000,
   // The radius that holds two errors in three, and the one that the phone reports.

@@ -1,8 +1,9 @@
 // Ordinary bends and corners cost no readings.
 
 import math { pi }
+import random
 import /track/fix { is_kept }
-import ./rides { check_pay, each_second, measure }
+import ./rides { Phone, Ride, Turn, check_pay, each_second, measure, turning_ride }
 
 test "a winding ride with a reading each 5 seconds is kept whole" {
   log = each_second(600, second => {
@@ -27,4 +28,50 @@ test "so are city blocks with a reading each 10 seconds" {
   report = measure(edit log, [0, 600_000])
   expect report.labels.all(label => is_kept(label))
   expect 8000 <= report.total.measured_m <= 8500 and report.total.unobserved_ms == 0
+}
+
+type Turns = List<Turn> where 1 <= it.size <= 4
+type Interval = Int where 1 <= it <= 15
+type Slower = Int where 0 <= it <= 20
+type Accuracy = Int where 2 <= it <= 10
+
+// These are README.md's limits.
+table top_kmh(interval: Interval) -> Int {
+  1..=5  => 60
+  6..=10 => 50
+  else   => 25
+}
+
+// Says whether any step between readings turns by over 135° from the one before, which is beyond
+// those limits too. A corner that leads straight into a tight bend can do that.
+fn doubles_back(ride: Ride, interval: Interval) -> Bool {
+  ticks = 10 * interval
+  for at in 2 * ticks..ride.positions.size by ticks {
+    middle = ride.positions[at - ticks]
+    (a, b) = (middle.minus(ride.positions[at - 2 * ticks]), ride.positions[at].minus(middle))
+    if a.east * b.east + a.north * b.north < -0.707 * a.length() * b.length() { return true }
+  }
+
+  false
+}
+
+test "turning costs no readings, at any speed up to the limit" (
+  kinds: Turns,
+  interval: Interval,
+  slower: Slower,
+  accuracy: Accuracy,
+  seed: u16,
+) {
+  var rng = random.new(seed)
+  ride = turning_ride(edit rng, F64(top_kmh(interval) - slower) / 3.6, kinds)
+  if doubles_back(ride, interval) { return }
+
+  phone = Phone {
+    interval_ms: interval * 1000,
+    true_accuracy: F64(accuracy),
+    reported_accuracy: F64(accuracy),
+  }
+
+  var log = phone.record(ride, edit rng)
+  expect measure(edit log, [0, 0]).labels.count(label => not is_kept(label)) == 0
 }
