@@ -25,6 +25,7 @@
 13. Checking my pay changes neither my log nor my distances.
 14. Every shortfall that I'm given is a whole number of units.
 15. The unit changes nothing but my shortfalls.
+16. Within README.md's limits, turning costs me no readings.
 
 ## Other rules
 - The reported accuracy is read as Android's, a radius in meters that holds the true position about

@@ -137,6 +137,17 @@ A refusal is the first that fits of `cannot_measure`, which holds the reason tha
 
 **A verdict can still be wrong.** "How often a verdict is right", below, gives the figures.
 
+## Turns
+
+Bends and corners cost no readings up to **60 km/h at a reading each 5 seconds** or more often, **50
+km/h at each 10**, and 25 km/h at each 15. That's so long as the way from one reading to the next
+turns by no more than 135° from the one before. It's tested on blocks of 100 to 300 m, and on bends
+with a radius of 60 m or more.
+
+**Beyond that a corner can look like a jump,** and so can a U-turn, or a start that gains over 2 m/s
+each second. Its readings are then `wild`, and the ride comes out short. The other way round, a small
+jump that could have been such a turn is kept. Even with every reading kept, a sparse log cuts corners.
+
 ## Long waits
 
 A wait of three minutes or more is one stop if its readings stay **within three times their accuracy
@@ -291,8 +302,8 @@ far from both. To survive those, or running out of memory, make the call inside 
 
 ## What's only tested
 
-- Which positions are wild, which includes the rules for jumps during a wait and for a stale first
-  position.
+- Which positions are wild, which includes the rules for turns, for jumps during a wait and for a
+  stale first position.
 - Which repeats are believed, and that some usable reading is always kept. Rejecting every usable
   reading as a jump would pass the proofs.
 - Where the stops are, which includes the rules for long waits.
@@ -302,8 +313,9 @@ far from both. To survive those, or running out of memory, make the call inside 
 - Which problem a refusal names, and the C interface.
 
 **Accuracy has been tested only on simulated rides.** This is the error in measured plus unobserved
-distance, over 100 rides of about 6 km each. In the alleys the rider goes at 3 to 5 m/s, and turns a
-right angle every 20 to 80 m.
+distance, over 100 rides of about 6 km each. In the city blocks the rider goes at 50 km/h, and slows
+for a right angle every 100 to 300 m. In the alleys the rider goes at 3 to 5 m/s, and turns a right
+angle every 20 to 80 m.
 
 | Ride | Reading every | Accuracy | Jumps | Median error | Range |
 |-|-|-|-|-|-|
@@ -312,16 +324,19 @@ right angle every 20 to 80 m.
 | City | 1 s | 15 m | yes | +2% | 0% to +7% |
 | City | 1 s | 30 m | no | +6% | 0% to +12% |
 | City | 1 s | 12 m, reported as 6 m | no | +3% | 0% to +5% |
-| City | 5 s | 6 m | yes | -1% | -4% to +3% |
+| City | 5 s | 6 m | yes | -1% | -3% to +3% |
 | City | 15 s | 6 m | no | -2% | -5% to 0% |
 | City | 15 s | 6 m | yes | +3% | -7% to +22% |
 | City | 30 s | 6 m | yes | **+25%** | -8% to +56% |
 | City | 5 s, repeated each second | 4 m | no | 0% | -2% to +1% |
-| City | 5 s, repeated each second | 6 m | yes | -1% | -3% to +2% |
+| City | 5 s, repeated each second | 6 m | yes | 0% | -3% to +3% |
 | City, with a half-hour wait | 1 s | 30 m | no | +5% | -1% to +14% |
 | City, with a half-hour wait | 1 s | 45 m | no | +8% | -8% to +20% |
 | City, with a half-hour wait | 1 s, held while parked | 6 m | yes | 0% | -2% to +16% |
-| City, with a half-hour wait | 5 s, held while parked | 6 m | yes | -1% | -4% to +25% |
+| City, with a half-hour wait | 5 s, held while parked | 6 m | yes | 0% | -4% to +25% |
+| City blocks | 5 s | 6 m | no | -3% | -4% to -1% |
+| City blocks | 10 s | 6 m | no | -7% | -9% to -5% |
+| City blocks | 15 s | 6 m | no | **-14%** | -24% to -8% |
 | Alleys, left and right in turn | 1 s | 6 m | no | -7% | -9% to -5% |
 | Alleys, left and right in turn | 1 s | 30 m | no | **-16%** | -20% to -13% |
 | Alleys, left and right in turn | 1 s | 45 m | no | **-15%** | -20% to -10% |
@@ -370,18 +385,19 @@ only the other two can be paid short.
 | City | 1 s | 6 m | no | 0 of 300 | 300 of 300 | 0 |
 | City | 1 s | 6 m | yes | 0 of 300 | 300 of 300 | 0 |
 | City | 1 s | 12 m, reported as 6 m | no | **9 of 300** | 300 of 300 | 0 |
-| City | 5 s | 6 m | yes | 1 of 300 | 279 of 300 | 2 |
+| City | 5 s | 6 m | yes | 1 of 300 | 287 of 300 | 0 |
 | City | 5 s, repeated each second | 4 m | no | 0 of 300 | 300 of 300 | 0 |
-| City | 5 s, repeated each second | 6 m | yes | 1 of 300 | 280 of 300 | 3 |
-| City, with a half-hour wait | 1 s, held while parked | 6 m | yes | **30 of 300** | 199 of 200 | 0 |
-| City, with a half-hour wait | 5 s, held while parked | 6 m | yes | **13 of 300** | 195 of 200 | 0 |
+| City | 5 s, repeated each second | 6 m | yes | 1 of 300 | 287 of 300 | 1 |
+| City, with a half-hour wait | 1 s, held while parked | 6 m | yes | **32 of 300** | 199 of 200 | 0 |
+| City, with a half-hour wait | 5 s, held while parked | 6 m | yes | **11 of 300** | 197 of 200 | 0 |
+| City blocks | 5 s | 6 m | no | 0 of 300 | 272 of 300 | **27** |
 | Alleys, left and right in turn | 1 s | 6 m | no | 0 of 300 | **0 of 300** | **300** |
-| The three sparse rows | 15 or 30 s | 6 m | either | 0 of 900 | **0 of 900** | 0 |
+| The five sparse rows | 10 to 30 s | 6 m | either | 0 of 1,500 | **0 of 1,500** | 0 |
 | The nine poor rows | 1 s | 15 to 45 m | either | 0 of 2,700 | **0 of 2,500** | 0 |
 
 - A log that's poor or sparse throughout supports nothing, so its legs are all `unsure`.
 - **`fair` doesn't mean paid in full.** In alleys even a good signal cuts 7% off the way, and the
-  margin hides the rest of the 10%.
+  margin hides the rest of the 10%. Cut corners can do the same in city blocks.
 - **A leg can be wrongly called underpaid** where the phone reports a better accuracy than it has, or
   where a jump is kept, since those steps are firm.
 - **So can a wait,** if its readings stray beyond three times their accuracy. Of the 20 half-hour

@@ -3,7 +3,9 @@
 import random
 import /track/fix { is_kept }
 import /track/pay { Verdict }
-import ./rides { Phone, Recording, Ride, alley_ride, check_pay, city_ride, measure, standing_still }
+import ./rides {
+  Phone, Recording, Ride, alley_ride, check_pay, city_ride, measure, standing_still, turning_ride,
+}
 
 const jumpy = Phone { jump_chance: 0.01 }
 
@@ -11,13 +13,14 @@ fn honest(accuracy: F64) -> Phone {
   Phone { true_accuracy: accuracy, reported_accuracy: accuracy }
 }
 
-type Route = city | city_with_wait | zigzag_alleys | random_alleys
+type Route = city | city_with_wait | blocks | zigzag_alleys | random_alleys
 
 fn simulate_ride(phone: Phone, seed: Int, route: Route = :city) -> (Ride, Recording) {
   var rng = random.new(seed)
   ride = match route {
     :city => city_ride(edit rng, blocks: 20)
     :city_with_wait => city_ride(edit rng, blocks: 20, wait_seconds: 1800)
+    :blocks => turning_ride(edit rng, speed: 50.0 / 3.6, kinds: [:slow_corner])
     :zigzag_alleys => alley_ride(edit rng, turns: 120, zigzags: true)
     :random_alleys => alley_ride(edit rng, turns: 120, zigzags: false)
   }
@@ -51,16 +54,19 @@ test errors {
   :city, Phone { ..honest(15.0), jump_chance: 0.01 } => (0, 2, 7)
   :city, honest(30.0)                                => (0, 6, 12)
   :city, Phone { true_accuracy: 12.0, reported_accuracy: 6.0 } => (0, 3, 5)
-  :city, Phone { ..jumpy, interval_ms: 5000 }        => (-4, -1, 3)
+  :city, Phone { ..jumpy, interval_ms: 5000 }        => (-3, -1, 3)
   :city, Phone { interval_ms: 15_000 }               => (-5, -2, 0)
   :city, Phone { ..jumpy, interval_ms: 15_000 }      => (-7, 3, 22)
   :city, Phone { ..jumpy, interval_ms: 30_000 }      => (-8, 25, 56)
   :city, Phone { ..honest(4.0), interval_ms: 5000, repeats: true } => (-2, 0, 1)
-  :city, Phone { ..jumpy, interval_ms: 5000, repeats: true } => (-3, -1, 2)
+  :city, Phone { ..jumpy, interval_ms: 5000, repeats: true } => (-3, 0, 3)
   :city_with_wait, honest(30.0)                      => (-1, 5, 14)
   :city_with_wait, honest(45.0)                      => (-8, 8, 20)
   :city_with_wait, Phone { ..jumpy, holds: true }    => (-2, 0, 16)
-  :city_with_wait, Phone { ..jumpy, holds: true, interval_ms: 5000 } => (-4, -1, 25)
+  :city_with_wait, Phone { ..jumpy, holds: true, interval_ms: 5000 } => (-4, 0, 25)
+  :blocks, Phone { interval_ms: 5000 }               => (-4, -3, -1)
+  :blocks, Phone { interval_ms: 10_000 }             => (-9, -7, -5)
+  :blocks, Phone { interval_ms: 15_000 }             => (-24, -14, -8)
   :zigzag_alleys, honest(6.0)                        => (-9, -7, -5)
   :zigzag_alleys, honest(30.0)                       => (-20, -16, -13)
   :zigzag_alleys, honest(45.0)                       => (-20, -15, -10)
@@ -129,16 +135,19 @@ test verdicts {
   :city, Phone { ..honest(15.0), jump_chance: 0.01 } => (0, 300, 0, 0)
   :city, honest(30.0)                                => (0, 300, 0, 0)
   :city, Phone { true_accuracy: 12.0, reported_accuracy: 6.0 } => (9, 300, 300, 0)
-  :city, Phone { ..jumpy, interval_ms: 5000 }        => (1, 300, 279, 2)
+  :city, Phone { ..jumpy, interval_ms: 5000 }        => (1, 300, 287, 0)
   :city, Phone { interval_ms: 15_000 }               => (0, 300, 0, 0)
   :city, Phone { ..jumpy, interval_ms: 15_000 }      => (0, 300, 0, 0)
   :city, Phone { ..jumpy, interval_ms: 30_000 }      => (0, 300, 0, 0)
   :city, Phone { ..honest(4.0), interval_ms: 5000, repeats: true } => (0, 300, 300, 0)
-  :city, Phone { ..jumpy, interval_ms: 5000, repeats: true } => (1, 300, 280, 3)
+  :city, Phone { ..jumpy, interval_ms: 5000, repeats: true } => (1, 300, 287, 1)
   :city_with_wait, honest(30.0)                      => (0, 200, 0, 0)
   :city_with_wait, honest(45.0)                      => (0, 200, 0, 0)
-  :city_with_wait, Phone { ..jumpy, holds: true }    => (30, 200, 199, 0)
-  :city_with_wait, Phone { ..jumpy, holds: true, interval_ms: 5000 } => (13, 200, 195, 0)
+  :city_with_wait, Phone { ..jumpy, holds: true }    => (32, 200, 199, 0)
+  :city_with_wait, Phone { ..jumpy, holds: true, interval_ms: 5000 } => (11, 200, 197, 0)
+  :blocks, Phone { interval_ms: 5000 }               => (0, 300, 272, 27)
+  :blocks, Phone { interval_ms: 10_000 }             => (0, 300, 0, 0)
+  :blocks, Phone { interval_ms: 15_000 }             => (0, 300, 0, 0)
   :zigzag_alleys, honest(6.0)                        => (0, 300, 0, 300)
   :zigzag_alleys, honest(30.0)                       => (0, 300, 0, 0)
   :zigzag_alleys, honest(45.0)                       => (0, 300, 0, 0)

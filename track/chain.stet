@@ -37,6 +37,28 @@ const jump_visible_ms = 3000
 // No courier rides faster than this, in meters per second. It's 144 km/h.
 const top_speed = 40.0
 
+// A turn counts as this much misfit. That's less than the reward, so a ride that's all turns still
+// earns more than skipping them.
+const turn_misfit = 5.0
+
+// A turn is ridden at up to this speed, in meters per second, which is just over 60 km/h. It covers
+// at most these meters, and gains at most this much speed each second.
+const turn_speed = 17.0
+const turn_meters = 140.0
+const turn_acceleration = 2.0
+
+// The filter overshoots a turn's speed, but not this far. It only gets there by a jump, or on a
+// fast road.
+const max_speed_before_turn = 24.0
+
+// A sharper turn than about 140°, whose cosine this is, is also how a jump comes back. So it counts
+// for more, which a ride can afford only if the steps on either side of it fit.
+const u_turn_cosine = -0.75
+const u_turn_misfit = 12.0
+
+// After a longer wait than this, allowing for turns would let in too many jumps.
+const max_turn_ms = 12_000
+
 // A fix may follow any of this many before it, or else the best chain that's older than those. That
 // keeps the work in proportion to the log, even if none of its fixes agree.
 const lookback = 300
@@ -107,13 +129,36 @@ fn edge_penalty(skipped: Int) -> F64 {
   skip_penalty + F64(max(skipped - edge_allowance, 0)) * one_sided_penalty
 }
 
+// Returns the misfit of the next fix, if the rider could have turned to it.
+fn misfit_by_turning(estimate: Estimate, from: Fix, to: Fix, skips: Bool) -> F64? {
+  (way, velocity) = (estimate.surprise(to), estimate.velocity())
+  (seconds, speed) = (seconds_between(from.time, to.time), velocity.length())
+  if to.time - from.time > max_turn_ms or speed > max_speed_before_turn { return none }
+
+  // A turn has to explain the whole way, or it would make each jump cheaper too.
+  reach = min(min(speed + turn_acceleration * seconds, turn_speed) * seconds, turn_meters)
+  misfit = estimate.misfit_beyond(reach, to)
+  if misfit > jump_misfit { return none }
+
+  if way.dot(velocity) >= u_turn_cosine * way.length() * speed { return misfit + turn_misfit }
+
+  // It would often be cheaper to skip the tip of a U-turn than to ride around it.
+  if skips { none } else { misfit + u_turn_misfit }
+}
+
 // Returns a chain's score and estimate after one more fix, or none if nobody could have got there.
-fn extend(chain: Chain, from: Fix, to: Fix, max_gap_ms: Int) -> (F64, Estimate)? {
+fn extend(chain: Chain, from: Fix, to: Fix, skips: Bool, max_gap_ms: Int) -> (F64, Estimate)? {
   if not is_reachable(from, to) { return none }
   if to.time - from.time > max_gap_ms { return (chain.score + reward, first_estimate(to)) }
 
-  predicted = chain.estimate.predict(to.time)
-  (chain.score + reward - predicted.misfit(to), predicted.update(to))
+  var predicted = chain.estimate.predict(to.time), misfit = predicted.misfit(to)
+  if misfit > turn_misfit
+      and misfit_by_turning(chain.estimate, from, to, skips) is some(turning)
+      and turning < misfit {
+    (predicted, misfit) = (chain.estimate.without_velocity().predict(to.time), turning)
+  }
+
+  (chain.score + reward - misfit, predicted.update(to))
 }
 
 // Returns the best chain that ends at the next fix. `leaders[i]` is the best of `chains[..=i]`.
@@ -139,8 +184,9 @@ fn next_chain(
     if chains[leaders[i]].score + reward <= best.score { break }
 
     previous = if next - i > lookback { leaders[i] } else { i }
+    skips = previous + 1 < next
     (gross_score, estimate) =
-      extend(chains[previous], fixes[previous], fixes[next], max_gap_ms) else continue
+      extend(chains[previous], fixes[previous], fixes[next], skips, max_gap_ms) else continue
     score = gross_score - penalty(arrivals, previous, next)
     if score > best.score { best = Chain { score, previous, estimate } }
   }

@@ -24,6 +24,7 @@ pub fn Vector.times(self, factor: F64) -> Vector {
   Vector { east: @east * factor, north: @north * factor }
 }
 
+pub fn Vector.dot(self, other: Vector) -> F64 { @east * other.east + @north * other.north }
 pub fn Vector.length_squared(self) -> F64 { @east * @east + @north * @north }
 pub fn Vector.length(self) -> F64 { @length_squared().sqrt() }
 pub fn Vector.distance_to(self, other: Vector) -> F64 { other.minus(self).length() }

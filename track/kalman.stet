@@ -54,12 +54,30 @@ pub fn Estimate.predict(self, time: Time) -> Estimate {
   }
 }
 
+pub fn Estimate.velocity(self) -> Vector { @motion.velocity }
+
+// Keeps the position, and forgets all that was known of the velocity.
+pub fn Estimate.without_velocity(self) -> Estimate {
+  Estimate {
+    ..self,
+    motion: Motion { ..@motion, velocity: zero },
+    covariance: 0.0,
+    velocity_variance: unknown_velocity_variance,
+  }
+}
+
 // Returns the way from the prediction for a fix's time to the fix.
 pub fn Estimate.surprise(self, fix: Fix) -> Vector { fix.position.minus(@motion.position) }
 
 // Returns the square of how many standard deviations a fix is from the prediction for its time.
 pub fn Estimate.misfit(self, fix: Fix) -> F64 {
   @surprise(fix).length_squared() / (@position_variance + variance(fix))
+}
+
+// Returns the same for only the part of the way to a fix that's beyond some reach.
+pub fn Estimate.misfit_beyond(self, reach: F64, fix: Fix) -> F64 {
+  excess = max(@surprise(fix).length() - reach, 0.0)
+  excess * excess / (@position_variance + variance(fix))
 }
 
 // Weighs a fix against the prediction for its time.
