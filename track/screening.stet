@@ -11,6 +11,7 @@ import ./label_rules {
   neighbors_are_within_reach, no_repeat_is_wild, only_repeats_are_stuck,
 }
 import ./repeats
+import ./spot { spots_of }
 import ./trips
 
 // This is over twice the way around the Earth, which leaves room for any projection's offsets.
@@ -63,7 +64,7 @@ pub fn screen(fixes: [Fix], max_accuracy_m: F64, max_gap_ms: GapLimit) -> List<L
   // are judged anew, since they may have pushed good fixes out.
   var ruled_out = Set<Int>()
   var labels = judge(fixes, ruled_out, max_accuracy_m, max_gap_ms)
-  ruled_out.extend(trips.find(fixes, labels, max_gap_ms))
+  ruled_out.extend(trips.find(spots_of(fixes, labels, max_gap_ms)))
   if not ruled_out.is_empty() { labels = judge(fixes, ruled_out, max_accuracy_m, max_gap_ms) }
   if repeats.stale_start(fixes, labels, max_gap_ms) is some(held) {
     ruled_out.extend(held)

@@ -1,74 +1,18 @@
 // Finds the brief trips away from a long wait. In a sparse log a jump could have been a ride, so
 // the chain keeps it. It's told here by the wait around it, though that hides a very short errand.
 
-import ./fix { Fix, Label, Time, Vector, is_unusable, kept_indexes, pick }
-import ./kalman
+import ./fix { Vector }
 import ./place { Place, nowhere }
+import ./spot { Spot, are_visits, max_away_ms }
 
-// A brief trip has at most this many positions, and each is over this many reaches from the center.
+// A brief trip has at most this many positions, and each is far from the center.
 const max_positions = 3
-const min_reaches = 2.0
-
-// The readings at the place on either side of it are at most this far apart.
-const max_away_ms = 120_000
 
 // With its trips, the wait lasts at least this long.
 const min_wait_ms = 180_000
 
 // The first guess at a wait's center is made from at most this many positions.
 const survey_size = 16
-
-// A usable position and the repeats that follow it, which are all judged by the fix that gave it.
-data Spot {
-  fix: Fix,
-  // Where that fix is in the log.
-  index: Size,
-  // How many readings it has, which is its weight in a wait.
-  readings: F64,
-  last_time: Time,
-  // Where the smoother puts it, if it's kept.
-  smoothed: Vector?,
-}
-
-fn spots_of(fixes: [Fix], labels: [Label], max_gap_ms: Int) -> List<Spot> {
-  proved require labels.size == fixes.size
-
-  kept = kept_indexes(labels)
-  motions = kalman.smooth(pick(fixes, kept), max_gap_ms)
-  var spots = List<Spot>(), next_kept = 0
-  for index, fix in fixes {
-    if is_unusable(labels[index]) { continue }
-
-    if spots.last()?.fix.position != fix.position {
-      spots.push(Spot { fix, index, readings: 0.0, last_time: fix.time, smoothed: none })
-    }
-
-    edit spot = spots[spots.size - 1]
-    spot.readings += 1.0
-    spot.last_time = fix.time
-    if kept.get(next_kept) == index {
-      spot.smoothed = motions[next_kept].position
-      next_kept += 1
-    }
-  }
-
-  spots
-}
-
-fn Spot.add_to(self, edit place: Place) { place.add(@fix, @fix.position, @readings) }
-
-fn Spot.is_far_from(self, place: Place) -> Bool {
-  @fix.position.distance_to(place.center()) > min_reaches * place.reach(@fix)
-}
-
-fn Spot.is_at(self, place: Place) -> Bool {
-  not @is_far_from(place) and place.holds(@fix, @smoothed else @fix.position)
-}
-
-// Says whether a wait would end here, unless this is part of a brief trip.
-fn Spot.breaks(self, place: Place) -> Bool {
-  @smoothed is some(smoothed) and not place.holds(@fix, smoothed)
-}
 
 // Guesses the center of a wait at the first spot, which may itself be at the edge of the reach.
 fn survey(spots: [Spot]) -> Place? {
@@ -133,12 +77,6 @@ fn follow(spots: [Spot], seed: Size, step: Int, edit place: Place) -> List<Size>
   }
 
   visits
-}
-
-// Says that these are indexes of spots, in order.
-spec fn are_visits(visits: [Size], spots: [Spot]) -> Bool {
-  (every at in visits { at < spots.size })
-    and every k in 1..visits.size { visits[k - 1] < visits[k] }
 }
 
 // Returns the indexes of the spots that are at the seed's place, in order. As in any long wait,
@@ -239,11 +177,8 @@ fn absences_among(spots: [Spot], visits: [Size]) -> List<Absence> {
   stays.filter(stay => stay.is_long_wait(spots)).flat_map(stay => stay.absences)
 }
 
-// Returns the indexes of the fixes that are on brief trips. The labels say what's kept so far.
-pub fn find(fixes: [Fix], labels: [Label], max_gap_ms: Int) -> List<Int> {
-  proved require labels.size == fixes.size
-
-  spots = spots_of(fixes, labels, max_gap_ms)
+// Returns the indexes of the fixes that are on brief trips.
+pub fn find(spots: [Spot]) -> List<Int> {
   var is_tried = List.filled(spots.size, false), found = List<Int>()
   for seed in 0..spots.size {
     // The seed may be wild, since the chain can prefer the jumps to the wait.
