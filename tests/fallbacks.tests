@@ -1,5 +1,7 @@
 // A phone that keeps falling back on an old position doesn't turn a ride into a stop.
 
+import random
+import /track/fix { Vector, zero }
 import ./rides { Recording, check_pay, each_second }
 
 fn expect_6_km_to_count(log: Recording) {
@@ -18,4 +20,68 @@ test "so is a ride out and back" {
   expect_6_km_to_count(each_second(600, s => {
     (if s % 6 < 3 { F64(10 * min(s, 600 - s)) } else { 0.0 }, 0.0, 5.0)
   }))
+}
+
+type Route = straight | out_and_back | circle
+
+// Where a route is after some of its meters.
+fn Route.at(self, meters: F64, length: F64) -> Vector {
+  match self {
+    :straight => Vector { east: meters, north: 0.0 }
+    :out_and_back => Vector { east: min(meters, length - meters), north: 0.0 }
+    :circle =>
+      Vector { east: (meters / 1000.0).sin(), north: 1.0 - (meters / 1000.0).cos() }.times(1000.0)
+  }
+}
+
+type Speed = Int where 4 <= it <= 20
+type Interval = Int where 1 <= it <= 5
+type Seconds = Int where 1 <= it <= 15
+type Wait = Int where 0 <= it <= 300
+
+// The phone gives real positions for some seconds, and then the old one for some more. That's where
+// the ride began, or else somewhere off its route.
+data Flicker { real: Seconds, fallen: Seconds, is_at_start: Bool }
+
+fn expect_ride_to_count(
+  route: Route,
+  speed: Speed,
+  interval: Interval,
+  flicker: Flicker,
+  waits: (Wait, Wait),
+  seed: u8,
+) {
+  var rng = random.new(seed), log = Recording {}
+  (start, end, length) = (waits.0, waits.0 + 600, F64(600 * speed))
+  old_position = if flicker.is_at_start { zero } else { Vector { east: -300.0, north: -400.0 } }
+  (real, fallen) = (flicker.real.round_up(interval), flicker.fallen.round_up(interval))
+  for second in 0..=end + waits.1 by interval {
+    error = Vector { east: rng.float(), north: rng.float() }
+    position = if second <= start {
+      zero
+    } else if second % (real + fallen) < real {
+      route.at(F64(speed * (min(second, end) - start)), length).plus(error)
+    } else {
+      old_position
+    }
+
+    log.add(second * 1000, position, 5.0)
+  }
+
+  // The way can be lost for as long as the old position is given, at each end and at a U-turn.
+  checked = check_pay(log, [0, (end + waits.1) * 1000], [0])
+  (total, leg) = (checked.report.total, checked.check.legs[0])
+  expect total.measured_m + total.unobserved_m >= 600 * speed - 4 * (real + fallen) * speed - 100
+  expect leg.supported_m <= 600 * speed + 50 and leg.verdict is not :fair
+}
+
+test "a steady ride counts, however the phone flickers between it and an old position" (
+  route: Route,
+  speed: Speed,
+  interval: Interval,
+  flicker: Flicker,
+  waits: (Wait, Wait),
+  seed: u8,
+) {
+  expect_ride_to_count(route, speed, interval, flicker, waits, seed)
 }
