@@ -26,6 +26,7 @@
 14. Every shortfall that I'm given is a whole number of units.
 15. The unit changes nothing but my shortfalls.
 16. Within README.md's limits, turning costs me no readings.
+17. Within those limits, my ride is never taken for a firm stop.
 
 ## Other rules
 - The reported accuracy is read as Android's, a radius in meters that holds the true position about
@@ -45,6 +46,13 @@
   fewer readings than it held the position both before and afterward.
 - Otherwise a parked phone that holds its position and then jumps looks stuck, so that wait can be
   unobserved, and the jump can be kept.
+- A steady ride between the returns outranks any sign that the phone was parked. Returns just before
+  the ride is steady are `wild` too, so long as the way carries on past each. The position's first
+  visit is judged as any other reading is.
+- A stride only counts if the last reading before its end is at least half as far along as it should
+  be, give or take its accuracy. So jumps that make a row aren't a ride if each stands still.
+- A position is forgotten, and coming back to it isn't a return, once there have been ten positions
+  for each of its readings.
 - The repeats of a wild position are `stuck`, however long they last. Other repeats are judged as if
   the wild positions weren't in the log, so a position that comes back after a wild one is a repeat.
 - To tell a stale first position, the second has to be late both among the usable positions and

@@ -201,6 +201,26 @@ held position and back doesn't end the stop. If new positions are 10 seconds or 
 phone that holds its position can look stuck, and then its stop is reported as a gap. So is a stop
 whose last seconds are lost, if the next position is too far off to have been reached in one interval.
 
+## Coming back to a position
+
+A phone that leaps back to the very position that it had before may be parked there, or may be
+falling back on an old position during a ride. The readings between its returns decide. A *leap* is a
+step that's longer than the step beyond it explains, by over three times the sum of its readings'
+accuracies. That other step only counts if it's headed the same way, within a right angle.
+
+**If a steady ride carries on past a return, the ride is measured.** That return is `wild`, and so is
+each later leap back, and their repeats are `stuck`.
+
+- A steady ride is **five strides** in a row. Each joins readings at least **5 seconds** apart, at 2
+  m/s or more, and turns by at most a right angle from the one before, at half to twice its speed.
+- It carries on past a return if the phone leaps back, and the positions just before and just after
+  are nearer to each other than either is to the old one.
+
+**Any other ride can still be taken for a stop,** with firm time, and be called `fair`. That goes for
+a crawl, a ride of under 25 seconds, and one that's logged too seldom to look steady, such as five
+seconds of each minute in a city. It also goes for an old position that wobbles, since it has to come
+back exactly. The other way round, jumps from a parked phone that make five such strides are a ride.
+
 ## A stale first position
 
 Many apps begin with the last position that they knew, and repeat it until a real one comes. So the
@@ -220,9 +240,6 @@ reading, or another stale one, can add distance.
 
 - **A far position that's then held for minutes is a jump,** if its first reading is wild. If the
   rider really waited there, the whole wait is unobserved and the way to it isn't measured.
-- **A position that keeps coming back is trusted** over a ride between its returns. A phone that
-  falls back on one position for most of each minute, for minutes on end, can lose its good readings.
-  That way is then unobserved, and can be several hundred meters too long.
 - **Some lost signal can be measured,** in two ways that the log can't settle. A stop can span a gap,
   and so move up to three times the accuracy into the measured distance. And where lines are 15
   seconds apart, a phone that sticks for minutes in a jam can look parked, and the 375 m that it
@@ -302,8 +319,8 @@ far from both. To survive those, or running out of memory, make the call inside 
 
 ## What's only tested
 
-- Which positions are wild, which includes the rules for turns, for jumps during a wait and for a
-  stale first position.
+- Which positions are wild, which includes the rules for turns, for jumps during a wait, for coming
+  back to a position and for a stale first position.
 - Which repeats are believed, and that some usable reading is always kept. Rejecting every usable
   reading as a jump would pass the proofs.
 - Where the stops are, which includes the rules for long waits.
@@ -371,8 +388,8 @@ for 1 km at a reading each 5 seconds. A jump that lasts longer is taken for a re
 distance.
 
 A million readings take about a second, or about seven if few of them agree with each other. A log
-that has brief trips or a stale start is weighed again for each, which can take up to three times as
-long. Checking the pay adds a few tenths of a second, even for a million legs.
+that has false returns or brief trips is weighed again, and so is one with a stale start, which can
+take up to three times as long. Checking the pay adds a few tenths of a second, even for a million legs.
 
 ## How often a verdict is right
 

@@ -1,8 +1,8 @@
 // A phone that keeps falling back on an old position doesn't turn a ride into a stop.
 
 import random
-import /track/fix { Vector, zero }
-import ./rides { Recording, check_pay, each_second }
+import /track/fix { Label, Vector, is_kept, zero }
+import ./rides { Recording, check_pay, each_second, measure }
 
 fn expect_6_km_to_count(log: Recording) {
   checked = check_pay(log, [0, 600_000], [0])
@@ -84,4 +84,49 @@ test "a steady ride counts, however the phone flickers between it and an old pos
   seed: u8,
 ) {
   expect_ride_to_count(route, speed, interval, flicker, waits, seed)
+}
+
+// A courier waits for five minutes at the start, and then rides at 10 m/s for some seconds and
+// waits there. From then on, the phone is back at the start for three seconds in five.
+fn labels_after_riding(seconds: Int) -> List<Label> {
+  var log = each_second(599, s => {
+    is_real = s >= 300 and s % 5 < 2
+    (if is_real { F64(100 + 10 * min(s - 300, seconds)) + F64(s).sin() } else { 0.0 }, 0.0, 5.0)
+  })
+
+  measure(edit log, [0, 0]).labels
+}
+
+test "five strides of five seconds are a steady ride, and its stops count as part of it" {
+  for s, label in labels_after_riding(25) {
+    if s >= 300 { expect is_kept(label) == (s % 5 < 2) }
+  }
+
+  expect labels_after_riding(20)[300..].count(label => is_kept(label)) == 180
+}
+
+test "a phone that falls back at every other reading keeps its ride" {
+  expect_6_km_to_count(each_second(600, s => {
+    if s % 2 == 0 { (F64(10 * s), 0.0, 5.0) } else { (0.0, 5000.0, 5.0) }
+  }))
+}
+
+test "laps that really come back to the very same positions lose no readings" {
+  var log = each_second(600, s => {
+    angle = F64(s % 60 * 6).to_radians()
+    (100.0 * angle.sin(), 100.0 * angle.cos(), 5.0)
+  }).only(s => s % 5 == 0)
+
+  expect measure(edit log, [0, 0]).labels.all(label => label is :moving)
+}
+
+test "a ride that passes the old position and then stops is still a ride" {
+  expect_ride_to_count(
+    :circle,
+    11,
+    4,
+    Flicker { real: 5, fallen: 1, is_at_start: true },
+    (86, 86),
+    0,
+  )
 }

@@ -35,7 +35,7 @@ const jump_misfit = 9.0
 const jump_visible_ms = 3000
 
 // No courier rides faster than this, in meters per second. It's 144 km/h.
-const top_speed = 40.0
+pub const top_speed = 40.0
 
 // A turn counts as this much misfit. That's less than the reward, so a ride that's all turns still
 // earns more than skipping them.

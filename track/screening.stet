@@ -11,7 +11,8 @@ import ./label_rules {
   neighbors_are_within_reach, no_repeat_is_wild, only_repeats_are_stuck,
 }
 import ./repeats
-import ./spot { spots_of }
+import ./returns
+import ./spot { indexes_of, spots_of }
 import ./trips
 
 // This is over twice the way around the Earth, which leaves room for any projection's offsets.
@@ -60,11 +61,11 @@ pub fn screen(fixes: [Fix], max_accuracy_m: F64, max_gap_ms: GapLimit) -> List<L
   claim kept_times_rise(fixes, result) and label_rules.all_hold(fixes, result, max_accuracy_m)
   claim ignores_the_untrusted(fixes, result, max_gap_ms)
 
-  // Brief trips and a stale start are told from the labels so far. Once they're ruled out, the rest
-  // are judged anew, since they may have pushed good fixes out.
+  // Strays and a stale start are told from the labels so far. Once they're ruled out, the rest are
+  // judged anew, since they may have pushed good fixes out.
   var ruled_out = Set<Int>()
   var labels = judge(fixes, ruled_out, max_accuracy_m, max_gap_ms)
-  ruled_out.extend(trips.find(spots_of(fixes, labels, max_gap_ms)))
+  ruled_out = find_strays(fixes, labels, max_gap_ms)
   if not ruled_out.is_empty() { labels = judge(fixes, ruled_out, max_accuracy_m, max_gap_ms) }
   if repeats.stale_start(fixes, labels, max_gap_ms) is some(held) {
     ruled_out.extend(held)
@@ -72,6 +73,19 @@ pub fn screen(fixes: [Fix], max_accuracy_m: F64, max_gap_ms: GapLimit) -> List<L
   }
 
   labels
+}
+
+// Returns the indexes of the fixes that are false by a rule for returns, or are on brief trips.
+fn find_strays(fixes: [Fix], labels: [Label], max_gap_ms: GapLimit) -> Set<Int> {
+  proved require labels.size == fixes.size
+
+  var spots = spots_of(fixes, labels, max_gap_ms)
+  var strays = Set.of(indexes_of(spots, returns.find(spots)))
+
+  // A position that a ride falls back on would pass for a wait, and the ride for trips from it.
+  spots.retain(spot => not strays.has(spot.index))
+  strays.extend(trips.find(spots))
+  strays
 }
 
 // Labels each fix. Those at the indexes that are ruled out aren't weighed, and so are rejected.

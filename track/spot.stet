@@ -13,8 +13,9 @@ pub const max_away_ms = 120_000
 // A usable position and the repeats that follow it, which are all judged by the fix that gave it.
 pub data Spot {
   fix: Fix,
-  // Where that fix is in the log.
+  // Where that fix is in the log, and where the last repeat is.
   index: Size,
+  last_index: Size,
   // How many readings it has, which is its weight in a wait.
   readings: F64,
   last_time: Time,
@@ -33,12 +34,19 @@ pub fn spots_of(fixes: [Fix], labels: [Label], max_gap_ms: Int) -> List<Spot> {
     if is_unusable(labels[index]) { continue }
 
     if spots.last()?.fix.position != fix.position {
-      spots.push(Spot { fix, index, readings: 0.0, last_time: fix.time, smoothed: none })
+      spots.push(Spot {
+        fix,
+        index,
+        last_index: index,
+        readings: 0.0,
+        last_time: fix.time,
+        smoothed: none,
+      })
     }
 
     edit spot = spots[spots.size - 1]
     spot.readings += 1.0
-    spot.last_time = fix.time
+    (spot.last_index, spot.last_time) = (index, fix.time)
     if kept.get(next_kept) == index {
       spot.smoothed = motions[next_kept].position
       next_kept += 1
@@ -67,4 +75,16 @@ pub fn Spot.breaks(self, place: Place) -> Bool {
 pub spec fn are_visits(visits: [Size], spots: [Spot]) -> Bool {
   (every at in visits { at < spots.size })
     and every k in 1..visits.size { visits[k - 1] < visits[k] }
+}
+
+// Returns the indexes in the log of the fixes at some spots.
+pub fn indexes_of(spots: [Spot], chosen: [Size]) -> List<Int> {
+  proved require every at in chosen { at < spots.size }
+
+  var indexes = List<Int>()
+  for at in chosen {
+    for index in spots[at].index..=spots[at].last_index { indexes.push(index) }
+  }
+
+  indexes
 }

@@ -1,0 +1,167 @@
+// Judges a phone that leaps back to the very position that it had before. Either it was parked
+// there and had jumped, or it's on a ride and has fallen back on an old position. The chain can't
+// tell, since it goes by which has the more readings. So it's told here by the way between.
+
+import ./chain
+import ./fix { Fix, Vector, seconds_between, speed_between, zero }
+import ./spot { Spot, are_visits }
+
+// A steady ride has at least this many strides in a row. Each takes at least this long, and is at
+// least this fast, in meters per second.
+const min_strides = 5
+const min_stride_ms = 5000
+const min_speed = 2.0
+
+// A position is remembered for this many spots for each reading that it has. It couldn't outweigh
+// more, and this keeps the work in proportion to the log.
+const spots_per_reading = 10.0
+
+// A position that the phone comes back to. It has the indexes of its spots, and their readings.
+data Haunt { visits: List<Size>, readings: F64 }
+
+// Returns the index of the next spot at the same position, for each spot that has one.
+fn next_visits(spots: [Spot]) -> Map<Size, Size> {
+  var latest = Map<(u64, u64), Size>(), next = Map<Size, Size>()
+  for at, spot in spots {
+    position = spot.fix.position.plus(zero)  // This gives -0 the bits of 0.
+    key = (position.east.bits(), position.north.bits())
+    if latest.get(key) is some(before) { next[before] = at }
+    latest[key] = at
+  }
+
+  next
+}
+
+fn haunts_of(spots: [Spot]) -> List<Haunt> {
+  claim every haunt in result { are_visits(haunt.visits, spots) and haunt.visits.size >= 2 }
+
+  var next = next_visits(spots), haunts = List<Haunt>()
+  for first, spot in spots {
+    if not next.has(first) { continue }
+
+    var visits: List<Size> = [first], readings = spot.readings, last: Size = first
+    while next.swap_remove(last) is some(at)
+        and last < at < spots.size
+        and F64(at - first) <= spots_per_reading * (readings + spots[at].readings) {
+      decreases spots.size - last
+
+      visits.push(at)
+      readings += spots[at].readings
+      last = at
+    }
+
+    if visits.size >= 2 { haunts.push(Haunt { visits, readings }) }
+  }
+
+  haunts
+}
+
+// Says whether the step between a visit and the spot on one side of it is a leap. A rider who
+// really comes or goes is headed that way in the step beyond it too, and at least as fast.
+fn is_leap(spots: [Spot], visit: Size, side: Int) -> Bool {
+  proved require visit < spots.size and (side == 1 or side == -1)
+
+  var here = spots[visit].fix
+  if side == 1 { here.time = spots[visit].last_time }
+
+  near = spots.get(visit + side)?.fix else return false
+  var speed = 0.0
+  if spots.get(visit + 2 * side)?.fix is some(far)
+      and far.position.minus(near.position).dot(near.position.minus(here.position)) >= 0.0 {
+    speed = speed_between(near, far).abs()
+  }
+
+  (from, to) = if side == 1 { (here, near) } else { (near, here) }
+  not chain.is_reachable(from, to, if speed <= chain.top_speed { speed } else { 0.0 })
+}
+
+// Says whether the phone leaps back for a visit, and then carries on from near where it was.
+fn interrupts(spots: [Spot], visit: Size) -> Bool {
+  proved require visit < spots.size
+
+  before = spots.get(visit - 1)?.fix.position else return false
+  after = spots.get(visit + 1)?.fix.position else return false
+  here = spots[visit].fix.position
+  before.distance_to(after) < min(before.distance_to(here), after.distance_to(here))
+    and is_leap(spots, visit, -1)
+}
+
+// Returns the velocity from one fix to another, if it was ridden. Jumps can make a row too, but
+// each stands still, so the fix on the way has to be well along.
+fn stride(from: Fix, on_the_way: Fix, to: Fix) -> Vector? {
+  velocity = to.position.minus(from.position).times(1.0 / seconds_between(from.time, to.time))
+  due = velocity.length() * seconds_between(from.time, on_the_way.time)
+  is_along = from.position.distance_to(on_the_way.position) + on_the_way.accuracy >= due / 2.0
+  if is_along and min_speed <= velocity.length() <= chain.top_speed { velocity } else { none }
+}
+
+// Says whether a velocity turns by at most a right angle, and at most halves or doubles.
+fn is_steady(before: Vector, after: Vector) -> Bool {
+  before.dot(after) >= 0.0
+    and max(before.length(), after.length()) <= 2.0 * min(before.length(), after.length())
+}
+
+// Returns the indexes of the spots during steady rides, for as long as a haunt is remembered. Its
+// visits aren't strides of a ride, but one goes on through those that interrupt it.
+fn Haunt.find_rides(self, spots: [Spot]) -> Set<Size> {
+  proved require are_visits(@visits, spots) and not @visits.is_empty()
+
+  first = @visits[0]
+  remembered = (spots_per_reading * @readings).to_int_clamped(0, spots.size - 1 - first)
+  var ridden = Set<Size>(), velocity = zero, strides = 0
+  var start: Size = first + 1, latest: Size = first, unmarked: Size = first
+  for at in first + 1..=first + remembered {
+    invariant start <= at and latest <= at
+
+    if spots[at].fix.position == spots[first].fix.position {
+      if not interrupts(spots, at) { (start, strides) = (at + 1, 0) }
+      continue
+    }
+
+    (from, on_the_way, to) = (spots[start].fix, spots[latest].fix, spots[at].fix)
+    latest = at
+    if to.time - from.time < min_stride_ms { continue }
+
+    if stride(from, on_the_way, to) is some(next) {
+      if strides == 0 or not is_steady(velocity, next) { (strides, unmarked) = (0, start) }
+      (strides, velocity) = (min(strides + 1, min_strides), next)
+    } else {
+      strides = 0
+    }
+
+    if strides == min_strides {
+      for passed in unmarked..=at { ridden.add(passed) }
+      unmarked = at
+    }
+
+    start = at
+  }
+
+  ridden
+}
+
+// Returns which visit is the first that's a fallback from a steady ride.
+fn Haunt.first_fallback(self, spots: [Spot], ridden: Set<Size>) -> Size? {
+  proved require are_visits(@visits, spots)
+
+  claim if result is some(k) { k < @visits.size }
+
+  // The ride may have been too slow or too crooked to tell at first.
+  var k = try @visits.find_where(at => ridden.has(at))
+  while k > 1 and interrupts(spots, @visits[k - 1]) { k -= 1 }
+  k
+}
+
+// Returns the indexes of the spots where a phone falls back on an old position during a ride.
+pub fn find(spots: [Spot]) -> List<Size> {
+  claim every at in result { at < spots.size }
+
+  var found = List<Size>()
+  for haunt in haunts_of(spots) {
+    ridden = haunt.find_rides(spots)
+    fallback = haunt.first_fallback(spots, ridden) else haunt.visits.size
+    found.append(haunt.visits[fallback..].filter(at => is_leap(spots, at, -1)))
+  }
+
+  found
+}
