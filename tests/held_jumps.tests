@@ -1,7 +1,10 @@
 // Jumps add nothing to a wait whose phone holds its position, however close together they are.
 
+import math { tau }
+import random
+import /track/fix { Vector, is_kept, zero }
 import /track/odometer { Distance }
-import ./rides { check_pay, each_second }
+import ./rides { Recording, check_pay, each_second }
 
 const nothing = Distance { measured_m: 0, unobserved_m: 0, unobserved_ms: 0 }
 
@@ -18,4 +21,70 @@ test "two jumps close together don't end a stop" {
   }
 
   expect checked.report.total == nothing and checked.check.legs[0].verdict is :fair
+}
+
+type Interval = Int where 1 <= it <= 5
+type Accuracy = Int where 2 <= it <= 20
+type Readings = Int where 0 <= it <= 6
+type Seconds = Int where 1 <= it <= 10
+type Meters = Int where 1 <= it <= 1000
+type Speed = Int where 3 <= it <= 15
+
+// It follows some readings at the held position, and goes some meters farther than it has to.
+data Jump { after: Readings, seconds: Seconds, farther: Meters, wobbles: Bool }
+type Jumps = List<Jump> where 1 <= it.size <= 8
+
+// The speed is that of the way there and the way on, if the log has them.
+data Wait { interval: Interval, accuracy: Accuracy, repeats: Bool, jumps: Jumps, speed: Speed? }
+
+fn toward(angle: F64) -> Vector { Vector { east: angle.cos(), north: angle.sin() } }
+
+fn Wait.record(self, edit rng: random.Rng) -> Recording {
+  // A jump that runs into another is only sure to be a leap if it's too far for any ride.
+  run_together = @jumps.any(jump => jump.after == 0)
+  position_seconds = if @jumps.all(jump => jump.wobbles) {
+    @interval
+  } else {
+    10.round_up(@interval)
+  }
+
+  far = 2 * max(3 * @accuracy, 10) + 6 + if run_together { 40 * position_seconds } else { 0 }
+  var offsets = List.filled(60 / @interval, zero)
+  for jump in @jumps {
+    offsets.grow_by(jump.after, zero)
+    offset = toward(tau * rng.float()).times(F64(far + jump.farther))
+    for _ in 0..jump.seconds by @interval {
+      offsets.push(if jump.wobbles { offset.plus(toward(tau * rng.float())) } else { offset })
+    }
+  }
+
+  offsets.grow_by(60 / @interval, zero)
+  var log = Recording {}
+  way = if @speed is none { 0 } else { 60 / @interval }
+  for i in -way..offsets.size + way {
+    ridden = (@speed else 0) * @interval * (i - i.clamp(0, offsets.size - 1))
+    offset = offsets.get(i) else zero
+    position = offset.plus(Vector { ..zero, north: F64(ridden) })
+    log.add((way + i) * @interval * 1000, position, F64(@accuracy), is_jump: offset != zero)
+  }
+
+  if @repeats { log.with_repeats(log.times[log.times.size - 1]) } else { log }
+}
+
+fn expect_jumps_add_nothing(wait: Wait, seed: u8) {
+  var rng = random.new(seed)
+  log = wait.record(edit rng)
+  calm = log.only(i => not log.is_jump[i])
+  trip = [0, log.times[log.times.size - 1]]
+  (checked, without) = (check_pay(log, trip, [0]), check_pay(calm, trip, [0]))
+  for i, label in checked.report.labels {
+    if log.is_jump[i] { expect not is_kept(label) }
+  }
+
+  expect checked.report.total == without.report.total and checked.check == without.check
+  if wait.speed is none { expect checked.check.legs[0].supported_m == 0 }
+}
+
+test "a held wait with jumps comes out just as it does without them" (wait: Wait, seed: u8) {
+  expect_jumps_add_nothing(wait, seed)
 }
