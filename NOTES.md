@@ -27,6 +27,7 @@
 15. The unit changes nothing but my shortfalls.
 16. Within README.md's limits, turning costs me no readings.
 17. Within those limits, my ride is never taken for a firm stop.
+18. Within those limits, jumps from where I'm parked support no claim.
 
 ## Other rules
 - The reported accuracy is read as Android's, a radius in meters that holds the true position about
@@ -42,8 +43,10 @@
   give the rider no more time or room to leave, so a wait that ends that way can be unobserved.
 - With no position after them within the gap limit, repeats are a stop if they last longer than that
   limit or twice the interval before, or if the position came by drift.
-- A phone that comes back to the very position that it held was parked there, if it was away for
-  fewer readings than it held the position both before and afterward.
+- A position counts as held, by README.md's rule for coming back, if any visit has a repeat. But it's
+  taken for a tower's if the phone first leaps to it, last leaps from it, and it would all be rejected.
+- Apart from that rule, a phone that comes back to the very position that it held was parked there, if
+  it was away for fewer readings than it held the position both before and afterward.
 - Otherwise a parked phone that holds its position and then jumps looks stuck, so that wait can be
   unobserved, and the jump can be kept.
 - A steady ride between the returns outranks any sign that the phone was parked. Returns just before

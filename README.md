@@ -221,6 +221,17 @@ a crawl, a ride of under 25 seconds, and one that's logged too seldom to look st
 seconds of each minute in a city. It also goes for an old position that wobbles, since it has to come
 back exactly. The other way round, jumps from a parked phone that make five such strides are a ride.
 
+**Otherwise, if the phone held the position, it was parked.** What's between two of its visits is then
+a jump, and is `wild` however soon the next one comes, if all of these hold:
+
+- The phone leaps away and leaps back, at most **two minutes** later.
+- Each position is over six times its accuracy from the held one, and over 20 m.
+- It has fewer readings than the held position has in all, and no steady ride.
+
+This hides a real errand that fits the rule. Any other jump is weighed as usual, so it can be kept,
+and the wait can then look stuck. That goes for one at an end of the log, one as the rider arrives or
+leaves, and jumps that run together so as to look like a way there or back.
+
 ## A stale first position
 
 Many apps begin with the last position that they knew, and repeat it until a real one comes. So the
@@ -349,8 +360,8 @@ angle every 20 to 80 m.
 | City | 5 s, repeated each second | 6 m | yes | 0% | -3% to +3% |
 | City, with a half-hour wait | 1 s | 30 m | no | +5% | -1% to +14% |
 | City, with a half-hour wait | 1 s | 45 m | no | +8% | -8% to +20% |
-| City, with a half-hour wait | 1 s, held while parked | 6 m | yes | 0% | -2% to +16% |
-| City, with a half-hour wait | 5 s, held while parked | 6 m | yes | 0% | -4% to +25% |
+| City, with a half-hour wait | 1 s, held while parked | 6 m | yes | 0% | -2% to +5% |
+| City, with a half-hour wait | 5 s, held while parked | 6 m | yes | -1% | -4% to +24% |
 | City blocks | 5 s | 6 m | no | -3% | -4% to -1% |
 | City blocks | 10 s | 6 m | no | -7% | -9% to -5% |
 | City blocks | 15 s | 6 m | no | **-14%** | -24% to -8% |
@@ -374,6 +385,8 @@ than on a brief trip. This is what half an hour of standing still added, over 20
 | 15 s | 6 m | yes | 0 m | 661 m |
 | 30 s | 6 m | yes | 77 m | **1,433 m** |
 | 60 s | 6 m | yes, in 6 readings of 10 | **5,995 m** | 9,489 m |
+| 1 s, held while parked | 6 m | yes | 0 m | 0 m |
+| 5 s, held while parked | 6 m | yes | 0 m | 235 m |
 
 So a poor signal overstates a ride on long streets, but **understates one in alleys, often badly.**
 Corners are cut there, and a rider who doubles back can stay within the reach of a long wait. A
@@ -405,8 +418,8 @@ only the other two can be paid short.
 | City | 5 s | 6 m | yes | 1 of 300 | 287 of 300 | 0 |
 | City | 5 s, repeated each second | 4 m | no | 0 of 300 | 300 of 300 | 0 |
 | City | 5 s, repeated each second | 6 m | yes | 1 of 300 | 287 of 300 | 1 |
-| City, with a half-hour wait | 1 s, held while parked | 6 m | yes | **32 of 300** | 199 of 200 | 0 |
-| City, with a half-hour wait | 5 s, held while parked | 6 m | yes | **11 of 300** | 197 of 200 | 0 |
+| City, with a half-hour wait | 1 s, held while parked | 6 m | yes | **4 of 300** | 199 of 200 | 0 |
+| City, with a half-hour wait | 5 s, held while parked | 6 m | yes | **5 of 300** | 197 of 200 | 0 |
 | City blocks | 5 s | 6 m | no | 0 of 300 | 272 of 300 | **27** |
 | Alleys, left and right in turn | 1 s | 6 m | no | 0 of 300 | **0 of 300** | **300** |
 | The five sparse rows | 10 to 30 s | 6 m | either | 0 of 1,500 | **0 of 1,500** | 0 |

@@ -62,8 +62,8 @@ test errors {
   :city, Phone { ..jumpy, interval_ms: 5000, repeats: true } => (-3, 0, 3)
   :city_with_wait, honest(30.0)                      => (-1, 5, 14)
   :city_with_wait, honest(45.0)                      => (-8, 8, 20)
-  :city_with_wait, Phone { ..jumpy, holds: true }    => (-2, 0, 16)
-  :city_with_wait, Phone { ..jumpy, holds: true, interval_ms: 5000 } => (-4, 0, 25)
+  :city_with_wait, Phone { ..jumpy, holds: true }    => (-2, 0, 5)
+  :city_with_wait, Phone { ..jumpy, holds: true, interval_ms: 5000 } => (-4, -1, 24)
   :blocks, Phone { interval_ms: 5000 }               => (-4, -3, -1)
   :blocks, Phone { interval_ms: 10_000 }             => (-9, -7, -5)
   :blocks, Phone { interval_ms: 15_000 }             => (-24, -14, -8)
@@ -98,6 +98,8 @@ test meters_while_parked {
   Phone { ..jumpy, interval_ms: 15_000 }      => (0, 661)
   Phone { ..jumpy, interval_ms: 30_000 }      => (77, 1433)
   Phone { ..jumpy, interval_ms: 60_000 }      => (5995, 9489)
+  Phone { ..jumpy, holds: true }              => (0, 0)
+  Phone { ..jumpy, holds: true, interval_ms: 5000 } => (0, 235)
 }
 
 // Divides each of those 100 rides into three legs. Returns how many of the 300 are called underpaid
@@ -143,8 +145,8 @@ test verdicts {
   :city, Phone { ..jumpy, interval_ms: 5000, repeats: true } => (1, 300, 287, 1)
   :city_with_wait, honest(30.0)                      => (0, 200, 0, 0)
   :city_with_wait, honest(45.0)                      => (0, 200, 0, 0)
-  :city_with_wait, Phone { ..jumpy, holds: true }    => (32, 200, 199, 0)
-  :city_with_wait, Phone { ..jumpy, holds: true, interval_ms: 5000 } => (11, 200, 197, 0)
+  :city_with_wait, Phone { ..jumpy, holds: true }    => (4, 200, 199, 0)
+  :city_with_wait, Phone { ..jumpy, holds: true, interval_ms: 5000 } => (5, 200, 197, 0)
   :blocks, Phone { interval_ms: 5000 }               => (0, 300, 272, 27)
   :blocks, Phone { interval_ms: 10_000 }             => (0, 300, 0, 0)
   :blocks, Phone { interval_ms: 15_000 }             => (0, 300, 0, 0)
@@ -180,6 +182,8 @@ test shortfalls_while_parked {
   Phone { ..jumpy, interval_ms: 15_000 }      => (0, 0)
   Phone { ..jumpy, interval_ms: 30_000 }      => (0, 0)
   Phone { ..jumpy, interval_ms: 60_000 }      => (0, 0)
+  Phone { ..jumpy, holds: true }              => (0, 0)
+  Phone { ..jumpy, holds: true, interval_ms: 5000 } => (0, 0)
 }
 
 test "each third of a jumpy ride is within 4% of the truth" {

@@ -4,7 +4,7 @@ import math { tau }
 import random
 import /track/fix { Vector, is_kept, zero }
 import /track/odometer { Distance }
-import ./rides { Recording, check_pay, each_second }
+import ./rides { Recording, check_pay, each_second, measure }
 
 const nothing = Distance { measured_m: 0, unobserved_m: 0, unobserved_ms: 0 }
 
@@ -87,4 +87,67 @@ fn expect_jumps_add_nothing(wait: Wait, seed: u8) {
 
 test "a held wait with jumps comes out just as it does without them" (wait: Wait, seed: u8) {
   expect_jumps_add_nothing(wait, seed)
+}
+
+// A phone holds its position for 20 minutes, but is at these offsets to the east from the fifth.
+fn kept_among(offsets: [F64], interval: Int) -> Int {
+  var log = each_second(1200, s => {
+    (if s < 300 { 0.0 } else { offsets.get((s - 300) / interval) else 0.0 }, 0.0, 5.0)
+  }).only(s => s % interval == 0)
+
+  away = log.east.map(east => east != 0.0)
+  labels = measure(edit log, [0, 0]).labels
+  List.filled_by(labels.size, i => away[i] and is_kept(labels[i])).count(is_so => is_so)
+}
+
+test "a real errand is kept, though it comes back to the very position that was held" {
+  expect kept_among([5.0, 20.0, 45.0, 70.0, 90.0, 100.0, 90.0, 70.0, 45.0, 20.0, 5.0], 5) == 11
+  expect kept_among([150.0, 300.0, 450.0, 600.0, 450.0, 300.0, 150.0], 15) == 7
+}
+
+test "a jump is away for at most two minutes" {
+  expect kept_among(List.filled_by(7, i => 100.0 + F64(i)), 15) == 0
+  expect kept_among(List.filled_by(8, i => 100.0 + F64(i)), 15) == 8
+}
+
+test "jumps that each stand still aren't a ride, though they make a row" {
+  offsets =
+    List.filled_by(80, s => if s % 8 < 5 { F64(100 + s / 8 * 60) + F64(s).sin() } else { 0.0 })
+  expect kept_among(offsets, 1) == 0
+}
+
+test "the ride after a wait doesn't carry on from the wait's last jump" {
+  var log = each_second(600, s => match s {
+    250..=252 => (100.0 + F64(s).sin(), 0.0, 5.0)
+    300..=600 => (F64(5 * (s - 300)), 0.0, 5.0)
+    else => (0.0, 0.0, 5.0)
+  })
+
+  total = measure(edit log, [0, 600_000]).total
+  expect (total.measured_m - 1500).abs() <= 10 and total.unobserved_ms == 0
+}
+
+test "good readings between two jumps to a tower's position aren't a jump from it" {
+  var log = each_second(600, s => {
+    if s is 300..=309 | 320..=329 { (900.0, 0.0, 5.0) } else { (F64(s).sin(), F64(s).cos(), 5.0) }
+  })
+
+  expect measure(edit log, [0, 0]).labels.count(label => not is_kept(label)) == 20
+}
+
+test "a wait is kept, though the chain would rather keep its jumps" {
+  jump = Jump { after: 0, seconds: 9, farther: 1, wobbles: true }
+  jumps: Jumps = [
+    Jump { ..jump, seconds: 1, wobbles: false },
+    Jump { ..jump, after: 1, seconds: 10 },
+    Jump { ..jump, after: 5, wobbles: false },
+    Jump { ..jump, seconds: 7 },
+    jump,
+    Jump { ..jump, wobbles: false },
+  ]
+
+  expect_jumps_add_nothing(
+    Wait { interval: 1, accuracy: 2, repeats: false, jumps, speed: none },
+    145,
+  )
 }

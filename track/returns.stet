@@ -3,8 +3,8 @@
 // tell, since it goes by which has the more readings. So it's told here by the way between.
 
 import ./chain
-import ./fix { Fix, Vector, seconds_between, speed_between, zero }
-import ./spot { Spot, are_visits }
+import ./fix { Fix, Vector, drift_radius, seconds_between, speed_between, zero }
+import ./spot { Spot, are_visits, max_away_ms, min_reaches }
 
 // A steady ride has at least this many strides in a row. Each takes at least this long, and is at
 // least this fast, in meters per second.
@@ -152,7 +152,51 @@ fn Haunt.first_fallback(self, spots: [Spot], ridden: Set<Size>) -> Size? {
   k
 }
 
-// Returns the indexes of the spots where a phone falls back on an old position during a ride.
+// A parked phone holds its position. So does one that has jumped to a tower's, but that comes and
+// goes by leaps, and the chain keeps none of it.
+fn Haunt.may_be_parked(self, spots: [Spot]) -> Bool {
+  proved require are_visits(@visits, spots) and not @visits.is_empty()
+
+  is_tower = is_leap(spots, @visits[0], -1)
+    and is_leap(spots, @visits[@visits.size - 1], 1)
+    and @visits.all(at => spots[at].smoothed is none)
+  not is_tower and @visits.any(at => spots[at].readings > 1.0)
+}
+
+// Says whether the spots between two visits are a jump, if they're no ride and the phone is parked.
+fn Haunt.is_jump(self, spots: [Spot], left: Size, back: Size) -> Bool {
+  proved require left < back < spots.size
+
+  (away, here) = (spots[left + 1..back], spots[back].fix)
+  here.time - spots[left].last_time <= max_away_ms
+    and is_leap(spots, left, 1)
+    and is_leap(spots, back, -1)
+    and away.sum(spot => spot.readings) < @readings
+    and away.all(spot => {
+      spot.fix.position.distance_to(here.position) > min_reaches * drift_radius(spot.fix)
+    })
+}
+
+// Returns the indexes of the spots that are jumps, between the visits before some fallback.
+fn Haunt.jumps(self, spots: [Spot], ridden: Set<Size>, fallback: Size) -> List<Size> {
+  proved require are_visits(@visits, spots) and not @visits.is_empty() and fallback <= @visits.size
+
+  claim every at in result { at < spots.size }
+
+  if not @may_be_parked(spots) { return [] }
+
+  var found = List<Size>()
+  for k in 1..fallback {
+    (left, back) = (@visits[k - 1], @visits[k])
+    away: List<Size> = List.filled_by(back - left - 1, i => left + 1 + i)
+    if @is_jump(spots, left, back) and not away.any(at => ridden.has(at)) { found.extend(away) }
+  }
+
+  found
+}
+
+// Returns the indexes of the spots where a phone falls back on an old position during a ride, or
+// jumps from one that it holds.
 pub fn find(spots: [Spot]) -> List<Size> {
   claim every at in result { at < spots.size }
 
@@ -160,6 +204,7 @@ pub fn find(spots: [Spot]) -> List<Size> {
   for haunt in haunts_of(spots) {
     ridden = haunt.find_rides(spots)
     fallback = haunt.first_fallback(spots, ridden) else haunt.visits.size
+    found.append(haunt.jumps(spots, ridden, fallback))
     found.append(haunt.visits[fallback..].filter(at => is_leap(spots, at, -1)))
   }
 

@@ -5,7 +5,7 @@ import ./kalman
 import ./place { Place }
 
 // A jump goes over this many reaches from a place.
-const min_reaches = 2.0
+pub const min_reaches = 2.0
 
 // The readings at the place on either side of it are at most this far apart.
 pub const max_away_ms = 120_000
