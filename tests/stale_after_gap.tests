@@ -1,8 +1,8 @@
 // An old position that an app repeats after a gap doesn't make the way across the gap measured.
 
-import /track/fix { Label }
+import /track/fix { Label, Vector }
 import /track/odometer { Distance }
-import ./rides { each_second, measure }
+import ./rides { Recording, each_second, measure }
 
 fn distance(measured_m: Int, unobserved_m: Int, seconds: Int) -> Distance {
   Distance { measured_m, unobserved_m, unobserved_ms: seconds * 1000 }
@@ -22,4 +22,74 @@ test "an old position after a gap is wild, and the gap runs on to the next real 
   expect report.legs == [distance(1000, 800, 80), distance(3900, 300, 30)]
   expect report.labels.last_items(421)
     == [Label.wild] + List.filled(29, Label.stuck) + List.filled(391, Label.moving)
+}
+
+type Speed = Int where 0 <= it <= 15
+type Interval = Int where 1 <= it <= 10
+type Seconds = Int where 1 <= it <= 200
+type Meters = Int where 1 <= it <= 3000
+type Percent = Int where 0 <= it <= 100
+
+// The signal is lost, and the app then repeats a position from some of the way through the gap.
+// Each time is some seconds longer than it has to be, and the position some meters farther.
+data Outage { silent: Seconds, held: Seconds, along: Percent, farther: Meters, is_vague: Bool }
+type Outages = List<Outage> where 1 <= it.size <= 4
+
+fn expect_old_positions_add_nothing(
+  outages: [Outage],
+  speed: Speed,
+  interval: Interval,
+  repeats: Bool,
+) {
+  var log = Recording {}, start = 0
+  for leg in 0..=outages.size {
+    for second in 0..=100.round_up(interval) by if repeats { 1 } else { interval } {
+      time = start + second - second % interval
+      log.add(
+        (start + second) * 1000,
+        Vector { east: F64(speed * time), north: F64(time).sin() },
+        5.0,
+      )
+    }
+
+    outage = outages.get(leg) else break
+    lost = start + 100.round_up(interval)
+    back = lost + 30 + outage.silent
+    start = back + 2 * interval + outage.held
+
+    // A rider who was parked could have covered any less than this since the last line. And a phone
+    // that comes back to the very same position can be judged to have been parked, so each differs.
+    old_position = Vector {
+      east: F64(speed * (lost + (back - lost) * outage.along / 100)),
+      north: F64(max(speed * interval, 40) + 32 + outage.farther) + F64(leg) / 8.0,
+    }
+
+    for second in lost + 1..start {
+      if second >= back {
+        log.add(second * 1000, old_position, 5.0, is_jump: true)
+      } else if outage.is_vague {
+        log.add(second * 1000, old_position, 900.0)
+      }
+    }
+  }
+
+  var real = log.only(i => not log.is_jump[i])
+  boundaries = copy log.times
+  (report, without) = (measure(edit log, boundaries), measure(edit real, boundaries))
+  for i, label in report.labels {
+    if log.is_jump[i] {
+      expect label == if log.is_jump[i - 1] { :stuck } else { :wild }
+    }
+  }
+
+  expect report.legs == without.legs
+}
+
+test "a log with old positions after its gaps comes out just as it does without them" (
+  outages: Outages,
+  speed: Speed,
+  interval: Interval,
+  repeats: Bool,
+) {
+  expect_old_positions_add_nothing(outages, speed, interval, repeats)
 }
