@@ -16,7 +16,7 @@
 6. A call that's refused leaves my log as it was.
 7. A long wait in one place adds nothing to my distance, even where the signal is poor.
 8. My app repeating a position until the next one comes doesn't turn my ride into lost signal, apart
-   from a first position that's taken for a stale one.
+   from a position at the start, or after a gap, that's taken for a stale one.
 9. Within README.md's limits, a brief jump away from where I'm waiting adds nothing to my distance.
 10. Within those limits, a stale position that my app repeats at the start of its log adds nothing.
 11. My shortfall never exceeds what my log supports: doubt adds at most a straight line, and standing
@@ -28,6 +28,7 @@
 16. Within README.md's limits, turning costs me no readings.
 17. Within those limits, my ride is never taken for a firm stop.
 18. Within those limits, jumps from where I'm parked support no claim.
+19. Within those limits, an old position that's repeated after a gap doesn't make it measured.
 
 ## Other rules
 - The reported accuracy is read as Android's, a radius in meters that holds the true position about
@@ -58,10 +59,12 @@
   for each of its readings.
 - The repeats of a wild position are `stuck`, however long they last. Other repeats are judged as if
   the wild positions weren't in the log, so a position that comes back after a wild one is a repeat.
-- To tell a stale first position, the second has to be late both among the usable positions and
-  among the kept ones, so that a jump doesn't cost a real start. If the first comes back after a jump
-  it's `wild` again, unless the phone is then judged to have been parked. Brief trips are found
-  first, so a ride that soon comes back past it can be taken for one.
+- To tell a stale position, the next has to be late both among the usable positions and among the
+  kept ones, so that a jump doesn't cost a real start. If it comes back after a jump it's `wild`
+  again, unless the phone is then judged to have been parked. Brief trips are found first, so a ride
+  that soon comes back past it can be taken for one.
+- A position after a gap is new if the last usable reading before the gap had another. If not, it's a
+  repeat, and is judged as one.
 - A position that's held for longer than the gap limit isn't wild just because the halt was sudden.
 - One kept reading is always within reach of the next, which means 144 km/h plus three times their
   accuracies. That holds across a gap too.

@@ -232,20 +232,28 @@ This hides a real errand that fits the rule. Any other jump is weighed as usual,
 and the wait can then look stuck. That goes for one at an end of the log, one as the rider arrives or
 leaves, and jumps that run together so as to look like a way there or back.
 
-## A stale first position
+## A stale position
 
-Many apps begin with the last position that they knew, and repeat it until a real one comes. So the
-log's first usable position is `wild` if all of its repeats are `stuck`, and the wait for the second
-position is **over twice** the wait from the second to the third. The time until the first kept
-reading is then unobserved, with no distance, even if it's longer than the gap limit.
+Many apps begin with the last position that they knew, and repeat it until a real one comes. They do
+the same after a loss of signal. So this rule is for the log's **first** usable position, and for a
+**new one that follows over the gap limit with no usable reading.** It's `wild` if all of its repeats
+are `stuck`, and the wait for the next position is **over twice** the wait from that to the third.
 
-**This can lose the start of a real ride,** where the phone was just slow to give its second
-position. And a stale position is still trusted, and can add distance, if it isn't repeated, if the
-phone is judged to have been parked there, or if there's no third position. So it is where a jump
-comes so soon after it that the rule holds only with that jump, or only without it.
+At the start, the time until the first kept reading is then unobserved, with no distance, even if
+it's longer than the gap limit. After a gap, the gap runs on to the next kept reading.
 
-**Only the log's first usable position is ever stale.** An old position that follows a wild first
-reading, or another stale one, can add distance.
+**This can lose the start of a real ride,** where the phone was just slow to give its next position.
+And a stale position is still trusted if it isn't repeated, if the phone is judged to have been
+parked there, or if there's no third position. So it is where a jump comes so soon after it that the
+rule holds only with that jump, or only without it. It can then add distance, or make some of the way
+across a gap measured.
+
+The phone is judged to have been parked if a rider could have left for the next position since the
+last line, or if it comes back to the position. So it can be if a gap follows, even one of vague
+readings. A courier who never moved can then be called underpaid, by the way from the stale position.
+
+**No other position is ever stale.** An old one that follows a wild reading, another stale one or a
+shorter silence can add distance.
 
 ## Other limits
 
@@ -254,7 +262,7 @@ reading, or another stale one, can add distance.
 - **Some lost signal can be measured,** in two ways that the log can't settle. A stop can span a gap,
   and so move up to three times the accuracy into the measured distance. And where lines are 15
   seconds apart, a phone that sticks for minutes in a jam can look parked, and the 375 m that it
-  missed can be measured.
+  missed can be measured. "A stale position" gives the limits after a gap.
 - **Only `check_pay` says when a figure is in doubt,** as it is in alleys at 30 m accuracy or worse,
   or among tall buildings at a reading each 30 seconds. The tables below give those errors. It goes
   by the accuracy that the phone reports, so it can't tell when that's too hopeful.
@@ -331,7 +339,7 @@ far from both. To survive those, or running out of memory, make the call inside 
 ## What's only tested
 
 - Which positions are wild, which includes the rules for turns, for jumps during a wait, for coming
-  back to a position and for a stale first position.
+  back to a position and for a stale one.
 - Which repeats are believed, and that some usable reading is always kept. Rejecting every usable
   reading as a jump would pass the proofs.
 - Where the stops are, which includes the rules for long waits.
@@ -401,7 +409,7 @@ for 1 km at a reading each 5 seconds. A jump that lasts longer is taken for a re
 distance.
 
 A million readings take about a second, or about seven if few of them agree with each other. A log
-that has false returns or brief trips is weighed again, and so is one with a stale start, which can
+that has false returns or brief trips is weighed again, and so is one with stale positions, which can
 take up to three times as long. Checking the pay adds a few tenths of a second, even for a million legs.
 
 ## How often a verdict is right

@@ -93,3 +93,37 @@ test "a log with old positions after its gaps comes out just as it does without 
 ) {
   expect_old_positions_add_nothing(outages, speed, interval, repeats)
 }
+
+// A ride due east, with no lines between seconds 100 and 180.
+fn with_gap(east_at: fn(Int) -> Int) -> Recording {
+  each_second(600, s => (F64(east_at(s)), 0.0, 5.0)).only(s => not 100 < s < 180)
+}
+
+fn total_of(take log: Recording) -> Distance { measure(edit log, [0, 600_000]).total }
+
+// The first position after the gap is a real one, and is held until some second.
+fn held_until(end: Int) -> Distance {
+  total_of(with_gap(s => if 180 <= s < end { 1800 } else { 10 * s }))
+}
+
+test held_until {
+  182 => distance(5200, 800, 80)
+  183 => distance(5170, 830, 83)
+}
+
+test "a position after a gap is trusted if the phone was parked there" {
+  expect total_of(with_gap(s => 10 * (s - (s - 180).clamp(0, 60)))) == distance(4600, 800, 80)
+}
+
+// The label of a position that follows some time with no lines, and is repeated for ten seconds.
+fn label_after(silent_ms: Int) -> Label {
+  var log = each_second(300, s => (if 130 <= s < 140 { 1300.0 } else { F64(10 * s) }, 0.0, 5.0))
+    .only(s => not 100 < s < 130)
+  log.times[101] = 100_000 + silent_ms
+  measure(edit log, [0, 0]).labels[101]
+}
+
+test label_after {
+  30_000 => :moving
+  30_001 => :wild
+}

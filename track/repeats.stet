@@ -3,7 +3,7 @@
 
 import ./chain
 import ./fix {
-  Fix, GapLimit, Label, are_in_time_order, drift_radius, is_unusable, kept_indexes, speed_between,
+  Fix, GapLimit, Label, are_in_time_order, drift_radius, is_kept, is_unusable, speed_between,
   still_speed,
 }
 import ./label_rules
@@ -208,40 +208,106 @@ pub fn believed(fixes: [Fix], max_gap_ms: GapLimit) -> List<Bool> {
   is_believed
 }
 
-// Returns the first two positions among some fixes, if the first of them was over twice as long in
-// coming after `start` as the second was after it.
-fn late_positions(start: Fix, fixes: [Fix], indexes: [Int]) -> (Fix, Fix)? {
-  proved require every i in indexes { 0 <= i < fixes.size }
+// The indexes of some of a log's fixes, and of those among them that give a new position.
+data Selection { all: List<Int>, moves: List<Int> }
 
-  next = fixes[try indexes.first()]
-  after_next = fixes[try indexes.first_where(i => fixes[i].position != next.position)]
+// Says that these are indexes of fixes, in order.
+spec fn are_indexes(indexes: [Int], fixes: [Fix]) -> Bool {
+  (every i in indexes { 0 <= i < fixes.size }) and every a in 0..indexes.size {
+    every b in a + 1..indexes.size { indexes[a] < indexes[b] }
+  }
+}
+
+spec fn Selection.fits(self, fixes: [Fix]) -> Bool {
+  are_indexes(@all, fixes) and are_indexes(@moves, fixes)
+}
+
+fn select(fixes: [Fix], labels: [Label], passes: fn(Label) -> Bool) -> Selection {
+  proved require labels.size == fixes.size
+
+  claim result.fits(fixes)
+
+  var all = List<Int>(), moves = List<Int>(), last: Fix? = none
+  for i, fix in fixes {
+    if not passes(labels[i]) { continue }
+
+    all.push(i)
+    if last?.position != fix.position { moves.push(i) }
+    last = fix
+  }
+
+  Selection { all, moves }
+}
+
+// Returns those of some indexes, which are in order, from one on.
+fn onward(indexes: [Int], from: Int) -> [Int] { indexes[indexes.partition_point(i => i < from)..] }
+
+// Returns the first two positions from some index on, if the first of them was over twice as long
+// in coming after `start` as the second was after it.
+fn Selection.late_positions(self, fixes: [Fix], start: Fix, from: Int) -> (Fix, Fix)? {
+  proved require @fits(fixes)
+
+  next_at = try onward(@all, from).first()
+  (next, after_next) = (fixes[next_at], fixes[try onward(@moves, next_at + 1).first()])
   is_late = next.time - start.time > 2 * (after_next.time - next.time)
   if is_late { (next, after_next) } else { none }
 }
 
-// Returns the indexes of the fixes at the log's first usable position, if it's one that the app
-// only remembered. The labels say what's kept so far.
-pub fn stale_start(fixes: [Fix], labels: [Label], max_gap_ms: GapLimit) -> List<Int>? {
-  proved require labels.size == fixes.size and are_in_time_order(fixes)
+// Says whether the app only remembered a position. It's held at some indexes, up to the kept fix at
+// `moved`.
+fn is_stale(
+  fixes: [Fix],
+  usable: Selection,
+  kept: Selection,
+  held: [Int],
+  moved: Int,
+  max_gap_ms: GapLimit,
+) -> Bool {
+  proved require usable.fits(fixes) and kept.fits(fixes) and are_in_time_order(fixes)
+  proved require are_indexes(held, fixes)
 
-  first = fixes[try labels.find_where(label => not is_unusable(label))]
-  kept = kept_indexes(labels)
-  moved = try kept.find_where(i => fixes[i].position != first.position)
-  if moved > 1 { return none }  // A repeat was believed.
-
-  (next, after_next) = try late_positions(first, fixes, kept[moved..])
-  usable = List.filled_by(fixes.size, i => i).filter(i => not is_unusable(labels[i]))
-  held = usable.filter(i => i < kept[moved] and fixes[i].position == first.position)
-  if held.size < 2 { return none }
+  [first_at, .., last_at] = held else return false
+  (first, last) = (fixes[first_at], fixes[last_at])
+  (next, after_next) = kept.late_positions(fixes, first, moved) else return false
 
   // The next position has to be late as logged too, or jumps would pass for a wait for it.
-  last_at = held[held.size - 1]
-  _ = try late_positions(first, fixes, usable.filter(i => i > last_at))
-  if moved == 0 { return held }  // It's wild already, but may have cost the first good fixes.
+  if usable.late_positions(fixes, first, last_at + 1) is none { return false }
+
+  // If it's wild already, it may still have cost the first good fixes.
+  if onward(kept.all, first_at).first() == moved { return true }
 
   // A parked phone's repeats are all stuck too, if they all came as the rider was leaving.
-  last = fixes[last_at]
   spacing_ms = (last.time - first.time) / (held.size - 1)
   hold = Hold { before: none, first, last, next, after_next, spacing_ms }
-  if hold.parked_until(max_gap_ms) > first.time { none } else { held }
+  hold.parked_until(max_gap_ms) <= first.time
+}
+
+// Returns the indexes of the fixes at stale positions. One can only be the log's first usable
+// position, or a new one after too long with no usable fix. The labels say what's kept so far.
+pub fn stale_starts(fixes: [Fix], labels: [Label], max_gap_ms: GapLimit) -> List<Int> {
+  proved require labels.size == fixes.size and are_in_time_order(fixes)
+
+  usable = select(fixes, labels, label => not is_unusable(label))
+  kept = select(fixes, labels, label => is_kept(label))
+  var found = List<Int>(), searched = 0
+  for k, start in usable.all {
+    first = fixes[start]
+    if usable.all.get(k - 1).map(i => fixes[i]) is some(before)
+        and (before.position == first.position or first.time - before.time <= max_gap_ms) {
+      continue
+    }
+
+    // A start before the last one's next kept position is rejected already.
+    if start < searched { continue }
+
+    // If the first two kept fixes are both at its position, a repeat was believed.
+    first_kept = onward(kept.all, start).first_items(2)
+    moved = first_kept.first_where(i => fixes[i].position != first.position) else continue
+    waiting = usable.all[k..].first_items(usable.all[k..].partition_point(i => i < moved))
+    held = waiting.filter(i => fixes[i].position == first.position)
+    if is_stale(fixes, usable, kept, held, moved, max_gap_ms) { found.extend(held) }
+    searched = moved
+  }
+
+  found
 }

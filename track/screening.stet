@@ -61,14 +61,15 @@ pub fn screen(fixes: [Fix], max_accuracy_m: F64, max_gap_ms: GapLimit) -> List<L
   claim kept_times_rise(fixes, result) and label_rules.all_hold(fixes, result, max_accuracy_m)
   claim ignores_the_untrusted(fixes, result, max_gap_ms)
 
-  // Strays and a stale start are told from the labels so far. Once they're ruled out, the rest are
+  // Strays and stale starts are told from the labels so far. Once they're ruled out, the rest are
   // judged anew, since they may have pushed good fixes out.
   var ruled_out = Set<Int>()
   var labels = judge(fixes, ruled_out, max_accuracy_m, max_gap_ms)
   ruled_out = find_strays(fixes, labels, max_gap_ms)
   if not ruled_out.is_empty() { labels = judge(fixes, ruled_out, max_accuracy_m, max_gap_ms) }
-  if repeats.stale_start(fixes, labels, max_gap_ms) is some(held) {
-    ruled_out.extend(held)
+  stale = repeats.stale_starts(fixes, labels, max_gap_ms)
+  if not stale.is_empty() {
+    ruled_out.extend(stale)
     labels = judge(fixes, ruled_out, max_accuracy_m, max_gap_ms)
   }
 
