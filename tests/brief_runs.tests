@@ -1,0 +1,24 @@
+// A few seconds of signal between gaps support no claim.
+
+import /track/doubt { Grade, Stretch }
+import ./rides { Recording, check_pay, each_second }
+
+// A ride of 4 km due east loses its signal halfway. From second 200 to some other, in the middle of
+// that gap, the phone has jumped 3 km to the north.
+fn jumped_until(last: Int) -> Recording {
+  whole = each_second(400, s => (F64(10 * s), if 100 < s < 300 { 3000.0 } else { 0.0 }, 5.0))
+  whole.only(s => not 100 < s < 300 or 200 <= s <= last)
+}
+
+fn stretch(kind: Grade, start_s: Int, end_s: Int) -> Stretch {
+  Stretch { start_ms: start_s * 1000, end_ms: end_s * 1000, kind }
+}
+
+test "two jumped readings in the middle of a gap don't support a detour" {
+  checked = check_pay(jumped_until(201), [0, 400_000], [4000])
+  (total, leg) = (checked.report.total, checked.check.legs[0])
+  expect total.measured_m == 2009 and total.unobserved_m == 6322
+  expect checked.check.stretches
+    == [stretch(:unobserved, 100, 200), stretch(:sparse, 200, 201), stretch(:unobserved, 201, 300)]
+  expect leg.supported_m == 4000 and leg.at_least_m == 3770 and leg.verdict is :unsure
+}
