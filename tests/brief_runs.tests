@@ -1,7 +1,8 @@
 // A few seconds of signal between gaps support no claim.
 
+import random
 import /track/doubt { Grade, Stretch }
-import ./rides { Recording, check_pay, each_second }
+import ./rides { Phone, Recording, check_pay, city_ride, each_second }
 
 // A ride of 4 km due east loses its signal halfway. From second 200 to some other, in the middle of
 // that gap, the phone has jumped 3 km to the north.
@@ -21,4 +22,18 @@ test "two jumped readings in the middle of a gap don't support a detour" {
   expect checked.check.stretches
     == [stretch(:unobserved, 100, 200), stretch(:sparse, 200, 201), stretch(:unobserved, 201, 300)]
   expect leg.supported_m == 4000 and leg.at_least_m == 3770 and leg.verdict is :unsure
+}
+
+type Burst = Int where 1 <= it <= 10
+type Silence = Int where 31 <= it <= 120
+
+test "an app that logs in brief bursts supports nothing, whatever its jumps" (
+  burst: Burst,
+  silence: Silence,
+  seed: u16,
+) {
+  var rng = random.new(seed)
+  ride = city_ride(edit rng, blocks: 20)
+  log = Phone { jump_chance: 0.01 }.record(ride, edit rng).only(s => s % (burst + silence) < burst)
+  expect check_pay(log, [0, ride.duration_ms()], [0]).check.legs[0].supported_m == 0
 }

@@ -25,6 +25,19 @@ fn tick_at(time: Int, kept: Recording, terms: Terms, options: Options) -> Tick {
 
   if wait > terms.max_firm_step_ms { return Tick { time, grade: :sparse } }
 
+  // The run goes each way as far as a gap, or else an end of the kept readings.
+  var first = a, last = b
+  while first > 0 and kept.times[first] - kept.times[first - 1] <= options.max_gap_ms { first -= 1 }
+  while last + 1 < kept.times.size
+      and kept.times[last + 1] - kept.times[last] <= options.max_gap_ms {
+    last += 1
+  }
+
+  has_gap = first > 0 or last + 1 < kept.times.size
+  if has_gap and kept.times[last] - kept.times[first] < 10_000 {
+    return Tick { time, grade: :sparse }
+  }
+
   ends = [time, time + tick_ms].map(at => {
     part = F64(at - kept.times[a]) / F64(wait)
     (

@@ -118,6 +118,17 @@ pub fn grade_steps(
   claim are_graded(result, steps, kept, path, good_accuracy_m, max_firm_step_ms)
   claim if odometer.are_in_order(steps) { are_in_order(result) }
 
+  // Nothing is firm between two gaps that are under ten seconds apart.
+  claim if odometer.are_in_order(steps) {
+    every a in 0..steps.size {
+      every b in a + 1..steps.size {
+        if steps[a].is_gap and steps[b].is_gap and steps[b].start - steps[a].end < 10_000 {
+          every i in a..b { result[i].grade is not :firm }
+        }
+      }
+    }
+  }
+
   List.filled_by(steps.size, i => GradedStep {
     step: steps[i],
     from: path[i].position,
