@@ -27,7 +27,8 @@
 15. The unit changes nothing but my shortfalls.
 16. Within README.md's limits, turning costs me no readings.
 17. Within those limits, my ride is never taken for a firm stop.
-18. Within those limits, jumps from where I'm parked support no claim.
+18. Within those limits, neither jumps from where I'm parked nor a few seconds of signal between
+    gaps support a claim.
 19. Within those limits, an old position that's repeated after a gap doesn't make it measured.
 
 ## Other rules

@@ -110,6 +110,12 @@ A step joins one kept reading to the next, even in a stop. It's `unobserved` if 
 `poor` if either reading reports worse than good accuracy, or else `sparse` if it's longer than the
 longest firm step. Any other step is `firm`. Time outside the kept readings is unobserved too.
 
+**A few seconds of signal support nothing.** Gaps part the kept readings into runs. In a log that has
+a gap, a step that would be firm is `sparse` if its run lasts **under ten seconds**, from its first
+reading to its last. Legs and the trip's ends don't cut a run. So an app that only logs in brief
+bursts supports no claim, even a true one. A jump that fills a run of ten seconds can still support a
+detour, along with the straight lines to and from it.
+
 | In the check | What it is |
 |-|-|
 | `stretches` | The trip's time in doubt, in order, each with its start, end and kind. Those of one kind that touch are joined, even across legs |
@@ -320,6 +326,7 @@ stop has no distance, and can be called `fair`, with every rule below still true
 - Each leg's shortfall, and the trip's, is a whole number of claim units.
 - Changing from one allowed claim unit to another changes nothing but the shortfalls.
 - A leg supports nothing if it has no firm time, or if it's spent within a stop.
+- No step is firm between two gaps that are under ten seconds apart.
 - Every millisecond of the trip is either firm or in exactly one stretch, whose kind says why it's in
   doubt. The stretches are in order and within the trip, none is empty, and no two of one kind touch.
 
@@ -426,8 +433,8 @@ only the other two can be paid short.
 | City | 5 s | 6 m | yes | 1 of 300 | 287 of 300 | 0 |
 | City | 5 s, repeated each second | 4 m | no | 0 of 300 | 300 of 300 | 0 |
 | City | 5 s, repeated each second | 6 m | yes | 1 of 300 | 287 of 300 | 1 |
-| City, with a half-hour wait | 1 s, held while parked | 6 m | yes | **4 of 300** | 199 of 200 | 0 |
-| City, with a half-hour wait | 5 s, held while parked | 6 m | yes | **5 of 300** | 197 of 200 | 0 |
+| City, with a half-hour wait | 1 s, held while parked | 6 m | yes | **3 of 300** | 199 of 200 | 0 |
+| City, with a half-hour wait | 5 s, held while parked | 6 m | yes | **4 of 300** | 196 of 200 | 0 |
 | City blocks | 5 s | 6 m | no | 0 of 300 | 272 of 300 | **27** |
 | Alleys, left and right in turn | 1 s | 6 m | no | 0 of 300 | **0 of 300** | **300** |
 | The five sparse rows | 10 to 30 s | 6 m | either | 0 of 1,500 | **0 of 1,500** | 0 |

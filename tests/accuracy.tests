@@ -145,8 +145,8 @@ test verdicts {
   :city, Phone { ..jumpy, interval_ms: 5000, repeats: true } => (1, 300, 287, 1)
   :city_with_wait, honest(30.0)                      => (0, 200, 0, 0)
   :city_with_wait, honest(45.0)                      => (0, 200, 0, 0)
-  :city_with_wait, Phone { ..jumpy, holds: true }    => (4, 200, 199, 0)
-  :city_with_wait, Phone { ..jumpy, holds: true, interval_ms: 5000 } => (5, 200, 197, 0)
+  :city_with_wait, Phone { ..jumpy, holds: true }    => (3, 200, 199, 0)
+  :city_with_wait, Phone { ..jumpy, holds: true, interval_ms: 5000 } => (4, 200, 196, 0)
   :blocks, Phone { interval_ms: 5000 }               => (0, 300, 272, 27)
   :blocks, Phone { interval_ms: 10_000 }             => (0, 300, 0, 0)
   :blocks, Phone { interval_ms: 15_000 }             => (0, 300, 0, 0)

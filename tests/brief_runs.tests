@@ -2,6 +2,7 @@
 
 import random
 import /track/doubt { Grade, Stretch }
+import /track/pay { Verdict }
 import ./rides { Phone, Recording, check_pay, city_ride, each_second }
 
 // A ride of 4 km due east loses its signal halfway. From second 200 to some other, in the middle of
@@ -36,4 +37,28 @@ test "an app that logs in brief bursts supports nothing, whatever its jumps" (
   ride = city_ride(edit rng, blocks: 20)
   log = Phone { jump_chance: 0.01 }.record(ride, edit rng).only(s => s % (burst + silence) < burst)
   expect check_pay(log, [0, ride.duration_ms()], [0]).check.legs[0].supported_m == 0
+}
+
+// Returns the leg's sparse time, its supported distance, its verdict and its shortfall.
+fn figures_until(last: Int) -> (Int, Int, Verdict, Int) {
+  leg = check_pay(jumped_until(last), [0, 400_000], [4000]).check.legs[0]
+  (leg.sparse_ms, leg.supported_m, leg.verdict, leg.shortfall_m)
+}
+
+test figures_until {
+  209 => (9000, 4000, :unsure, 0)
+  210 => (0, 8394, :underpaid, 3944)
+}
+
+test "legs and the trip's ends don't cut a run" {
+  expect check_pay(jumped_until(210), [202_000, 205_000, 207_000], [0, 0]).check.stretches == []
+}
+
+test "a brief run at an end of the log is sparse too, but only if the log has a gap" {
+  log = each_second(100, s => (F64(10 * s), 0.0, 5.0))
+  expect check_pay(log.only(s => s <= 5), [0, 5000], [0]).check.stretches == []
+  expect check_pay(log.only(s => s <= 5 or s == 100), [0, 5000], [0]).check.stretches
+    == [stretch(:sparse, 0, 5)]
+  expect check_pay(log.only(s => s == 0 or s >= 95), [95_000, 100_000], [0]).check.stretches
+    == [stretch(:sparse, 95, 100)]
 }

@@ -3,6 +3,9 @@
 import ./fix { Fix, Time, Vector, Waypoint }
 import ./odometer { Step }
 
+// In a log that has a gap, a shorter run than this has no firm steps.
+const min_run_ms = 10_000
+
 // How well a step was observed. It's the first of these that fits, and all but the last are in
 // doubt.
 pub type Grade =
@@ -10,7 +13,7 @@ pub type Grade =
   | unobserved
   // One of its readings reports worse than good accuracy.
   | poor
-  // It's longer than the longest firm step.
+  // It's longer than the longest firm step, or a gap leaves it in a run of under ten seconds.
   | sparse
   | firm
 
@@ -24,6 +27,38 @@ pub spec fn are_in_order(steps: [GradedStep]) -> Bool {
   every i in 0..steps.size {
     every j in i + 1..steps.size { steps[i].step.end <= steps[j].step.start }
   }
+}
+
+// The first step of the run that a step is in, which goes back as far as a gap.
+spec fn run_start(steps: [Step], i: Int) -> Int {
+  require 0 <= i < steps.size
+
+  claim 0 <= result <= i and (result == 0 or steps[result - 1].is_gap)
+  claim every k in result..i { not steps[k].is_gap }
+
+  decreases i
+
+  if i == 0 or steps[i - 1].is_gap { i } else { run_start(steps, i - 1) }
+}
+
+// The last step of that run.
+spec fn run_end(steps: [Step], i: Int) -> Int {
+  require 0 <= i < steps.size
+
+  claim i <= result < steps.size and (result == steps.size - 1 or steps[result + 1].is_gap)
+  claim every k in i + 1..=result { not steps[k].is_gap }
+
+  decreases steps.size - i
+
+  if i == steps.size - 1 or steps[i + 1].is_gap { i } else { run_end(steps, i + 1) }
+}
+
+// Says that there's a gap, and that a step is in a run that lasts under ten seconds.
+spec fn is_in_brief_run(steps: [Step], i: Int) -> Bool {
+  0 <= i < steps.size
+    and not steps[i].is_gap
+    and (any step in steps { step.is_gap })
+    and steps[run_end(steps, i)].end - steps[run_start(steps, i)].start < 10_000
 }
 
 // Says that each step has its own ends, and the first grade that fits it.
@@ -40,14 +75,15 @@ pub spec fn are_graded(
     and graded.size == steps.size
     and every i, step in steps {
       is_poor = kept[i].accuracy > good_accuracy_m or kept[i + 1].accuracy > good_accuracy_m
+      is_sparse = step.end - step.start > max_firm_step_ms or is_in_brief_run(steps, i)
       graded[i].step == step
         and identical(graded[i].from, path[i].position)
         and identical(graded[i].to, path[i + 1].position)
         and match graded[i].grade {
           :unobserved => step.is_gap
           :poor => not step.is_gap and is_poor
-          :sparse => not step.is_gap and not is_poor and step.end - step.start > max_firm_step_ms
-          :firm => not step.is_gap and not is_poor and step.end - step.start <= max_firm_step_ms
+          :sparse => not step.is_gap and not is_poor and is_sparse
+          :firm => not step.is_gap and not is_poor and not is_sparse
         }
     }
 }
@@ -93,12 +129,43 @@ pub spec fn lists_the_doubt(
     }
 }
 
-fn grade_of(step: Step, from: Fix, to: Fix, good_accuracy_m: F64, max_firm_step_ms: Int) -> Grade {
+// Says of each step whether it's in a run that's too brief to tell from a jump.
+fn find_brief_runs(steps: [Step]) -> List<Bool> {
+  claim result.size == steps.size
+  claim every i, is_brief in result { is_brief == is_in_brief_run(steps, i) }
+
+  var is_brief = List.filled(steps.size, false), first = 0
+  for end in 0..=steps.size {
+    invariant 0 <= first <= end and (first == 0 or first > steps.size or steps[first - 1].is_gap)
+    invariant every i in first..min(end, steps.size) { not steps[i].is_gap }
+    invariant every i in 0..steps.size { is_brief[i] == (i < first and is_in_brief_run(steps, i)) }
+
+    if end < steps.size and not steps[end].is_gap { continue }
+
+    has_gap = first > 0 or end < steps.size
+    if has_gap and first < end and steps[end - 1].end - steps[first].start < min_run_ms {
+      for i in first..end { is_brief[i] = true }
+    }
+
+    first = end + 1
+  }
+
+  is_brief
+}
+
+fn grade_of(
+  step: Step,
+  from: Fix,
+  to: Fix,
+  is_brief: Bool,
+  good_accuracy_m: F64,
+  max_firm_step_ms: Int,
+) -> Grade {
   if step.is_gap {
     :unobserved
   } else if from.accuracy > good_accuracy_m or to.accuracy > good_accuracy_m {
     :poor
-  } else if step.end - step.start > max_firm_step_ms {
+  } else if step.end - step.start > max_firm_step_ms or is_brief {
     :sparse
   } else {
     :firm
@@ -129,11 +196,12 @@ pub fn grade_steps(
     }
   }
 
+  is_brief = find_brief_runs(steps)
   List.filled_by(steps.size, i => GradedStep {
     step: steps[i],
     from: path[i].position,
     to: path[i + 1].position,
-    grade: grade_of(steps[i], kept[i], kept[i + 1], good_accuracy_m, max_firm_step_ms),
+    grade: grade_of(steps[i], kept[i], kept[i + 1], is_brief[i], good_accuracy_m, max_firm_step_ms),
   })
 }
 

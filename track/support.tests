@@ -6,7 +6,8 @@ fn reading(second: Int, east: F64, north: F64, accuracy: F64 = 5.0) -> Fix {
 }
 
 // Three firm steps of 40 m. A poor way around a corner parts the first two, and a sparse step and a
-// gap part the last two. The straight lines across those are 50 m and 130 m.
+// gap part the last two. The straight lines across those are 50 m and 130 m. A wait at the end
+// makes the last run long enough to be firm.
 const ride: List<Fix> = [
   reading(0, 0.0, 0.0),
   reading(4, 40.0, 0.0),
@@ -16,6 +17,7 @@ const ride: List<Fix> = [
   reading(25, 70.0, 130.0),
   reading(65, 190.0, 130.0),
   reading(69, 230.0, 130.0),
+  reading(75, 230.0, 130.0),
 ]
 
 // Returns the firm, poor and sparse milliseconds of a leg of that ride, and then its millimeters.
@@ -27,7 +29,7 @@ fn figures(start: Time, end: Time) -> (Int, Int, Int, Int) {
 }
 
 test "doubt between two firm runs adds one straight line, whatever its kinds" {
-  expect figures(-1000, 70_000) == (12_000, 7000, 10_000, 300_000)
+  expect figures(-1000, 76_000) == (18_000, 7000, 10_000, 300_000)
 }
 
 test "a boundary divides a firm step by time" {
