@@ -149,6 +149,43 @@ static void measures_a_million_fixes_of_a_wait_among_jumps(void) {
   free_log(log);
 }
 
+// The first half is a ride that keeps falling back on its start, and the second is a held wait with
+// jumps that come in pairs.
+static void measures_a_million_fixes_that_come_back(void) {
+  Log log = steady_ride(1000000);
+  for (size_t i = 0; i < 500000; i++) log.east[i] = i % 10 < 4 ? 10.0 * (double)i : 0.0;
+  for (size_t i = 500000; i < log.size; i++) {
+    log.east[i] = 5000000.0;
+    if (i % 100 >= 50 && i % 100 < 55) log.north[i] = 150.0 + sin((double)i);
+    if (i % 100 >= 58 && i % 100 < 68) log.north[i] = -300.0 + sin((double)i);
+  }
+
+  fairtrack_ReportOrProblem result = measure(log, (int64_t[]){0, 500010000, 999999000}, 3);
+  assert(result.kind == fairtrack_ReportOrProblem_ok);
+  assert(llabs(result.ok.legs.data[0].measured_m - 5000000) <= 10);
+  assert(result.ok.legs.data[1].measured_m == 0 && result.ok.total.unobserved_ms == 0);
+  fairtrack_drop_Report(&result.ok);
+  free_log(log);
+}
+
+// Each 20 readings follow a gap, and the first 10 of them repeat an old position.
+static void measures_a_million_fixes_that_are_stale_after_gaps(void) {
+  Log log = steady_ride(999999);
+  for (size_t i = 0; i < log.size; i++) {
+    size_t second = i + i / 20 * 40;
+    log.times[i] = 1000 * (int64_t)second;
+    log.east[i] = 10.0 * (double)second - (i % 20 < 10 ? 10.0 * (double)(i % 20 + 20) : 0.0);
+  }
+
+  fairtrack_ReportOrProblem result = measure(log, (int64_t[]){0, 3000000000}, 2);
+  assert(result.kind == fairtrack_ReportOrProblem_ok);
+  for (size_t i = 0; i < log.size; i++) {
+    assert((result.ok.labels.data[i] == fairtrack_Label_moving) == (i % 20 >= 10));
+  }
+  fairtrack_drop_Report(&result.ok);
+  free_log(log);
+}
+
 static fairtrack_PayReportOrPayProblem check_pay(Log log, const int64_t *boundaries,
                                                  const int64_t *paid, size_t legs, int64_t unit_m) {
   fairtrack_Options options = fairtrack_default_options();
@@ -237,6 +274,8 @@ int main(void) {
   gets_through_a_million_scattered_fixes();
   measures_a_million_repeating_and_waiting_fixes();
   measures_a_million_fixes_of_a_wait_among_jumps();
+  measures_a_million_fixes_that_come_back();
+  measures_a_million_fixes_that_are_stale_after_gaps();
   checks_pay_and_leaves_the_log_alone();
   says_why_it_refuses_a_check();
   checks_a_million_legs(1, 17);
