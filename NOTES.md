@@ -1,11 +1,7 @@
 # Notes
 
 ## Open questions
-- **May a begun unit count in full where the log doesn't support all of it?** The ticket for claim
-  units always rounds up, but rule 11 outranks it. So a shortfall is rounded down where rounding up
-  would take it and the payment past the leg's supported distance. A leg that supports 3,000 m, and
-  is at least 2,820 m, is 1,000 m short if it's paid 1,500 with a unit of 1,000. Paid 2,500, it's
-  still `underpaid`, but 0 m short.
+None.
 
 ## Rules that must always hold
 1. Standing still adds exactly nothing to my distance.
@@ -49,8 +45,6 @@
   taken for a tower's if the phone first leaps to it, last leaps from it, and it would all be rejected.
 - Apart from that rule, a phone that comes back to the very position that it held was parked there, if
   it was away for fewer readings than it held the position both before and afterward.
-- Otherwise a parked phone that holds its position and then jumps looks stuck, so that wait can be
-  unobserved, and the jump can be kept.
 - A steady ride between the returns outranks any sign that the phone was parked. Returns just before
   the ride is steady are `wild` too, so long as the way carries on past each. The position's first
   visit is judged as any other reading is.

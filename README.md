@@ -161,6 +161,10 @@ of its center**, however quickly they wander. That reach is at least 10 m, and a
 poor ones gets twice the wait's average accuracy. So that none is missed, 170 seconds are enough.
 The center is the mean so far, so readings that roam near the edge of that reach can split a wait.
 
+**Drift can add distance to a shorter wait, or beyond that reach.** A wait of 169 seconds at 30 m
+accuracy has added 319 m. A phone that circles up to 20 m from where it's parked, at 5 m accuracy, has
+added 2,826 m in half an hour, and that supports a claim.
+
 Real movement within that reach is hidden. At 30 m accuracy the reach is 90 m, and that means:
 
 - An errand of up to 90 m and back from a wait adds nothing. Nor may any riding or walking that stays
@@ -171,6 +175,9 @@ Real movement within that reach is hidden. At 30 m accuracy the reach is 90 m, a
   between them.
 - Two waits whose reaches overlap may be joined, or parted at the wrong moment. So may a wait and
   such a crawl.
+
+The reach grows with the accuracy, so **take care in raising the accuracy limit.** A wait that's kept
+at 1,000 m accuracy can take in a well observed ride of 3 km, which is then 0 m and can be `fair`.
 
 ## Jumps during a wait
 
@@ -265,6 +272,14 @@ shorter silence can add distance.
 
 - **A far position that's then held for minutes is a jump,** if its first reading is wild. If the
   rider really waited there, the whole wait is unobserved and the way to it isn't measured.
+- **A stuck phone can look parked, and that time is firm.** So it is if the phone sticks until its log
+  ends, or wakes as near as a rider could have got since its last line, which is about 200 m at a
+  reading each 5 seconds. Whatever was ridden meanwhile is lost, and the leg can be `fair`. If the
+  phone catches up smoothly, the way goes to the leg in which it does, which can be called underpaid.
+- **A parked phone can look stuck,** if it holds its position and then jumps, and doesn't come back to
+  it. The wait is then unobserved, and the jump can be kept and add distance.
+- **Jumps at every other reading can cost all of the good ones,** unless they're all to the very same
+  position. That time is then unobserved, or else the ride is taken for a stop if they're all near one.
 - **Some lost signal can be measured,** in two ways that the log can't settle. A stop can span a gap,
   and so move up to three times the accuracy into the measured distance. And where lines are 15
   seconds apart, a phone that sticks for minutes in a jam can look parked, and the 375 m that it
@@ -447,4 +462,4 @@ only the other two can be paid short.
   where a jump is kept, since those steps are firm.
 - **So can a wait,** if its readings stray beyond three times their accuracy. Of the 20 half-hour
   waits at 12 m reported as 6 m, each paid nothing, 18 are called underpaid, by up to 244 m. None is
-  in the other rows of that table.
+  in the other rows of that table, but "Long waits" has a worse case.

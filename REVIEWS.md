@@ -1,5 +1,8 @@
 # Reviews
 
+The three bugs below are fixed, and so are questions 3 and 7. The owner has settled the other
+questions as the program has them, and README.md gives each limit.
+
 ## 2027-01-07, at e0d4475
 
 One bug was found. Below, s is the time in seconds and positions are (east, north) in meters. Unless
