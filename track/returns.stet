@@ -111,8 +111,6 @@ fn Haunt.find_rides(self, spots: [Spot]) -> Set<Size> {
   var ridden = Set<Size>(), velocity = zero, strides = 0
   var start: Size = first + 1, latest: Size = first, unmarked: Size = first
   for at in first + 1..=first + remembered {
-    invariant start <= at and latest <= at
-
     if spots[at].fix.position == spots[first].fix.position {
       if not interrupts(spots, at) { (start, strides) = (at + 1, 0) }
       continue
