@@ -3,9 +3,8 @@
 import random
 import /track/fix { is_kept }
 import /track/pay { Verdict }
-import ./rides {
-  Phone, Recording, Ride, alley_ride, check_pay, city_ride, measure, standing_still, turning_ride,
-}
+import ./helpers { Recording, check_pay, measure }
+import ./rides { Phone, Ride, alley_ride, city_ride, standing_still, turning_ride }
 
 const jumpy = Phone { jump_chance: 0.01 }
 

@@ -1,9 +1,9 @@
 // A few seconds of signal between gaps support no claim.
 
 import random
-import /track/doubt { Grade, Stretch }
 import /track/pay { Verdict }
-import ./rides { Phone, Recording, check_pay, city_ride, each_second }
+import ./helpers { Recording, check_pay, each_second, steady_ride, stretch }
+import ./rides { Phone, city_ride }
 
 // A ride of 4 km due east loses its signal halfway. From second 200 to some other, in the middle of
 // that gap, the phone has jumped 3 km to the north.
@@ -12,16 +12,15 @@ fn jumped_until(last: Int) -> Recording {
   whole.only(s => not 100 < s < 300 or 200 <= s <= last)
 }
 
-fn stretch(kind: Grade, start_s: Int, end_s: Int) -> Stretch {
-  Stretch { start_ms: start_s * 1000, end_ms: end_s * 1000, kind }
-}
-
 test "two jumped readings in the middle of a gap don't support a detour" {
   checked = check_pay(jumped_until(201), [0, 400_000], [4000])
   (total, leg) = (checked.report.total, checked.check.legs[0])
   expect total.measured_m == 2009 and total.unobserved_m == 6322
-  expect checked.check.stretches
-    == [stretch(:unobserved, 100, 200), stretch(:sparse, 200, 201), stretch(:unobserved, 201, 300)]
+  expect checked.check.stretches == [
+    stretch(:unobserved, 100_000, 200_000),
+    stretch(:sparse, 200_000, 201_000),
+    stretch(:unobserved, 201_000, 300_000),
+  ]
   expect leg.supported_m == 4000 and leg.at_least_m == 3770 and leg.verdict is :unsure
 }
 
@@ -55,10 +54,10 @@ test "legs and the trip's ends don't cut a run" {
 }
 
 test "a brief run at an end of the log is sparse too, but only if the log has a gap" {
-  log = each_second(100, s => (F64(10 * s), 0.0, 5.0))
+  log = steady_ride(100)
   expect check_pay(log.only(s => s <= 5), [0, 5000], [0]).check.stretches == []
   expect check_pay(log.only(s => s <= 5 or s == 100), [0, 5000], [0]).check.stretches
-    == [stretch(:sparse, 0, 5)]
+    == [stretch(:sparse, 0, 5000)]
   expect check_pay(log.only(s => s == 0 or s >= 95), [95_000, 100_000], [0]).check.stretches
-    == [stretch(:sparse, 95, 100)]
+    == [stretch(:sparse, 95_000, 100_000)]
 }

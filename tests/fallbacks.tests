@@ -2,7 +2,7 @@
 
 import random
 import /track/fix { Label, Vector, is_kept, zero }
-import ./rides { Recording, check_pay, each_second, measure }
+import ./helpers { Recording, check_pay, each_second, measure }
 
 fn expect_6_km_to_count(log: Recording) {
   checked = check_pay(log, [0, 600_000], [0])

@@ -3,10 +3,7 @@
 import math { tau }
 import random
 import /track/fix { Vector, is_kept, zero }
-import /track/odometer { Distance }
-import ./rides { Recording, check_pay, each_second, measure }
-
-const nothing = Distance { measured_m: 0, unobserved_m: 0, unobserved_ms: 0 }
+import ./helpers { Recording, check_pay, each_second, measure, nothing, toward }
 
 test "two jumps close together don't end a stop" {
   log = each_second(600, s => match s {
@@ -37,8 +34,6 @@ type Jumps = List<Jump> where 1 <= it.size <= 8
 // The speed is that of the way there and the way on, if the log has them.
 data Wait { interval: Interval, accuracy: Accuracy, repeats: Bool, jumps: Jumps, speed: Speed? }
 
-fn toward(angle: F64) -> Vector { Vector { east: angle.cos(), north: angle.sin() } }
-
 fn Wait.record(self, edit rng: random.Rng) -> Recording {
   // A jump that runs into another is only sure to be a leap if it's too far for any ride.
   run_together = @jumps.any(jump => jump.after == 0)
@@ -68,14 +63,14 @@ fn Wait.record(self, edit rng: random.Rng) -> Recording {
     log.add((way + i) * @interval * 1000, position, F64(@accuracy), is_jump: offset != zero)
   }
 
-  if @repeats { log.with_repeats(log.times[log.times.size - 1]) } else { log }
+  if @repeats { log.with_repeats(log.end_ms()) } else { log }
 }
 
 fn expect_jumps_add_nothing(wait: Wait, seed: u8) {
   var rng = random.new(seed)
   log = wait.record(edit rng)
   calm = log.only(i => not log.is_jump[i])
-  trip = [0, log.times[log.times.size - 1]]
+  trip = [0, log.end_ms()]
   (checked, without) = (check_pay(log, trip, [0]), check_pay(calm, trip, [0]))
   for i, label in checked.report.labels {
     if log.is_jump[i] { expect not is_kept(label) }

@@ -2,7 +2,7 @@
 
 import /track/fix { Vector, is_kept, zero }
 import /track/odometer { Distance }
-import ./rides { each_second, measure }
+import ./helpers { each_second, measure }
 
 test "a jump of 40 seconds is rejected just before the log ends" {
   var log = each_second(600, second => {

@@ -3,9 +3,8 @@
 import random
 import /track/fix { Vector }
 import /track/odometer { Distance }
-import ./rides { Phone, Recording, city_ride, each_second, measure }
-
-const nothing = Distance { measured_m: 0, unobserved_m: 0, unobserved_ms: 0 }
+import ./helpers { Recording, each_second, measure, nothing }
+import ./rides { Phone, city_ride }
 
 test "one jump from a held position doesn't turn the wait before it into lost signal" {
   (at, east) = (each(2, 20, 300, 580, 598), each(100.0, 200.0, 5000.0))

@@ -2,7 +2,7 @@
 
 import /fairtrack { Options }
 import /track/fix { Vector, is_kept }
-import ./rides { Recording }
+import ./helpers { Recording, measure }
 
 table Wait | ms: Int {
   no_time  | 0
@@ -115,7 +115,7 @@ fn expect_far_from_aborting(stretches: [Stretch], start: i8) {
     }
   }
 
-  _ = fairtrack.measure(log.times, edit log.east, edit log.north, log.accuracy, [0, time], loosest)
+  _ = measure(edit log, [0, time], loosest)
   expect (log.east + log.north).all(meters => meters.abs() < 1e11)
 }
 

@@ -1,16 +1,8 @@
 // Checks payments against logs whose answers can be worked out by hand.
 
 import /fairtrack { Options }
-import /track/doubt { Grade, Stretch }
 import /track/pay { Terms, TripCheck, Verdict }
-import ./rides { Recording, check_pay, each_second }
-
-// A ride due east at 10 m/s.
-fn steady(seconds: Int) -> Recording { each_second(seconds, s => (10.0 * F64(s), 0.0, 5.0)) }
-
-fn stretch(kind: Grade, start_s: Int, end_s: Int) -> Stretch {
-  Stretch { start_ms: start_s * 1000, end_ms: end_s * 1000, kind }
-}
+import ./helpers { Recording, check_pay, each_second, steady_ride, stretch }
 
 // Returns each leg's supported distance, its "at least" figure, its verdict and its shortfall.
 fn figures(check: TripCheck) -> List<(Int, Int, Verdict, Int)> {
@@ -20,7 +12,7 @@ fn figures(check: TripCheck) -> List<(Int, Int, Verdict, Int)> {
 const five_legs = [0, 100_000, 200_000, 300_000, 400_000, 500_000]
 
 test "each leg is judged by its own payment, and an overpaid one offsets nothing" {
-  check = check_pay(steady(500), five_legs, [800, 919, 920, 1500, -1]).check
+  check = check_pay(steady_ride(500), five_legs, [800, 919, 920, 1500, -1]).check
   expect figures(check) == [
     (1000, 920, :underpaid, 120),
     (1000, 920, :underpaid, 1),
@@ -33,7 +25,7 @@ test "each leg is judged by its own payment, and an overpaid one offsets nothing
 }
 
 test "a gap counts as a straight line only within a leg" {
-  log = steady(300).only(s => not 100 < s < 160)
+  log = steady_ride(300).only(s => not 100 < s < 160)
   whole = check_pay(log, [0, 300_000], [2500])
   expect whole.report.total.measured_m == 2400 and whole.report.total.unobserved_m == 600
   expect figures(whole.check) == [(3000, 2820, :underpaid, 320)]
@@ -41,7 +33,7 @@ test "a gap counts as a straight line only within a leg" {
   divided = check_pay(log, [0, 130_000, 300_000], [1000, 1200])
   expect figures(divided.check) == [(1000, 920, :unsure, 0), (1400, 1300, :underpaid, 100)]
   for check in [whole.check, divided.check] {
-    expect check.stretches == [stretch(:unobserved, 100, 160)]
+    expect check.stretches == [stretch(:unobserved, 100_000, 160_000)]
     expect check.poor_ms == 0 and check.sparse_ms == 0
   }
 }
@@ -58,16 +50,16 @@ test "a corner with a poor signal is cut" {
   checked = check_pay(log, [0, 300_000], [2600])
   check = checked.check
   expect checked.report.total.measured_m == 2979
-  expect check.stretches == [stretch(:poor, 100, 200)]
+  expect check.stretches == [stretch(:poor, 100_000, 200_000)]
   expect check.poor_ms == 100_000 and check.legs[0].poor_ms == 100_000 and check.sparse_ms == 0
   expect figures(check) == [(2707, 2541, :unsure, 0)]
 }
 
 test "a sparse log supports nothing, unless the terms allow its steps" {
-  log = steady(300).only(s => s % 15 == 0)
+  log = steady_ride(300).only(s => s % 15 == 0)
   strict = check_pay(log, [0, 300_000], [0])
   expect strict.report.total.measured_m == 3000
-  expect strict.check.stretches == [stretch(:sparse, 0, 300)]
+  expect strict.check.stretches == [stretch(:sparse, 0, 300_000)]
   expect strict.check.sparse_ms == 300_000 and strict.check.legs[0].sparse_ms == 300_000
   expect figures(strict.check) == [(0, 0, :unsure, 0)]
 
@@ -84,7 +76,7 @@ test "rejected readings make a step longer, and not poor" {
   )
   check = check_pay(log, [0, 100_000], [1000]).check
   expect check.poor_ms == 0 and check.sparse_ms == 7000
-  expect check.stretches == [stretch(:sparse, 60, 67)]
+  expect check.stretches == [stretch(:sparse, 60_000, 67_000)]
   expect figures(check) == [(1000, 920, :fair, 0)]
 }
 
@@ -92,7 +84,7 @@ test "a fair leg is at least nine tenths firm" {
   (last_poor, verdict) = each((49, Verdict.fair), (50, Verdict.unsure))
   log = each_second(100, s => (10.0 * F64(s), 0.0, if 41 <= s <= last_poor { 10.5 } else { 5.0 }))
   check = check_pay(log, [0, 100_000], [1000]).check
-  expect check.stretches == [stretch(:poor, 40, last_poor + 1)]
+  expect check.stretches == [stretch(:poor, 40_000, (last_poor + 1) * 1000)]
   expect figures(check) == [(1000, 920, verdict, 0)]
 }
 
@@ -102,17 +94,18 @@ test "standing still supports nothing, and time outside the log is in doubt" {
   check = check_pay(log, [-20_000, 0, 0, 600_000, 650_000], [0, 0, 0, 0], terms).check
   expect figures(check)
     == [(0, 0, :unsure, 0), (0, 0, :fair, 0), (0, 0, :fair, 0), (0, 0, :unsure, 0)]
-  expect check.stretches == [stretch(:unobserved, -20, 0), stretch(:unobserved, 600, 650)]
+  expect check.stretches
+    == [stretch(:unobserved, -20_000, 0), stretch(:unobserved, 600_000, 650_000)]
 }
 
 test "an empty log is one stretch in doubt" {
   check = check_pay(Recording {}, [0, 60_000], [0]).check
   expect figures(check) == [(0, 0, :unsure, 0)]
-  expect check.stretches == [stretch(:unobserved, 0, 60)]
+  expect check.stretches == [stretch(:unobserved, 0, 60_000)]
 }
 
 test "each leg's shortfall is rounded up to whole units, and the trip's is their sum" {
-  log = steady(1500)
+  log = steady_ride(1500)
   boundaries = List.filled_by(6, i => i * 300_000)
   paid = [2500, 2720, 2819, 2820, -1]
   in_hundreds = check_pay(log, boundaries, paid, Terms { claim_unit_m: 100 }).check
@@ -132,7 +125,7 @@ test "each leg's shortfall is rounded up to whole units, and the trip's is their
 
 // Checks a steady ride as one leg.
 fn in_units(seconds: Int, paid_m: Int, claim_unit_m: Int) -> (Int, Int, Verdict, Int) {
-  checked = check_pay(steady(seconds), [0, seconds * 1000], [paid_m], Terms { claim_unit_m })
+  checked = check_pay(steady_ride(seconds), [0, seconds * 1000], [paid_m], Terms { claim_unit_m })
   figures(checked.check)[0]
 }
 
@@ -152,20 +145,20 @@ test "a unit that the log doesn't support in full is left out, and the leg is st
 }
 
 test "a unit gives an unsure leg no shortfall" {
-  log = steady(300).only(s => not 100 < s < 160)
+  log = steady_ride(300).only(s => not 100 < s < 160)
   check = check_pay(log, [0, 130_000, 300_000], [1000, 1215], Terms { claim_unit_m: 50 }).check
   expect figures(check) == [(1000, 920, :unsure, 0), (1400, 1300, :underpaid, 100)]
-  expect check.stretches == [stretch(:unobserved, 100, 160)]
+  expect check.stretches == [stretch(:unobserved, 100_000, 160_000)]
 }
 
 test "a unit that's out of range is refused, before the count of payments" {
   terms = Terms { claim_unit_m: each(0, -100, 10_001) }
-  expect check_pay(steady(300), [0, 300_000], [3000], terms) fails :bad_terms
-  expect check_pay(steady(300), [0, 300_000], [3000, 3000], terms) fails :bad_terms
+  expect check_pay(steady_ride(300), [0, 300_000], [3000], terms) fails :bad_terms
+  expect check_pay(steady_ride(300), [0, 300_000], [3000, 3000], terms) fails :bad_terms
 }
 
 test "the log is refused first, then the terms, the count of payments and a payment" {
-  var log = steady(500)
+  var log = steady_ride(500)
   paid = [800, -2, 920, -5, 0]
   expect check_pay(log, five_legs, paid) fails :bad_payment(1)
   expect check_pay(log, five_legs, paid[..4]) fails :wrong_payment_count
@@ -191,7 +184,7 @@ test "each term is allowed up to its limits" {
     claim_unit_m: each(1, 10_000),
   }
 
-  expect check_pay(steady(10), [0, 10_000], [100], terms).check.shortfall_m == 0
+  expect check_pay(steady_ride(10), [0, 10_000], [100], terms).check.shortfall_m == 0
 }
 
 test "each term is refused beyond them" {
@@ -205,5 +198,5 @@ test "each term is refused beyond them" {
     Terms { margin_m: -1 },
     Terms { margin_m: 10_001 },
   )
-  expect check_pay(steady(10), [0, 10_000], [100], terms) fails :bad_terms
+  expect check_pay(steady_ride(10), [0, 10_000], [100], terms) fails :bad_terms
 }

@@ -6,7 +6,8 @@ import /fairtrack { Options }
 import /track/doubt { Grade, Stretch }
 import /track/fix { Vector }
 import /track/pay { Terms, Verdict }
-import ./rides { Phone, Recording, check_pay, city_ride }
+import ./helpers { Recording, check_pay, measure }
+import ./rides { Phone, city_ride }
 
 // Each reading and each boundary is at a multiple of this.
 const tick_ms = 500
@@ -84,14 +85,7 @@ fn expect_as_modeled(
   options: Options,
 ) {
   var corrected = copy log
-  report = fairtrack.measure(
-    log.times,
-    edit corrected.east,
-    edit corrected.north,
-    log.accuracy,
-    boundaries,
-    options,
-  )
+  report = measure(edit corrected, boundaries, options)
   kept = corrected.only(i => report.labels[i] is :moving | :stationary)
   checked = check_pay(log, boundaries, paid, terms, options)
   check = checked.check

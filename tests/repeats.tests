@@ -3,7 +3,8 @@
 import random
 import /track/fix { Vector }
 import /track/odometer { Distance }
-import ./rides { Phone, Recording, city_ride, each_second, measure, standing_still }
+import ./helpers { Recording, each_second, measure, nothing }
+import ./rides { Phone, city_ride, standing_still }
 
 test "a steady ride is measured, though each position is repeated until the next" {
   (speed, interval) = each((10, 5), (15, 3))
@@ -39,7 +40,7 @@ fn expect_repeats_are_harmless(original: Recording, end_ms: Int, percent: Int) {
   // A first position that's held for over twice the next interval is taken for a stale one.
   lost = if original.times[1] > 2 * (original.times[2] - original.times[1]) { 1 } else { 0 }
   var plain = original.only(i => i >= lost), repeating = original.with_repeats(end_ms)
-  trip = [0, repeating.times[repeating.times.size - 1]]
+  trip = [0, repeating.end_ms()]
   (without, report) = (measure(edit plain, trip), measure(edit repeating, trip))
   difference = report.total.measured_m - without.total.measured_m
   expect difference.abs() * 100 <= without.total.measured_m * percent
@@ -158,14 +159,14 @@ test "a phone that holds its position at a red light is at a stop, even at the e
 
   report = measure(edit log, [105_000, 115_000])
   expect report.labels[105..=115].all(label => label is :stationary)
-  expect report.total == Distance { measured_m: 0, unobserved_m: 0, unobserved_ms: 0 }
+  expect report.total == nothing
 }
 
 test "an app that writes less often while it's parked still shows the stop" {
   whole = each_second(500, second => (10.0 * F64(second - (second - 100).clamp(0, 305)), 0.0, 5.0))
   var log = whole.only(second => not 100 < second < 420 or second % 20 == 0)
   report = measure(edit log, [120_000, 380_000])
-  expect report.total == Distance { measured_m: 0, unobserved_m: 0, unobserved_ms: 0 }
+  expect report.total == nothing
 }
 
 test "a long wait with a poor signal adds nothing, however seldom new positions come" {
@@ -215,7 +216,7 @@ test "a long hold is a stop, however sudden the halt, and however little was see
   })
 
   report = measure(edit log, [120_000, 700_000])
-  expect report.total == Distance { measured_m: 0, unobserved_m: 0, unobserved_ms: 0 }
+  expect report.total == nothing
 }
 
 // Counts the stuck readings of a log that has a line each second, and holds each position in turn.

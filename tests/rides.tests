@@ -2,9 +2,8 @@
 
 import math { pi }
 import random { Rng }
-import /fairtrack { Options, PayReport, Report }
 import /track/fix { Vector, zero }
-import /track/pay { Terms }
+import ./helpers { Recording, toward }
 
 const ticks_per_second = 10
 const tick = 0.1
@@ -22,8 +21,7 @@ fn Rider.advance(edit self, wanted_speed: F64, turn_per_meter: F64) {
   step = @speed * tick
   @heading += turn_per_meter * step
   last = @ride.positions.size - 1
-  direction = Vector { east: @heading.cos(), north: @heading.sin() }
-  @ride.positions.push(@ride.positions[last].plus(direction.times(step)))
+  @ride.positions.push(@ride.positions[last].plus(toward(@heading).times(step)))
   @ride.meters.push(@ride.meters[last] + step)
 }
 
@@ -124,47 +122,6 @@ pub data Phone {
   holds: Bool = false,
 }
 
-pub data Recording {
-  times: List<Int> = [],
-  east: List<F64> = [],
-  north: List<F64> = [],
-  accuracy: List<F64> = [],
-  is_jump: List<Bool> = [],
-}
-
-pub fn Recording.add(edit self, time: Int, position: Vector, accuracy: F64, is_jump: Bool = false) {
-  @times.push(time)
-  @east.push(position.east)
-  @north.push(position.north)
-  @accuracy.push(accuracy)
-  @is_jump.push(is_jump)
-}
-
-// Returns the readings whose indexes pass the test.
-pub fn Recording.only(self, passes: fn(Int) -> Bool) -> Recording {
-  indexes = List.filled_by(@times.size, i => i).filter(passes)
-  Recording {
-    times: indexes.map(i => @times[i]),
-    east: indexes.map(i => @east[i]),
-    north: indexes.map(i => @north[i]),
-    accuracy: indexes.map(i => @accuracy[i]),
-    is_jump: indexes.map(i => @is_jump[i]),
-  }
-}
-
-// Returns the log of an app that writes each second, and repeats a position until the next comes.
-pub fn Recording.with_repeats(self, end_ms: Int) -> Recording {
-  var log = Recording {}
-  for i, time in @times {
-    position = Vector { east: @east[i], north: @north[i] }
-    for written in time..(@times.get(i + 1) else end_ms + 1) by 1000 {
-      log.add(written, position, @accuracy[i], @is_jump[i])
-    }
-  }
-
-  log
-}
-
 fn noise(edit rng: Rng, deviation: F64) -> Vector {
   Vector { east: rng.normal(), north: rng.normal() }.times(deviation)
 }
@@ -199,31 +156,4 @@ pub fn Phone.record(self, ride: Ride, edit rng: Rng) -> Recording {
   }
 
   if @repeats { log.with_repeats(ride.duration_ms()) } else { log }
-}
-
-// A log with a reading at each second up to `end`, which is given as east, north and accuracy.
-pub fn each_second(end: Int, reading_at: fn(Int) -> (F64, F64, F64)) -> Recording {
-  var log = Recording {}
-  for second in 0..=end {
-    (east, north, accuracy) = reading_at(second)
-    log.add(second * 1000, Vector { east, north }, accuracy)
-  }
-
-  log
-}
-
-pub fn measure(edit log: Recording, boundaries: [Int]) -> Report {
-  fairtrack.measure(log.times, edit log.east, edit log.north, log.accuracy, boundaries)
-}
-
-pub fn check_pay(
-  log: Recording,
-  boundaries: [Int],
-  paid: [Int],
-  terms: Terms = Terms {},
-  options: Options = Options {},
-) -> PayReport {
-  fairtrack.check_pay(
-    log.times, log.east, log.north, log.accuracy, boundaries, paid, options, terms,
-  )
 }

@@ -2,11 +2,7 @@
 
 import /track/fix { Label, Vector }
 import /track/odometer { Distance }
-import ./rides { Recording, each_second, measure }
-
-fn distance(measured_m: Int, unobserved_m: Int, seconds: Int) -> Distance {
-  Distance { measured_m, unobserved_m, unobserved_ms: seconds * 1000 }
-}
+import ./helpers { Recording, distance, each_second, measure, total_of }
 
 test "an old position after a gap is wild, and the gap runs on to the next real one" {
   has_vague_lines = each(false, true)
@@ -19,7 +15,7 @@ test "an old position after a gap is wild, and the gap runs on to the next real 
   }).only(s => has_vague_lines or not 100 < s < 180)
 
   report = measure(edit log, [0, 180_000, 600_000])
-  expect report.legs == [distance(1000, 800, 80), distance(3900, 300, 30)]
+  expect report.legs == [distance(1000, 800, 80_000), distance(3900, 300, 30_000)]
   expect report.labels.last_items(421)
     == [Label.wild] + List.filled(29, Label.stuck) + List.filled(391, Label.moving)
 }
@@ -99,20 +95,18 @@ fn with_gap(east_at: fn(Int) -> Int) -> Recording {
   each_second(600, s => (F64(east_at(s)), 0.0, 5.0)).only(s => not 100 < s < 180)
 }
 
-fn total_of(take log: Recording) -> Distance { measure(edit log, [0, 600_000]).total }
-
 // The first position after the gap is a real one, and is held until some second.
 fn held_until(end: Int) -> Distance {
   total_of(with_gap(s => if 180 <= s < end { 1800 } else { 10 * s }))
 }
 
 test held_until {
-  182 => distance(5200, 800, 80)
-  183 => distance(5170, 830, 83)
+  182 => distance(5200, 800, 80_000)
+  183 => distance(5170, 830, 83_000)
 }
 
 test "a position after a gap is trusted if the phone was parked there" {
-  expect total_of(with_gap(s => 10 * (s - (s - 180).clamp(0, 60)))) == distance(4600, 800, 80)
+  expect total_of(with_gap(s => 10 * (s - (s - 180).clamp(0, 60)))) == distance(4600, 800, 80_000)
 }
 
 // The label of a position that follows some time with no lines, and is repeated for ten seconds.

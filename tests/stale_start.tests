@@ -1,8 +1,7 @@
 // A stale position that an app repeats at the start of its log adds nothing.
 
 import /track/fix { Label, Vector, is_kept }
-import /track/odometer { Distance }
-import ./rides { Recording, each_second, measure }
+import ./helpers { Recording, distance, each_second, measure, nothing, total_of }
 
 // Five minutes at 10 m/s due east, of which the first seconds are at a position to the north.
 fn ride_after(held: Int, north: F64) -> Recording {
@@ -11,16 +10,10 @@ fn ride_after(held: Int, north: F64) -> Recording {
   })
 }
 
-fn total_of(take log: Recording) -> Distance { measure(edit log, [0, 300_000]).total }
-
-fn after_unobserved(seconds: Int, measured_m: Int) -> Distance {
-  Distance { measured_m, unobserved_m: 0, unobserved_ms: seconds * 1000 }
-}
-
 test "a stale first position is wild, and the ride is measured from the next" {
   var log = ride_after(20, 500.0)
   report = measure(edit log, [0, 300_000])
-  expect report.total == after_unobserved(20, 2800)
+  expect report.total == distance(2800, 0, 20_000)
   expect report.labels
     == [Label.wild] + List.filled(19, Label.stuck) + List.filled(281, Label.moving)
 }
@@ -30,16 +23,16 @@ test "a stale first position adds nothing for a courier who never moved" {
     if second < 20 { (0.0, 300.0, 5.0) } else { (F64(second).sin(), F64(second).cos(), 5.0) }
   })
 
-  expect total_of(log) == after_unobserved(20, 0)
+  expect total_of(log) == distance(0, 0, 20_000)
 }
 
 test "a stale first position adds no unobserved distance either, if it outlasts the gap limit" {
-  expect total_of(ride_after(45, 500.0)) == after_unobserved(45, 2550)
+  expect total_of(ride_after(45, 500.0)) == distance(2550, 0, 45_000)
 }
 
 test "a first position is trusted for up to twice the interval that follows" {
-  expect total_of(ride_after(2, 0.0)) == after_unobserved(0, 3000)
-  expect total_of(ride_after(3, 0.0)) == after_unobserved(3, 2970)
+  expect total_of(ride_after(2, 0.0)) == distance(3000, 0, 0)
+  expect total_of(ride_after(3, 0.0)) == distance(2970, 0, 3000)
 }
 
 type Speed = Int where 0 <= it <= 15
@@ -90,7 +83,7 @@ test "a log with a stale start comes out just as it does without it" (
   kept_in_hold = report.labels[..start].count(label => is_kept(label))
   if stale.clutter is :jump_in_the_hold and kept_in_hold > 1 { return }
 
-  expect report.legs[0] == after_unobserved(start, 0)
+  expect report.legs[0] == distance(0, 0, start * 1000)
   expect report.legs == without.legs
   expect log.only(i => log.times[i] >= start * 1000) == real
 }
@@ -143,7 +136,7 @@ test "only the first position is distrusted, though the second is held in the sa
 test "a jump in the middle of a stale position doesn't let the rest of it in" {
   var log = ride_after(20, 500.0)
   log.north[10] = each(900.0, 9000.0)
-  expect total_of(log) == after_unobserved(20, 2800)
+  expect total_of(log) == distance(2800, 0, 20_000)
 }
 
 test "a good first position doesn't give way to a jump that follows it" {
@@ -160,5 +153,5 @@ test "a good first position doesn't give way to a jump that follows it" {
 test "nor does a jump cost the start by passing for a quick third position" {
   var log = each_second(300, second => (10.0 * F64(second - second % 5), 0.0, 5.0))
   log.north[6] = 5000.0
-  expect total_of(log) == after_unobserved(0, 3000)
+  expect total_of(log) == distance(3000, 0, 0)
 }

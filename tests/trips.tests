@@ -2,11 +2,9 @@
 
 import math { tau }
 import random
-import /track/fix { Vector, is_kept, zero }
+import /track/fix { Vector, zero }
 import /track/odometer { Distance }
-import ./rides { Recording, each_second, measure }
-
-const nothing = Distance { measured_m: 0, unobserved_m: 0, unobserved_ms: 0 }
+import ./helpers { Recording, each_second, measure, nothing, toward }
 
 // A reading's second, and how far it is to the east and the north of where the courier waits.
 type Offset = (Int, F64, F64)
@@ -28,7 +26,7 @@ fn parked(end: Int, interval: Int, offsets: [Offset]) -> Recording {
 
 // Returns a whole log's distance, and the seconds of its wild readings.
 fn outcome(take log: Recording) -> (Distance, List<Int>) {
-  report = measure(edit log, [0, log.times[log.times.size - 1]])
+  report = measure(edit log, [0, log.end_ms()])
   wild = log.only(i => report.labels[i] is :wild)
   (report.total, wild.times.map(time => time / 1000))
 }
@@ -97,8 +95,6 @@ data Wait {
   seed: u8,
 }
 
-fn toward(angle: F64) -> Vector { Vector { east: angle.cos(), north: angle.sin() } }
-
 // Returns the wait's log. It's only as long as it has to be for its trips to be jumps.
 fn Wait.record(self) -> Recording {
   var rng = random.new(@seed)
@@ -138,7 +134,7 @@ fn Wait.record(self) -> Recording {
     log.add((way + i) * step * 1000, position, F64(@accuracy), is_jump: offset != zero)
   }
 
-  if @repeats { log.with_repeats(log.times[log.times.size - 1]) } else { log }
+  if @repeats { log.with_repeats(log.end_ms()) } else { log }
 }
 
 fn expect_trips_add_nothing(wait: Wait) {

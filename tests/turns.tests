@@ -3,7 +3,8 @@
 import math { pi }
 import random
 import /track/fix { is_kept }
-import ./rides { Phone, Ride, Turn, check_pay, each_second, measure, turning_ride }
+import ./helpers { check_pay, each_second, measure }
+import ./rides { Phone, Ride, Turn, turning_ride }
 
 test "a winding ride with a reading each 5 seconds is kept whole" {
   log = each_second(600, second => {

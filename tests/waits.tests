@@ -2,11 +2,9 @@
 
 import math { tau }
 import random { Rng }
-import /track/fix { Vector, is_kept, zero }
-import /track/odometer { Distance }
-import ./rides { Phone, Recording, each_second, measure, standing_still }
-
-const nothing = Distance { measured_m: 0, unobserved_m: 0, unobserved_ms: 0 }
+import /track/fix { Vector, is_kept }
+import ./helpers { Recording, each_second, measure, nothing, toward }
+import ./rides { Phone, standing_still }
 
 fn under_a_roof(second: Int, east: F64) -> (F64, F64, F64) {
   (east + 21.0 * (F64(second) / 7.0).sin(), 21.0 * (F64(second) / 11.0).cos(), 30.0)
@@ -74,8 +72,6 @@ data Visit {
   way_accuracy: Accuracy,
   seed: u8,
 }
-
-fn toward(angle: F64) -> Vector { Vector { east: angle.cos(), north: angle.sin() } }
 
 // Returns a reading's error, which is never more than its accuracy, and then that accuracy.
 fn Visit.error_at(self, second: Int, edit rng: Rng) -> (Vector, F64) {

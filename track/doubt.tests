@@ -1,3 +1,4 @@
+import /tests/helpers { stretch }
 import ./fix { zero }
 
 // Grades the steps of a stop by the default limits. Each reading is a time and an accuracy.
@@ -21,10 +22,6 @@ test grade {
   30_001, 5.0, 10.1 => :unobserved
 }
 
-fn stretch(start_ms: Int, end_ms: Int, kind: Grade) -> Stretch {
-  Stretch { start_ms, end_ms, kind }
-}
-
 test "stretches are joined only if they touch and are of one kind" {
   steps = graded([
     (0, 5.0),
@@ -36,19 +33,19 @@ test "stretches are joined only if they touch and are of one kind" {
     (15_000, 5.0),
   ])
   expect stretches_in(steps, 0, 15_000)
-    == [stretch(0, 2000, :poor), stretch(3000, 5000, :poor), stretch(5000, 15_000, :sparse)]
+    == [stretch(:poor, 0, 2000), stretch(:poor, 3000, 5000), stretch(:sparse, 5000, 15_000)]
 }
 
 test "time outside the kept readings is joined to a gap, or across a lone reading" {
-  whole = [stretch(-5, 50_000, :unobserved)]
+  whole = [stretch(:unobserved, -5, 50_000)]
   expect stretches_in(graded([(0, 5.0), (40_000, 5.0)]), -5, 50_000) == whole
   expect stretches_in(graded([(0, 5.0)]), -5, 50_000) == whole
 }
 
 test "stretches are cut at the trip's ends, and none is empty" {
   steps = graded([(0, 20.0), (1000, 5.0), (2000, 5.0), (12_000, 5.0)])
-  expect stretches_in(steps, 999, 2001) == [stretch(999, 1000, :poor), stretch(2000, 2001, :sparse)]
+  expect stretches_in(steps, 999, 2001) == [stretch(:poor, 999, 1000), stretch(:sparse, 2000, 2001)]
   expect stretches_in(steps, 1000, 2000).is_empty()
   expect stretches_in(steps, 500, 500).is_empty()
-  expect stretches_in(steps, 20_000, 21_000) == [stretch(20_000, 21_000, :unobserved)]
+  expect stretches_in(steps, 20_000, 21_000) == [stretch(:unobserved, 20_000, 21_000)]
 }

@@ -1,3 +1,4 @@
+import /tests/helpers { distance }
 import ./fix { Vector }
 
 fn moving(second: Int, east: F64, north: F64 = 0.0) -> Waypoint {
@@ -6,10 +7,6 @@ fn moving(second: Int, east: F64, north: F64 = 0.0) -> Waypoint {
 
 fn tally_path(path: [Waypoint], boundaries: [Time], max_gap_ms: Int) -> Tally {
   tally(steps_along(path, max_gap_ms), boundaries)
-}
-
-fn distance(measured_m: Int, unobserved_m: Int, unobserved_ms: Int) -> Distance {
-  Distance { measured_m, unobserved_m, unobserved_ms }
 }
 
 test "a path is as long as the straight lines between its points" {
