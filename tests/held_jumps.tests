@@ -5,6 +5,17 @@ import random
 import /track/fix { Vector, is_kept, zero }
 import ./helpers { Recording, check_pay, each_second, measure, nothing, toward }
 
+test "one jump from a held position doesn't turn the wait before it into lost signal" {
+  (at, east) = (each(2, 20, 300, 580, 598), each(100.0, 200.0, 5000.0))
+  var log = each_second(599, second => (if second == at { east } else { 0.0 }, 0.0, 5.0))
+  report = measure(edit log, [0, 599_000])
+  for i, label in report.labels {
+    expect label == if i == at { :wild } else { :stationary }
+  }
+
+  expect report.total == nothing
+}
+
 test "two jumps close together don't end a stop" {
   log = each_second(600, s => match s {
     300..=304 => (150.0 + F64(s).sin(), F64(s).cos(), 5.0)
@@ -145,4 +156,52 @@ test "a wait is kept, though the chain would rather keep its jumps" {
     Wait { interval: 1, accuracy: 2, repeats: false, jumps, speed: none },
     145,
   )
+}
+
+type BounceSeconds = Int where 1 <= it <= 15
+type BounceMeters = Int where 60 <= it <= 5000
+type HoldSeconds = Int where 16 <= it <= 200
+
+// A jump to the east, and how long the phone then holds its position again.
+data Bounce { seconds: BounceSeconds, meters: BounceMeters, wanders: Bool, then_held: HoldSeconds }
+type Bounces = List<Bounce> where it.size <= 8
+
+fn expect_one_stop(first_held: HoldSeconds, jumps: [Bounce]) {
+  var east = List.filled(first_held, 0.0)
+  for jump in jumps {
+    for second in 0..jump.seconds {
+      east.push(F64(jump.meters + if jump.wanders { second } else { 0 }))
+    }
+
+    east.grow_by(jump.then_held, 0.0)
+  }
+
+  var log = each_second(east.size - 1, second => (east[second], 0.0, 5.0))
+  report = measure(edit log, [0, (east.size - 1) * 1000])
+  for i, label in report.labels { expect (label is :stationary) == (east[i] == 0.0) }
+  expect report.total == nothing
+}
+
+test "a parked phone that jumps away and back, again and again, is at one stop" (
+  first_held: HoldSeconds,
+  jumps: Bounces,
+) {
+  expect_one_stop(first_held, jumps)
+}
+
+test "a jump that's nearly as long as the holds on each side of it doesn't outvote them" {
+  expect_one_stop(16, [Bounce { seconds: 15, meters: 60, wanders: true, then_held: 16 }])
+}
+
+test "jumps that are most of three minutes don't make a wait inside the real one" {
+  jump = Bounce { seconds: 15, meters: 60, wanders: false, then_held: 16 }
+  expect_one_stop(16, [
+    Bounce { ..jump, seconds: 7 },
+    jump,
+    jump,
+    jump,
+    jump,
+    Bounce { ..jump, wanders: true },
+    jump,
+  ])
 }
