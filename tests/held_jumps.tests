@@ -2,8 +2,9 @@
 
 import math { tau }
 import random
-import /track/fix { Vector, is_kept, zero }
+import /track/fix { is_kept, zero }
 import ./helpers { Recording, check_pay, each_second, measure, nothing, toward }
+import ./rides { wait_among_jumps }
 
 test "one jump from a held position doesn't turn the wait before it into lost signal" {
   (at, east) = (each(2, 20, 300, 580, 598), each(100.0, 200.0, 5000.0))
@@ -65,15 +66,8 @@ fn Wait.record(self, edit rng: random.Rng) -> Recording {
   }
 
   offsets.grow_by(60 / @interval, zero)
-  var log = Recording {}
   way = if @speed is none { 0 } else { 60 / @interval }
-  for i in -way..offsets.size + way {
-    ridden = (@speed else 0) * @interval * (i - i.clamp(0, offsets.size - 1))
-    offset = offsets.get(i) else zero
-    position = offset.plus(Vector { ..zero, north: F64(ridden) })
-    log.add((way + i) * @interval * 1000, position, F64(@accuracy), is_jump: offset != zero)
-  }
-
+  log = wait_among_jumps(offsets, way, @speed else 0, @interval, @accuracy)
   if @repeats { log.with_repeats(log.end_ms()) } else { log }
 }
 

@@ -157,3 +157,23 @@ pub fn Phone.record(self, ride: Ride, edit rng: Rng) -> Recording {
 
   if @repeats { log.with_repeats(ride.duration_ms()) } else { log }
 }
+
+// A wait at (0, 0), whose readings are at some offsets from there. Any offset but zero is a jump.
+// The courier comes from the south and goes on to the north, for `way` readings each.
+pub fn wait_among_jumps(
+  offsets: [Vector],
+  way: Int,
+  speed: Int,
+  interval: Int,
+  accuracy: Int,
+) -> Recording {
+  var log = Recording {}
+  for i in -way..offsets.size + way {
+    ridden = speed * interval * (i - i.clamp(0, offsets.size - 1))
+    offset = offsets.get(i) else zero
+    position = offset.plus(Vector { ..zero, north: F64(ridden) })
+    log.add((way + i) * interval * 1000, position, F64(accuracy), is_jump: offset != zero)
+  }
+
+  log
+}

@@ -5,6 +5,7 @@ import random
 import /track/fix { Vector, zero }
 import /track/odometer { Distance }
 import ./helpers { Recording, each_second, measure, nothing, toward }
+import ./rides { wait_among_jumps }
 
 // A reading's second, and how far it is to the east and the north of where the courier waits.
 type Offset = (Int, F64, F64)
@@ -119,19 +120,15 @@ fn Wait.record(self) -> Recording {
   offsets.grow_to(max(180 / step + 1, 2 * away + 2), zero)
   if @are_late { offsets.reverse() }
 
-  var log = Recording {}
   way = if @speed is some(speed) { 600 / (speed * step) + 1 } else { 0 }
-  for i in -way..offsets.size + way {
-    ridden = (@speed else 0) * step * (i - i.clamp(0, offsets.size - 1))
-    offset = offsets.get(i) else zero
+  var log = wait_among_jumps(offsets, way, @speed else 0, step, @accuracy)
+  for i in 0..log.times.size {
+    // It's drawn for a jump too, since the tests that pin a seed depend on the order of the draws.
     error = toward(tau * rng.float()).times(drift * rng.float().sqrt())
-    position = if offset == zero {
-      Vector { ..zero, north: F64(ridden) }.plus(error)
-    } else {
-      offset
+    if not log.is_jump[i] {
+      log.east[i] += error.east
+      log.north[i] += error.north
     }
-
-    log.add((way + i) * step * 1000, position, F64(@accuracy), is_jump: offset != zero)
   }
 
   if @repeats { log.with_repeats(log.end_ms()) } else { log }
