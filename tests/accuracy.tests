@@ -31,83 +31,32 @@ fn percent_error(meters: Int, truth: F64) -> F64 { 100.0 * (F64(meters) / truth 
 
 fn whole(number: F64) -> Int { number.to_int() else panic("NaN") }
 
-// Returns the lowest, the median and the highest error of 100 rides, as percentages. The lowest is
-// rounded down and the highest up. The library's settings were chosen on other seeds than these.
-fn errors(route: Route, phone: Phone) -> (Int, Int, Int) {
+// The lowest, the median and the highest error of some rides, as percentages. The lowest is rounded
+// down and the highest up.
+type Errors = (Int, Int, Int)
+
+fn errors(rides: [(Ride, Recording)]) -> Errors {
   var percents = List<F64>()
-  for seed in 1000..1100 {
-    var (ride, log) = simulate_ride(phone, seed, route)
-    total = measure(edit log, [0, ride.duration_ms()]).total
+  for (ride, log) in rides {
+    var corrected = copy log
+    total = measure(edit corrected, [0, ride.duration_ms()]).total
     truth = ride.meters_by(ride.duration_ms())
     percents.push(percent_error(total.measured_m + total.unobserved_m, truth))
   }
 
   percents.sort_by(percent => percent)
-  (whole(percents[0].floor()), whole(percents[50].round()), whole(percents[99].ceil()))
+  (lowest, median, highest) = (percents[0], percents[rides.size / 2], percents[rides.size - 1])
+  (whole(lowest.floor()), whole(median.round()), whole(highest.ceil()))
 }
 
-// README.md quotes these figures.
-test errors {
-  :city, Phone {}                                    => (-1, 1, 2)
-  :city, jumpy                                       => (-1, 0, 2)
-  :city, Phone { ..honest(15.0), jump_chance: 0.01 } => (0, 2, 7)
-  :city, honest(30.0)                                => (0, 6, 12)
-  :city, Phone { true_accuracy: 12.0, reported_accuracy: 6.0 } => (0, 3, 5)
-  :city, Phone { ..jumpy, interval_ms: 5000 }        => (-3, -1, 3)
-  :city, Phone { interval_ms: 15_000 }               => (-5, -2, 0)
-  :city, Phone { ..jumpy, interval_ms: 15_000 }      => (-7, 3, 22)
-  :city, Phone { ..jumpy, interval_ms: 30_000 }      => (-8, 25, 56)
-  :city, Phone { ..honest(4.0), interval_ms: 5000, repeats: true } => (-2, 0, 1)
-  :city, Phone { ..jumpy, interval_ms: 5000, repeats: true } => (-3, 0, 3)
-  :city_with_wait, honest(30.0)                      => (-1, 5, 14)
-  :city_with_wait, honest(45.0)                      => (-8, 8, 20)
-  :city_with_wait, Phone { ..jumpy, holds: true }    => (-2, 0, 5)
-  :city_with_wait, Phone { ..jumpy, holds: true, interval_ms: 5000 } => (-4, -1, 24)
-  :blocks, Phone { interval_ms: 5000 }               => (-4, -3, -1)
-  :blocks, Phone { interval_ms: 10_000 }             => (-9, -7, -5)
-  :blocks, Phone { interval_ms: 15_000 }             => (-24, -14, -8)
-  :zigzag_alleys, honest(6.0)                        => (-9, -7, -5)
-  :zigzag_alleys, honest(30.0)                       => (-20, -16, -13)
-  :zigzag_alleys, honest(45.0)                       => (-20, -15, -10)
-  :random_alleys, honest(15.0)                       => (-16, -11, -8)
-  :random_alleys, honest(30.0)                       => (-64, -41, -16)
-  :random_alleys, honest(45.0)                       => (-88, -67, -41)
-}
+// Each ride is divided into three legs. This is how many are called underpaid when they're paid
+// their true distance. Then it's how many have a distance to pay 10% short, and how many of those
+// are called underpaid and fair when they are.
+type Verdicts = (Int, Int, Int, Int)
 
-// Returns the median and the highest distance of 20 waits of half an hour, in meters.
-fn meters_while_parked(phone: Phone) -> (Int, Int) {
-  var meters = List<Int>()
-  for seed in 1000..1020 {
-    var rng = random.new(seed)
-    var log = phone.record(standing_still(seconds: 1800), edit rng)
-    total = measure(edit log, [0, 1_800_000]).total
-    meters.push(total.measured_m + total.unobserved_m)
-  }
-
-  meters.sort()
-  (meters[10], meters[19])
-}
-
-// README.md quotes these too. What isn't 0 comes from readings that aren't on a brief trip.
-test meters_while_parked {
-  jumpy                                       => (0, 0)
-  Phone { ..honest(15.0), jump_chance: 0.01 } => (0, 299)
-  Phone { true_accuracy: 12.0, reported_accuracy: 6.0 } => (117, 289)
-  Phone { ..jumpy, interval_ms: 5000 }        => (0, 0)
-  Phone { ..jumpy, interval_ms: 15_000 }      => (0, 661)
-  Phone { ..jumpy, interval_ms: 30_000 }      => (77, 1433)
-  Phone { ..jumpy, interval_ms: 60_000 }      => (5995, 9489)
-  Phone { ..jumpy, holds: true }              => (0, 0)
-  Phone { ..jumpy, holds: true, interval_ms: 5000 } => (0, 235)
-}
-
-// Divides each of those 100 rides into three legs. Returns how many of the 300 are called underpaid
-// when they're paid their true distance. Then returns how many have a distance to pay 10% short,
-// and how many of those are called underpaid and fair when they are.
-fn verdicts(route: Route, phone: Phone) -> (Int, Int, Int, Int) {
+fn verdicts(rides: [(Ride, Recording)]) -> Verdicts {
   var accused = 0, short = List<Verdict>()
-  for seed in 1000..1100 {
-    (ride, log) = simulate_ride(phone, seed, route)
+  for (ride, log) in rides {
     boundaries = List.filled_by(4, third => ride.duration_ms() * third / 3)
     truths =
       List.filled_by(3, i => ride.meters_by(boundaries[i + 1]) - ride.meters_by(boundaries[i]))
@@ -129,60 +78,69 @@ fn verdicts(route: Route, phone: Phone) -> (Int, Int, Int, Int) {
   )
 }
 
-// README.md quotes these too.
-test verdicts {
-  :city, Phone {}                                    => (0, 300, 300, 0)
-  :city, jumpy                                       => (0, 300, 300, 0)
-  :city, Phone { ..honest(15.0), jump_chance: 0.01 } => (0, 300, 0, 0)
-  :city, honest(30.0)                                => (0, 300, 0, 0)
-  :city, Phone { true_accuracy: 12.0, reported_accuracy: 6.0 } => (9, 300, 300, 0)
-  :city, Phone { ..jumpy, interval_ms: 5000 }        => (1, 300, 287, 0)
-  :city, Phone { interval_ms: 15_000 }               => (0, 300, 0, 0)
-  :city, Phone { ..jumpy, interval_ms: 15_000 }      => (0, 300, 0, 0)
-  :city, Phone { ..jumpy, interval_ms: 30_000 }      => (0, 300, 0, 0)
-  :city, Phone { ..honest(4.0), interval_ms: 5000, repeats: true } => (0, 300, 300, 0)
-  :city, Phone { ..jumpy, interval_ms: 5000, repeats: true } => (1, 300, 287, 1)
-  :city_with_wait, honest(30.0)                      => (0, 200, 0, 0)
-  :city_with_wait, honest(45.0)                      => (0, 200, 0, 0)
-  :city_with_wait, Phone { ..jumpy, holds: true }    => (3, 200, 199, 0)
-  :city_with_wait, Phone { ..jumpy, holds: true, interval_ms: 5000 } => (4, 200, 196, 0)
-  :blocks, Phone { interval_ms: 5000 }               => (0, 300, 272, 27)
-  :blocks, Phone { interval_ms: 10_000 }             => (0, 300, 0, 0)
-  :blocks, Phone { interval_ms: 15_000 }             => (0, 300, 0, 0)
-  :zigzag_alleys, honest(6.0)                        => (0, 300, 0, 300)
-  :zigzag_alleys, honest(30.0)                       => (0, 300, 0, 0)
-  :zigzag_alleys, honest(45.0)                       => (0, 300, 0, 0)
-  :random_alleys, honest(15.0)                       => (0, 300, 0, 0)
-  :random_alleys, honest(30.0)                       => (0, 300, 0, 0)
-  :random_alleys, honest(45.0)                       => (0, 300, 0, 0)
+// Simulates 100 rides. The library's settings were chosen on other seeds than these.
+fn ride_figures(route: Route, phone: Phone) -> (Errors, Verdicts) {
+  rides = List.filled_by(100, i => simulate_ride(phone, 1000 + i, route))
+  (errors(rides), verdicts(rides))
 }
 
-// Pays nothing for each of those 20 waits. Returns how many are called underpaid, and the highest
-// shortfall.
-fn shortfalls_while_parked(phone: Phone) -> (Int, Int) {
-  var accused = 0, highest = 0
+// README.md quotes these figures.
+test ride_figures {
+  :city, Phone {}                                    => ((-1, 1, 2), (0, 300, 300, 0))
+  :city, jumpy                                       => ((-1, 0, 2), (0, 300, 300, 0))
+  :city, Phone { ..honest(15.0), jump_chance: 0.01 } => ((0, 2, 7), (0, 300, 0, 0))
+  :city, honest(30.0)                                => ((0, 6, 12), (0, 300, 0, 0))
+  :city, Phone { true_accuracy: 12.0, reported_accuracy: 6.0 } => ((0, 3, 5), (9, 300, 300, 0))
+  :city, Phone { ..jumpy, interval_ms: 5000 }        => ((-3, -1, 3), (1, 300, 287, 0))
+  :city, Phone { interval_ms: 15_000 }               => ((-5, -2, 0), (0, 300, 0, 0))
+  :city, Phone { ..jumpy, interval_ms: 15_000 }      => ((-7, 3, 22), (0, 300, 0, 0))
+  :city, Phone { ..jumpy, interval_ms: 30_000 }      => ((-8, 25, 56), (0, 300, 0, 0))
+  :city, Phone { ..honest(4.0), interval_ms: 5000, repeats: true } => ((-2, 0, 1), (0, 300, 300, 0))
+  :city, Phone { ..jumpy, interval_ms: 5000, repeats: true } => ((-3, 0, 3), (1, 300, 287, 1))
+  :city_with_wait, honest(30.0)                      => ((-1, 5, 14), (0, 200, 0, 0))
+  :city_with_wait, honest(45.0)                      => ((-8, 8, 20), (0, 200, 0, 0))
+  :city_with_wait, Phone { ..jumpy, holds: true }    => ((-2, 0, 5), (3, 200, 199, 0))
+  :city_with_wait, Phone { ..jumpy, holds: true, interval_ms: 5000 } => ((-4, -1, 24), (4, 200, 196, 0))
+  :blocks, Phone { interval_ms: 5000 }               => ((-4, -3, -1), (0, 300, 272, 27))
+  :blocks, Phone { interval_ms: 10_000 }             => ((-9, -7, -5), (0, 300, 0, 0))
+  :blocks, Phone { interval_ms: 15_000 }             => ((-24, -14, -8), (0, 300, 0, 0))
+  :zigzag_alleys, honest(6.0)                        => ((-9, -7, -5), (0, 300, 0, 300))
+  :zigzag_alleys, honest(30.0)                       => ((-20, -16, -13), (0, 300, 0, 0))
+  :zigzag_alleys, honest(45.0)                       => ((-20, -15, -10), (0, 300, 0, 0))
+  :random_alleys, honest(15.0)                       => ((-16, -11, -8), (0, 300, 0, 0))
+  :random_alleys, honest(30.0)                       => ((-64, -41, -16), (0, 300, 0, 0))
+  :random_alleys, honest(45.0)                       => ((-88, -67, -41), (0, 300, 0, 0))
+}
+
+// Simulates 20 waits of half an hour. Returns the median and the highest distance, in meters. Then
+// returns how many are called underpaid when they're paid nothing, and the highest shortfall.
+fn wait_figures(phone: Phone) -> ((Int, Int), (Int, Int)) {
+  var meters = List<Int>(), shortfalls = List<Int>()
   for seed in 1000..1020 {
     var rng = random.new(seed)
-    log = phone.record(standing_still(seconds: 1800), edit rng)
-    shortfall_m = check_pay(log, [0, 1_800_000], [0]).check.shortfall_m
-    if shortfall_m > 0 { accused += 1 }
-    highest = max(highest, shortfall_m)
+    var log = phone.record(standing_still(seconds: 1800), edit rng)
+    shortfalls.push(check_pay(log, [0, 1_800_000], [0]).check.shortfall_m)
+    total = measure(edit log, [0, 1_800_000]).total
+    meters.push(total.measured_m + total.unobserved_m)
   }
 
-  (accused, highest)
+  meters.sort()
+  shortfalls.sort()
+  ((meters[10], meters[19]), (shortfalls.count(shortfall => shortfall > 0), shortfalls[19]))
 }
 
-// And these. What isn't 0 comes from firm steps that `measure` takes for movement.
-test shortfalls_while_parked {
-  jumpy                                       => (0, 0)
-  Phone { ..honest(15.0), jump_chance: 0.01 } => (0, 0)
-  Phone { true_accuracy: 12.0, reported_accuracy: 6.0 } => (18, 244)
-  Phone { ..jumpy, interval_ms: 5000 }        => (0, 0)
-  Phone { ..jumpy, interval_ms: 15_000 }      => (0, 0)
-  Phone { ..jumpy, interval_ms: 30_000 }      => (0, 0)
-  Phone { ..jumpy, interval_ms: 60_000 }      => (0, 0)
-  Phone { ..jumpy, holds: true }              => (0, 0)
-  Phone { ..jumpy, holds: true, interval_ms: 5000 } => (0, 0)
+// README.md quotes these too. A distance comes from readings that aren't on a brief trip, and a
+// shortfall from firm steps that `measure` takes for movement.
+test wait_figures {
+  jumpy                                       => ((0, 0), (0, 0))
+  Phone { ..honest(15.0), jump_chance: 0.01 } => ((0, 299), (0, 0))
+  Phone { true_accuracy: 12.0, reported_accuracy: 6.0 } => ((117, 289), (18, 244))
+  Phone { ..jumpy, interval_ms: 5000 }        => ((0, 0), (0, 0))
+  Phone { ..jumpy, interval_ms: 15_000 }      => ((0, 661), (0, 0))
+  Phone { ..jumpy, interval_ms: 30_000 }      => ((77, 1433), (0, 0))
+  Phone { ..jumpy, interval_ms: 60_000 }      => ((5995, 9489), (0, 0))
+  Phone { ..jumpy, holds: true }              => ((0, 0), (0, 0))
+  Phone { ..jumpy, holds: true, interval_ms: 5000 } => ((0, 235), (0, 0))
 }
 
 test "each third of a jumpy ride is within 4% of the truth" {
