@@ -1,8 +1,9 @@
 // A few seconds of signal between gaps support no claim.
 
 import random
+import /track/fix { is_kept }
 import /track/pay { Verdict }
-import ./helpers { Recording, check_pay, each_second, steady_ride, stretch }
+import ./helpers { Recording, check_pay, distance, each_second, figures, steady_ride, stretch }
 import ./rides { Phone, city_ride }
 
 // A ride of 4 km due east loses its signal halfway. From second 200 to some other, in the middle of
@@ -60,4 +61,20 @@ test "a brief run at an end of the log is sparse too, but only if the log has a 
     == [stretch(:sparse, 0, 5000)]
   expect check_pay(log.only(s => s == 0 or s >= 95), [95_000, 100_000], [0]).check.stretches
     == [stretch(:sparse, 95_000, 100_000)]
+}
+
+test "a poor step in a brief run is poor" {
+  var log = steady_ride(400)
+  log.accuracy[202] = 20.0
+  checked = check_pay(log.only(s => s is 0..=100 | 200..=205 | 300..=400), [0, 400_000], [3000])
+  expect checked.report.labels.all(label => is_kept(label))
+  expect checked.report.total == distance(2050, 1950, 195_000)
+  expect checked.check.stretches == [
+    stretch(:unobserved, 100_000, 200_000),
+    stretch(:sparse, 200_000, 201_000),
+    stretch(:poor, 201_000, 203_000),
+    stretch(:sparse, 203_000, 205_000),
+    stretch(:unobserved, 205_000, 300_000),
+  ]
+  expect figures(checked.check) == [(4000, 3770, :underpaid, 770)]
 }

@@ -2,7 +2,7 @@
 
 import random
 import /track/fix { Label, Vector, is_kept, zero }
-import ./helpers { Recording, check_pay, each_second, measure }
+import ./helpers { Recording, check_pay, distance, each_second, measure }
 
 fn expect_6_km_to_count(log: Recording) {
   checked = check_pay(log, [0, 600_000], [0])
@@ -20,6 +20,25 @@ test "so is a ride out and back" {
   expect_6_km_to_count(each_second(600, s => {
     (if s % 6 < 3 { F64(10 * min(s, 600 - s)) } else { 0.0 }, 0.0, 5.0)
   }))
+}
+
+test "minus zero is the same position as zero" {
+  var log = each_second(600, s => {
+    origin = if s % 20 < 10 { -0.0 } else { 0.0 }
+    if s % 10 < 4 { (F64(10 * s), 0.0, 5.0) } else { (origin, origin, 5.0) }
+  })
+
+  expect log.east[4].bits() != log.east[14].bits()
+  report = measure(edit log, [0, 600_000])
+  for s, label in report.labels {
+    expect if s % 10 < 4 {
+      is_kept(label)
+    } else {
+      label == if s % 10 == 4 { :wild } else { :stuck }
+    }
+  }
+
+  expect report.total == distance(6000, 0, 0)
 }
 
 type Route = straight | out_and_back | circle

@@ -2,9 +2,9 @@
 
 import /fairtrack { Options, PayReport, Report }
 import /track/doubt { Grade, Stretch }
-import /track/fix { Vector }
+import /track/fix { Label, Vector, is_kept }
 import /track/odometer { Distance }
-import /track/pay { Terms }
+import /track/pay { Terms, TripCheck, Verdict }
 
 // A phone's log, and which of its readings a test made false.
 pub data Recording {
@@ -86,6 +86,24 @@ pub fn check_pay(
   fairtrack.check_pay(
     log.times, log.east, log.north, log.accuracy, boundaries, paid, options, terms,
   )
+}
+
+// Returns each run of rejected readings that have one label, with its first and its last second.
+pub fn rejections(log: Recording, labels: [Label]) -> List<(Label, Int, Int)> {
+  var found = List<(Label, Int, Int)>()
+  for run in List.filled_by(labels.size, i => i).chunks_by(i => labels[i]) {
+    (first, last) = (run[0], run[run.size - 1])
+    if not is_kept(labels[first]) {
+      found.push((labels[first], log.times[first] / 1000, log.times[last] / 1000))
+    }
+  }
+
+  found
+}
+
+// Returns each leg's supported distance, its "at least" figure, its verdict and its shortfall.
+pub fn figures(check: TripCheck) -> List<(Int, Int, Verdict, Int)> {
+  check.legs.map(leg => (leg.supported_m, leg.at_least_m, leg.verdict, leg.shortfall_m))
 }
 
 pub fn distance(measured_m: Int, unobserved_m: Int, unobserved_ms: Int) -> Distance {

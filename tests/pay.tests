@@ -1,13 +1,8 @@
 // Checks payments against logs whose answers can be worked out by hand.
 
 import /fairtrack { Options }
-import /track/pay { Terms, TripCheck, Verdict }
-import ./helpers { Recording, check_pay, each_second, steady_ride, stretch }
-
-// Returns each leg's supported distance, its "at least" figure, its verdict and its shortfall.
-fn figures(check: TripCheck) -> List<(Int, Int, Verdict, Int)> {
-  check.legs.map(leg => (leg.supported_m, leg.at_least_m, leg.verdict, leg.shortfall_m))
-}
+import /track/pay { Terms, Verdict }
+import ./helpers { Recording, check_pay, each_second, figures, steady_ride, stretch }
 
 const five_legs = [0, 100_000, 200_000, 300_000, 400_000, 500_000]
 

@@ -1,9 +1,13 @@
 // A stale position adds nothing, whether an app repeats it at the start of its log or after a gap.
 // Nor does it make the way across that gap measured.
 
+import /fairtrack { Options }
 import /track/fix { Label, Vector, is_kept }
 import /track/odometer { Distance }
-import ./helpers { Recording, distance, each_second, measure, nothing, total_of }
+import ./helpers {
+  Recording, check_pay, distance, each_second, figures, measure, nothing, rejections, stretch,
+  total_of,
+}
 
 // Five minutes at 10 m/s due east, of which the first seconds are at a position to the north.
 fn ride_after(held: Int, north: F64) -> Recording {
@@ -281,4 +285,38 @@ fn label_after(silent_ms: Int) -> Label {
 test label_after {
   30_000 => :moving
   30_001 => :wild
+}
+
+test "one log can have two stale positions, on any clock and any grid" {
+  plain = each_second(600, s => match s {
+    0..=19 => (0.0, 500.0, 5.0)
+    180..=209 => (1010.0, 0.0, 5.0)
+    else => (F64(10 * s), 0.0, 5.0)
+  }).only(s => not 100 < s < 180)
+
+  (start, east, north) = each((0, 0.0, 0.0), (1_800_000_000_000, 700_000.0, 9_300_000.0))
+  log = Recording {
+    ..plain,
+    times: plain.times.map(time => start + time),
+    east: plain.east.map(meters => east + meters),
+    north: plain.north.map(meters => north + meters),
+  }
+
+  checked = check_pay(log, [start, start + 600_000], [5000])
+  expect rejections(plain, checked.report.labels)
+    == [(:wild, 0, 0), (:stuck, 1, 19), (:wild, 180, 180), (:stuck, 181, 209)]
+  expect checked.report.total == distance(4700, 1100, 130_000)
+  expect checked.check.stretches == [
+    stretch(:unobserved, start, start + 20_000),
+    stretch(:unobserved, start + 100_000, start + 210_000),
+  ]
+  expect figures(checked.check) == [(5800, 5480, :underpaid, 480)]
+}
+
+test "the rule follows the gap limit" {
+  var log = each_second(600, s => (if 115 <= s < 125 { 1010.0 } else { F64(10 * s) }, 0.0, 5.0))
+    .only(s => not 100 < s < 115)
+  report = measure(edit log, [0, 600_000], Options { max_gap_ms: 10_000 })
+  expect rejections(log, report.labels) == [(:wild, 115, 115), (:stuck, 116, 124)]
+  expect report.total == distance(5750, 250, 25_000)
 }

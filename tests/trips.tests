@@ -4,7 +4,7 @@ import math { tau }
 import random
 import /track/fix { Vector, zero }
 import /track/odometer { Distance }
-import ./helpers { Recording, each_second, measure, nothing, toward }
+import ./helpers { Recording, distance, each_second, measure, nothing, rejections, toward }
 import ./rides { wait_among_jumps }
 
 // A reading's second, and how far it is to the east and the north of where the courier waits.
@@ -59,6 +59,20 @@ test "a jump that the app repeats until the next position adds nothing" {
   var log = parked(1800, 15, [(900, 100.0, 0.0)]).with_repeats(1_800_000)
   expect outcome(log) == (nothing, [900])
   expect measure(edit log, [0, 0]).labels[901..915].all(label => label is :stuck)
+}
+
+test "a vague line within a brief trip keeps its label" {
+  var log = each_second(1800, s => match s {
+    900 => (100.0, 0.0, 5.0)
+    915 => (0.0, 700.0, 900.0)
+    930 => (0.0, 120.0, 5.0)
+    else => (F64(s).sin(), F64(s).cos(), 5.0)
+  }).only(s => s % 15 == 0)
+
+  report = measure(edit log, [0, 1_800_000])
+  expect rejections(log, report.labels)
+    == [(:wild, 900, 900), (:vague, 915, 915), (:wild, 930, 930)]
+  expect report.total == distance(0, 0, 60_000)
 }
 
 table Interval | seconds: Int {
