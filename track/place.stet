@@ -12,8 +12,11 @@ pub type Place {
 
 pub const nowhere = Place {}
 
-// Counts a fix, and any repeats of it, as being at some position, which may be its smoothed one.
-pub fn Place.add(edit self, fix: Fix, position: Vector, readings: F64 = 1.0) {
+// Counts a fix as being at some position, which may be its smoothed one. The count includes any
+// repeats of it.
+pub fn Place.add(edit self, fix: Fix, position: Vector, count: Size = 1) {
+  readings = F64(count)
+
   // A good fix weighs only a little more, or a few on the way there would drag the center off.
   weight = readings / drift_radius(fix).sqrt()
   @readings += readings

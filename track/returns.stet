@@ -4,7 +4,8 @@
 
 import ./chain
 import ./fix { Fix, Vector, drift_radius, seconds_between, speed_between, zero }
-import ./spot { Spot, are_visits, max_away_ms, min_reaches }
+import ./jump_limits { max_away_ms, min_reaches }
+import ./spot { Spot, are_visits }
 
 // A steady ride has at least this many strides in a row. Each takes at least this long, and is at
 // least this fast, in meters per second.
@@ -14,10 +15,10 @@ const min_speed = 2.0
 
 // A position is remembered for this many spots for each reading that it has. It couldn't outweigh
 // more, and this keeps the work in proportion to the log.
-const spots_per_reading = 10.0
+const spots_per_reading = 10
 
 // A position that the phone comes back to. It has the indexes of its spots, and their readings.
-data Haunt { visits: List<Size>, readings: F64 }
+data Haunt { visits: List<Size>, readings: Size }
 
 // Returns the index of the next spot at the same position, for each spot that has one.
 fn next_visits(spots: [Spot]) -> Map<Size, Size> {
@@ -42,7 +43,7 @@ fn haunts_of(spots: [Spot]) -> List<Haunt> {
     var visits: List<Size> = [first], readings = spot.readings, last: Size = first
     while next.swap_remove(last) is some(at)
         and last < at < spots.size
-        and F64(at - first) <= spots_per_reading * (readings + spots[at].readings) {
+        and at - first <= spots_per_reading * (readings + spots[at].readings) {
       decreases spots.size - last
 
       visits.push(at)
@@ -107,7 +108,7 @@ fn Haunt.find_rides(self, spots: [Spot]) -> Set<Size> {
   proved require are_visits(@visits, spots) and not @visits.is_empty()
 
   first = @visits[0]
-  remembered = (spots_per_reading * @readings).to_int_clamped(0, spots.size - 1 - first)
+  remembered = min(spots_per_reading * @readings, spots.size - 1 - first)
   var ridden = Set<Size>(), velocity = zero, strides = 0
   var start: Size = first + 1, latest: Size = first, unmarked: Size = first
   for at in first + 1..=first + remembered {
@@ -158,7 +159,7 @@ fn Haunt.may_be_parked(self, spots: [Spot]) -> Bool {
   is_tower = is_leap(spots, @visits[0], -1)
     and is_leap(spots, @visits[@visits.size - 1], 1)
     and @visits.all(at => spots[at].smoothed is none)
-  not is_tower and @visits.any(at => spots[at].readings > 1.0)
+  not is_tower and @visits.any(at => spots[at].readings > 1)
 }
 
 // Says whether the spots between two visits are a jump, if they're no ride and the phone is parked.

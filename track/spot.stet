@@ -1,14 +1,9 @@
 // Sees a log as a row of positions, each with its repeats.
 
 import ./fix { Fix, Label, Time, Vector, is_unusable, kept_indexes, pick }
+import ./jump_limits { min_reaches }
 import ./kalman
 import ./place { Place }
-
-// A jump goes over this many reaches from a place.
-pub const min_reaches = 2.0
-
-// The readings at the place on either side of it are at most this far apart.
-pub const max_away_ms = 120_000
 
 // A usable position and the repeats that follow it, which are all judged by the fix that gave it.
 pub data Spot {
@@ -16,8 +11,7 @@ pub data Spot {
   // Where that fix is in the log, and where the last repeat is.
   index: Size,
   last_index: Size,
-  // How many readings it has, which is its weight in a wait.
-  readings: F64,
+  readings: Size,
   last_time: Time,
   // Where the smoother puts it, if it's kept.
   smoothed: Vector?,
@@ -38,14 +32,14 @@ pub fn spots_of(fixes: [Fix], labels: [Label], max_gap_ms: Int) -> List<Spot> {
         fix,
         index,
         last_index: index,
-        readings: 0.0,
+        readings: 0,
         last_time: fix.time,
         smoothed: none,
       })
     }
 
     edit spot = spots[spots.size - 1]
-    spot.readings += 1.0
+    spot.readings += 1
     (spot.last_index, spot.last_time) = (index, fix.time)
     if kept.get(next_kept) == index {
       spot.smoothed = motions[next_kept].position

@@ -2,8 +2,9 @@
 // the chain keeps it. It's told here by the wait around it, though that hides a very short errand.
 
 import ./fix { Vector }
+import ./jump_limits { max_away_ms }
 import ./place { Place, nowhere }
-import ./spot { Spot, are_visits, max_away_ms }
+import ./spot { Spot, are_visits }
 
 // A brief trip has at most this many positions, and each is far from the center.
 const max_positions = 3
@@ -134,13 +135,13 @@ fn spans_a_wait(first: Spot, last: Spot) -> Bool { last.last_time - first.fix.ti
 data Absence { at: Size, is_trip: Bool }
 
 // The spots from one visit to another, with nothing between them that breaks a wait.
-data Stay { first: Size, last: Size, readings_there: F64, absences: List<Absence> = [] }
+data Stay { first: Size, last: Size, readings_there: Size, absences: List<Absence> = [] }
 
 fn Stay.is_long_wait(self, spots: [Spot]) -> Bool {
   proved require @first <= @last < spots.size
 
   spans_a_wait(spots[@first], spots[@last])
-    and 2.0 * @readings_there > spots[@first..=@last].sum(spot => spot.readings)
+    and 2 * @readings_there > spots[@first..=@last].sum(spot => spot.readings)
 }
 
 // Returns the absences from each long wait among these visits.
