@@ -3,7 +3,7 @@
 // tell, since it goes by which has the more readings. So it's told here by the way between.
 
 import ./chain
-import ./fix { Fix, Vector, drift_radius, seconds_between, speed_between, zero }
+import ./fix { Fix, Label, Vector, drift_radius, seconds_between, speed_between, zero }
 import ./jump_limits { max_away_ms, min_reaches }
 import ./spot { Spot, are_visits }
 
@@ -24,7 +24,7 @@ data Haunt { visits: List<Size>, readings: Size }
 fn next_visits(spots: [Spot]) -> Map<Size, Size> {
   var latest = Map<(u64, u64), Size>(), next = Map<Size, Size>()
   for at, spot in spots {
-    position = spot.fix.position.plus(zero)  // This gives -0 the bits of 0.
+    position = spot.first.position.plus(zero)  // This gives -0 the bits of 0.
     key = (position.east.bits(), position.north.bits())
     if latest.get(key) is some(before) { next[before] = at }
     latest[key] = at
@@ -34,7 +34,9 @@ fn next_visits(spots: [Spot]) -> Map<Size, Size> {
 }
 
 fn haunts_of(spots: [Spot]) -> List<Haunt> {
-  claim every haunt in result { are_visits(haunt.visits, spots) and haunt.visits.size >= 2 }
+  claim every haunt in result {
+    are_visits(haunt.visits, spots.size) and haunt.visits.size >= 2
+  }
 
   var next = next_visits(spots), haunts = List<Haunt>()
   for first, spot in spots {
@@ -62,17 +64,17 @@ fn haunts_of(spots: [Spot]) -> List<Haunt> {
 fn is_leap(spots: [Spot], visit: Size, side: Int) -> Bool {
   proved require visit < spots.size and (side == 1 or side == -1)
 
-  var here = spots[visit].fix
-  if side == 1 { here.time = spots[visit].last_time }
+  var here = copy spots[visit].first
+  if side == 1 { here.time = spots[visit].last.time }
 
-  near = spots.get(visit + side)?.fix else return false
+  near = spots.get(visit + side)?.first else return false
   var speed = 0.0
-  if spots.get(visit + 2 * side)?.fix is some(far)
+  if spots.get(visit + 2 * side)?.first is some(far)
       and far.position.minus(near.position).dot(near.position.minus(here.position)) >= 0.0 {
     speed = speed_between(near, far).abs()
   }
 
-  (from, to) = if side == 1 { (here, near) } else { (near, here) }
+  (from, to): (Fix, Fix) = if side == 1 { (here, near) } else { (near, here) }
   not chain.is_reachable(from, to, if speed <= chain.top_speed { speed } else { 0.0 })
 }
 
@@ -80,9 +82,9 @@ fn is_leap(spots: [Spot], visit: Size, side: Int) -> Bool {
 fn interrupts(spots: [Spot], visit: Size) -> Bool {
   proved require visit < spots.size
 
-  before = spots.get(visit - 1)?.fix.position else return false
-  after = spots.get(visit + 1)?.fix.position else return false
-  here = spots[visit].fix.position
+  before = spots.get(visit - 1)?.first.position else return false
+  after = spots.get(visit + 1)?.first.position else return false
+  here = spots[visit].first.position
   before.distance_to(after) < min(before.distance_to(here), after.distance_to(here))
     and is_leap(spots, visit, -1)
 }
@@ -105,19 +107,19 @@ fn is_steady(before: Vector, after: Vector) -> Bool {
 // Returns the indexes of the spots during steady rides, for as long as a haunt is remembered. Its
 // visits aren't strides of a ride, but one goes on through those that interrupt it.
 fn Haunt.find_rides(self, spots: [Spot]) -> Set<Size> {
-  proved require are_visits(@visits, spots) and not @visits.is_empty()
+  proved require are_visits(@visits, spots.size) and not @visits.is_empty()
 
   first = @visits[0]
   remembered = min(spots_per_reading * @readings, spots.size - 1 - first)
   var ridden = Set<Size>(), velocity = zero, strides = 0
   var start: Size = first + 1, latest: Size = first, unmarked: Size = first
   for at in first + 1..=first + remembered {
-    if spots[at].fix.position == spots[first].fix.position {
+    if spots[at].first.position == spots[first].first.position {
       if not interrupts(spots, at) { (start, strides) = (at + 1, 0) }
       continue
     }
 
-    (from, on_the_way, to) = (spots[start].fix, spots[latest].fix, spots[at].fix)
+    (from, on_the_way, to) = (spots[start].first, spots[latest].first, spots[at].first)
     latest = at
     if to.time - from.time < min_stride_ms { continue }
 
@@ -141,7 +143,7 @@ fn Haunt.find_rides(self, spots: [Spot]) -> Set<Size> {
 
 // Returns which visit is the first that's a fallback from a steady ride.
 fn Haunt.first_fallback(self, spots: [Spot], ridden: Set<Size>) -> Size? {
-  proved require are_visits(@visits, spots)
+  proved require are_visits(@visits, spots.size)
 
   claim if result is some(k) { k < @visits.size }
 
@@ -153,12 +155,12 @@ fn Haunt.first_fallback(self, spots: [Spot], ridden: Set<Size>) -> Size? {
 
 // A parked phone holds its position. So does one that has jumped to a tower's, but that comes and
 // goes by leaps, and the chain keeps none of it.
-fn Haunt.may_be_parked(self, spots: [Spot]) -> Bool {
-  proved require are_visits(@visits, spots) and not @visits.is_empty()
+fn Haunt.may_be_parked(self, spots: [Spot], labels: [Label]) -> Bool {
+  proved require are_visits(@visits, spots.size) and not @visits.is_empty()
 
   is_tower = is_leap(spots, @visits[0], -1)
     and is_leap(spots, @visits[@visits.size - 1], 1)
-    and @visits.all(at => spots[at].smoothed is none)
+    and @visits.all(at => spots[at].kept_readings(labels) == 0)
   not is_tower and @visits.any(at => spots[at].readings > 1)
 }
 
@@ -166,23 +168,23 @@ fn Haunt.may_be_parked(self, spots: [Spot]) -> Bool {
 fn Haunt.is_jump(self, spots: [Spot], left: Size, back: Size) -> Bool {
   proved require left < back < spots.size
 
-  (away, here) = (spots[left + 1..back], spots[back].fix)
-  here.time - spots[left].last_time <= max_away_ms
+  (away, here) = (spots[left + 1..back], spots[back].first)
+  here.time - spots[left].last.time <= max_away_ms
     and is_leap(spots, left, 1)
     and is_leap(spots, back, -1)
     and away.sum(spot => spot.readings) < @readings
     and away.all(spot => {
-      spot.fix.position.distance_to(here.position) > min_reaches * drift_radius(spot.fix)
+      spot.first.position.distance_to(here.position) > min_reaches * drift_radius(spot.first)
     })
 }
 
 // Returns the indexes of the spots that are jumps, between the visits before some fallback.
 fn Haunt.jumps(self, spots: [Spot], ridden: Set<Size>, fallback: Size) -> List<Size> {
-  proved require are_visits(@visits, spots) and not @visits.is_empty() and fallback <= @visits.size
+  proved require are_visits(@visits, spots.size)
+    and not @visits.is_empty()
+    and fallback <= @visits.size
 
   claim every at in result { at < spots.size }
-
-  if not @may_be_parked(spots) { return [] }
 
   var found = List<Size>()
   for k in 1..fallback {
@@ -194,18 +196,16 @@ fn Haunt.jumps(self, spots: [Spot], ridden: Set<Size>, fallback: Size) -> List<S
   found
 }
 
-// Returns the indexes of the spots where a phone falls back on an old position during a ride, or
-// jumps from one that it holds.
-pub fn find(spots: [Spot]) -> List<Size> {
-  claim every at in result { at < spots.size }
-
+// Returns the spots where a phone falls back on an old position during a ride, or jumps from one
+// that it holds. The labels say what's kept so far.
+pub fn find(spots: [Spot], labels: [Label]) -> List<Spot> {
   var found = List<Size>()
   for haunt in haunts_of(spots) {
     ridden = haunt.find_rides(spots)
     fallback = haunt.first_fallback(spots, ridden) else haunt.visits.size
-    found.append(haunt.jumps(spots, ridden, fallback))
+    if haunt.may_be_parked(spots, labels) { found.append(haunt.jumps(spots, ridden, fallback)) }
     found.append(haunt.visits[fallback..].filter(at => is_leap(spots, at, -1)))
   }
 
-  found
+  found.map(at => spots[at])
 }

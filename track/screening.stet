@@ -4,7 +4,8 @@ part proofs/screening
 
 import ./chain
 import ./fix {
-  Fix, GapLimit, Label, are_in_time_order, is_kept, kept_indexes, lists_kept, pick, speed_between,
+  Fix, GapLimit, Label, are_in_time_order, is_kept, is_unusable, kept_indexes, lists_kept, pick,
+  speed_between,
 }
 import ./label_rules {
   are_neighbors, is_at_wild_position, is_usable, is_within_reach, names_the_unusable,
@@ -12,7 +13,7 @@ import ./label_rules {
 }
 import ./repeats
 import ./returns
-import ./spot { indexes_of, spots_of }
+import ./spot { coverage, spots_of }
 import ./trips
 
 // This is over twice the way around the Earth, which leaves room for any projection's offsets.
@@ -80,13 +81,14 @@ pub fn screen(fixes: [Fix], max_accuracy_m: F64, max_gap_ms: GapLimit) -> List<L
 fn find_strays(fixes: [Fix], labels: [Label], max_gap_ms: GapLimit) -> Set<Int> {
   proved require labels.size == fixes.size
 
-  var spots = spots_of(fixes, labels, max_gap_ms)
-  var strays = Set.of(indexes_of(spots, returns.find(spots)))
+  spots = spots_of(fixes, i => not is_unusable(labels[i]))
+  false_returns = returns.find(spots, labels)
 
   // A position that a ride falls back on would pass for a wait, and the ride for trips from it.
-  spots.retain(spot => not strays.has(spot.index))
-  strays.extend(trips.find(spots))
-  strays
+  is_false = coverage(false_returns, fixes.size)
+  rest = spots.filter(spot => not is_false[spot.first_index])
+  is_stray = coverage(false_returns + trips.find(rest, fixes, labels, max_gap_ms), fixes.size)
+  Set.of(List.filled_by(fixes.size, i => i).filter(i => is_stray[i]))
 }
 
 // Labels each fix. Those at the indexes that are ruled out aren't weighed, and so are rejected.

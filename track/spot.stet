@@ -1,84 +1,61 @@
 // Sees a log as a row of positions, each with its repeats.
 
-import ./fix { Fix, Label, Time, Vector, is_unusable, kept_indexes, pick }
-import ./jump_limits { min_reaches }
-import ./kalman
-import ./place { Place }
+import ./fix { Fix, Label, is_kept }
 
-// A usable position and the repeats that follow it, which are all judged by the fix that gave it.
+// A position and the repeats that follow it.
 pub data Spot {
-  fix: Fix,
-  // Where that fix is in the log, and where the last repeat is.
-  index: Size,
+  // The fix that gave the position, and its last repeat. They're the same if it has no repeats.
+  first: read Fix,
+  last: read Fix,
+  // Where those two are in the log.
+  first_index: Size,
   last_index: Size,
+  // This leaves out any fix between them that isn't in the row.
   readings: Size,
-  last_time: Time,
-  // Where the smoother puts it, if it's kept.
-  smoothed: Vector?,
 }
 
-// The labels say what's kept so far.
-pub fn spots_of(fixes: [Fix], labels: [Label], max_gap_ms: Int) -> List<Spot> {
-  proved require labels.size == fixes.size
+// Returns the row of positions among the fixes whose indexes pass a test.
+pub fn spots_of(fixes: [Fix], is_included: fn(Int) -> Bool) -> List<Spot> {
+  var spots = List<Spot>()
+  for i in 0..fixes.size {
+    if not is_included(i) { continue }
 
-  kept = kept_indexes(labels)
-  motions = kalman.smooth(pick(fixes, kept), max_gap_ms)
-  var spots = List<Spot>(), next_kept = 0
-  for index, fix in fixes {
-    if is_unusable(labels[index]) { continue }
-
-    if spots.last()?.fix.position != fix.position {
-      spots.push(Spot {
-        fix,
-        index,
-        last_index: index,
-        readings: 0,
-        last_time: fix.time,
-        smoothed: none,
-      })
-    }
-
-    edit spot = spots[spots.size - 1]
-    spot.readings += 1
-    (spot.last_index, spot.last_time) = (index, fix.time)
-    if kept.get(next_kept) == index {
-      spot.smoothed = motions[next_kept].position
-      next_kept += 1
+    spot = Spot { first: fixes[i], last: fixes[i], first_index: i, last_index: i, readings: 1 }
+    if edit spots.last() is some(held) and held.first.position == spot.first.position {
+      held = held.through(spot)
+    } else {
+      spots.push(spot)
     }
   }
 
   spots
 }
 
-pub fn Spot.add_to(self, edit place: Place) { place.add(@fix, @fix.position, @readings) }
-
-pub fn Spot.is_far_from(self, place: Place) -> Bool {
-  @fix.position.distance_to(place.center()) > min_reaches * place.reach(@fix)
+// Returns one spot for this one and a later one at the same position.
+pub fn Spot.through(self, later: Spot) -> Spot {
+  Spot {
+    ..self,
+    last: later.last,
+    last_index: later.last_index,
+    readings: @readings + later.readings,
+  }
 }
 
-pub fn Spot.is_at(self, place: Place) -> Bool {
-  not @is_far_from(place) and place.holds(@fix, @smoothed else @fix.position)
+pub fn Spot.kept_readings(self, labels: [Label]) -> Size {
+  labels[@first_index..=@last_index].count(label => is_kept(label))
 }
 
-// Says whether a wait would end here, unless this is part of a brief trip.
-pub fn Spot.breaks(self, place: Place) -> Bool {
-  @smoothed is some(smoothed) and not place.holds(@fix, smoothed)
-}
-
-// Says that these are indexes of spots, in order.
-pub spec fn are_visits(visits: [Size], spots: [Spot]) -> Bool {
-  (every at in visits { at < spots.size })
-    and every k in 1..visits.size { visits[k - 1] < visits[k] }
-}
-
-// Returns the indexes in the log of the fixes at some spots.
-pub fn indexes_of(spots: [Spot], chosen: [Size]) -> List<Int> {
-  proved require every at in chosen { at < spots.size }
-
-  var indexes = List<Int>()
-  for at in chosen {
-    for index in spots[at].index..=spots[at].last_index { indexes.push(index) }
+// Says of each fix in a log of some size whether it's within any of these spots.
+pub fn coverage(spots: [Spot], size: Size) -> List<Bool> {
+  var is_covered = List.filled(size, false)
+  for spot in spots {
+    for i in spot.first_index..=spot.last_index { is_covered[i] = true }
   }
 
-  indexes
+  is_covered
+}
+
+// Says that these are indexes into a row of some size, in order.
+pub spec fn are_visits(visits: [Size], size: Int) -> Bool {
+  (every at in visits { at < size }) and every k in 1..visits.size { visits[k - 1] < visits[k] }
 }
