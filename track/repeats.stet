@@ -18,7 +18,7 @@ pub type Role =
   // It's a repeat from any other stay.
   | echo
   // It's a repeat from after the rider may have moved on.
-  | stale
+  | stuck
 
 // The fixes that share one position, and the first fix of each position around it.
 data Hold {
@@ -146,7 +146,7 @@ pub fn roles(fixes: [Fix], max_gap_ms: GapLimit) -> List<Role> {
     parked: Role = if is_sure { :sure_stay(start) } else { :echo }
     for i in start + 1..end {
       // A log that ends before its next position is due hasn't lost the signal.
-      found[i] = if fixes[i].time <= until or i == fixes.size - 1 { parked } else { :stale }
+      found[i] = if fixes[i].time <= until or i == fixes.size - 1 { parked } else { :stuck }
     }
   }
 
@@ -196,7 +196,7 @@ pub fn believed(fixes: [Fix], max_gap_ms: GapLimit) -> List<Bool> {
     is_believed[i] = match role {
       :new_position => true
       :sure_stay(_) | :echo => next_kept is not some(next) or chain.is_reachable(fixes[i], next)
-      :stale => false
+      :stuck => false
     }
 
     if is_believed[i] {

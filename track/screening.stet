@@ -107,7 +107,7 @@ fn judge(
   var labels = label_unusable(fixes, max_accuracy_m)
   candidates = List.filled_by(labels.size, i => if ruled_out.has(i) { :wild } else { labels[i] })
   reject_jumps(fixes, find_plausible(fixes, candidates, max_gap_ms), edit labels)
-  reject_stale_repeats(fixes, max_gap_ms, edit labels)
+  reject_stuck_repeats(fixes, max_gap_ms, edit labels)
   labels
 }
 
@@ -235,7 +235,7 @@ fn reject_jumps(fixes: [Fix], is_plausible: [Bool], edit labels: [Label]) {
     spec before = labels
     spec good_before = good_at
     if good?.position == fix.position {
-      // It's for the next pass to say whether this repeat is stale.
+      // It's for the next pass to say whether this repeat is stuck.
     } else if previous?.position == fix.position {
       labels[i] = :stuck
     } else if is_plausible[i] and chain.is_reachable(good else fix, fix) {
@@ -254,7 +254,7 @@ fn reject_jumps(fixes: [Fix], is_plausible: [Bool], edit labels: [Label]) {
 
 // This comes last, since a repeat is judged by the positions around it, and a wild one mustn't be
 // among those.
-fn reject_stale_repeats(fixes: [Fix], max_gap_ms: GapLimit, edit labels: [Label]) {
+fn reject_stuck_repeats(fixes: [Fix], max_gap_ms: GapLimit, edit labels: [Label]) {
   proved require moves_are_within_reach(fixes, labels, labels.size)
   proved require every i, label in labels { is_kept(label) == is_trusted(fixes, labels, i) }
   proved require only_repeats_are_stuck(fixes, labels) and are_in_time_order(fixes)
