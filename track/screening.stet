@@ -14,6 +14,7 @@ import ./label_rules {
 import ./repeats
 import ./returns
 import ./spot { coverage, spots_of }
+import ./stale
 import ./trips
 
 // This is over twice the way around the Earth, which leaves room for any projection's offsets.
@@ -68,9 +69,12 @@ pub fn screen(fixes: [Fix], max_accuracy_m: F64, max_gap_ms: GapLimit) -> List<L
   var labels = judge(fixes, ruled_out, max_accuracy_m, max_gap_ms)
   ruled_out = find_strays(fixes, labels, max_gap_ms)
   if not ruled_out.is_empty() { labels = judge(fixes, ruled_out, max_accuracy_m, max_gap_ms) }
-  stale = repeats.stale_starts(fixes, labels, max_gap_ms)
-  if not stale.is_empty() {
-    ruled_out.extend(stale)
+  stale_spots = stale.find(spots_of(fixes, i => not is_unusable(labels[i])), labels, max_gap_ms)
+  if not stale_spots.is_empty() {
+    for i, is_stale in coverage(stale_spots, fixes.size) {
+      if is_stale { ruled_out.add(i) }
+    }
+
     labels = judge(fixes, ruled_out, max_accuracy_m, max_gap_ms)
   }
 
