@@ -1,4 +1,12 @@
-// Decides which readings to keep. Each pass rejects some more, and sees only those that are left.
+// Decides which readings to keep.
+//
+// To judge a log is to set its unusable fixes aside, reject those that don't fit the most plausible
+// ride, and then decide which repeats to believe. But some false positions could pass for a ride,
+// and the rules that tell them need that first judgment to go by. Whatever they rule out may have
+// pushed good fixes out, so the whole log is then judged again without it.
+//
+// So a log is judged up to three times. A fix that's ruled out stays rejected, but one that was
+// only rejected by an earlier judgment can come back.
 
 part proofs/screening
 
@@ -13,7 +21,7 @@ import ./label_rules {
 }
 import ./repeats
 import ./returns
-import ./spot { coverage, spots_of }
+import ./spot { Spot, coverage, spots_of }
 import ./stale
 import ./trips
 
@@ -63,42 +71,35 @@ pub fn screen(fixes: [Fix], max_accuracy_m: F64, max_gap_ms: GapLimit) -> List<L
   claim kept_times_rise(fixes, result) and label_rules.all_hold(fixes, result, max_accuracy_m)
   claim ignores_the_untrusted(fixes, result, max_gap_ms)
 
-  // Strays and stale starts are told from the labels so far. Once they're ruled out, the rest are
-  // judged anew, since they may have pushed good fixes out.
-  var ruled_out = Set<Int>()
-  var labels = judge(fixes, ruled_out, max_accuracy_m, max_gap_ms)
-  ruled_out = find_strays(fixes, labels, max_gap_ms)
-  if not ruled_out.is_empty() { labels = judge(fixes, ruled_out, max_accuracy_m, max_gap_ms) }
-  stale_spots = stale.find(spots_of(fixes, i => not is_unusable(labels[i])), labels, max_gap_ms)
-  if not stale_spots.is_empty() {
-    for i, is_stale in coverage(stale_spots, fixes.size) {
-      if is_stale { ruled_out.add(i) }
-    }
+  var labels = judge(fixes, ruled_out: [], max_accuracy_m, max_gap_ms)
+  spots = spots_of(fixes, i => not is_unusable(labels[i]))
 
-    labels = judge(fixes, ruled_out, max_accuracy_m, max_gap_ms)
+  strays = find_strays(spots, fixes, labels, max_gap_ms)
+  if not strays.is_empty() { labels = judge(fixes, strays, max_accuracy_m, max_gap_ms) }
+
+  stale_spots = stale.find(spots, labels, max_gap_ms)
+  if not stale_spots.is_empty() {
+    labels = judge(fixes, strays + stale_spots, max_accuracy_m, max_gap_ms)
   }
 
   labels
 }
 
-// Returns the indexes of the fixes that are false by a rule for returns, or are on brief trips.
-fn find_strays(fixes: [Fix], labels: [Label], max_gap_ms: GapLimit) -> Set<Int> {
-  proved require labels.size == fixes.size
-
-  spots = spots_of(fixes, i => not is_unusable(labels[i]))
+// Returns the spots that are false by the rules for coming back to a position, or are on brief
+// trips.
+fn find_strays(spots: [Spot], fixes: [Fix], labels: [Label], max_gap_ms: GapLimit) -> List<Spot> {
   false_returns = returns.find(spots, labels)
 
   // A position that a ride falls back on would pass for a wait, and the ride for trips from it.
   is_false = coverage(false_returns, fixes.size)
   rest = spots.filter(spot => not is_false[spot.first_index])
-  is_stray = coverage(false_returns + trips.find(rest, fixes, labels, max_gap_ms), fixes.size)
-  Set.of(List.filled_by(fixes.size, i => i).filter(i => is_stray[i]))
+  false_returns + trips.find(rest, fixes, labels, max_gap_ms)
 }
 
-// Labels each fix. Those at the indexes that are ruled out aren't weighed, and so are rejected.
+// Labels each fix. Those at the spots that are ruled out aren't weighed, and so are rejected.
 fn judge(
   fixes: [Fix],
-  ruled_out: Set<Int>,
+  ruled_out: [Spot],
   max_accuracy_m: F64,
   max_gap_ms: GapLimit,
 ) -> List<Label> {
@@ -109,7 +110,9 @@ fn judge(
   claim ignores_the_untrusted(fixes, result, max_gap_ms)
 
   var labels = label_unusable(fixes, max_accuracy_m)
-  candidates = List.filled_by(labels.size, i => if ruled_out.has(i) { :wild } else { labels[i] })
+  is_ruled_out = coverage(ruled_out, fixes.size)
+  var candidates = kept_indexes(labels)
+  candidates.retain(i => not is_ruled_out[i])
   reject_jumps(fixes, find_plausible(fixes, candidates, max_gap_ms), edit labels)
   reject_stuck_repeats(fixes, max_gap_ms, edit labels)
   labels
@@ -153,29 +156,40 @@ fn label_unusable(fixes: [Fix], max_accuracy_m: F64) -> List<Label> {
   labels
 }
 
-// Says of each fix whether it's in the chain that best tells of one ride.
-fn find_plausible(fixes: [Fix], labels: [Label], max_gap_ms: GapLimit) -> List<Bool> {
-  proved require labels.size == fixes.size and are_in_time_order(fixes)
+// A fix that the chain may use. If it's a repeat, an earlier fix first gave its position.
+data Evidence { index: Int, first_index: Int }
 
-  claim result.size == fixes.size
-
-  usable = kept_indexes(labels)
-  roles = repeats.roles(pick(fixes, usable), max_gap_ms)
-  var weighed = List<Int>()
-  for k, role in roles {
-    if role is :new_position | :sure_stay(_) { weighed.push(k) }
+// Returns each of the candidates that's a new position, or a repeat from a sure stay.
+fn evidence_among(fixes: [Fix], candidates: [Int], max_gap_ms: GapLimit) -> List<Evidence> {
+  var found = List<Evidence>()
+  for k, role in repeats.roles(pick(fixes, candidates), max_gap_ms) {
+    index = candidates[k]
+    match role {
+      :new_position => found.push(Evidence { index, first_index: index })
+      :sure_stay(first) => found.push(Evidence { index, first_index: candidates[first] })
+      :echo | :stuck => {}
+    }
   }
 
+  found
+}
+
+// Says of each fix whether it's in the chain that best tells of one ride. That's made from the
+// candidates, which are indexes of fixes.
+fn find_plausible(fixes: [Fix], candidates: [Int], max_gap_ms: GapLimit) -> List<Bool> {
+  claim result.size == fixes.size
+
+  evidence = evidence_among(fixes, candidates, max_gap_ms)
+  links = chain.most_plausible(evidence.map(item => fixes[item.index]), max_gap_ms)
   var is_plausible = List.filled(fixes.size, false), last: Fix? = none, before_last: Fix? = none
-  for link in reverse chain.most_plausible(pick(fixes, pick(usable, weighed)), max_gap_ms) {
-    k = weighed[link]
-    is_plausible[usable[k]] = true
-    if roles[k] is :sure_stay(first)
-        and is_arrival(fixes[usable[first]], last, before_last, max_gap_ms) {
-      is_plausible[usable[first]] = true
+  for link in reverse links {
+    Evidence { index, first_index } = evidence[link]
+    is_plausible[index] = true
+    if first_index != index and is_arrival(fixes[first_index], last, before_last, max_gap_ms) {
+      is_plausible[first_index] = true
     }
 
-    (before_last, last) = (last, fixes[usable[k]])
+    (before_last, last) = (last, fixes[index])
   }
 
   is_plausible
