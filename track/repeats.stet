@@ -27,8 +27,8 @@ fn is_drift(from: Fix, to: Fix, max_gap_ms: GapLimit) -> Bool {
 // Returns the time up to which the rider was really at a spot that has repeats. It goes by the spot
 // before that one, and the two after it.
 pub fn parked_until(spots: [Spot], at: Size, max_gap_ms: GapLimit) -> Int {
-  (first, last) = (spots[at].first, spots[at].last)
-  next = spots.get(at + 1)?.first else return parked_until_silence(spots, at, max_gap_ms)
+  (first, last) = (spots[at].first(), spots[at].last())
+  next = spots.get(at + 1)?.first() else return parked_until_silence(spots, at, max_gap_ms)
   if is_drift(first, next, max_gap_ms) { return last.time }
 
   if next.time - last.time > max_gap_ms and chain.is_reachable(last, next) {
@@ -37,11 +37,11 @@ pub fn parked_until(spots: [Spot], at: Size, max_gap_ms: GapLimit) -> Int {
 
   // The positions on either side show how often new ones come, and how fast the rider went on.
   var interval_ms: Int = max_gap_ms, speed = 0.0
-  if spots.get(at - 1)?.first is some(before) {
+  if spots.get(at - 1)?.first() is some(before) {
     interval_ms = min(interval_ms, first.time - before.time)
   }
 
-  if spots.get(at + 2)?.first is some(after_next) and chain.is_reachable(next, after_next) {
+  if spots.get(at + 2)?.first() is some(after_next) and chain.is_reachable(next, after_next) {
     interval_ms = min(interval_ms, after_next.time - next.time)
     speed = speed_between(next, after_next)
   }
@@ -59,8 +59,8 @@ pub fn parked_until(spots: [Spot], at: Size, max_gap_ms: GapLimit) -> Int {
 
 // With no position to follow it, a spot is only a stop if it clearly outlasts the one before.
 fn parked_until_silence(spots: [Spot], at: Size, max_gap_ms: GapLimit) -> Int {
-  (first, last) = (spots[at].first, spots[at].last)
-  before = spots.get(at - 1)?.first else return last.time
+  (first, last) = (spots[at].first(), spots[at].last())
+  before = spots.get(at - 1)?.first() else return last.time
   is_usual = last.time - first.time <= min(2 * (first.time - before.time), max_gap_ms)
   if is_usual and not is_drift(before, first, max_gap_ms) { first.time } else { last.time }
 }
@@ -69,7 +69,7 @@ fn parked_until_silence(spots: [Spot], at: Size, max_gap_ms: GapLimit) -> Int {
 // than it's held both before and afterward. A phone doesn't come back to the very same position
 // unless it never left.
 fn resumption(fixes: [Fix], spot: Spot) -> Int? {
-  (position, end) = (spot.first.position, spot.last_index + 1)
+  (position, end) = (spot.position(), spot.last_index + 1)
   away = try fixes[end..].first_items(spot.readings).find_where(fix => fix.position == position)
   held = fixes[end + away..].first_items(away + 1)
   if held.size > away and held.all(fix => fix.position == position) { end + away } else { none }
@@ -95,9 +95,9 @@ pub fn roles(fixes: [Fix], max_gap_ms: GapLimit) -> List<Role> {
     if spot.readings == 1 { continue }
 
     var until: Int = parked_until(spots, at, max_gap_ms)
-    var is_sure = until - spot.first.time > max_gap_ms or resumptions.has(spot.first_index)
+    var is_sure = until - spot.first().time > max_gap_ms or resumptions.has(spot.first_index)
     if resumption(fixes, spot) is some(i) {
-      (until, is_sure) = (spot.last.time, true)
+      (until, is_sure) = (spot.last().time, true)
       resumptions.add(i)
     }
 

@@ -24,7 +24,7 @@ data Haunt { visits: List<Size>, readings: Size }
 fn next_visits(spots: [Spot]) -> Map<Size, Size> {
   var latest = Map<(u64, u64), Size>(), next = Map<Size, Size>()
   for at, spot in spots {
-    position = spot.first.position.plus(zero)  // This gives -0 the bits of 0.
+    position = spot.position().plus(zero)  // This gives -0 the bits of 0.
     key = (position.east.bits(), position.north.bits())
     if latest.get(key) is some(before) { next[before] = at }
     latest[key] = at
@@ -64,17 +64,17 @@ fn haunts_of(spots: [Spot]) -> List<Haunt> {
 fn is_leap(spots: [Spot], visit: Size, side: Int) -> Bool {
   proved require visit < spots.size and (side == 1 or side == -1)
 
-  var here = copy spots[visit].first
-  if side == 1 { here.time = spots[visit].last.time }
+  var here = spots[visit].first()
+  if side == 1 { here.time = spots[visit].last().time }
 
-  near = spots.get(visit + side)?.first else return false
+  near = spots.get(visit + side)?.first() else return false
   var speed = 0.0
-  if spots.get(visit + 2 * side)?.first is some(far)
+  if spots.get(visit + 2 * side)?.first() is some(far)
       and far.position.minus(near.position).dot(near.position.minus(here.position)) >= 0.0 {
     speed = speed_between(near, far).abs()
   }
 
-  (from, to): (Fix, Fix) = if side == 1 { (here, near) } else { (near, here) }
+  (from, to) = if side == 1 { (here, near) } else { (near, here) }
   not chain.is_reachable(from, to, if speed <= chain.top_speed { speed } else { 0.0 })
 }
 
@@ -82,9 +82,9 @@ fn is_leap(spots: [Spot], visit: Size, side: Int) -> Bool {
 fn interrupts(spots: [Spot], visit: Size) -> Bool {
   proved require visit < spots.size
 
-  before = spots.get(visit - 1)?.first.position else return false
-  after = spots.get(visit + 1)?.first.position else return false
-  here = spots[visit].first.position
+  before = spots.get(visit - 1)?.position() else return false
+  after = spots.get(visit + 1)?.position() else return false
+  here = spots[visit].position()
   before.distance_to(after) < min(before.distance_to(here), after.distance_to(here))
     and is_leap(spots, visit, -1)
 }
@@ -114,12 +114,12 @@ fn Haunt.find_rides(self, spots: [Spot]) -> Set<Size> {
   var ridden = Set<Size>(), velocity = zero, strides = 0
   var start: Size = first + 1, latest: Size = first, unmarked: Size = first
   for at in first + 1..=first + remembered {
-    if spots[at].first.position == spots[first].first.position {
+    if spots[at].position() == spots[first].position() {
       if not interrupts(spots, at) { (start, strides) = (at + 1, 0) }
       continue
     }
 
-    (from, on_the_way, to) = (spots[start].first, spots[latest].first, spots[at].first)
+    (from, on_the_way, to) = (spots[start].first(), spots[latest].first(), spots[at].first())
     latest = at
     if to.time - from.time < min_stride_ms { continue }
 
@@ -168,13 +168,13 @@ fn Haunt.may_be_parked(self, spots: [Spot], labels: [Label]) -> Bool {
 fn Haunt.is_jump(self, spots: [Spot], left: Size, back: Size) -> Bool {
   proved require left < back < spots.size
 
-  (away, here) = (spots[left + 1..back], spots[back].first)
-  here.time - spots[left].last.time <= max_away_ms
+  (away, here) = (spots[left + 1..back], spots[back].first())
+  here.time - spots[left].last().time <= max_away_ms
     and is_leap(spots, left, 1)
     and is_leap(spots, back, -1)
     and away.sum(spot => spot.readings) < @readings
     and away.all(spot => {
-      spot.first.position.distance_to(here.position) > min_reaches * drift_radius(spot.first)
+      spot.position().distance_to(here.position) > min_reaches * drift_radius(spot.first())
     })
 }
 
@@ -199,6 +199,8 @@ fn Haunt.jumps(self, spots: [Spot], ridden: Set<Size>, fallback: Size) -> List<S
 // Returns the spots where a phone falls back on an old position during a ride, or jumps from one
 // that it holds. The labels say what's kept so far.
 pub fn find(spots: [Spot], labels: [Label]) -> List<Spot> {
+  from spots
+
   var found = List<Size>()
   for haunt in haunts_of(spots) {
     ridden = haunt.find_rides(spots)

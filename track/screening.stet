@@ -88,12 +88,12 @@ pub fn screen(fixes: [Fix], max_accuracy_m: F64, max_gap_ms: GapLimit) -> List<L
 // Returns the spots that are false by the rules for coming back to a position, or are on brief
 // trips.
 fn find_strays(spots: [Spot], fixes: [Fix], labels: [Label], max_gap_ms: GapLimit) -> List<Spot> {
+  from spots
+
   false_returns = returns.find(spots, labels)
 
   // A position that a ride falls back on would pass for a wait, and the ride for trips from it.
-  is_false = coverage(false_returns, fixes.size)
-  rest = spots.filter(spot => not is_false[spot.first_index])
-  false_returns + trips.find(rest, fixes, labels, max_gap_ms)
+  false_returns + trips.find(spots, left_out: false_returns, fixes, labels, max_gap_ms)
 }
 
 // Labels each fix. Those at the spots that are ruled out aren't weighed, and so are rejected.

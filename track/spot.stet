@@ -1,27 +1,26 @@
 // Sees a log as a row of positions, each with its repeats.
 
-import ./fix { Fix, Label, is_kept }
+import ./fix { Fix, Label, Vector, is_kept }
 
-// A position and the repeats that follow it.
+// A position and the repeats that follow it. It borrows their fixes from the log, since a long log
+// has about as many spots as fixes, and copies of those would cost time.
 pub data Spot {
+  log: [Fix],
   // The fix that gave the position, and its last repeat. They're the same if it has no repeats.
-  first: read Fix,
-  last: read Fix,
-  // Where those two are in the log.
   first_index: Size,
   last_index: Size,
-  // This leaves out any fix between them that isn't in the row.
+  // This leaves out any fix between those that isn't in the row.
   readings: Size,
-}
+} where first_index <= last_index < log.size
 
 // Returns the row of positions among the fixes whose indexes pass a test.
-pub fn spots_of(fixes: [Fix], is_included: fn(Int) -> Bool) -> List<Spot> {
+pub fn spots_of(log: [Fix], is_included: fn(Int) -> Bool) -> List<Spot> {
   var spots = List<Spot>()
-  for i in 0..fixes.size {
+  for i, fix in log {
     if not is_included(i) { continue }
 
-    spot = Spot { first: fixes[i], last: fixes[i], first_index: i, last_index: i, readings: 1 }
-    if edit spots.last() is some(held) and held.first.position == spot.first.position {
+    spot = Spot { log, first_index: i, last_index: i, readings: 1 }
+    if edit spots.last() is some(held) and held.position() == fix.position {
       held = held.through(spot)
     } else {
       spots.push(spot)
@@ -31,14 +30,13 @@ pub fn spots_of(fixes: [Fix], is_included: fn(Int) -> Bool) -> List<Spot> {
   spots
 }
 
+pub fn Spot.first(self) -> Fix { @log[@first_index] }
+pub fn Spot.last(self) -> Fix { @log[@last_index] }
+pub fn Spot.position(self) -> Vector { @first().position }
+
 // Returns one spot for this one and a later one at the same position.
 pub fn Spot.through(self, later: Spot) -> Spot {
-  Spot {
-    ..self,
-    last: later.last,
-    last_index: later.last_index,
-    readings: @readings + later.readings,
-  }
+  Spot { ..self, last_index: later.last_index, readings: @readings + later.readings }
 }
 
 pub fn Spot.kept_readings(self, labels: [Label]) -> Size {

@@ -18,7 +18,7 @@ fn outlooks_of(spots: [Spot], labels: [Label]) -> List<Outlook> {
   var outlooks = List.filled(spots.size, Outlook {}), next_kept: Size? = none
   for at, spot in reverse spots {
     if next_kept is some(next) {
-      is_return = spots[next].first.position == spot.first.position
+      is_return = spots[next].position() == spot.position()
       outlooks[at] = if is_return { outlooks[next] } else { Outlook { next } }
     }
 
@@ -33,14 +33,14 @@ fn outlooks_of(spots: [Spot], labels: [Label]) -> List<Outlook> {
 // Only the log's first position can be stale, or a new one after too long with no usable fix.
 fn follows_silence(spots: [Spot], at: Size, max_gap_ms: GapLimit) -> Bool {
   before = spots.get(at - 1) else return true
-  spots[at].first.time - before.last.time > max_gap_ms
+  spots[at].first().time - before.last().time > max_gap_ms
 }
 
 // Returns the indexes of a spot and of each return to its position, up to but not including `end`.
 fn visits_until(spots: [Spot], first: Size, end: Size) -> List<Size> {
   var visits: List<Size> = [first]
   for at in first + 1..end {
-    if spots[at].first.position == spots[first].first.position { visits.push(at) }
+    if spots[at].position() == spots[first].position() { visits.push(at) }
   }
 
   visits
@@ -48,7 +48,7 @@ fn visits_until(spots: [Spot], first: Size, end: Size) -> List<Size> {
 
 // Says whether the wait for the next position is over twice the wait from that to the third.
 fn is_late(held: Spot, next: Spot, third: Spot) -> Bool {
-  next.first.time - held.first.time > 2 * (third.first.time - next.first.time)
+  next.first().time - held.first().time > 2 * (third.first().time - next.first().time)
 }
 
 // Says whether a position is stale, given that none of its repeats is kept. Jumps may have parted
@@ -73,12 +73,14 @@ fn is_stale(
   if not is_kept { return true }
 
   // A parked phone's repeats are all stuck too, if they all came as the rider was leaving.
-  repeats.parked_until([held, spots[next], spots[third]], 0, max_gap_ms) <= held.first.time
+  repeats.parked_until([held, spots[next], spots[third]], 0, max_gap_ms) <= held.first().time
 }
 
 // Returns those of a log's usable spots that are at stale positions. The labels say what's kept so
 // far.
 pub fn find(spots: [Spot], labels: [Label], max_gap_ms: GapLimit) -> List<Spot> {
+  from spots
+
   outlooks = outlooks_of(spots, labels)
   var found = List<Spot>(), judged_until = 0
   for at, outlook in outlooks {

@@ -5,7 +5,7 @@ import ./fix { Fix, Label, Vector, kept_indexes, pick }
 import ./jump_limits { max_away_ms, min_reaches }
 import ./kalman
 import ./place { Place, nowhere }
-import ./spot { Spot, are_visits }
+import ./spot { Spot, are_visits, coverage }
 
 // A brief trip has at most this many positions, and each is far from the center.
 const max_positions = 3
@@ -17,10 +17,12 @@ const min_wait_ms = 180_000
 const survey_size = 16
 
 // A spot, and where the smoother puts it if it's kept so far.
-data Point { spot: read Spot, smoothed: Vector? }
+data Point { spot: Spot, smoothed: Vector? }
 
 // A spot that has several kept fixes is put where the last of them is.
 fn points_of(spots: [Spot], fixes: [Fix], labels: [Label], max_gap_ms: Int) -> List<Point> {
+  from spots
+
   kept = kept_indexes(labels)
   motions = kalman.smooth(pick(fixes, kept), max_gap_ms)
   var points = List<Point>(), next_kept = 0
@@ -38,20 +40,20 @@ fn points_of(spots: [Spot], fixes: [Fix], labels: [Label], max_gap_ms: Int) -> L
 }
 
 fn Point.add_to(self, edit place: Place) {
-  place.add(@spot.first, @spot.first.position, @spot.readings)
+  place.add(@spot.first(), @spot.position(), @spot.readings)
 }
 
 fn Point.is_far_from(self, place: Place) -> Bool {
-  @spot.first.position.distance_to(place.center()) > min_reaches * place.reach(@spot.first)
+  @spot.position().distance_to(place.center()) > min_reaches * place.reach(@spot.first())
 }
 
 fn Point.is_at(self, place: Place) -> Bool {
-  not @is_far_from(place) and place.holds(@spot.first, @smoothed else @spot.first.position)
+  not @is_far_from(place) and place.holds(@spot.first(), @smoothed else @spot.position())
 }
 
 // Says whether a wait would end here, unless this is part of a brief trip.
 fn Point.breaks(self, place: Place) -> Bool {
-  @smoothed is some(smoothed) and not place.holds(@spot.first, smoothed)
+  @smoothed is some(smoothed) and not place.holds(@spot.first(), smoothed)
 }
 
 // Guesses the center of a wait at the first point, which may itself be at the edge of the reach.
@@ -59,7 +61,9 @@ fn survey(points: [Point]) -> Place? {
   seed = try points.first()
   ahead = points.first_items(survey_size)
   soon = ahead[
-    ..ahead.partition_point(point => point.spot.first.time - seed.spot.first.time <= min_wait_ms)
+    ..ahead.partition_point(
+      point => point.spot.first().time - seed.spot.first().time <= min_wait_ms
+    )
   ]
   var rough = nowhere, guess = nowhere
   for i, point in soon {
@@ -90,7 +94,7 @@ fn next_visit(points: [Point], from: Size, step: Int, place: Place) -> Size? {
     decreases if step == 1 { points.size - at } else { at + 1 }
 
     if point.is_at(place) { return at }
-    if point.breaks(place) or not passes_rejected { away.push_unique(point.spot.first.position) }
+    if point.breaks(place) or not passes_rejected { away.push_unique(point.spot.position()) }
     at += step
   }
 
@@ -163,15 +167,15 @@ fn with_hindsight(points: [Point], visits: [Size]) -> List<Size> {
 fn is_brief_trip(before: Point, away: [Point], after: Point, place: Place) -> Bool {
   var positions = List<Vector>()
   for point in away {
-    positions.push_unique(point.spot.first.position)
+    positions.push_unique(point.spot.position())
     if positions.size > max_positions or not point.is_far_from(place) { return false }
   }
 
-  after.spot.first.time - before.spot.last.time <= max_away_ms
+  after.spot.first().time - before.spot.last().time <= max_away_ms
 }
 
 fn spans_a_wait(first: Point, last: Point) -> Bool {
-  last.spot.last.time - first.spot.first.time >= min_wait_ms
+  last.spot.last().time - first.spot.first().time >= min_wait_ms
 }
 
 // A point that's during a wait, but isn't at its place.
@@ -221,9 +225,21 @@ fn absences_among(points: [Point], visits: [Size]) -> List<Absence> {
   stays.filter(stay => stay.is_long_wait(points)).flat_map(stay => stay.absences)
 }
 
-// Returns those of a log's spots that are on brief trips. The labels say what's kept so far.
-pub fn find(spots: [Spot], fixes: [Fix], labels: [Label], max_gap_ms: Int) -> List<Spot> {
-  points = points_of(spots, fixes, labels, max_gap_ms)
+// Returns those of a log's spots that are on brief trips, once some are left out. The labels say
+// what's kept so far.
+pub fn find(
+  spots: [Spot],
+  left_out: [Spot],
+  fixes: [Fix],
+  labels: [Label],
+  max_gap_ms: Int,
+) -> List<Spot> {
+  from spots
+
+  var points = points_of(spots, fixes, labels, max_gap_ms)
+  is_left_out = coverage(left_out, fixes.size)
+  points.retain(point => not is_left_out[point.spot.first_index])
+
   var is_tried = List.filled(points.size, false), found = List<Spot>()
   for seed in 0..points.size {
     // The seed may be wild, since the chain can prefer the jumps to the wait.
@@ -247,7 +263,7 @@ pub fn find(spots: [Spot], fixes: [Fix], labels: [Label], max_gap_ms: Int) -> Li
     for absence in absences_among(points, with_hindsight(points, visits)) {
       Absence { at, is_trip } = absence
       is_tried[at] = true  // Jumps from a wait that keep going to one place aren't another.
-      if is_trip { found.push(spots[at]) }
+      if is_trip { found.push(points[at].spot) }
     }
   }
 
