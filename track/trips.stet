@@ -225,6 +225,36 @@ fn absences_among(points: [Point], visits: [Size]) -> List<Absence> {
   stays.filter(stay => stay.is_long_wait(points)).flat_map(stay => stay.absences)
 }
 
+// What was found by a search from one seed.
+data Search { seed: Size, visits: List<Size>, absences: List<Absence> = [] }
+
+fn search_from(points: [Point], seed: Size) -> Search? {
+  guess = try survey(points[seed..])
+  visits = visits_around(points, seed, guess)
+  if not spans_a_wait(points[visits[0]], points[visits[visits.size - 1]]) {
+    return Search { seed, visits }
+  }
+
+  absences = absences_among(points, with_hindsight(points, visits))
+  Search { seed, visits, absences }
+}
+
+// Marks the points that needn't be tried as seeds, after this search.
+fn Search.mark_tried(self, points: [Point], edit is_tried: [Bool]) {
+  // Jumps from a wait that keep going to one place aren't another.
+  for absence in @absences { is_tried[absence.at] = true }
+
+  // Among a few visits, another seed may give a better center.
+  if @visits.size <= survey_size { return }
+
+  // Among many, it would only lead through the same wait, even if it strays a little.
+  place = place_of(points, @visits)
+  for at in @visits { is_tried[at] = true }
+  for at in @seed..@visits[@visits.size - 1] {
+    if not points[at].is_far_from(place) { is_tried[at] = true }
+  }
+}
+
 // Returns those of a log's spots that are on brief trips, once some are left out. The labels say
 // what's kept so far.
 pub fn find(
@@ -245,25 +275,10 @@ pub fn find(
     // The seed may be wild, since the chain can prefer the jumps to the wait.
     if is_tried[seed] { continue }
 
-    guess = survey(points[seed..]) else continue
-    visits = visits_around(points, seed, guess)
-    last = visits[visits.size - 1]
-
-    // Among many visits, another seed would only lead through the same wait, even one that strays a
-    // little. Among a few, it may give a better center.
-    if visits.size > survey_size {
-      place = place_of(points, visits)
-      for at in visits { is_tried[at] = true }
-      for at in seed..last {
-        if not points[at].is_far_from(place) { is_tried[at] = true }
-      }
-    }
-
-    if not spans_a_wait(points[visits[0]], points[last]) { continue }
-    for absence in absences_among(points, with_hindsight(points, visits)) {
-      Absence { at, is_trip } = absence
-      is_tried[at] = true  // Jumps from a wait that keep going to one place aren't another.
-      if is_trip { found.push(points[at].spot) }
+    search = search_from(points, seed) else continue
+    search.mark_tried(points, edit is_tried)
+    for absence in search.absences {
+      if absence.is_trip { found.push(points[absence.at].spot) }
     }
   }
 
