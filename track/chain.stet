@@ -129,15 +129,16 @@ fn edge_penalty(skipped: Int) -> F64 {
   skip_penalty + F64(max(skipped - edge_allowance, 0)) * one_sided_penalty
 }
 
-// Returns the misfit of the next fix, if the rider could have turned to it.
+// Returns the misfit of the next fix, if the rider could have turned to it. The estimate is the
+// one at `from`, and not a prediction, since a rider who turns doesn't go where that would say.
 fn misfit_by_turning(estimate: Estimate, from: Fix, to: Fix, skips: Bool) -> F64? {
-  (way, velocity) = (estimate.surprise(to), estimate.velocity())
+  (way, velocity) = (to.position.minus(estimate.position()), estimate.velocity())
   (seconds, speed) = (seconds_between(from.time, to.time), velocity.length())
   if to.time - from.time > max_turn_ms or speed > max_speed_before_turn { return none }
 
   // A turn has to explain the whole way, or it would make each jump cheaper too.
   reach = min(min(speed + turn_acceleration * seconds, turn_speed) * seconds, turn_meters)
-  misfit = estimate.misfit_beyond(reach, to)
+  misfit = estimate.misfit_of_error(max(way.length() - reach, 0.0), to)
   if misfit > jump_misfit { return none }
 
   if way.dot(velocity) >= u_turn_cosine * way.length() * speed { return misfit + turn_misfit }

@@ -54,6 +54,7 @@ pub fn Estimate.predict(self, time: Time) -> Estimate {
   }
 }
 
+pub fn Estimate.position(self) -> Vector { @motion.position }
 pub fn Estimate.velocity(self) -> Vector { @motion.velocity }
 
 // Keeps the position, and forgets all that was known of the velocity.
@@ -74,10 +75,10 @@ pub fn Estimate.misfit(self, fix: Fix) -> F64 {
   @surprise(fix).length_squared() / (@position_variance + variance(fix))
 }
 
-// Returns the same for only the part of the way to a fix that's beyond some reach.
-pub fn Estimate.misfit_beyond(self, reach: F64, fix: Fix) -> F64 {
-  excess = max(@surprise(fix).length() - reach, 0.0)
-  excess * excess / (@position_variance + variance(fix))
+// Returns the misfit of a fix that's some meters from where it should be, allowing for how
+// uncertain both it and this estimate's position are.
+pub fn Estimate.misfit_of_error(self, meters: F64, fix: Fix) -> F64 {
+  meters * meters / (@position_variance + variance(fix))
 }
 
 // Weighs a fix against the prediction for its time.
