@@ -164,9 +164,9 @@ export fn measure(
   }
 
   (fixes, boundaries) = read_trip(times_ms, east_m, north_m, accuracy_m, boundaries_ms, options)
-  Survey { report, kept_fixes, path, steps } = survey(fixes, boundaries, options)
+  Measurement { report, kept_fixes, path, steps } = measure_fixes(fixes, boundaries, options)
   spec labels = report.labels
-  spec kept = kept_places(labels)
+  spec kept = indexes_labeled_kept(labels)
   prove are_kept_readings(kept_fixes, times_ms, east_m, north_m, accuracy_m, labels)
   prove report.legs == odometer.tally(steps, boundaries_ms).legs
   prove steps
@@ -277,7 +277,7 @@ export fn check_pay(
   if paid_m.size != boundaries.size - 1 { fail :wrong_payment_count }
   if paid_m.find_where(paid => paid < pay.no_payment) is some(i) { fail :bad_payment(i) }
 
-  Survey { report, kept_fixes, path, steps } = survey(fixes, boundaries, options)
+  Measurement { report, kept_fixes, path, steps } = measure_fixes(fixes, boundaries, options)
   graded = doubt.grade_steps(steps, kept_fixes, path, terms.good_accuracy_m, terms.max_firm_step_ms)
   check = pay.check_trip(graded, boundaries, report.legs, paid_m, terms)
   PayReport { report, check }
@@ -307,22 +307,22 @@ pub fn unit_changes_only_shortfalls(
 }
 
 // A report, and what it was worked out from. The path has a waypoint for each kept fix.
-data Survey {
+data Measurement {
   report: Report,
   kept_fixes: List<Fix>,
   path: List<Waypoint>,
   steps: List<odometer.Step>,
 }
 
-fn survey(fixes: [Fix], boundaries: [Time], options: Options) -> Survey {
+fn measure_fixes(fixes: [Fix], boundaries: [Time], options: Options) -> Measurement {
   require options.is_valid()
   proved require are_in_time_order(fixes) and boundaries.size >= 2 and boundaries.is_sorted()
 
-  spec places = kept_places(result.report.labels)
+  spec indexes = indexes_labeled_kept(result.report.labels)
 
-  claim result.report.labels.size == fixes.size and lists_kept(places, result.report.labels)
-  claim result.kept_fixes.size == places.size
-    and every k, i in places { identical(result.kept_fixes[k], fixes[i]) }
+  claim result.report.labels.size == fixes.size and lists_kept(indexes, result.report.labels)
+  claim result.kept_fixes.size == indexes.size
+    and every k, i in indexes { identical(result.kept_fixes[k], fixes[i]) }
   claim identical(result.path, path_through(result.kept_fixes, options.max_gap_ms))
   claim odometer.times_rise(result.path)
 
@@ -344,7 +344,7 @@ fn survey(fixes: [Fix], boundaries: [Time], options: Options) -> Survey {
   steps = odometer.steps_along(path, max_gap_ms)
   tally = odometer.tally(steps, boundaries)
   proof figures_are_possible(tally, steps, boundaries)
-  Survey {
+  Measurement {
     report: Report { labels, legs: tally.legs, total: tally.total },
     kept_fixes,
     path,
@@ -361,7 +361,7 @@ spec fn is_log(log: [Fix], times: [Int], east: [F64], north: [F64], accuracy: [F
   }
 }
 
-spec fn kept_places(labels: [Label]) -> [Int] {
+spec fn indexes_labeled_kept(labels: [Label]) -> [Int] {
   range_list(0, labels.size).filter(i => labels[i] is :moving | :stationary)
 }
 
@@ -374,7 +374,7 @@ spec fn are_kept_readings(
   accuracy: [F64],
   labels: [Label],
 ) -> Bool {
-  kept = kept_places(labels)
+  kept = indexes_labeled_kept(labels)
   readings.size == kept.size and every k, i in kept {
     readings[k].time == times[i]
       and identical(readings[k].position, Vector { east: east[i], north: north[i] })
@@ -390,7 +390,7 @@ spec fn is_corrected_path(
   north: [F64],
   labels: [Label],
 ) -> Bool {
-  kept = kept_places(labels)
+  kept = indexes_labeled_kept(labels)
   path.size == kept.size
     and (every k, i in kept {
       path[k].time == times[i] and path[k].is_stationary == (labels[i] is :stationary)
@@ -409,9 +409,14 @@ spec fn measures_path(
 ) -> Bool {
   any steps: List<odometer.Step> {
     odometer.are_steps_of(steps, path, max_gap_ms)
-      and odometer.is_fair(report.total, steps, boundaries[0], boundaries[boundaries.size - 1])
+      and odometer.matches_steps(
+        report.total,
+        steps,
+        boundaries[0],
+        boundaries[boundaries.size - 1],
+      )
       and every i, leg in report.legs {
-        odometer.is_fair(leg, steps, boundaries[i], boundaries[i + 1])
+        odometer.matches_steps(leg, steps, boundaries[i], boundaries[i + 1])
       }
   }
 }

@@ -44,7 +44,7 @@ proof fn stops_and_gaps_add_nothing(
     and odometer.are_steps_of(steps, path, max_gap_ms)
   require boundaries.is_sorted() and legs.size == boundaries.size - 1
   require every i, leg in legs {
-    odometer.is_fair(leg, steps, boundaries[i], boundaries[i + 1])
+    odometer.matches_steps(leg, steps, boundaries[i], boundaries[i + 1])
   }
 
   claim every i, leg in legs {
@@ -68,13 +68,13 @@ proof fn stops_and_gaps_add_nothing(
 proof fn figures_are_possible(tally: odometer.Tally, steps: [odometer.Step], boundaries: [Time]) {
   require odometer.are_in_order(steps) and boundaries.is_sorted()
   require tally.legs.size == boundaries.size - 1
-  require odometer.is_fair(tally.total, steps, boundaries[0], boundaries[boundaries.size - 1])
+  require odometer.matches_steps(tally.total, steps, boundaries[0], boundaries[boundaries.size - 1])
   require every i, leg in tally.legs {
-    odometer.is_fair(leg, steps, boundaries[i], boundaries[i + 1])
+    odometer.matches_steps(leg, steps, boundaries[i], boundaries[i + 1])
   }
 
   claim odometer.is_possible(tally.total, boundaries[0], boundaries[boundaries.size - 1]) by {
-    odometer.fair_legs_are_possible(
+    odometer.matching_legs_are_possible(
       tally.total,
       steps,
       boundaries[0],

@@ -216,8 +216,8 @@ pub fn tally(steps: [Step], boundaries: [Time]) -> Tally {
   claim result.legs.sum(leg => leg.measured_m) == result.total.measured_m
   claim result.legs.sum(leg => leg.unobserved_m) == result.total.unobserved_m
   claim result.legs.sum(leg => leg.unobserved_ms) == result.total.unobserved_ms
-  claim every i, leg in result.legs { is_fair(leg, steps, boundaries[i], boundaries[i + 1]) }
-  claim is_fair(result.total, steps, boundaries[0], boundaries[boundaries.size - 1])
+  claim every i, leg in result.legs { matches_steps(leg, steps, boundaries[i], boundaries[i + 1]) }
+  claim matches_steps(result.total, steps, boundaries[0], boundaries[boundaries.size - 1])
 
   counts = counts_at(steps, boundaries)
   last = boundaries.size - 1
@@ -237,7 +237,7 @@ pub fn tally(steps: [Step], boundaries: [Time]) -> Tally {
 
 // Says that a leg has what the steps added during it, to within a meter, and that the rest of
 // its time is unobserved.
-pub spec fn is_fair(leg: Distance, steps: [Step], start: Int, end: Int) -> Bool {
+pub spec fn matches_steps(leg: Distance, steps: [Step], start: Int, end: Int) -> Bool {
   is_rounding_of(leg.measured_m, measured_mm_by(steps, end) - measured_mm_by(steps, start))
     and is_rounding_of(
       leg.unobserved_m,

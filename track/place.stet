@@ -28,10 +28,10 @@ pub fn Place.add(edit self, fix: Fix, position: Vector, count: Size = 1) {
 pub fn Place.center(self) -> Vector { @weighted_sum.times(1.0 / @weight) }
 
 // How far the center may be from where the rider really was.
-pub fn Place.doubt(self) -> F64 { 2.0 * @accuracy_sum / @readings }
+pub fn Place.center_error(self) -> F64 { 2.0 * @accuracy_sum / @readings }
 
 // A good fix among poor ones gets more than its own radius, since they can put the center out.
-pub fn Place.reach(self, fix: Fix) -> F64 { max(drift_radius(fix), @doubt()) }
+pub fn Place.reach(self, fix: Fix) -> F64 { max(drift_radius(fix), @center_error()) }
 
 // Smoothing brings a stray fix back in, but can also draw the last one out after the rider.
 pub fn Place.holds(self, fix: Fix, smoothed: Vector) -> Bool {

@@ -5,7 +5,7 @@
 import ./chain
 import ./fix { Fix, Label, Vector, drift_radius, seconds_between, speed_between, zero }
 import ./jump_limits { max_away_ms, min_reaches }
-import ./spot { Spot, are_visits }
+import ./spot { Direction, Spot, are_visits }
 
 // A steady ride has at least this many strides in a row. Each takes at least this long, and is at
 // least this fast, in meters per second.
@@ -59,22 +59,22 @@ fn haunts_of(spots: [Spot]) -> List<Haunt> {
   haunts
 }
 
-// Says whether the step between a visit and the spot on one side of it is a leap. A rider who
+// Says whether the step between a visit and the next spot in one direction is a leap. A rider who
 // really comes or goes is headed that way in the step beyond it too, and at least as fast.
-fn is_leap(spots: [Spot], visit: Size, side: Int) -> Bool {
-  proved require visit < spots.size and (side == 1 or side == -1)
+fn is_leap(spots: [Spot], visit: Size, direction: Direction) -> Bool {
+  proved require visit < spots.size
 
   var here = spots[visit].first()
-  if side == 1 { here.time = spots[visit].last().time }
+  if direction == 1 { here.time = spots[visit].last().time }
 
-  near = spots.get(visit + side)?.first() else return false
+  near = spots.get(visit + direction)?.first() else return false
   var speed = 0.0
-  if spots.get(visit + 2 * side)?.first() is some(far)
+  if spots.get(visit + 2 * direction)?.first() is some(far)
       and far.position.minus(near.position).dot(near.position.minus(here.position)) >= 0.0 {
     speed = speed_between(near, far).abs()
   }
 
-  (from, to) = if side == 1 { (here, near) } else { (near, here) }
+  (from, to) = if direction == 1 { (here, near) } else { (near, here) }
   not chain.is_reachable(from, to, if speed <= chain.top_speed { speed } else { 0.0 })
 }
 

@@ -51,13 +51,13 @@ spec fn is_trusted(fixes: [Fix], labels: [Label], i: Int) -> Bool {
 // Says that which of the trusted readings are kept is worked out from those readings alone.
 pub spec fn ignores_the_untrusted(fixes: [Fix], labels: [Label], max_gap_ms: GapLimit) -> Bool {
   opaque
-  places = range_list(0, labels.size).filter(i => is_trusted(fixes, labels, i))
+  indexes = range_list(0, labels.size).filter(i => is_trusted(fixes, labels, i))
   labels.size == fixes.size and any trusted: List<Fix> {
-    trusted.size == places.size
-      and (every k, i in places { identical(trusted[k], fixes[i]) })
+    trusted.size == indexes.size
+      and (every k, i in indexes { identical(trusted[k], fixes[i]) })
       and are_in_time_order(trusted)
       and repeats.believed(trusted, max_gap_ms) returns _
-      and every k, i in places {
+      and every k, i in indexes {
         is_kept(labels[i]) == repeats.believed(trusted, max_gap_ms)[k]
       }
   }

@@ -13,6 +13,9 @@ pub data Spot {
   readings: Size,
 } where first_index <= last_index < log.size
 
+// A way along the row, which is 1 for later spots and -1 for earlier ones.
+pub type Direction = Int where it == 1 or it == -1
+
 // Returns the row of positions among the fixes whose indexes pass a test.
 pub fn spots_of(log: [Fix], is_included: fn(Int) -> Bool) -> List<Spot> {
   var spots = List<Spot>()

@@ -5,16 +5,16 @@ import ./fix { Fix, Label, Vector, kept_indexes, pick }
 import ./jump_limits { max_away_ms, min_reaches }
 import ./kalman
 import ./place { Place, nowhere }
-import ./spot { Spot, are_visits, coverage }
+import ./spot { Direction, Spot, are_visits, coverage }
 
 // A brief trip has at most this many positions, and each is far from the center.
 const max_positions = 3
 
-// With its trips, the wait lasts at least this long.
-const min_wait_ms = 180_000
+// A wait that has brief trips lasts at least this long, with them counted in.
+const min_wait_with_trips_ms = 180_000
 
 // The first guess at a wait's center is made from at most this many positions.
-const survey_size = 16
+const max_guess_points = 16
 
 // A spot, and where the smoother puts it if it's kept so far.
 data Point { spot: Spot, smoothed: Vector? }
@@ -57,12 +57,12 @@ fn Point.breaks(self, place: Place) -> Bool {
 }
 
 // Guesses the center of a wait at the first point, which may itself be at the edge of the reach.
-fn survey(points: [Point]) -> Place? {
+fn guess_place(points: [Point]) -> Place? {
   seed = try points.first()
-  ahead = points.first_items(survey_size)
+  ahead = points.first_items(max_guess_points)
   soon = ahead[
     ..ahead.partition_point(
-      point => point.spot.first().time - seed.spot.first().time <= min_wait_ms
+      point => point.spot.first().time - seed.spot.first().time <= min_wait_with_trips_ms
     )
   ]
   var rough = nowhere, guess = nowhere
@@ -79,40 +79,40 @@ fn survey(points: [Point]) -> Place? {
 }
 
 // Returns the next point that's at a place, going one way in time, unless the rider clearly leaves.
-fn next_visit(points: [Point], from: Size, step: Int, place: Place) -> Size? {
-  proved require from < points.size and (step == 1 or step == -1)
+fn next_visit(points: [Point], from: Size, direction: Direction, place: Place) -> Size? {
+  proved require from < points.size
 
   claim if result is some(at) {
-    at < points.size and if step == 1 { at > from } else { at < from }
+    at < points.size and if direction == 1 { at > from } else { at < from }
   }
 
   // Rejected points are only passed over from a kept one, or a long run of them would be searched
   // from each of its own.
   passes_rejected = points[from].smoothed is not none
-  var at = from + step, away = List<Vector>()
+  var at = from + direction, away = List<Vector>()
   while away.size <= max_positions and points.get(at) is some(point) {
-    decreases if step == 1 { points.size - at } else { at + 1 }
+    decreases if direction == 1 { points.size - at } else { at + 1 }
 
     if point.is_at(place) { return at }
     if point.breaks(place) or not passes_rejected { away.push_unique(point.spot.position()) }
-    at += step
+    at += direction
   }
 
   none
 }
 
 // Returns each visit beyond the seed, going one way in time, and counts it toward the center.
-fn follow(points: [Point], seed: Size, step: Int, edit place: Place) -> List<Size> {
-  proved require seed < points.size and (step == 1 or step == -1)
+fn follow(points: [Point], seed: Size, direction: Direction, edit place: Place) -> List<Size> {
+  proved require seed < points.size
 
   claim every k, at in result {
     from = if k == 0 { seed } else { result[k - 1] }
-    at < points.size and if step == 1 { at > from } else { at < from }
+    at < points.size and if direction == 1 { at > from } else { at < from }
   }
 
   var visits = List<Size>()
-  while next_visit(points, visits.last() else seed, step, place) is some(next) {
-    decreases if step == 1 {
+  while next_visit(points, visits.last() else seed, direction, place) is some(next) {
+    decreases if direction == 1 {
       points.size - (visits.last() else seed)
     } else {
       visits.last() else seed
@@ -175,7 +175,7 @@ fn is_brief_trip(before: Point, away: [Point], after: Point, place: Place) -> Bo
 }
 
 fn spans_a_wait(first: Point, last: Point) -> Bool {
-  last.spot.last().time - first.spot.first().time >= min_wait_ms
+  last.spot.last().time - first.spot.first().time >= min_wait_with_trips_ms
 }
 
 // A point that's during a wait, but isn't at its place.
@@ -229,7 +229,7 @@ fn absences_among(points: [Point], visits: [Size]) -> List<Absence> {
 data Search { seed: Size, visits: List<Size>, absences: List<Absence> = [] }
 
 fn search_from(points: [Point], seed: Size) -> Search? {
-  guess = try survey(points[seed..])
+  guess = try guess_place(points[seed..])
   visits = visits_around(points, seed, guess)
   if not spans_a_wait(points[visits[0]], points[visits[visits.size - 1]]) {
     return Search { seed, visits }
@@ -245,7 +245,7 @@ fn Search.mark_tried(self, points: [Point], edit is_tried: [Bool]) {
   for absence in @absences { is_tried[absence.at] = true }
 
   // Among a few visits, another seed may give a better center.
-  if @visits.size <= survey_size { return }
+  if @visits.size <= max_guess_points { return }
 
   // Among many, it would only lead through the same wait, even if it strays a little.
   place = place_of(points, @visits)

@@ -7,7 +7,7 @@ import ./place { Place, nowhere }
 
 // Waits are looked for this often, and have to last this long. Together they make three minutes, so
 // no wait of that length is missed.
-const stride_ms = 10_000
+const search_interval_ms = 10_000
 const min_wait_ms = 170_000
 
 // The fixes from `start` up to but not including `end`.
@@ -109,8 +109,8 @@ fn add_wait(edit waits: List<Wait>, wait: Wait, fixes: [Fix], motions: [Motion])
     if not later.is_long(fixes) { return }  // It's only the way on from the earlier one.
 
     // Two centers that drift could explain are one place.
-    doubt = max(earlier.place.doubt(), later.place.doubt())
-    if later.center().distance_to(earlier.center()) <= doubt {
+    center_error = max(earlier.place.center_error(), later.place.center_error())
+    if later.center().distance_to(earlier.center()) <= center_error {
       waits[waits.size - 1].extend_to(wait.end, fixes, motions)
       return
     }
@@ -131,7 +131,7 @@ fn add_wait(edit waits: List<Wait>, wait: Wait, fixes: [Fix], motions: [Motion])
 // Says whether any of the fixes is clearly at this wait's place, and not just within its reach.
 fn Wait.is_visited(self, fixes: [Fix]) -> Bool {
   fixes.any(fix => {
-    fix.position.distance_to(@center()) <= max(drift_radius(fix) * 2.0 / 3.0, @place.doubt())
+    fix.position.distance_to(@center()) <= max(drift_radius(fix) * 2.0 / 3.0, @place.center_error())
   })
 }
 
@@ -187,7 +187,7 @@ pub fn find(fixes: [Fix], motions: [Motion], max_gap_ms: Int) -> List<Wait> {
 
     time = fixes[first].time
     first += 1
-    while first < last and fixes[first + 1].time - time <= stride_ms { first += 1 }
+    while first < last and fixes[first + 1].time - time <= search_interval_ms { first += 1 }
   }
 
   var parts = List<Wait>()

@@ -49,7 +49,7 @@ proof fn only_one_step_is_under_way(steps: [Step], next: Int, time: Int) {
 
 // A leg has nothing if no step that overlaps it adds anything.
 pub proof fn idle_steps_add_nothing(leg: Distance, steps: [Step], start: Int, end: Int) {
-  require start <= end and is_fair(leg, steps, start, end)
+  require start <= end and matches_steps(leg, steps, start, end)
 
   claim if every step in steps {
     step.end <= start or end <= step.start or step.measured_mm == 0
@@ -81,8 +81,8 @@ proof fn counts_grow(steps: [Step], start: Int, end: Int) {
   if steps.last() is some(last) { counts_grow(steps[..steps.size - 1], start, end) }
 }
 
-pub proof fn fair_legs_are_possible(leg: Distance, steps: [Step], start: Int, end: Int) {
-  require start <= end and are_in_order(steps) and is_fair(leg, steps, start, end)
+pub proof fn matching_legs_are_possible(leg: Distance, steps: [Step], start: Int, end: Int) {
+  require start <= end and are_in_order(steps) and matches_steps(leg, steps, start, end)
 
   claim is_possible(leg, start, end)
 
