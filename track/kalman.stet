@@ -141,6 +141,7 @@ pub fn smooth(fixes: [Fix], max_gap_ms: Int) -> List<Motion> {
   claim result.size == fixes.size
 
   var estimates = List<Estimate>()
+  estimates.reserve(fixes.size)
   for fix in fixes {
     estimate = match estimates.last() {
       some(last) if fix.time - last.time <= max_gap_ms => last.predict(fix.time).update(fix)

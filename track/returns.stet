@@ -23,6 +23,7 @@ data Haunt { visits: List<Size>, readings: Size }
 // Returns the index of the next spot at the same position, for each spot that has one.
 fn next_visits(spots: [Spot]) -> Map<Size, Size> {
   var latest = Map<(u64, u64), Size>(), next = Map<Size, Size>()
+  latest.reserve(spots.size)
   for at, spot in spots {
     position = spot.position().plus(zero)  // This gives -0 the bits of 0.
     key = (position.east.bits(), position.north.bits())

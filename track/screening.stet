@@ -162,6 +162,7 @@ data Evidence { index: Int, first_index: Int }
 // Returns each of the candidates that's a new position, or a repeat from a sure stay.
 fn evidence_among(fixes: [Fix], candidates: [Int], max_gap_ms: GapLimit) -> List<Evidence> {
   var found = List<Evidence>()
+  found.reserve(candidates.size)
   for k, role in repeats.roles(pick(fixes, candidates), max_gap_ms) {
     index = candidates[k]
     match role {

@@ -19,6 +19,7 @@ pub type Direction = Int where it == 1 or it == -1
 // Returns the row of positions among the fixes whose indexes pass a test.
 pub fn spots_of(log: [Fix], is_included: fn(Int) -> Bool) -> List<Spot> {
   var spots = List<Spot>()
+  spots.reserve(log.size)
   for i, fix in log {
     if not is_included(i) { continue }
 

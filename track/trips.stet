@@ -26,6 +26,7 @@ fn points_of(spots: [Spot], fixes: [Fix], labels: [Label], max_gap_ms: Int) -> L
   kept = kept_indexes(labels)
   motions = kalman.smooth(pick(fixes, kept), max_gap_ms)
   var points = List<Point>(), next_kept = 0
+  points.reserve(spots.size)
   for spot in spots {
     var smoothed: Vector? = none
     while kept.get(next_kept) is some(i) and i <= spot.last_index {
