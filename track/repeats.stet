@@ -4,7 +4,7 @@
 import ./chain
 import ./fix { Fix, GapLimit, are_in_time_order, drift_radius, speed_between, still_speed }
 import ./label_rules
-import ./spot { Spot, spots_of }
+import ./spot { Spot, are_in_order, share_a_sorted_log, spots_of }
 
 // What a fix is evidence of. Only the first two are weighed when the wild fixes are chosen, or a
 // repeat that was wrongly believed could push out the real positions around it.
@@ -27,6 +27,9 @@ fn is_drift(from: Fix, to: Fix, max_gap_ms: GapLimit) -> Bool {
 // Returns the time up to which the rider was really at a spot that has repeats. It goes by the spot
 // before that one, and the two after it.
 pub fn parked_until(spots: [Spot], at: Size, max_gap_ms: GapLimit) -> Int {
+  proved require at < spots.size and spots[at].readings >= 2
+  proved require are_in_order(spots) and share_a_sorted_log(spots)
+
   (first, last) = (spots[at].first(), spots[at].last())
   next = spots.get(at + 1)?.first() else return parked_until_silence(spots, at, max_gap_ms)
   if is_drift(first, next, max_gap_ms) { return last.time }
@@ -59,6 +62,8 @@ pub fn parked_until(spots: [Spot], at: Size, max_gap_ms: GapLimit) -> Int {
 
 // With no position to follow it, a spot is only a stop if it clearly outlasts the one before.
 fn parked_until_silence(spots: [Spot], at: Size, max_gap_ms: GapLimit) -> Int {
+  proved require at < spots.size
+
   (first, last) = (spots[at].first(), spots[at].last())
   before = spots.get(at - 1)?.first() else return last.time
   is_usual = last.time - first.time <= min(2 * (first.time - before.time), max_gap_ms)
@@ -69,6 +74,8 @@ fn parked_until_silence(spots: [Spot], at: Size, max_gap_ms: GapLimit) -> Int {
 // than it's held both before and afterward. A phone doesn't come back to the very same position
 // unless it never left.
 fn resumption(fixes: [Fix], spot: Spot) -> Int? {
+  proved require spot.last_index < fixes.size
+
   (position, end) = (spot.position(), spot.last_index + 1)
   away = try fixes[end..].first_items(spot.readings).find_where(fix => fix.position == position)
   held = fixes[end + away..].first_items(away + 1)
@@ -92,6 +99,11 @@ pub fn roles(fixes: [Fix], max_gap_ms: GapLimit) -> List<Role> {
   spots = spots_of(fixes, _ => true)
   var found = List.filled(fixes.size, Role.new_position), resumptions = Set<Int>()
   for at, spot in spots {
+    invariant every i, role in found {
+      (role is :new_position)
+        == (is_new(fixes, i) or i >= (spots.get(at)?.first_index else fixes.size))
+    }
+
     if spot.readings == 1 { continue }
 
     var until: Int = parked_until(spots, at, max_gap_ms)

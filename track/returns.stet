@@ -5,7 +5,7 @@
 import ./chain
 import ./fix { Fix, Label, Vector, drift_radius, seconds_between, speed_between, zero }
 import ./jump_limits { max_away_ms, min_reaches }
-import ./spot { Direction, Spot, are_visits }
+import ./spot { Direction, Spot, are_in_order, are_visits, are_within, readings_fit_in_the_log }
 
 // A steady ride has at least this many strides in a row. Each takes at least this long, and is at
 // least this fast, in meters per second.
@@ -35,6 +35,8 @@ fn next_visits(spots: [Spot]) -> Map<Size, Size> {
 }
 
 fn haunts_of(spots: [Spot]) -> List<Haunt> {
+  proved require are_in_order(spots)
+
   claim every haunt in result {
     are_visits(haunt.visits, spots.size) and haunt.visits.size >= 2
   }
@@ -47,6 +49,8 @@ fn haunts_of(spots: [Spot]) -> List<Haunt> {
     while next.swap_remove(last) is some(at)
         and last < at < spots.size
         and at - first <= spots_per_reading * (readings + spots[at].readings) {
+      invariant last < spots.size and readings <= spots[last].last_index + 1
+
       decreases spots.size - last
 
       visits.push(at)
@@ -157,6 +161,7 @@ fn Haunt.first_fallback(self, spots: [Spot], ridden: Set<Size>) -> Size? {
 // A parked phone holds its position. So does one that has jumped to a tower's, but that comes and
 // goes by leaps, and the chain keeps none of it.
 fn Haunt.may_be_parked(self, spots: [Spot], labels: [Label]) -> Bool {
+  proved require are_within(spots, labels.size)
   proved require are_visits(@visits, spots.size) and not @visits.is_empty()
 
   is_tower = is_leap(spots, @visits[0], -1)
@@ -167,9 +172,10 @@ fn Haunt.may_be_parked(self, spots: [Spot], labels: [Label]) -> Bool {
 
 // Says whether the spots between two visits are a jump, if they're no ride and the phone is parked.
 fn Haunt.is_jump(self, spots: [Spot], left: Size, back: Size) -> Bool {
-  proved require left < back < spots.size
+  proved require left < back < spots.size and are_in_order(spots)
 
   (away, here) = (spots[left + 1..back], spots[back].first())
+  proof readings_fit_in_the_log(away)
   here.time - spots[left].last().time <= max_away_ms
     and is_leap(spots, left, 1)
     and is_leap(spots, back, -1)
@@ -181,6 +187,7 @@ fn Haunt.is_jump(self, spots: [Spot], left: Size, back: Size) -> Bool {
 
 // Returns the indexes of the spots that are jumps, between the visits before some fallback.
 fn Haunt.jumps(self, spots: [Spot], ridden: Set<Size>, fallback: Size) -> List<Size> {
+  proved require are_in_order(spots)
   proved require are_visits(@visits, spots.size)
     and not @visits.is_empty()
     and fallback <= @visits.size
@@ -202,8 +209,14 @@ fn Haunt.jumps(self, spots: [Spot], ridden: Set<Size>, fallback: Size) -> List<S
 pub fn find(spots: [Spot], labels: [Label]) -> List<Spot> {
   from spots
 
+  proved require are_within(spots, labels.size) and are_in_order(spots)
+
+  claim are_within(result, labels.size)
+
   var found = List<Size>()
   for haunt in haunts_of(spots) {
+    invariant every at in found { at < spots.size }
+
     ridden = haunt.find_rides(spots)
     fallback = haunt.first_fallback(spots, ridden) else haunt.visits.size
     if haunt.may_be_parked(spots, labels) { found.append(haunt.jumps(spots, ridden, fallback)) }

@@ -21,7 +21,7 @@ import ./label_rules {
 }
 import ./repeats
 import ./returns
-import ./spot { Spot, coverage, spots_of }
+import ./spot { Spot, are_in_order, are_within, coverage, spots_of }
 import ./stale
 import ./trips
 
@@ -90,6 +90,10 @@ pub fn screen(fixes: [Fix], max_accuracy_m: F64, max_gap_ms: GapLimit) -> List<L
 fn find_strays(spots: [Spot], fixes: [Fix], labels: [Label], max_gap_ms: GapLimit) -> List<Spot> {
   from spots
 
+  proved require labels.size == fixes.size and are_within(spots, fixes.size) and are_in_order(spots)
+
+  claim are_within(result, fixes.size)
+
   false_returns = returns.find(spots, labels)
 
   // A position that a ride falls back on would pass for a wait, and the ride for trips from it.
@@ -103,7 +107,7 @@ fn judge(
   max_accuracy_m: F64,
   max_gap_ms: GapLimit,
 ) -> List<Label> {
-  proved require are_in_time_order(fixes)
+  proved require are_in_time_order(fixes) and are_within(ruled_out, fixes.size)
 
   claim result.size == fixes.size
   claim kept_times_rise(fixes, result) and label_rules.all_hold(fixes, result, max_accuracy_m)
@@ -156,11 +160,24 @@ fn label_unusable(fixes: [Fix], max_accuracy_m: F64) -> List<Label> {
   labels
 }
 
+// Says that these are indexes of fixes, in order.
+spec fn are_indexes(indexes: [Int], fixes: [Fix]) -> Bool {
+  (every i in indexes { 0 <= i < fixes.size }) and every a in 0..indexes.size {
+    every b in a + 1..indexes.size { indexes[a] < indexes[b] }
+  }
+}
+
 // A fix that the chain may use. If it's a repeat, an earlier fix first gave its position.
 data Evidence { index: Int, first_index: Int }
 
 // Returns each of the candidates that's a new position, or a repeat from a sure stay.
 fn evidence_among(fixes: [Fix], candidates: [Int], max_gap_ms: GapLimit) -> List<Evidence> {
+  proved require are_in_time_order(fixes) and are_indexes(candidates, fixes)
+
+  claim every item in result {
+    0 <= item.index < fixes.size and 0 <= item.first_index < fixes.size
+  }
+
   var found = List<Evidence>()
   found.reserve(candidates.size)
   for k, role in repeats.roles(pick(fixes, candidates), max_gap_ms) {
@@ -178,6 +195,8 @@ fn evidence_among(fixes: [Fix], candidates: [Int], max_gap_ms: GapLimit) -> List
 // Says of each fix whether it's in the chain that best tells of one ride. That's made from the
 // candidates, which are indexes of fixes.
 fn find_plausible(fixes: [Fix], candidates: [Int], max_gap_ms: GapLimit) -> List<Bool> {
+  proved require are_in_time_order(fixes) and are_indexes(candidates, fixes)
+
   claim result.size == fixes.size
 
   evidence = evidence_among(fixes, candidates, max_gap_ms)

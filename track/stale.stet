@@ -3,7 +3,7 @@
 
 import ./fix { GapLimit, Label }
 import ./repeats
-import ./spot { Spot }
+import ./spot { Spot, are_in_order, are_visits, are_within, share_a_sorted_log }
 
 // What's kept so far, from some spot on.
 data Outlook {
@@ -15,8 +15,21 @@ data Outlook {
 
 // These are worked out together, since a search from each spot could cross the log many times.
 fn outlooks_of(spots: [Spot], labels: [Label]) -> List<Outlook> {
+  proved require are_within(spots, labels.size) and are_in_order(spots)
+
+  claim result.size == spots.size
+  claim every at, outlook in result {
+    if outlook.next is some(next) { at < next < spots.size }
+  }
+
   var outlooks = List.filled(spots.size, Outlook {}), next_kept: Size? = none
   for at, spot in reverse spots {
+    invariant outlooks.size == spots.size and if next_kept is some(next) { at <= next < spots.size }
+    invariant every k, outlook in outlooks {
+      outlook.kept_readings <= (if k < at { 0 } else { labels.size - spots[k].first_index })
+        and if outlook.next is some(next) { k < next < spots.size }
+    }
+
     if next_kept is some(next) {
       is_return = spots[next].position() == spot.position()
       outlooks[at] = if is_return { outlooks[next] } else { Outlook { next } }
@@ -32,12 +45,18 @@ fn outlooks_of(spots: [Spot], labels: [Label]) -> List<Outlook> {
 
 // Only the log's first position can be stale, or a new one after too long with no usable fix.
 fn follows_silence(spots: [Spot], at: Size, max_gap_ms: GapLimit) -> Bool {
+  proved require at < spots.size
+
   before = spots.get(at - 1) else return true
   spots[at].first().time - before.last().time > max_gap_ms
 }
 
 // Returns the indexes of a spot and of each return to its position, up to but not including `end`.
 fn visits_until(spots: [Spot], first: Size, end: Size) -> List<Size> {
+  proved require first < end <= spots.size
+
+  claim are_visits(result, end) and not result.is_empty()
+
   var visits: List<Size> = [first]
   for at in first + 1..end {
     if spots[at].position() == spots[first].position() { visits.push(at) }
@@ -61,8 +80,18 @@ fn is_stale(
   is_kept: Bool,
   max_gap_ms: GapLimit,
 ) -> Bool {
+  proved require are_visits(visits, next) and not visits.is_empty() and next < third < spots.size
+  proved require are_in_order(spots) and share_a_sorted_log(spots)
+
   var held = spots[visits[0]]
-  for at in visits[1..] { held = held.through(spots[at]) }
+  for k in 1..visits.size {
+    invariant identical(held.log, spots[0].log)
+      and held.last_index == spots[visits[k - 1]].last_index
+    invariant 1 <= held.readings <= held.last_index - held.first_index + 1
+
+    held = held.through(spots[visits[k]])
+  }
+
   if held.readings == 1 or not is_late(held, spots[next], spots[third]) { return false }
 
   // The next position has to be late as logged too, or jumps would pass for a wait for it.
@@ -80,6 +109,12 @@ fn is_stale(
 // far.
 pub fn find(spots: [Spot], labels: [Label], max_gap_ms: GapLimit) -> List<Spot> {
   from spots
+
+  proved require are_within(spots, labels.size)
+    and are_in_order(spots)
+    and share_a_sorted_log(spots)
+
+  claim are_within(result, labels.size)
 
   outlooks = outlooks_of(spots, labels)
   var found = List<Spot>(), judged_until = 0

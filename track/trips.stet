@@ -1,11 +1,13 @@
 // Finds the brief trips away from a long wait. In a sparse log a jump could have been a ride, so
 // the chain keeps it. It's told here by the wait around it, though that hides a very short errand.
 
+part proofs/trips
+
 import ./fix { Fix, Label, Vector, kept_indexes, pick }
 import ./jump_limits { max_away_ms, min_reaches }
 import ./kalman
 import ./place { Place, nowhere }
-import ./spot { Direction, Spot, are_visits, coverage }
+import ./spot { Direction, Spot, are_in_order, are_visits, are_within, coverage }
 
 // A brief trip has at most this many positions, and each is far from the center.
 const max_positions = 3
@@ -22,6 +24,10 @@ data Point { spot: Spot, smoothed: Vector? }
 // A spot that has several kept fixes is put where the last of them is.
 fn points_of(spots: [Spot], fixes: [Fix], labels: [Label], max_gap_ms: Int) -> List<Point> {
   from spots
+
+  proved require labels.size == fixes.size
+
+  claim result.size == spots.size and every at, point in result { identical(point.spot, spots[at]) }
 
   kept = kept_indexes(labels)
   motions = kalman.smooth(pick(fixes, kept), max_gap_ms)
@@ -186,15 +192,16 @@ data Absence { at: Size, is_trip: Bool }
 data Stay { first: Size, last: Size, readings_there: Size, absences: List<Absence> = [] }
 
 fn Stay.is_long_wait(self, points: [Point]) -> Bool {
-  proved require @first <= @last < points.size
+  proved require @first <= @last < points.size and are_apart(points)
 
+  proof readings_fit_in_the_log(points[@first..=@last])
   spans_a_wait(points[@first], points[@last])
     and 2 * @readings_there > points[@first..=@last].sum(point => point.spot.readings)
 }
 
 // Returns the absences from each long wait among these visits.
 fn absences_among(points: [Point], visits: [Size]) -> List<Absence> {
-  proved require are_visits(visits, points.size)
+  proved require are_visits(visits, points.size) and are_apart(points)
 
   claim every absence in result { absence.at < points.size }
 
@@ -203,6 +210,10 @@ fn absences_among(points: [Point], visits: [Size]) -> List<Absence> {
   for at in visits {
     invariant every stay in stays {
       every absence in stay.absences { absence.at < points.size }
+    }
+
+    invariant every stay in stays {
+      stay.last < points.size and stay.readings_there <= points[stay.last].spot.last_index + 1
     }
 
     if edit stays.last() is some(stay) {
@@ -230,6 +241,10 @@ fn absences_among(points: [Point], visits: [Size]) -> List<Absence> {
 data Search { seed: Size, visits: List<Size>, absences: List<Absence> = [] }
 
 fn search_from(points: [Point], seed: Size) -> Search? {
+  proved require seed < points.size and are_apart(points)
+
+  claim if result is some(search) { search.fits(points) }
+
   guess = try guess_place(points[seed..])
   visits = visits_around(points, seed, guess)
   if not spans_a_wait(points[visits[0]], points[visits[visits.size - 1]]) {
@@ -242,6 +257,8 @@ fn search_from(points: [Point], seed: Size) -> Search? {
 
 // Marks the points that needn't be tried as seeds, after this search.
 fn Search.mark_tried(self, points: [Point], edit is_tried: [Bool]) {
+  proved require @fits(points) and is_tried.size == points.size
+
   // Jumps from a wait that keep going to one place aren't another.
   for absence in @absences { is_tried[absence.at] = true }
 
@@ -266,6 +283,11 @@ pub fn find(
   max_gap_ms: Int,
 ) -> List<Spot> {
   from spots
+
+  proved require labels.size == fixes.size and are_within(left_out, fixes.size)
+  proved require are_within(spots, fixes.size) and are_in_order(spots)
+
+  claim are_within(result, fixes.size)
 
   var points = points_of(spots, fixes, labels, max_gap_ms)
   is_left_out = coverage(left_out, fixes.size)
