@@ -260,10 +260,14 @@ fn reject_jumps(fixes: [Fix], is_plausible: [Bool], edit labels: [Label]) {
       labels[k] == (old labels)[k] or ((old labels)[k] is :moving and labels[k] is :wild | :stuck)
     }
 
-    // Each claim holds of the fixes so far.
+    // Each claim holds of the fixes so far. Each move is within reach.
     invariant moves_are_within_reach(fixes, labels, i)
+
+    // Only a repeat is stuck, and none is wild.
     invariant only_repeats_are_stuck(fixes[..i], labels[..i])
       and no_repeat_is_wild(fixes[..i], labels[..i])
+
+    // A usable fix is rejected exactly when it's at a wild position.
     invariant every k in 0..i {
       if is_usable(labels[k]) { is_kept(labels[k]) != is_at_wild_position(fixes, labels, k) }
     }

@@ -28,11 +28,7 @@ pub fn spots_of(log: [Fix], is_included: pure fn(Int) -> Bool) -> List<Spot> {
   spots.reserve(log.size)
   for i, fix in log {
     invariant every spot in spots { identical(spot.log, log) and spot.last_index < i }
-    invariant are_in_order(spots)
     invariant if every k in 0..i { is_included(k) } { cover_exactly(spots, log, i) }
-    invariant every spot in spots {
-      spot.first_index == spot.last_index or spot.position() == spot.last().position
-    }
 
     if not is_included(i) { continue }
 

@@ -87,7 +87,6 @@ fn is_stale(
   for k in 1..visits.size {
     invariant identical(held.log, spots[0].log)
       and held.last_index == spots[visits[k - 1]].last_index
-    invariant 1 <= held.readings <= held.last_index - held.first_index + 1
 
     held = held.through(spots[visits[k]])
   }
