@@ -5,8 +5,8 @@
 // and the rules that tell them need that first judgment to go by. Whatever they rule out may have
 // pushed good fixes out, so the whole log is then judged again without it.
 //
-// So a log is judged up to three times. A fix that's ruled out stays rejected, but one that was
-// only rejected by an earlier judgment can come back.
+// So a log is judged up to three times: as it is, then without its strays, and then without its
+// stale positions too. A fix that one judgment rejects can be kept by the next.
 
 part proofs/screening
 
@@ -100,7 +100,8 @@ fn find_strays(spots: [Spot], fixes: [Fix], labels: [Label], max_gap_ms: GapLimi
   false_returns + trips.find(spots, left_out: false_returns, fixes, labels, max_gap_ms)
 }
 
-// Labels each fix. Those at the spots that are ruled out aren't weighed, and so are rejected.
+// Labels each fix. Those at the spots that are ruled out aren't weighed, so they're rejected unless
+// they repeat the last good position.
 fn judge(
   fixes: [Fix],
   ruled_out: [Spot],

@@ -1,5 +1,8 @@
 // Finds stale positions. Many apps begin with the last position that they knew, and repeat it until
 // a real one comes. They do the same after a loss of signal.
+//
+// So a position is stale if it follows a silence, all of its repeats are stuck, and the next
+// position is late.
 
 import ./fix { GapLimit, Label }
 import ./repeats
@@ -65,7 +68,7 @@ fn visits_until(spots: [Spot], first: Size, end: Size) -> List<Size> {
   visits
 }
 
-// Says whether the wait for the next position is over twice the wait from that to the third.
+// The next position is late if the wait for it is over twice the wait from it to the third.
 fn is_late(held: Spot, next: Spot, third: Spot) -> Bool {
   next.first().time - held.first().time > 2 * (third.first().time - next.first().time)
 }
