@@ -1,19 +1,137 @@
 # fairtrack
 
-A library for C that gives a defensible distance for each of a courier's deliveries, from the
-phone's own position log. It rejects wild fixes, smooths the rest forward and backward with a Kalman
-smoother, and freezes stops. It corrects the positions in place, labels each reading, and totals the
-measured and unobserved stretches separately. A second call checks each delivery against the distance
-that was paid, and says which figures are in doubt.
+This library helps a motorcycle courier check the distances that they were paid for. A C program
+gives it the position log from the courier's own phone, and it gives back a distance for each
+delivery that can be defended in a dispute.
 
-## Build it and try it
+A phone's log can't just be added up, since its position drifts while the rider waits, jumps among
+tall buildings, and is lost in tunnels. So the library rejects the false positions, smooths the rest
+forward and backward with a Kalman smoother, and freezes each stop at one point. It has two calls.
+
+- **`measure`** corrects the log, labels each line of it, and gives each delivery's distance. What
+  was measured is totaled apart from what went unobserved.
+- **`check_pay`** sets each delivery beside the distance that was paid. It says whether the log shows
+  that the courier was underpaid, by how much, and which parts of the trip are in doubt.
+
+## The words on this page
+
+- A **reading** is one line of the log: a time, a position and the accuracy that the phone reported.
+- A **trip** is divided into **legs**, one for each delivery. Its **boundaries** are the time at which
+  it begins, and then the time at which each leg ends.
+- A reading is **usable** unless its own numbers rule it out. One that isn't usable is labeled
+  `invalid` if they're impossible, `vague` if its accuracy is too poor, or `repeated` if its time is
+  taken already.
+- A usable reading is **kept** if the library believes it, and is then labeled `moving` or
+  `stationary`. If not, it's labeled `wild` for a false position, such as a **jump** away from where
+  the rider is, or `stuck` for one that only repeats the last position. Any reading that isn't kept
+  is **rejected**.
+- A **stop** is a row of stationary readings, and a **step** joins one kept reading to the next, even
+  in a stop.
+- A **gap** is a step that takes longer than the **gap limit**, which is 30 seconds by default. So
+  rejected readings don't shorten a gap.
+- A step is **firm** if it was observed well enough to support a claim. All other time is **in doubt**.
+
+## Measure a trip and check its pay
+
+Save this program as example.c in the project's folder.
+
+```c
+#include <stdio.h>
+#include "fairtrack.h"
+
+enum { readings = 201, legs = 2 };
+
+int main(void) {
+  // A courier rides east at 10 m/s for 200 seconds, and one reading jumps 250 m to the north.
+  int64_t times_ms[readings];
+  double east_m[readings], north_m[readings], accuracy_m[readings];
+  for (int i = 0; i < readings; i++) {
+    times_ms[i] = 1000 * i;
+    east_m[i] = 10 * i;
+    north_m[i] = i == 30 ? 250 : 0;
+    accuracy_m[i] = 4;
+  }
+
+  // There are two deliveries of 1,000 m each, but only 800 m were paid for the first.
+  int64_t boundaries_ms[legs + 1] = {0, 100000, 200000};
+  int64_t paid_m[legs] = {800, 1000};
+
+  fairtrack_IntSlice times = {times_ms, readings}, boundaries = {boundaries_ms, legs + 1};
+  fairtrack_F64Slice accuracy = {accuracy_m, readings};
+  fairtrack_Options options = fairtrack_default_options();
+  fairtrack_Terms terms = fairtrack_default_terms();
+
+  // The pay is checked first, since that needs the log as the phone wrote it.
+  fairtrack_PayReportOrPayProblem checked = fairtrack_check_pay(
+      times, (fairtrack_F64Slice){east_m, readings}, (fairtrack_F64Slice){north_m, readings},
+      accuracy, boundaries, (fairtrack_IntSlice){paid_m, legs}, &options, &terms);
+  if (checked.kind != fairtrack_PayReportOrPayProblem_ok) return 1;  // checked.failed says why.
+
+  const char *verdicts[] = {"unchecked", "underpaid", "fair", "unsure"};
+  for (int i = 0; i < legs; i++) {
+    fairtrack_LegCheck leg = checked.ok.check.legs.data[i];
+    printf("leg %d: %s, at least %lld m, %lld m short\n", i + 1, verdicts[leg.verdict],
+           (long long)leg.at_least_m, (long long)leg.shortfall_m);
+  }
+  fairtrack_drop_PayReport(&checked.ok);
+
+  // Measuring overwrites the positions with the corrected ones.
+  fairtrack_ReportOrProblem measured = fairtrack_measure(
+      times, (fairtrack_MutableF64Slice){east_m, readings},
+      (fairtrack_MutableF64Slice){north_m, readings}, accuracy, boundaries, &options);
+  if (measured.kind != fairtrack_ReportOrProblem_ok) return 1;  // measured.failed says why.
+
+  printf("%lld m measured, and reading 30 is now at %.0f, %.0f\n",
+         (long long)measured.ok.total.measured_m, east_m[30], north_m[30]);
+  fairtrack_drop_Report(&measured.ok);
+}
+```
+
+Then build the library, and compile and run the program.
 
     stet release fairtrack.stet --lib c -o dist/c
+    cc -O2 -iquote dist/c example.c dist/c/libfairtrack.a -pthread -lm -o dist/example
+    dist/example
+
+It prints this. The first leg is only 120 m short, since a margin for error comes off its 1,000 m.
+
+```text
+leg 1: underpaid, at least 920 m, 120 m short
+leg 2: fair, at least 920 m, 0 m short
+2000 m measured, and reading 30 is now at 300, 0
+```
+
+Positions are meters on any flat grid, such as one UTM zone. Times are milliseconds, in order.
+
+**`measure` overwrites the positions,** so pass it a copy of a log that's needed as evidence, and
+never give `check_pay` a log that it has corrected. If you don't need the corrected positions, call
+`check_pay` alone. It only reads the log, and `checked.ok.report` is the report that `measure` gives.
+
+That report has a label for each reading, and these figures for each leg and for the whole trip.
+
+| In the report | What it is |
+|-|-|
+| `measured_m` | The length of the straight lines between the corrected positions, apart from gaps |
+| `unobserved_m` | The length of a straight line across each gap |
+| `unobserved_ms` | The time in gaps, and before the first kept reading or after the last |
+
+The check gives each leg the first of these verdicts that fits. "How pay is checked" has the details.
+
+- It's `unchecked` if its payment is -1.
+- It's `underpaid` if the distance that the log supports, less the margin, is more than was paid.
+- It's `fair` if at least nine tenths of its time is firm, and its measured plus unobserved meters,
+  less the margin, are no more than was paid.
+- Otherwise it's `unsure`.
+
+### Try it on a log file
+
+hosts/c/check_trip.c is a small caller that reads a log from a file. Its arguments are the boundaries.
+
     cc -O2 -iquote dist/c hosts/c/check_trip.c dist/c/libfairtrack.a -pthread -lm -o dist/check_trip
     dist/check_trip 0 90000 130000 240000 < hosts/c/sample.csv
 
 The sample is a made-up trip of 600 m among tall buildings, a wait, and then 800 m of which half is
-in an underpass. The arguments are the times at which it begins and at which each leg ends.
+in an underpass.
 
     leg 1: 609 m measured, 0 m unobserved in 0.0 s
     leg 2: 0 m measured, 0 m unobserved in 0.0 s
@@ -33,82 +151,126 @@ Add `--paid 500 0 800` after the times, which is the meters paid for each leg, a
 Add `--unit 100` after the payments for a claim form that takes units of 100 m. The first leg, and the
 trip, are then 100 m short.
 
-test/hosts.sh builds the library and runs its C tests.
+## What's proved
 
-## Call it
+These rules hold for what `measure` and `check_pay` give back, for any input. **But it isn't proved
+that a figure or a verdict matches the real ride.** A ride that's wrongly taken for a stop has no
+distance, and can be called `fair`, with every one of them still true.
 
-```c
-#include <stdio.h>
-#include "fairtrack.h"
+**Distances**
+- Each figure follows from the labels and the corrected positions. A step between two kept readings
+  is as long as its straight line, to the millimeter. Each leg, and the total, is less than a meter
+  from what its steps add up to.
+- A leg that's spent within a stop has exactly zero distance. In any other leg, a step between two
+  stationary readings adds nothing. Every reading in a stop is put at exactly the same point.
+- A leg that's spent within a gap has no measured distance, and all of its time is unobserved. In any
+  other leg, the step across a gap adds nothing to the measured distance. But if a stop spans the
+  gap, a way that was ridden in it can be measured as part of the ways to and from that stop.
+- The unobserved time is exactly the time in gaps, before the first kept reading and after the last.
+- The legs add up to the trip's total, in all three figures. No figure is negative.
 
-int main(void) {
-  int64_t times_ms[] = {0, 1000, 2000, 3000, 4000, 5000};
-  double east_m[] = {0, 10, 20, 30, 40, 50};
-  double north_m[] = {0, 0, 0, 250, 0, 0};
-  double accuracy_m[] = {4, 4, 4, 4, 4, 4};
-  int64_t boundaries_ms[] = {0, 2000, 5000};
+**Labels**
+- A reading is `invalid` exactly when its position or accuracy is impossible. Any other is `vague`
+  exactly when its accuracy is worse than the limit, or else `repeated` exactly when an earlier
+  usable one has the same time.
+- Only a repeat of a position is `stuck`, and a reading that repeats the usable one before it is
+  never `wild`. If a position is wild, the repeats that follow it are stuck.
+- As logged, each kept reading is no farther from the next than a ride at 144 km/h, plus three times
+  the sum of their accuracies.
 
-  fairtrack_Options options = fairtrack_default_options();
-  fairtrack_ReportOrProblem result = fairtrack_measure(
-      (fairtrack_IntSlice){times_ms, 6}, (fairtrack_MutableF64Slice){east_m, 6},
-      (fairtrack_MutableF64Slice){north_m, 6}, (fairtrack_F64Slice){accuracy_m, 6},
-      (fairtrack_IntSlice){boundaries_ms, 3}, &options);
-  if (result.kind != fairtrack_ReportOrProblem_ok) return 1;  // result.failed says why.
+**Rejected readings**
+- The distances and the corrected positions are worked out from the kept readings alone. A rejected
+  reading is then put on that path.
+- Once the wild positions are chosen, they and the unusable readings have no say in which of the
+  rest are kept.
 
-  // This prints "50 m, and reading 3 is now at 30, 0".
-  printf("%lld m, and reading 3 is now at %.0f, %.0f\n", (long long)result.ok.total.measured_m,
-         east_m[3], north_m[3]);
-  fairtrack_drop_Report(&result.ok);
-}
-```
+**Pay**
+- `check_pay` gives the very labels and distances that `measure` does. It can't change the log, since
+  the compiler only lets it read those arrays.
+- Each step's kind, the poor and sparse times, and each leg's supported distance, "at least" figure,
+  verdict and shortfall are as this page defines them, for the path through the kept readings.
+  Lengths are to the millimeter. The trip's shortfall is the sum of its legs'.
+- An underpaid leg's payment and shortfall come to no more than its supported distance, which is no
+  more than its measured plus unobserved meters.
+- Each leg's shortfall, and the trip's, is a whole number of claim units.
+- Changing from one allowed claim unit to another changes nothing but the shortfalls.
+- A leg supports nothing if it has no firm time, or if it's spent within a stop.
+- No step is firm between two gaps that are under ten seconds apart.
+- Every millisecond of the trip is either firm or in exactly one stretch, whose kind says why it's in
+  doubt. The stretches are in order and within the trip, none is empty, and no two of one kind touch.
 
-- Positions are meters on any flat grid, such as one UTM zone. Times are milliseconds, in order.
-- **The positions are overwritten,** so pass `measure` a copy of a log that's needed as evidence.
-- The arrays that are corrected mustn't overlap any other. That aborts the process, as does running
-  out of memory. A call needs about 250 bytes for each reading, and keeps no state.
-- The options are the longest wait that's still measured (30 s) and the worst accuracy that's kept
-  (50 m). The header documents each type, and NOTES.md has the finer rules.
+**Calls**
+- A call is refused exactly when its sizes, times, boundaries, options, terms or payments are
+  malformed, and then the positions are left as they were.
+- Every call ends, and no index, conversion or sum can abort it, apart from the checks below.
 
-| In the report | What it is |
-|-|-|
-| `measured_m` | The length of the straight lines between the corrected positions, apart from gaps |
-| `unobserved_m` | The length of a straight line across each gap |
-| `unobserved_ms` | The time in gaps, and before the first kept reading or after the last |
-| `labels` | `moving` or `stationary` for a kept reading, or else `wild`, `stuck`, `vague`, `repeated` or `invalid` |
+## What's checked at run time
 
-## Check the pay
+The process aborts if a step of the smoothed path, or a straight line across doubt, isn't finite or
+is over 70 billion km, or if a log adds up to over 4 trillion km. The harshest generated logs stay
+far from both. It also aborts if it runs out of memory. To survive any of those, make the call inside
+the header's `fairtrack_TRY`.
 
-`check_pay` also takes the whole meters paid for each leg, and the terms. **It only reads the log.**
+The arrays that are corrected mustn't overlap any other, and that aborts the process too.
 
-```c
-int64_t paid_m[] = {20, -1};
-fairtrack_Terms terms = fairtrack_default_terms();
-fairtrack_PayReportOrPayProblem checked = fairtrack_check_pay(
-    (fairtrack_IntSlice){times_ms, 6}, (fairtrack_F64Slice){east_m, 6},
-    (fairtrack_F64Slice){north_m, 6}, (fairtrack_F64Slice){accuracy_m, 6},
-    (fairtrack_IntSlice){boundaries_ms, 3}, (fairtrack_IntSlice){paid_m, 2}, &options, &terms);
-if (checked.kind != fairtrack_PayReportOrPayProblem_ok) return 1;  // checked.failed says why.
+## What's only tested
 
-// checked.ok.report has the labels and distances that `measure` gives.
-printf("%lld m short\n", (long long)checked.ok.check.shortfall_m);
-fairtrack_drop_PayReport(&checked.ok);
-```
+- Choosing the wild positions is only tested. That includes the rules for turns, for coming back to a
+  position, for a stale one and for jumps during a wait. The choice weighs the usable readings against
+  each other, so a jump can take good readings beside it along as `wild`. Stuck repeats also count as
+  evidence of how long the phone held its position.
+- So is which repeats are believed, and that some usable reading is always kept. Rejecting every
+  usable reading as a jump would pass the proofs.
+- So is finding the stops, which includes the rules for long waits, and that a stop which spans a gap
+  makes only a short way measured.
+- Only tests say that the corrected path is near the readings. They compare the smoother with a direct
+  regression.
+- Only tests say that the unobserved stretches add up to the report's unobserved time. They compare
+  the whole check with a slow model.
+- The C interface is only tested, and so is which problem a refusal names. test/hosts.sh builds the
+  library, and runs its C tests and the example above.
 
-Give it the log as the phone wrote it, and not one that `measure` has corrected.
+**Accuracy has been tested only on simulated rides.** There were no real logs to try, so check a few
+routes of known length before a figure is used in a dispute. With a good reading each second, a city
+ride comes out within about 2%. But a poor signal, a sparse log or narrow alleys can put a figure far
+out, and **a verdict can be wrong.** "How accurate it is" has the tables.
 
-| Term | Default | Allowed |
-|-|-|-|
-| `good_accuracy_m` | 10 | above 0, to 10 km |
-| `max_firm_step_ms` | 6,000 | 1 ms to an hour |
-| `margin_percent` | 5 | 0 to 100 |
-| `margin_m` | 30 | 0 to 10,000 |
-| `claim_unit_m` | 1 | 1 to 10,000 |
+The rest of this page gives the finer rules, each with its limits, and then those tables. The header
+documents each type, and NOTES.md has the rules that are finer still.
 
-Start from `fairtrack_default_terms()`, since a unit that's left at 0 is refused.
+## Settings, refusals and cost
 
-A step joins one kept reading to the next, even in a stop. It's `unobserved` if it's a gap, or else
-`poor` if either reading reports worse than good accuracy, or else `sparse` if it's longer than the
-longest firm step. Any other step is `firm`. Time outside the kept readings is unobserved too.
+Both calls take the options, and `check_pay` takes the terms too. Start from
+`fairtrack_default_options()` and `fairtrack_default_terms()`, since a field such as the claim unit
+is refused if it's left at 0.
+
+| Option | What it is | Default | Allowed |
+|-|-|-|-|
+| `max_gap_ms` | The gap limit | 30,000 | 1 ms to an hour |
+| `max_accuracy_m` | The worst accuracy that's usable | 50 | above 0, to 10 km |
+
+| Term | What it is | Default | Allowed |
+|-|-|-|-|
+| `good_accuracy_m` | The worst accuracy that's firm | 10 | above 0, to 10 km |
+| `max_firm_step_ms` | The longest firm step | 6,000 | 1 ms to an hour |
+| `margin_percent` | The margin's share of a distance | 5 | 0 to 100 |
+| `margin_m` | The margin's further meters | 30 | 0 to 10,000 |
+| `claim_unit_m` | The unit of a shortfall | 1 | 1 to 10,000 |
+
+When `check_pay` refuses a call, it gives the first that fits of `cannot_measure`, which holds the
+reason that `measure` gives, `bad_terms`, `wrong_payment_count` and `bad_payment`, which holds the
+index of the first payment below -1.
+
+A call keeps no state, and needs about 250 bytes for each reading. A million readings take about a
+second, or about seven if few of them agree with each other. A log that has false returns or brief
+trips is weighed again, and so is one with stale positions, which can take up to three times as long.
+Checking the pay adds a few tenths of a second, even for a million legs.
+
+## How pay is checked
+
+Each payment is in whole meters. A step is `unobserved` if it's a gap, or else `poor` if either
+reading reports worse than good accuracy, or else `sparse` if it's longer than the longest firm step.
+Any other step is `firm`. Time outside the kept readings is unobserved too.
 
 **A few seconds of signal support nothing.** Gaps part the kept readings into runs. In a log that has
 a gap, a step that would be firm is `sparse` if its run lasts **under ten seconds**, from its first
@@ -130,20 +292,28 @@ Say that a leg supports 1,000 m, and so is at least 920 m, and that the unit is 
 if it's paid 800, but 100 m if it's paid 810, and 0 m if it's paid 910. This only happens where the
 unit is more than the leg's margin, which for 100 m and the default margin means under 1.4 km.
 
-A leg's `verdict` is the first of these that fits:
+Only `check_pay` says when a figure is in doubt, as it is in alleys at 30 m accuracy or worse, or
+among tall buildings at a reading each 30 seconds. It goes by the accuracy that the phone reports, so
+it can't tell when that's too hopeful.
 
-- `unchecked`: its payment is -1.
-- `underpaid`: its `at_least_m` is more than was paid.
-- `fair`: at least nine tenths of its time is firm, and its measured plus unobserved meters, less the
-  margin, are no more than was paid.
-- `unsure`.
+## Which readings are kept
 
-A refusal is the first that fits of `cannot_measure`, which holds the reason that `measure` gives,
-`bad_terms`, `wrong_payment_count` and `bad_payment`, which holds the index of the first below -1.
+### Jumps
 
-**A verdict can still be wrong.** "How often a verdict is right", below, gives the figures.
+At one reading a second and 10 m accuracy or better, a jump of 100 m is rejected if it comes back
+within about 20 seconds, and one of 1 km within about two minutes. Good readings in the middle of a
+jump count toward that time. It can be less beside a gap or an end of the log, and is about a minute
+for 1 km at a reading each 5 seconds. A jump that lasts longer is taken for a real detour, and adds
+distance.
 
-## Turns
+Two kinds of jump can cost good readings too.
+
+- **A far position that's then held for minutes is a jump,** if its first reading is wild. If the
+  rider really waited there, the whole wait is unobserved and the way to it isn't measured.
+- **Jumps at every other reading can cost all of the good ones,** unless they're all to the very same
+  position. That time is then unobserved, or else the ride is taken for a stop if they're all near one.
+
+### Turns
 
 Bends and corners cost no readings up to **60 km/h at a reading each 5 seconds** or more often, **50
 km/h at each 10**, and 25 km/h at each 15. That's so long as the way from one reading to the next
@@ -152,74 +322,36 @@ with a radius of 60 m or more.
 
 **Beyond that a corner can look like a jump,** and so can a U-turn, or a start that gains over 2 m/s
 each second. Its readings are then `wild`, and the ride comes out short. The other way round, a small
-jump that could have been such a turn is kept. Even with every reading kept, a sparse log cuts corners.
+jump that could have been such a turn is kept.
 
-## Long waits
-
-A wait of three minutes or more is one stop if its readings stay **within three times their accuracy
-of its center**, however quickly they wander. That reach is at least 10 m, and a good reading among
-poor ones gets twice the wait's average accuracy. So that none is missed, 170 seconds are enough.
-The center is the mean so far, so readings that roam near the edge of that reach can split a wait.
-
-**Drift can add distance to a shorter wait, or beyond that reach.** A wait of 169 seconds at 30 m
-accuracy has added 319 m. A phone that circles up to 20 m from where it's parked, at 5 m accuracy, has
-added 2,826 m in half an hour, and that supports a claim.
-
-Real movement within that reach is hidden. At 30 m accuracy the reach is 90 m, and that means:
-
-- An errand of up to 90 m and back from a wait adds nothing. Nor may any riding or walking that stays
-  for 170 seconds in a circle 180 m across.
-- The last 90 m to a wait and the first 90 m from it count as straight lines, in one step each. If
-  the log begins or ends within them, they don't count.
-- A crawl below about 1 m/s (1.8 m/s at 50 m accuracy) becomes a row of stops, with straight hops
-  between them.
-- Two waits whose reaches overlap may be joined, or parted at the wrong moment. So may a wait and
-  such a crawl.
-
-The reach grows with the accuracy, so **take care in raising the accuracy limit.** A wait that's kept
-at 1,000 m accuracy can take in a well observed ride of 3 km, which is then 0 m and can be `fair`.
-
-## Jumps during a wait
-
-In a sparse log, a jump looks just like a very short errand. So a trip away from a wait and back is
-taken for a jump, and doesn't break the wait, if all of these hold:
-
-- It has at most **three positions**. Exact repeats don't count as more.
-- Each is farther from the wait's center than **twice the reach**, which is 36 m at 6 m accuracy.
-- The readings at the place just before and just after it are at most **two minutes** apart.
-- With such trips counted in, the wait lasts **three minutes** or more, and most of its usable
-  readings are at the place.
-
-Those positions are `wild`, and their repeats are `stuck`. They don't shorten a gap, so their time
-is unobserved if the kept readings around them are over the limit apart.
-
-**This hides real errands** that fit the rule. At a reading each 30 seconds, that's any errand that's
-back within two minutes, such as 500 m and back. At 15 seconds it's one minute, and at 5 it's 20
-seconds.
-
-**Waiting can still add distance,** since any other trip is kept if it could have been a ride. That
-goes for four positions or more, a longer absence, a position between one and two reaches out, a jump
-as the rider arrives or leaves, a wait of under three minutes, and one where half of the readings
-are jumps. The figures are under "What's only tested".
-
-## Repeated positions
+### Repeated positions
 
 Some apps write a line each second, and repeat a position exactly until the next one comes. Those
-repeats are labeled **`stuck`**, never `wild`, and the ride is measured from the new positions. It's
-only a gap if none comes within the limit. (The label `repeated` is for a repeated *time*.)
+repeats are `stuck`, and the ride is measured from the new positions. It's only a gap if none comes
+within the limit.
 
-Repeats are kept, as `stationary` or `moving`, where the next position shows that the phone was
-parked. So is one on the log's last line, unless its position was wild. A brief jump away from a
-held position and back doesn't end the stop. If new positions are 10 seconds or more apart, a parked
-phone that holds its position can look stuck, and then its stop is reported as a gap. So is a stop
-whose last seconds are lost, if the next position is too far off to have been reached in one interval.
+Repeats are kept where the next position shows that the phone was parked. So is one on the log's last
+line, unless its position was wild. A brief jump away from a held position and back doesn't end the
+stop.
 
-## Coming back to a position
+**A parked phone can look stuck,** and its stop is then reported as a gap. That can happen if new
+positions are 10 seconds or more apart, or if the stop's last seconds are lost and the next position
+is too far off to have been reached in one interval. It can also happen if the phone jumps and
+doesn't come back to its position, and that jump can then be kept and add distance.
+
+**A stuck phone can look parked, and that time is firm.** So it is if the phone sticks until its log
+ends, or wakes as near as a rider could have got since its last line, which is about 200 m at a
+reading each 5 seconds. Whatever was ridden meanwhile is lost, and the leg can be `fair`. If the
+phone catches up smoothly, the way goes to the leg in which it does, which can be called underpaid.
+Where lines are 15 seconds apart, a phone that sticks for minutes in a jam can look parked too, and
+the 375 m that it missed can be measured, since the log can't settle that.
+
+### Coming back to a position
 
 A phone that leaps back to the very position that it had before may be parked there, or may be
 falling back on an old position during a ride. The readings between its returns decide. A *leap* is a
-step that's longer than the step beyond it explains, by over three times the sum of its readings'
-accuracies. That other step only counts if it's headed the same way, within a right angle.
+move that's longer than the move beyond it explains, by over three times the sum of its readings'
+accuracies. That other move only counts if it's headed the same way, within a right angle.
 
 **If a steady ride carries on past a return, the ride is measured.** That return is `wild`, and so is
 each later leap back, and their repeats are `stuck`.
@@ -245,7 +377,7 @@ This hides a real errand that fits the rule. Any other jump is weighed as usual,
 and the wait can then look stuck. That goes for one at an end of the log, one as the rider arrives or
 leaves, and jumps that run together so as to look like a way there or back.
 
-## A stale position
+### A stale position
 
 Many apps begin with the last position that they knew, and repeat it until a real one comes. They do
 the same after a loss of signal. So this rule is for the log's **first** usable position, and for a
@@ -268,112 +400,66 @@ readings. A courier who never moved can then be called underpaid, by the way fro
 **No other position is ever stale.** An old one that follows a wild reading, another stale one or a
 shorter silence can add distance.
 
-## Other limits
+## Waits
 
-- **A far position that's then held for minutes is a jump,** if its first reading is wild. If the
-  rider really waited there, the whole wait is unobserved and the way to it isn't measured.
-- **A stuck phone can look parked, and that time is firm.** So it is if the phone sticks until its log
-  ends, or wakes as near as a rider could have got since its last line, which is about 200 m at a
-  reading each 5 seconds. Whatever was ridden meanwhile is lost, and the leg can be `fair`. If the
-  phone catches up smoothly, the way goes to the leg in which it does, which can be called underpaid.
-- **A parked phone can look stuck,** if it holds its position and then jumps, and doesn't come back to
-  it. The wait is then unobserved, and the jump can be kept and add distance.
-- **Jumps at every other reading can cost all of the good ones,** unless they're all to the very same
-  position. That time is then unobserved, or else the ride is taken for a stop if they're all near one.
-- **Some lost signal can be measured,** in two ways that the log can't settle. A stop can span a gap,
-  and so move up to three times the accuracy into the measured distance. And where lines are 15
-  seconds apart, a phone that sticks for minutes in a jam can look parked, and the 375 m that it
-  missed can be measured. "A stale position" gives the limits after a gap.
-- **Only `check_pay` says when a figure is in doubt,** as it is in alleys at 30 m accuracy or worse,
-  or among tall buildings at a reading each 30 seconds. The tables below give those errors. It goes
-  by the accuracy that the phone reports, so it can't tell when that's too hopeful.
+### Long waits
 
-## What's proved
+A wait of three minutes or more is one stop if its readings stay **within three times their accuracy
+of its center**, however quickly they wander. That reach is at least 10 m, and a good reading among
+poor ones gets twice the wait's average accuracy. So that none is missed, 170 seconds are enough.
+The center is the mean so far, so readings that roam near the edge of that reach can split a wait.
 
-These rules hold for what `measure` and `check_pay` give back, for any input. A *kept* reading is one
-that's labeled `moving` or `stationary`, and a *usable* one is any that isn't `invalid`, `vague` or
-`repeated`. A *stop* is a run of stationary readings. A *gap* is a time between two kept readings
-that's over the limit, which is 30 seconds by default.
+**Drift can add distance to a shorter wait, or beyond that reach.** A wait of 169 seconds at 30 m
+accuracy has added 319 m. A phone that circles up to 20 m from where it's parked, at 5 m accuracy, has
+added 2,826 m in half an hour, and that supports a claim.
 
-**It isn't proved that a figure or a verdict matches the real ride.** Choosing which usable readings
-to keep, finding the stops and smoothing the path are only tested. A ride that's wrongly taken for a
-stop has no distance, and can be called `fair`, with every rule below still true.
+Real movement within that reach is hidden. At 30 m accuracy the reach is 90 m, and that means:
 
-**Distances**
-- Each figure follows from the labels and the corrected positions. A step between two kept readings
-  is as long as its straight line, to the millimeter. Each leg, and the total, is less than a meter
-  from what its steps add up to.
-- A leg that's spent within a stop has exactly zero distance. In any other leg, a step between two
-  stationary readings adds nothing. Every reading in a stop is put at exactly the same point.
-- A leg that's spent within a gap has no measured distance, and all of its time is unobserved. In any
-  other leg, the step across a gap adds nothing to the measured distance. But if a stop spans the
-  gap, a way that was ridden in it can be measured as part of the ways to and from that stop. That
-  such a way is short is only tested.
-- The unobserved time is exactly the time in gaps, before the first kept reading and after the last.
-- The legs add up to the trip's total, in all three figures. No figure is negative.
+- An errand of up to 90 m and back from a wait adds nothing. Nor may any riding or walking that stays
+  for 170 seconds in a circle 180 m across.
+- The last 90 m to a wait and the first 90 m from it count as straight lines, in one step each. If
+  the log begins or ends within them, they don't count.
+- A crawl below about 1 m/s (1.8 m/s at 50 m accuracy) becomes a row of stops, with straight hops
+  between them.
+- Two waits whose reaches overlap may be joined, or parted at the wrong moment. So may a wait and
+  such a crawl.
 
-**Labels**
-- A reading is `invalid` exactly when its position or accuracy is impossible. Any other is `vague`
-  exactly when its accuracy is worse than the limit, or else `repeated` exactly when an earlier
-  usable one has the same time.
-- Only a repeat of a position is `stuck`, and a reading that repeats the usable one before it is
-  never `wild`. If a position is wild, the repeats that follow it are stuck.
-- As logged, each kept reading is no farther from the next than a ride at 144 km/h, plus three times
-  the sum of their accuracies.
+The reach grows with the accuracy, so **take care in raising the accuracy limit.** A wait that's kept
+at 1,000 m accuracy can take in a well observed ride of 3 km, which is then 0 m and can be `fair`.
 
-**Rejected readings**
-- The distances and the corrected positions are worked out from the kept readings alone. A rejected
-  reading is then put on that path.
-- Once the wild positions are chosen, they and the unusable readings have no say in which of the
-  rest are kept.
-- **That choice is only tested.** It weighs the usable readings against each other, so a jump
-  can take good readings beside it along as `wild`. Stuck repeats also count as evidence of how long
-  the phone held its position.
+**Any stop can span a gap,** and so move up to three times the accuracy into the measured distance,
+since the log can't settle whether the rider moved.
 
-**Pay**
-- `check_pay` gives the very labels and distances that `measure` does. It can't change the log, since
-  the compiler only lets it read those arrays.
-- Each step's kind, the poor and sparse times, and each leg's supported distance, "at least" figure,
-  verdict and shortfall are as "Check the pay" says, for the path through the kept readings. Lengths
-  are to the millimeter. The trip's shortfall is the sum of its legs'.
-- An underpaid leg's payment and shortfall come to no more than its supported distance, which is no
-  more than its measured plus unobserved meters.
-- Each leg's shortfall, and the trip's, is a whole number of claim units.
-- Changing from one allowed claim unit to another changes nothing but the shortfalls.
-- A leg supports nothing if it has no firm time, or if it's spent within a stop.
-- No step is firm between two gaps that are under ten seconds apart.
-- Every millisecond of the trip is either firm or in exactly one stretch, whose kind says why it's in
-  doubt. The stretches are in order and within the trip, none is empty, and no two of one kind touch.
+### Jumps during a wait
 
-**Calls**
-- A call is refused exactly when its sizes, times, boundaries, options, terms or payments are
-  malformed, and then the positions are left as they were.
-- Every call ends, and no index, conversion or sum can abort it, apart from the two checks below.
-  Overlapping arrays, or running out of memory, still can.
+In a sparse log, a jump looks just like a very short errand. So a way out from a long wait and back
+is taken for a jump, and doesn't break the wait, if all of these hold:
 
-## What's checked at run time
+- It has at most **three positions**. Exact repeats don't count as more.
+- Each is farther from the wait's center than **twice the reach**, which is 36 m at 6 m accuracy.
+- The readings at the place just before and just after it are at most **two minutes** apart.
+- With such jumps counted in, the wait lasts **three minutes** or more, and most of its usable
+  readings are at the place.
 
-The process aborts if a step of the smoothed path, or a straight line across doubt, isn't finite or
-is over 70 billion km, or if a log adds up to over 4 trillion km. The harshest generated logs stay
-far from both. To survive those, or running out of memory, make the call inside the header's
-`fairtrack_TRY`.
+That's called a *brief trip*. Its positions are `wild` and their repeats are `stuck`, so its time is
+unobserved if the kept readings around it are over the gap limit apart.
 
-## What's only tested
+**This hides real errands** that fit the rule. At a reading each 30 seconds, that's any errand that's
+back within two minutes, such as 500 m and back. At 15 seconds it's one minute, and at 5 it's 20
+seconds.
 
-- Which positions are wild, which includes the rules for turns, for jumps during a wait, for coming
-  back to a position and for a stale one.
-- Which repeats are believed, and that some usable reading is always kept. Rejecting every usable
-  reading as a jump would pass the proofs.
-- Where the stops are, which includes the rules for long waits.
-- That the corrected path is near the readings. The smoother is compared with a direct regression.
-- That the unobserved stretches add up to the report's unobserved time. The whole check is compared
-  with a slow model.
-- Which problem a refusal names, and the C interface.
+**Waiting can still add distance,** since any other way out is kept if it could have been a ride. That
+goes for four positions or more, a longer absence, a position between one and two reaches out, a jump
+as the rider arrives or leaves, a wait of under three minutes, and one where half of the readings
+are jumps.
 
-**Accuracy has been tested only on simulated rides.** This is the error in measured plus unobserved
-distance, over 100 rides of about 6 km each. In the city blocks the rider goes at 50 km/h, and slows
-for a right angle every 100 to 300 m. In the alleys the rider goes at 3 to 5 m/s, and turns a right
-angle every 20 to 80 m.
+## How accurate it is
+
+### Rides
+
+This is the error in measured plus unobserved distance, over 100 simulated rides of about 6 km each.
+In the city blocks the rider goes at 50 km/h, and slows for a right angle every 100 to 300 m. In the
+alleys the rider goes at 3 to 5 m/s, and turns a right angle every 20 to 80 m.
 
 | Ride | Reading every | Accuracy | Jumps | Median error | Range |
 |-|-|-|-|-|-|
@@ -402,6 +488,13 @@ angle every 20 to 80 m.
 | Alleys, turning at random | 1 s | 30 m | no | **-41%** | -64% to -16% |
 | Alleys, turning at random | 1 s | 45 m | no | **-67%** | -88% to -41% |
 
+So a poor signal overstates a ride on long streets, but **understates one in alleys, often badly.**
+Corners are cut there, and a rider who doubles back can stay within the reach of a long wait. A
+sparse log understates a ride by cutting corners, even with every reading kept. But it **overstates
+one among tall buildings,** since a jump then looks like a detour.
+
+### Standing still
+
 Standing still for half an hour gave 0 m in all 20 simulations at each of six accuracies, from 3 m to
 50 m. **But a wait does add distance if its readings stray beyond three times their accuracy,** other
 than on a brief trip. This is what half an hour of standing still added, over 20 simulations.
@@ -418,27 +511,11 @@ than on a brief trip. This is what half an hour of standing still added, over 20
 | 1 s, held while parked | 6 m | yes | 0 m | 0 m |
 | 5 s, held while parked | 6 m | yes | 0 m | 235 m |
 
-So a poor signal overstates a ride on long streets, but **understates one in alleys, often badly.**
-Corners are cut there, and a rider who doubles back can stay within the reach of a long wait. A
-sparse log understates a ride by cutting corners, but **overstates it among tall buildings,** since a
-jump then looks like a detour. There were no real logs to try, so check a few routes of known length
-before a figure is used in a dispute.
+### Verdicts
 
-At one reading a second and 10 m accuracy or better, a jump of 100 m is rejected if it comes back
-within about 20 seconds, and one of 1 km within about two minutes. Good readings in the middle of a
-jump count toward that time. It can be less beside a gap or an end of the log, and is about a minute
-for 1 km at a reading each 5 seconds. A jump that lasts longer is taken for a real detour, and adds
-distance.
-
-A million readings take about a second, or about seven if few of them agree with each other. A log
-that has false returns or brief trips is weighed again, and so is one with stale positions, which can
-take up to three times as long. Checking the pay adds a few tenths of a second, even for a million legs.
-
-## How often a verdict is right
-
-Each of the 100 simulated rides in a row above is divided by time into three legs, of about 2 km, and
-checked with the default terms. Where there's a half-hour wait, the middle leg is all waiting, so
-only the other two can be paid short.
+Each of the 100 simulated rides in a row of the first table is divided by time into three legs, of
+about 2 km, and checked with the default terms. Where there's a half-hour wait, the middle leg is all
+waiting, so only the other two can be paid short.
 
 | Ride | Reading every | Accuracy | Jumps | Paid in full, but called `underpaid` | Paid 10% short, and caught | Paid 10% short, but called `fair` |
 |-|-|-|-|-|-|-|
@@ -462,4 +539,4 @@ only the other two can be paid short.
   where a jump is kept, since those steps are firm.
 - **So can a wait,** if its readings stray beyond three times their accuracy. Of the 20 half-hour
   waits at 12 m reported as 6 m, each paid nothing, 18 are called underpaid, by up to 244 m. None is
-  in the other rows of that table, but "Long waits" has a worse case.
+  in the other rows under "Standing still", but "Long waits" has a worse case.

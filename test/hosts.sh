@@ -5,15 +5,23 @@ set -eu
 stet build --lib c fairtrack.stet -o dist/c
 
 compile() {
-  cc -O2 -Wall -Wextra -iquote dist/c "hosts/c/$1.c" dist/c/libfairtrack.a -pthread -lm -o "dist/$1"
+  cc -O2 -Wall -Wextra -iquote dist/c "$1" dist/c/libfairtrack.a -pthread -lm \
+    -o "dist/$(basename "$1" .c)"
 }
 
-compile test_library
+compile hosts/c/test_library.c
 dist/test_library
+
+# README.md's example runs as it's shown there.
+readme_block() { awk -v fence='```'"$1" '$0 == "```" { on = 0 } on; $0 == fence { on = 1 }' README.md; }
+readme_block c > dist/example.c
+compile dist/example.c
+dist/example > dist/example.out
+readme_block text | diff - dist/example.out
 
 # The sample's courier rides 600 m among tall buildings and waits. Then they ride 800 m, of which
 # 400 m are in an underpass.
-compile check_trip
+compile hosts/c/check_trip.c
 dist/check_trip 0 90000 130000 240000 < hosts/c/sample.csv | diff hosts/c/sample.expected -
 dist/check_trip 0 90000 130000 240000 --paid 500 0 800 < hosts/c/sample.csv |
   diff hosts/c/sample_paid.expected -
