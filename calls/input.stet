@@ -33,6 +33,7 @@ fn read_fixes(times_ms: [Int], east_m: [F64], north_m: [F64], accuracy_m: [F64])
   if east_m.size != size or north_m.size != size or accuracy_m.size != size { fail :sizes_differ }
 
   var fixes = List<Fix>()
+  fixes.reserve(size)
   for i, time_ms in times_ms {
     time = Time.of(time_ms) else fail :time_out_of_range(i)
     if i > 0 and time < times_ms[i - 1] { fail :time_goes_back(i) }

@@ -85,6 +85,7 @@ fn find_arrivals(fixes: [Fix]) -> List<Arrival> {
 
   var arrivals: List<Arrival> = [Arrival { is_jump: false, shift: zero }]
   var estimate = first_estimate(fixes[0]), shift = zero
+  arrivals.reserve(fixes.size)
   for i in 1..fixes.size {
     (from, to) = (fixes[i - 1], fixes[i])
     predicted = estimate.predict(to.time)
@@ -203,6 +204,7 @@ pub fn most_plausible(fixes: [Fix], max_gap_ms: Int) -> List<Size> {
 
   arrivals = find_arrivals(fixes)
   var chains = List<Chain>(), leaders = List<Size>(), leader: Size = 0
+  chains.reserve(fixes.size)
   for i in 0..fixes.size {
     invariant every k, chain in chains {
       if chain.previous is some(previous) { previous < k }

@@ -51,6 +51,7 @@ pub fn freeze(fixes: [Fix], motions: [Motion], max_gap_ms: Int) -> List<Waypoint
 
   long_waits = waits.find(fixes, motions, max_gap_ms)
   var path = List<Waypoint>(), next_wait = 0
+  path.reserve(fixes.size)
   while path.size < fixes.size {
     invariant if long_waits.get(next_wait) is some(wait) {
       path.size <= wait.start
